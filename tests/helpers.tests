@@ -1,0 +1,32 @@
+// Short ways to write a form and to read its state.
+
+import /answer { Address, Value }
+import /claimform { FormState }
+import /definition { Kind, NumberLimits, Part, TextLimits }
+import /field { Field, Problem }
+import /form { Form }
+
+pub const any_text: Kind = :text(TextLimits {})
+pub const amount: Kind = :number(NumberLimits { min: 0 })
+
+pub fn optional(name: Str, kind: Kind) -> Part { Part { name, kind } }
+
+pub fn required(name: Str, kind: Kind) -> Part { Part { name, kind, required_when: :always } }
+
+pub fn start(parts: [Part]) -> FormState { FormState(Form(parts)) }
+
+pub fn at(name: Str) -> Address { Address { name } }
+
+pub fn field_at(state: FormState, address: Address) -> Field {
+  state.view().fields.first_where(field => field.address == address) else panic("it's hidden")
+}
+
+pub fn value_at(state: FormState, address: Address) -> Value? { field_at(state, address).value }
+
+pub fn errors(state: FormState) -> List<(Address, Problem)> {
+  state.view().errors.map(error => (error.address, error.problem))
+}
+
+pub fn submitted(state: FormState) -> List<(Address, Value)> {
+  state.submission().map(entry => (entry.address, entry.value))
+}

@@ -1,0 +1,44 @@
+// What the caller is told about a form. All of it is worked out from the fields that apply.
+
+import ./answer { Address, Value }
+import ./field { Field, Problem }
+
+pub data View {
+  // The parts that apply, in the order that they're asked. Any other part is hidden.
+  fields: List<Field>,
+  errors: List<FieldError>,
+  // The first blank field that's required, or that hasn't been skipped.
+  next: Address?,
+  // Whether the form can be submitted, which is when there are no errors.
+  is_complete: Bool,
+}
+
+pub data FieldError { address: Address, problem: Problem }
+
+// One answer in a submission.
+pub data Entry { address: Address, value: Value }
+
+// Says why a form can't be submitted yet.
+pub data Incomplete { errors: List<FieldError> }
+
+Incomplete is Shown {
+  fn text(self) -> Text { "the form has {@errors.size.with_noun("error", "errors")}" }
+}
+
+pub fn view_of(take fields: List<Field>) -> View {
+  errors = fields.flat_map(errors_of)
+  next = fields.first_where(is_waiting)?.address
+  View { is_complete: errors.is_empty(), next, errors, fields }
+}
+
+fn errors_of(field: Field) -> List<FieldError> {
+  field.problems.map(problem => FieldError { address: field.address, problem })
+}
+
+fn is_waiting(field: Field) -> Bool {
+  field.is_blank() and (field.is_required or not field.is_touched)
+}
+
+pub fn entries_of(fields: [Field]) -> List<Entry> {
+  fields.filter_map(field => field.value.map(value => Entry { address: field.address, value }))
+}
