@@ -13,6 +13,8 @@ pub type FormState { form: Form, answers: Answers }
 pub type Refusal =
   // The form has no part of that name.
   | unknown_name
+  // The part doesn't apply at the moment.
+  | hidden
   // The part doesn't take that kind of edit or value.
   | wrong_kind
 
@@ -20,6 +22,7 @@ Refusal is Shown {
   fn text(self) -> Text {
     match self {
       :unknown_name => "the form has no part of that name"
+      :hidden => "that part doesn't apply at the moment"
       :wrong_kind => "that part doesn't take that kind of edit or value"
     }
   }
@@ -30,14 +33,14 @@ export fn FormState.new(form: Form) -> FormState { FormState { form, answers: Ma
 
 // Answers a question. A value that breaks the question's limits is kept, and shown as an error.
 export fn FormState.answer(edit self, address: Address, value: Value) fails Refusal {
-  @check_shown(address)
+  if @shown_field(address).role is not :question { fail Refusal.wrong_kind }
   if misfit(@form.part(address.name).kind, value) == :wrong_kind { fail Refusal.wrong_kind }
   @answers[address] = :given(value)
 }
 
 // Leaves a question blank, and erases any answer that it had.
 export fn FormState.skip(edit self, address: Address) fails Refusal {
-  @check_shown(address)
+  if not @shown_field(address).role.is_asked() { fail Refusal.wrong_kind }
   @answers[address] = :skipped
 }
 
@@ -53,6 +56,7 @@ export fn FormState.submission(self) -> List<Entry> fails Incomplete {
 
 fn FormState.fields(self) -> List<Field> { fields_of(@form, @answers) }
 
-fn FormState.check_shown(self, address: Address) {
-  if not @fields().any(field => field.address == address) { fail Refusal.unknown_name }
+fn FormState.shown_field(self, address: Address) -> Field fails Refusal {
+  if not @form.has(address.name) { fail :unknown_name }
+  @fields().first_where(field => field.address == address) else fail :hidden
 }

@@ -1,7 +1,15 @@
 // How a caller describes a form.
 
-// One question. No other part of the form may have the same name.
-pub data Part { name: Text, kind: Kind, required_when: Condition = :never }
+import ./answer { Value }
+
+// A question or a section. No other part of the form may have the same name.
+pub data Part {
+  name: Text,
+  kind: Kind,
+  // Hiding a section hides all that's in it.
+  shown_when: Condition = :always,
+  required_when: Condition = :never,
+}
 
 pub type Kind =
   | text(TextLimits)
@@ -11,6 +19,8 @@ pub type Kind =
   | date
   // Text that has to be one of these options.
   | choice(List<Text>)
+  // Parts that are shown or hidden together.
+  | section(List<Part>)
 
 // The length counts Unicode code points.
 pub data TextLimits { max_length: Size? = none }
@@ -18,4 +28,41 @@ pub data TextLimits { max_length: Size? = none }
 // Both limits are themselves allowed.
 pub data NumberLimits { min: Int? = none, max: Int? = none }
 
-pub type Condition = always | never
+// A test of earlier parts, which it names. To a condition, a part has no value if it's hidden,
+// blank or outside its limits, and a comparison with no value is false, even by `differs`.
+pub type Condition =
+  | always
+  | never
+  | is_answered(Text)
+  | compare(Text, Relation, Value)
+  | compare_answers(Text, Relation, Text)
+  | all_of(List<Condition>)
+  | any_of(List<Condition>)
+  | none_of(List<Condition>)
+
+// The last four are only for numbers and dates.
+pub type Relation = equals | differs | below | at_most | above | at_least
+
+// Returns the parts that are directly inside a part of this kind.
+pub fn Kind.inner_parts(self) -> [Part] {
+  match self {
+    :section(parts) => parts
+    :text(_) | :number(_) | :yes_no | :date | :choice(_) => []
+  }
+}
+
+// What a person does with a part.
+pub type Role = question | section
+
+pub fn Kind.role(self) -> Role {
+  match self {
+    :text(_) | :number(_) | :yes_no | :date | :choice(_) => :question
+    :section(_) => :section
+  }
+}
+
+// Returns true if the person fills it in, so that it can be required, skipped or asked next.
+pub table Role.is_asked(self) -> Bool {
+  :question => true
+  :section  => false
+}

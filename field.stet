@@ -1,11 +1,12 @@
 // One part of a form, as the person sees it.
 
 import ./answer { Address, Value }
-import ./definition { Kind }
+import ./definition { Kind, Role }
 
 // A part of the form that applies.
 pub data Field {
   address: Address,
+  role: Role,
   is_required: Bool,
   // This is none if it's blank. An answer that has a problem is kept, so that it can be corrected.
   value: Value?,
@@ -27,6 +28,12 @@ pub type Problem =
   | wrong_kind
 
 pub fn Field.is_blank(self) -> Bool { @value is none }
+
+// Returns the value that later parts go by. One that's outside its limits counts as none.
+pub fn Field.usable_value(self) -> read Value? {
+  if not @problems.is_empty() { return none }
+  try @value
+}
 
 // Returns why a question of this kind can't accept the value, or none if it can.
 pub fn misfit(kind: Kind, value: Value) -> Problem? {

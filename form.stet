@@ -1,9 +1,10 @@
 // Checks a form's definition once, so that nothing that follows has to doubt it.
 
-import ./definition { Kind, Part }
+import ./answer { Value }
+import ./definition { Condition, Kind, Part, Relation }
 
 // A definition that has been checked.
-pub type Form { parts: Map<Text, Part> }
+pub type Form { top: List<Text>, parts: Map<Text, Part> }
 
 // Says which part of a definition is wrong, and how.
 pub data BadDefinition { part: Text, flaw: Flaw }
@@ -12,12 +13,24 @@ pub type Flaw =
   | duplicate_name
   // Its limits or options leave no answer that could be right.
   | unanswerable
+  // It's required, but isn't something that a person fills in.
+  | cannot_be_required
+  // It mentions this name, and no part of that name ends before it begins.
+  | not_earlier(Text)
+  // It uses this part in a way that doesn't suit that part's kind.
+  | unsuitable(Text)
+  // It compares a choice with this text, which isn't one of the options.
+  | unknown_option(Text)
 
 BadDefinition is Shown {
   fn text(self) -> Text {
     why = match @flaw {
       :duplicate_name => "has the same name as another part"
       :unanswerable => "allows no answer"
+      :cannot_be_required => "can't be required"
+      :not_earlier(name) => "mentions {name}, which isn't an earlier part"
+      :unsuitable(name) => "uses {name} in a way that doesn't suit its kind"
+      :unknown_option(option) => "mentions {option}, which isn't an option"
     }
 
     "{@part} {why}"
@@ -26,17 +39,39 @@ BadDefinition is Shown {
 
 // Checks a definition, which lists the form's parts in the order that they're asked.
 export fn Form.new(parts: [Part]) -> Form fails BadDefinition {
-  var form = Form { parts: Map() }
-  for part in parts {
-    if form.parts.has(part.name) {
-      fail BadDefinition { part: part.name, flaw: :duplicate_name }
-    }
+  var builder = Builder { seen: Set(), finished: Map() }
+  for part in parts { builder.add(part) }
+  Form { top: parts.map(part => part.name), parts: take builder.finished }
+}
 
-    if not is_answerable(part.kind) { fail BadDefinition { part: part.name, flaw: :unanswerable } }
-    form.parts[part.name] = part
+// Returns the names of the parts that aren't inside any other.
+internal fn Form.top_names(self) -> [Text] { @top }
+
+internal fn Form.has(self, name: Str) -> Bool { @parts.has(name) }
+
+internal fn Form.part(self, name: Str) -> read Part {
+  @parts.get(name) else panic("a checked form only mentions its own parts")
+}
+
+// A part may only mention those that are finished, so no two parts can depend on each other.
+type Builder { seen: Set<Text>, finished: Map<Text, Part> }
+
+fn Builder.add(edit self, part: Part) fails BadDefinition {
+  @check_part(part) catch flaw { fail BadDefinition { part: part.name, flaw } }
+  @seen.add(part.name)
+  for inner in part.kind.inner_parts() { @add(inner) }
+  @finished[part.name] = part
+}
+
+fn Builder.check_part(self, part: Part) fails Flaw {
+  if @seen.has(part.name) { fail :duplicate_name }
+  if not is_answerable(part.kind) { fail :unanswerable }
+  if part.required_when is not :never and not part.kind.role().is_asked() {
+    fail :cannot_be_required
   }
 
-  form
+  @check_condition(part.shown_when)
+  @check_condition(part.required_when)
 }
 
 fn is_answerable(kind: Kind) -> Bool {
@@ -44,12 +79,53 @@ fn is_answerable(kind: Kind) -> Bool {
     :text(limits) => limits.max_length != 0
     :number(limits) => (limits.min else Int.min_value()) <= (limits.max else Int.max_value())
     :choice(options) => not options.is_empty()
-    :yes_no | :date => true
+    :yes_no | :date | :section(_) => true
   }
 }
 
-internal fn Form.names(self) -> List<Text> { @parts.keys() }
+fn Builder.check_condition(self, condition: Condition) fails Flaw {
+  match condition {
+    :always | :never => {}
+    :is_answered(name) => _ = @sort_of(name)
+    :compare(name, relation, value) => {
+      if not can_compare(@sort_of(name), relation, sort_of_value(value)) { fail :unsuitable(name) }
+      if @earlier(name).kind is :choice(options) and value is :text(option) {
+        if not options.has(option) { fail :unknown_option(option) }
+      }
+    }
+    :compare_answers(left, relation, right) => {
+      if not can_compare(@sort_of(left), relation, @sort_of(right)) { fail :unsuitable(left) }
+    }
+    :all_of(conditions) | :any_of(conditions) | :none_of(conditions) => {
+      for inner in conditions { @check_condition(inner) }
+    }
+  }
+}
 
-internal fn Form.part(self, name: Str) -> read Part {
-  @parts.get(name) else panic("a checked form only mentions its own parts")
+fn Builder.earlier(self, name: Str) -> read Part fails Flaw {
+  @finished.get(name) else fail :not_earlier(name)
+}
+
+// The sort of value that a condition finds in a part.
+type Sort = text | number | yes_no | date
+
+fn Builder.sort_of(self, name: Str) -> Sort fails Flaw {
+  match @earlier(name).kind {
+    :text(_) | :choice(_) => :text
+    :number(_) => :number
+    :yes_no => :yes_no
+    :date => :date
+    :section(_) => fail :unsuitable(name)
+  }
+}
+
+table sort_of_value(value: Value) -> Sort {
+  :text(_)   => :text
+  :number(_) => :number
+  :yes_no(_) => :yes_no
+  :date(_)   => :date
+}
+
+fn can_compare(left: Sort, relation: Relation, right: Sort) -> Bool {
+  left == right and (relation is :equals | :differs or left is :number | :date)
 }

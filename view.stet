@@ -36,7 +36,7 @@ fn errors_of(field: Field) -> List<FieldError> {
 }
 
 fn is_waiting(field: Field) -> Bool {
-  field.is_blank() and (field.is_required or not field.is_touched)
+  field.role.is_asked() and field.is_blank() and (field.is_required or not field.is_touched)
 }
 
 pub fn entries_of(fields: [Field]) -> List<Entry> {

@@ -1,30 +1,70 @@
-// Goes through a form from top to bottom, and works out each field.
+// Goes through a form from top to bottom, and works out each field that applies.
 
 import ./answer { Address, Answer, Answers, Value }
-import ./definition { Part }
-import ./field { Field, Problem, misfit }
+import ./field { Field, misfit }
 import ./form { Form }
+import ./visible { Visible }
 
 // Returns the fields that apply, in the order that they're asked.
 pub fn fields_of(form: Form, answers: Answers) -> List<Field> {
-  form.names().map(name => {
-    address = Address { name }
-    field_for(form.part(name), address, answers.get(address))
-  })
+  var walk = Walk.start(form)
+
+  // This is the only place where a stored answer is read, and `next` is never a hidden part.
+  while walk.next is some(address) { walk = walk.visit(form, answers.get(address)) }
+  walk.visible.into_fields()
 }
 
-fn field_for(part: Part, address: Address, answer: Answer?) -> Field {
-  value: Value? = if answer is some(:given(given)) and not given.is_blank() { given } else { none }
+type Walk {
+  visible: Visible,
+  // The next part that applies.
+  next: Address?,
+  // The parts after that, last first. It isn't known yet whether they apply.
+  pending: List<Address>,
+}
+
+fn Walk.start(form: Form) -> Walk {
+  pending = form.top_names().reversed().map(name => Address { name })
+  var walk = Walk { visible: Visible(), next: none, pending }
+  walk.next = pop_shown(edit walk.pending, form, walk.visible)
+  walk
+}
+
+// Adds the field for the next part, given what's stored for it.
+fn Walk.visit(take self, form: Form, answer: Answer?) -> Walk {
+  address = @next else return self
+  field = field_for(form, @visible, address, answer)
+  for inner in reverse form.part(address.name).kind.inner_parts() {
+    @pending.push(Address { name: inner.name })
+  }
+
+  @visible.add(field)
+  @next = pop_shown(edit @pending, form, @visible)
+  self
+}
+
+// Drops hidden parts until it comes to one that applies, and returns that.
+fn pop_shown(edit pending: List<Address>, form: Form, visible: Visible) -> Address? {
+  while pending.pop() is some(address) {
+    if visible.holds(form.part(address.name).shown_when) { return address }
+  }
+
+  none
+}
+
+fn field_for(form: Form, visible: Visible, address: Address, answer: Answer?) -> Field {
+  part = form.part(address.name)
   var field = Field {
     address,
-    is_required: part.required_when is :always,
-    value,
+    role: part.kind.role(),
+    is_required: visible.holds(part.required_when),
+    value: none,
     is_touched: answer is not none,
     problems: [],
   }
 
-  if value is some(given) and misfit(part.kind, given) is some(problem) {
-    field.problems.push(problem)
+  if field.role is :question and answer is some(:given(value)) and not value.is_blank() {
+    field.value = value
+    if misfit(part.kind, value) is some(problem) { field.problems.push(problem) }
   }
 
   if field.is_required and field.is_blank() { field.problems.push(:missing) }

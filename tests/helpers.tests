@@ -2,7 +2,7 @@
 
 import /answer { Address, Value }
 import /claimform { FormState }
-import /definition { Kind, NumberLimits, Part, TextLimits }
+import /definition { Condition, Kind, NumberLimits, Part, TextLimits }
 import /field { Field, Problem }
 import /form { Form }
 
@@ -13,9 +13,17 @@ pub fn optional(name: Str, kind: Kind) -> Part { Part { name, kind } }
 
 pub fn required(name: Str, kind: Kind) -> Part { Part { name, kind, required_when: :always } }
 
+pub fn only_if(condition: Condition, part: Part) -> Part { Part { ..part, shown_when: condition } }
+
+pub fn is_yes(name: Str) -> Condition { :compare(name, :equals, :yes_no(true)) }
+
 pub fn start(parts: [Part]) -> FormState { FormState(Form(parts)) }
 
 pub fn at(name: Str) -> Address { Address { name } }
+
+pub fn is_shown(state: FormState, address: Address) -> Bool {
+  state.view().fields.any(field => field.address == address)
+}
 
 pub fn field_at(state: FormState, address: Address) -> Field {
   state.view().fields.first_where(field => field.address == address) else panic("it's hidden")
