@@ -3,20 +3,39 @@
 import time
 import unicode
 
-// Says which part of a form is meant.
-pub data Address { name: Text }
+// Stands for one item of a repeat for as long as the item exists. It isn't a position, and no other
+// item of the same FormState is ever given it.
+pub type ItemId = distinct Int
 
-pub type Value = text(Text) | number(Int) | yes_no(Bool) | date(time.Date)
+// Says which part of a form is meant, and in which item.
+pub data Address {
+  name: Text,
+  // One item for each repeat that the part is inside, outermost first.
+  items: List<ItemId> = [],
+}
 
-// Returns true for text that has nothing but whitespace.
+pub type Value =
+  | text(Text)
+  | number(Int)
+  | yes_no(Bool)
+  | date(time.Date)
+  // A repeat's items, in the order that they were added.
+  | items(List<ItemId>)
+
+// Returns true for text that has nothing but whitespace, and for a repeat with no items.
 pub fn Value.is_blank(self) -> Bool {
   match self {
     :text(text) => unicode.trim(text).is_empty()
+    :items(items) => items.is_empty()
     :number(_) | :yes_no(_) | :date(_) => false
   }
 }
 
 // What's remembered for one address.
 pub type Answer = given(Value) | skipped
+
+pub fn items_in(answer: Answer?) -> List<ItemId> {
+  if answer is some(:given(:items(items))) { items } else { [] }
+}
 
 pub type Answers = Map<Address, Answer>

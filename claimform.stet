@@ -1,22 +1,26 @@
 // The live answers to a form with conditional and repeating sections.
 
-import ./answer { Address, Answers, Value }
+import ./answer { Address, Answers, ItemId, Value, items_in }
 import ./field { Field, misfit }
 import ./form { Form }
 import ./view { Entry, Incomplete, View, entries_of, view_of }
 import ./walk { fields_of }
 
 // One person's answers to a form.
-pub type FormState { form: Form, answers: Answers }
+pub type FormState { form: Form, answers: Answers, next_item: Int }
 
 // Says why an edit was refused. A refused edit changes nothing.
 pub type Refusal =
   // The form has no part of that name.
   | unknown_name
-  // The part doesn't apply at the moment.
+  // The part doesn't apply at the moment, or is in an item that doesn't exist.
   | hidden
   // The part doesn't take that kind of edit or value.
   | wrong_kind
+  // The repeat has no such item. It may have been removed already.
+  | unknown_item
+  // A repeat can only be skipped while it has no items.
+  | has_items
 
 Refusal is Shown {
   fn text(self) -> Text {
@@ -24,12 +28,16 @@ Refusal is Shown {
       :unknown_name => "the form has no part of that name"
       :hidden => "that part doesn't apply at the moment"
       :wrong_kind => "that part doesn't take that kind of edit or value"
+      :unknown_item => "that repeat has no such item"
+      :has_items => "a repeat that has items can't be skipped"
     }
   }
 }
 
 // Starts a form with no answers.
-export fn FormState.new(form: Form) -> FormState { FormState { form, answers: Map() } }
+export fn FormState.new(form: Form) -> FormState {
+  FormState { form, answers: Map(), next_item: 1 }
+}
 
 // Answers a question. A value that breaks the question's limits is kept, and shown as an error.
 export fn FormState.answer(edit self, address: Address, value: Value) fails Refusal {
@@ -38,10 +46,30 @@ export fn FormState.answer(edit self, address: Address, value: Value) fails Refu
   @answers[address] = :given(value)
 }
 
-// Leaves a question blank, and erases any answer that it had.
+// Leaves a question or an empty repeat blank, and erases any answer that it had.
 export fn FormState.skip(edit self, address: Address) fails Refusal {
-  if not @shown_field(address).role.is_asked() { fail Refusal.wrong_kind }
+  field = @shown_field(address)
+  if not field.role.is_asked() { fail Refusal.wrong_kind }
+  if not field.items().is_empty() { fail Refusal.has_items }
   @answers[address] = :skipped
+}
+
+// Adds a blank item to the end of a repeat.
+export fn FormState.add_item(edit self, repeat: Address) -> ItemId fails Refusal {
+  if @shown_field(repeat).role is not :repeat { fail Refusal.wrong_kind }
+  item = ItemId(@next_item)
+  @next_item += 1
+  @answers[repeat] = :given(:items(items_in(@answers.get(repeat)) + [item]))
+  item
+}
+
+// Removes an item for good, with all the answers and items in it, even hidden ones.
+export fn FormState.remove_item(edit self, repeat: Address, item: ItemId) fails Refusal {
+  if @shown_field(repeat).role is not :repeat { fail Refusal.wrong_kind }
+  items = items_in(@answers.get(repeat))
+  if not items.has(item) { fail Refusal.unknown_item }
+  @answers.retain((address, _) => not address.items.has(item))
+  @answers[repeat] = :given(:items(items.filter(other => other != item)))
 }
 
 // Returns what applies, what's wrong and what to ask next.

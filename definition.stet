@@ -2,11 +2,11 @@
 
 import ./answer { Value }
 
-// A question or a section. No other part of the form may have the same name.
+// A question, or a group of other parts. No other part of the form may have the same name.
 pub data Part {
   name: Text,
   kind: Kind,
-  // Hiding a section hides all that's in it.
+  // Hiding a section or a repeat hides all that's in it.
   shown_when: Condition = :always,
   required_when: Condition = :never,
 }
@@ -21,6 +21,9 @@ pub type Kind =
   | choice(List<Text>)
   // Parts that are shown or hidden together.
   | section(List<Part>)
+  // Parts that are asked again for each item. It's blank if it has no items, and a condition
+  // compares the number that it has.
+  | repeat(List<Part>)
 
 // The length counts Unicode code points.
 pub data TextLimits { max_length: Size? = none }
@@ -30,6 +33,7 @@ pub data NumberLimits { min: Int? = none, max: Int? = none }
 
 // A test of earlier parts, which it names. To a condition, a part has no value if it's hidden,
 // blank or outside its limits, and a comparison with no value is false, even by `differs`.
+// Inside a repeat, the name of another of its parts means the one in the same item.
 pub type Condition =
   | always
   | never
@@ -39,6 +43,8 @@ pub type Condition =
   | all_of(List<Condition>)
   | any_of(List<Condition>)
   | none_of(List<Condition>)
+  // Holds if the condition does for some item of this repeat, whose parts it may then name.
+  | any_item(Text, Condition)
 
 // The last four are only for numbers and dates.
 pub type Relation = equals | differs | below | at_most | above | at_least
@@ -46,23 +52,24 @@ pub type Relation = equals | differs | below | at_most | above | at_least
 // Returns the parts that are directly inside a part of this kind.
 pub fn Kind.inner_parts(self) -> [Part] {
   match self {
-    :section(parts) => parts
+    :section(parts) | :repeat(parts) => parts
     :text(_) | :number(_) | :yes_no | :date | :choice(_) => []
   }
 }
 
 // What a person does with a part.
-pub type Role = question | section
+pub type Role = question | section | repeat
 
 pub fn Kind.role(self) -> Role {
   match self {
     :text(_) | :number(_) | :yes_no | :date | :choice(_) => :question
     :section(_) => :section
+    :repeat(_) => :repeat
   }
 }
 
 // Returns true if the person fills it in, so that it can be required, skipped or asked next.
 pub table Role.is_asked(self) -> Bool {
-  :question => true
-  :section  => false
+  :question or :repeat => true
+  :section             => false
 }

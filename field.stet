@@ -1,6 +1,6 @@
 // One part of a form, as the person sees it.
 
-import ./answer { Address, Value }
+import ./answer { Address, ItemId, Value }
 import ./definition { Kind, Role }
 
 // A part of the form that applies.
@@ -8,7 +8,8 @@ pub data Field {
   address: Address,
   role: Role,
   is_required: Bool,
-  // This is none if it's blank. An answer that has a problem is kept, so that it can be corrected.
+  // A blank question has none, and a repeat always has its list of items. An answer that has a
+  // problem is kept, so that it can be corrected.
   value: Value?,
   // Whether the person has answered or skipped it.
   is_touched: Bool,
@@ -27,11 +28,25 @@ pub type Problem =
   // The answer is of another kind than the question takes.
   | wrong_kind
 
-pub fn Field.is_blank(self) -> Bool { @value is none }
+table Problem.is_misfit(self) -> Bool {
+  :too_small(_) or :too_large(_) or :too_long(_) => true
+  :not_an_option or :wrong_kind                  => true
+  :missing                                       => false
+}
+
+pub fn Field.is_blank(self) -> Bool {
+  value = @value else return true
+  value.is_blank()
+}
+
+// Returns a repeat's items. Any other field has none.
+pub fn Field.items(self) -> [ItemId] {
+  if @role is :repeat and @value is some(:items(items)) { items } else { [] }
+}
 
 // Returns the value that later parts go by. One that's outside its limits counts as none.
 pub fn Field.usable_value(self) -> read Value? {
-  if not @problems.is_empty() { return none }
+  if @problems.any(problem => problem.is_misfit()) { return none }
   try @value
 }
 

@@ -4,7 +4,10 @@ import ./answer { Value }
 import ./definition { Condition, Kind, Part, Relation }
 
 // A definition that has been checked.
-pub type Form { top: List<Text>, parts: Map<Text, Part> }
+pub type Form { top: List<Text>, nodes: Map<Text, Node> }
+
+// A part, with the names of the repeats that it's inside, outermost first.
+type Node { part: Part, repeats: List<Text> }
 
 // Says which part of a definition is wrong, and how.
 pub data BadDefinition { part: Text, flaw: Flaw }
@@ -17,6 +20,8 @@ pub type Flaw =
   | cannot_be_required
   // It mentions this name, and no part of that name ends before it begins.
   | not_earlier(Text)
+  // It mentions this part from outside a repeat that the part is in, so no item is meant.
+  | in_repeat(Text)
   // It uses this part in a way that doesn't suit that part's kind.
   | unsuitable(Text)
   // It compares a choice with this text, which isn't one of the options.
@@ -29,6 +34,7 @@ BadDefinition is Shown {
       :unanswerable => "allows no answer"
       :cannot_be_required => "can't be required"
       :not_earlier(name) => "mentions {name}, which isn't an earlier part"
+      :in_repeat(name) => "mentions {name} from outside its repeat"
       :unsuitable(name) => "uses {name} in a way that doesn't suit its kind"
       :unknown_option(option) => "mentions {option}, which isn't an option"
     }
@@ -40,38 +46,44 @@ BadDefinition is Shown {
 // Checks a definition, which lists the form's parts in the order that they're asked.
 export fn Form.new(parts: [Part]) -> Form fails BadDefinition {
   var builder = Builder { seen: Set(), finished: Map() }
-  for part in parts { builder.add(part) }
-  Form { top: parts.map(part => part.name), parts: take builder.finished }
+  for part in parts { builder.add(part, []) }
+  Form { top: parts.map(part => part.name), nodes: take builder.finished }
 }
 
 // Returns the names of the parts that aren't inside any other.
 internal fn Form.top_names(self) -> [Text] { @top }
 
-internal fn Form.has(self, name: Str) -> Bool { @parts.has(name) }
+internal fn Form.has(self, name: Str) -> Bool { @nodes.has(name) }
 
-internal fn Form.part(self, name: Str) -> read Part {
-  @parts.get(name) else panic("a checked form only mentions its own parts")
+internal fn Form.part(self, name: Str) -> read Part { @node(name).part }
+
+internal fn Form.repeats_around(self, name: Str) -> [Text] { @node(name).repeats }
+
+fn Form.node(self, name: Str) -> read Node {
+  @nodes.get(name) else panic("a checked form only mentions its own parts")
 }
 
 // A part may only mention those that are finished, so no two parts can depend on each other.
-type Builder { seen: Set<Text>, finished: Map<Text, Part> }
+type Builder { seen: Set<Text>, finished: Map<Text, Node> }
 
-fn Builder.add(edit self, part: Part) fails BadDefinition {
-  @check_part(part) catch flaw { fail BadDefinition { part: part.name, flaw } }
+fn Builder.add(edit self, part: Part, repeats: List<Text>) fails BadDefinition {
+  @check_part(part, repeats) catch flaw { fail BadDefinition { part: part.name, flaw } }
   @seen.add(part.name)
-  for inner in part.kind.inner_parts() { @add(inner) }
-  @finished[part.name] = part
+
+  inner_repeats = if part.kind is :repeat(_) { repeats + [part.name] } else { repeats }
+  for inner in part.kind.inner_parts() { @add(inner, inner_repeats) }
+  @finished[part.name] = Node { part, repeats }
 }
 
-fn Builder.check_part(self, part: Part) fails Flaw {
+fn Builder.check_part(self, part: Part, repeats: List<Text>) fails Flaw {
   if @seen.has(part.name) { fail :duplicate_name }
   if not is_answerable(part.kind) { fail :unanswerable }
   if part.required_when is not :never and not part.kind.role().is_asked() {
     fail :cannot_be_required
   }
 
-  @check_condition(part.shown_when)
-  @check_condition(part.required_when)
+  @check_condition(part.shown_when, repeats)
+  @check_condition(part.required_when, repeats)
 }
 
 fn is_answerable(kind: Kind) -> Bool {
@@ -79,51 +91,69 @@ fn is_answerable(kind: Kind) -> Bool {
     :text(limits) => limits.max_length != 0
     :number(limits) => (limits.min else Int.min_value()) <= (limits.max else Int.max_value())
     :choice(options) => not options.is_empty()
-    :yes_no | :date | :section(_) => true
+    :yes_no | :date | :section(_) | :repeat(_) => true
   }
 }
 
-fn Builder.check_condition(self, condition: Condition) fails Flaw {
+// `repeats` has the repeats for which the condition will be given an item.
+fn Builder.check_condition(self, condition: Condition, repeats: List<Text>) fails Flaw {
   match condition {
     :always | :never => {}
-    :is_answered(name) => _ = @sort_of(name)
+    :is_answered(name) => _ = @sort_of(name, repeats)
     :compare(name, relation, value) => {
-      if not can_compare(@sort_of(name), relation, sort_of_value(value)) { fail :unsuitable(name) }
-      if @earlier(name).kind is :choice(options) and value is :text(option) {
+      sort = sort_of_value(value) else fail :unsuitable(name)
+      if not can_compare(@sort_of(name, repeats), relation, sort) { fail :unsuitable(name) }
+      if @kind_in_reach(name, repeats) is :choice(options) and value is :text(option) {
         if not options.has(option) { fail :unknown_option(option) }
       }
     }
     :compare_answers(left, relation, right) => {
-      if not can_compare(@sort_of(left), relation, @sort_of(right)) { fail :unsuitable(left) }
+      if not can_compare(@sort_of(left, repeats), relation, @sort_of(right, repeats)) {
+        fail :unsuitable(left)
+      }
     }
     :all_of(conditions) | :any_of(conditions) | :none_of(conditions) => {
-      for inner in conditions { @check_condition(inner) }
+      for inner in conditions { @check_condition(inner, repeats) }
+    }
+    :any_item(name, inner) => {
+      if @kind_in_reach(name, repeats) is not :repeat(_) or repeats.has(name) {
+        fail :unsuitable(name)
+      }
+
+      @check_condition(inner, copy repeats + [name])
     }
   }
 }
 
-fn Builder.earlier(self, name: Str) -> read Part fails Flaw {
+fn Builder.earlier(self, name: Str) -> read Node fails Flaw {
   @finished.get(name) else fail :not_earlier(name)
+}
+
+fn Builder.kind_in_reach(self, name: Str, repeats: [Text]) -> read Kind fails Flaw {
+  node = @earlier(name)
+  if not node.repeats.all(repeat => repeats.has(repeat)) { fail :in_repeat(name) }
+  node.part.kind
 }
 
 // The sort of value that a condition finds in a part.
 type Sort = text | number | yes_no | date
 
-fn Builder.sort_of(self, name: Str) -> Sort fails Flaw {
-  match @earlier(name).kind {
+fn Builder.sort_of(self, name: Str, repeats: [Text]) -> Sort fails Flaw {
+  match @kind_in_reach(name, repeats) {
     :text(_) | :choice(_) => :text
-    :number(_) => :number
+    :number(_) | :repeat(_) => :number
     :yes_no => :yes_no
     :date => :date
     :section(_) => fail :unsuitable(name)
   }
 }
 
-table sort_of_value(value: Value) -> Sort {
+table sort_of_value(value: Value) -> Sort? {
   :text(_)   => :text
   :number(_) => :number
   :yes_no(_) => :yes_no
   :date(_)   => :date
+  :items(_)  => none
 }
 
 fn can_compare(left: Sort, relation: Relation, right: Sort) -> Bool {

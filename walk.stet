@@ -1,8 +1,9 @@
 // Goes through a form from top to bottom, and works out each field that applies.
 
-import ./answer { Address, Answer, Answers, Value }
+import ./answer { Address, Answer, Answers, items_in }
 import ./field { Field, misfit }
 import ./form { Form }
+import ./scope { Scope }
 import ./visible { Visible }
 
 // Returns the fields that apply, in the order that they're asked.
@@ -33,19 +34,27 @@ fn Walk.start(form: Form) -> Walk {
 fn Walk.visit(take self, form: Form, answer: Answer?) -> Walk {
   address = @next else return self
   field = field_for(form, @visible, address, answer)
-  for inner in reverse form.part(address.name).kind.inner_parts() {
-    @pending.push(Address { name: inner.name })
-  }
-
+  @pending.append(addresses_inside(form, field).reversed())
   @visible.add(field)
   @next = pop_shown(edit @pending, form, @visible)
   self
 }
 
+fn addresses_inside(form: Form, field: Field) -> List<Address> {
+  parts = form.part(field.address.name).kind.inner_parts()
+  outer = field.address.items
+  if field.role is not :repeat {
+    return parts.map(part => Address { name: part.name, items: outer })
+  }
+
+  field.items()
+    .flat_map(item => parts.map(part => Address { name: part.name, items: outer + [item] }))
+}
+
 // Drops hidden parts until it comes to one that applies, and returns that.
 fn pop_shown(edit pending: List<Address>, form: Form, visible: Visible) -> Address? {
   while pending.pop() is some(address) {
-    if visible.holds(form.part(address.name).shown_when) { return address }
+    if visible.holds(form.part(address.name).shown_when, Scope.at(form, address)) { return address }
   }
 
   none
@@ -56,15 +65,19 @@ fn field_for(form: Form, visible: Visible, address: Address, answer: Answer?) ->
   var field = Field {
     address,
     role: part.kind.role(),
-    is_required: visible.holds(part.required_when),
+    is_required: visible.holds(part.required_when, Scope.at(form, address)),
     value: none,
     is_touched: answer is not none,
     problems: [],
   }
 
-  if field.role is :question and answer is some(:given(value)) and not value.is_blank() {
-    field.value = value
-    if misfit(part.kind, value) is some(problem) { field.problems.push(problem) }
+  match field.role {
+    :question => if answer is some(:given(value)) and not value.is_blank() {
+      field.value = value
+      if misfit(part.kind, value) is some(problem) { field.problems.push(problem) }
+    }
+    :repeat => field.value = :items(items_in(answer))
+    :section => {}
   }
 
   if field.is_required and field.is_blank() { field.problems.push(:missing) }

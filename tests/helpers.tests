@@ -1,6 +1,6 @@
 // Short ways to write a form and to read its state.
 
-import /answer { Address, Value }
+import /answer { Address, ItemId, Value }
 import /claimform { FormState }
 import /definition { Condition, Kind, NumberLimits, Part, TextLimits }
 import /field { Field, Problem }
@@ -19,7 +19,7 @@ pub fn is_yes(name: Str) -> Condition { :compare(name, :equals, :yes_no(true)) }
 
 pub fn start(parts: [Part]) -> FormState { FormState(Form(parts)) }
 
-pub fn at(name: Str) -> Address { Address { name } }
+pub fn at(name: Str, items: List<ItemId> = []) -> Address { Address { name, items } }
 
 pub fn is_shown(state: FormState, address: Address) -> Bool {
   state.view().fields.any(field => field.address == address)
