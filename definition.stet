@@ -2,14 +2,19 @@
 
 import ./answer { Value }
 
-// A question, or a group of other parts. No other part of the form may have the same name.
+// A question, a total, or a group of other parts. No other part of the form may have the same name.
 pub data Part {
   name: Text,
   kind: Kind,
   // Hiding a section or a repeat hides all that's in it.
   shown_when: Condition = :always,
   required_when: Condition = :never,
+  checks: List<Check> = [],
 }
+
+// A rule of the caller's own. It's only tried on a part that has a value within its limits, and
+// its condition may name that part as well as earlier ones.
+pub data Check { fails_when: Condition, message: Text }
 
 pub type Kind =
   | text(TextLimits)
@@ -19,6 +24,9 @@ pub type Kind =
   | date
   // Text that has to be one of these options.
   | choice(List<Text>)
+  // The sum of these earlier numbers and totals. It takes in every item of a repeat that it's
+  // outside, and only its own item of one that it's inside. A repeat adds its number of items.
+  | total(List<Text>)
   // Parts that are shown or hidden together.
   | section(List<Part>)
   // Parts that are asked again for each item. It's blank if it has no items, and a condition
@@ -53,16 +61,17 @@ pub type Relation = equals | differs | below | at_most | above | at_least
 pub fn Kind.inner_parts(self) -> [Part] {
   match self {
     :section(parts) | :repeat(parts) => parts
-    :text(_) | :number(_) | :yes_no | :date | :choice(_) => []
+    :text(_) | :number(_) | :yes_no | :date | :choice(_) | :total(_) => []
   }
 }
 
 // What a person does with a part.
-pub type Role = question | section | repeat
+pub type Role = question | total | section | repeat
 
 pub fn Kind.role(self) -> Role {
   match self {
     :text(_) | :number(_) | :yes_no | :date | :choice(_) => :question
+    :total(_) => :total
     :section(_) => :section
     :repeat(_) => :repeat
   }
@@ -71,5 +80,5 @@ pub fn Kind.role(self) -> Role {
 // Returns true if the person fills it in, so that it can be required, skipped or asked next.
 pub table Role.is_asked(self) -> Bool {
   :question or :repeat => true
-  :section             => false
+  :total or :section   => false
 }

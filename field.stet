@@ -27,11 +27,15 @@ pub type Problem =
   | not_an_option
   // The answer is of another kind than the question takes.
   | wrong_kind
+  // A total doesn't fit in 64 bits, so it has no value.
+  | overflow
+  // Holds the message of one of the part's checks.
+  | failed_check(Text)
 
 table Problem.is_misfit(self) -> Bool {
   :too_small(_) or :too_large(_) or :too_long(_) => true
   :not_an_option or :wrong_kind                  => true
-  :missing                                       => false
+  :missing or :overflow or :failed_check(_)      => false
 }
 
 pub fn Field.is_blank(self) -> Bool {

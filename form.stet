@@ -67,12 +67,19 @@ fn Form.node(self, name: Str) -> read Node {
 type Builder { seen: Set<Text>, finished: Map<Text, Node> }
 
 fn Builder.add(edit self, part: Part, repeats: List<Text>) fails BadDefinition {
-  @check_part(part, repeats) catch flaw { fail BadDefinition { part: part.name, flaw } }
+  node = Node { part, repeats }
+  {
+    @check_part(part, repeats)
+    @check_checks(node)
+  } catch flaw {
+    fail BadDefinition { part: part.name, flaw }
+  }
+
   @seen.add(part.name)
 
   inner_repeats = if part.kind is :repeat(_) { repeats + [part.name] } else { repeats }
   for inner in part.kind.inner_parts() { @add(inner, inner_repeats) }
-  @finished[part.name] = Node { part, repeats }
+  @finished[part.name] = node
 }
 
 fn Builder.check_part(self, part: Part, repeats: List<Text>) fails Flaw {
@@ -84,6 +91,20 @@ fn Builder.check_part(self, part: Part, repeats: List<Text>) fails Flaw {
 
   @check_condition(part.shown_when, repeats)
   @check_condition(part.required_when, repeats)
+  if part.kind is :total(names) {
+    for name in names {
+      if @sort_of(name, @earlier(name).repeats) is not :number { fail :unsuitable(name) }
+    }
+  }
+}
+
+// A part's checks may mention the part itself, so it counts as finished for them alone.
+fn Builder.check_checks(edit self, node: Node) fails Flaw {
+  name = node.part.name
+  if node.part.kind is :section(_) and not node.part.checks.is_empty() { fail :unsuitable(name) }
+  @finished[name] = node
+  for check in node.part.checks { @check_condition(check.fails_when, node.repeats) }
+  _ = @finished.swap_remove(name)
 }
 
 fn is_answerable(kind: Kind) -> Bool {
@@ -91,7 +112,7 @@ fn is_answerable(kind: Kind) -> Bool {
     :text(limits) => limits.max_length != 0
     :number(limits) => (limits.min else Int.min_value()) <= (limits.max else Int.max_value())
     :choice(options) => not options.is_empty()
-    :yes_no | :date | :section(_) | :repeat(_) => true
+    :yes_no | :date | :total(_) | :section(_) | :repeat(_) => true
   }
 }
 
@@ -141,7 +162,7 @@ type Sort = text | number | yes_no | date
 fn Builder.sort_of(self, name: Str, repeats: [Text]) -> Sort fails Flaw {
   match @kind_in_reach(name, repeats) {
     :text(_) | :choice(_) => :text
-    :number(_) | :repeat(_) => :number
+    :number(_) | :total(_) | :repeat(_) => :number
     :yes_no => :yes_no
     :date => :date
     :section(_) => fail :unsuitable(name)

@@ -30,6 +30,8 @@ pub fn Scope.address_of(self, name: Str) -> Address {
   Address { name, items }
 }
 
-fn Scope.item_of(self, repeat: Str) -> ItemId? {
+pub fn Scope.repeats_around(self, name: Str) -> [Text] { @form.repeats_around(name) }
+
+pub fn Scope.item_of(self, repeat: Str) -> ItemId? {
   @chosen.first_where(chosen => chosen.repeat == repeat)?.item
 }

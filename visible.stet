@@ -1,8 +1,8 @@
 // The fields that have been found to apply so far, and the questions that a form asks of them.
 // This module never sees the stored answers, so nothing that's hidden can reach it.
 
-import ./answer { Address, Value }
-import ./definition { Condition, Relation }
+import ./answer { Address, ItemId, Value }
+import ./definition { Check, Condition, Relation }
 import ./field { Field }
 import ./scope { Scope }
 
@@ -13,6 +13,15 @@ pub fn Visible.new() -> Visible { Visible { fields: [], positions: Map() } }
 pub fn Visible.add(edit self, take field: Field) {
   @positions[field.address] = @fields.size
   @fields.push(field)
+}
+
+// Tries the newest field's checks. They may mention it, so it has to be added first.
+pub fn Visible.check_last(edit self, checks: [Check], scope: Scope) {
+  last = @fields.size - 1
+  if @fields[last].usable_value() is none { return }
+  for check in checks {
+    if @holds(check.fails_when, scope) { @fields[last].problems.push(:failed_check(check.message)) }
+  }
 }
 
 pub fn Visible.into_fields(take self) -> List<Field> { take @fields }
@@ -34,22 +43,59 @@ pub fn Visible.holds(self, condition: Condition, scope: Scope) -> Bool {
     :any_of(conditions) => conditions.any(inner => @holds(inner, scope))
     :none_of(conditions) => not conditions.any(inner => @holds(inner, scope))
     :any_item(name, inner) => {
-      repeat = @field(name, scope) else return false
+      repeat = @get(scope.address_of(name)) else return false
       repeat.items().any(item => @holds(inner, scope.with_item(name, item)))
     }
   }
 }
 
-fn Visible.field(self, name: Str, scope: Scope) -> read Field? {
+// Returns the sum of the named parts, or none if it doesn't fit in an Int.
+pub fn Visible.total(self, names: [Text], scope: Scope) -> Int? {
+  var sum: i128 = 0
+  for name in names {
+    for address in @addresses_of(name, scope) {
+      if @value_at(address) is some(value) { sum += rank(value) }
+    }
+  }
+
+  Int.of(sum)
+}
+
+// Returns the part's address in each visible item, except that it keeps to the scope's own items.
+fn Visible.addresses_of(self, name: Str, scope: Scope) -> List<Address> {
+  var paths: List<List<ItemId>> = [[]]
+  for repeat in scope.repeats_around(name) {
+    if scope.item_of(repeat) is some(item) {
+      for edit path in paths { path.push(item) }
+    } else {
+      paths = paths.flat_map(path => @paths_inside(Address { name: repeat, items: path }))
+    }
+  }
+
+  paths.map(items => Address { name, items })
+}
+
+fn Visible.paths_inside(self, repeat: Address) -> List<List<ItemId>> {
+  field = @get(repeat) else return []
+  field.items().map(item => repeat.items + [item])
+}
+
+fn Visible.get(self, address: Address) -> read Field? {
   from self
 
-  @fields[try @positions.get(scope.address_of(name))]
+  @fields[try @positions.get(address)]
+}
+
+fn Visible.value_at(self, address: Address) -> read Value? {
+  from self
+
+  (try @get(address)).usable_value()
 }
 
 fn Visible.value(self, name: Str, scope: Scope) -> read Value? {
   from self
 
-  (try @field(name, scope)).usable_value()
+  @value_at(scope.address_of(name))
 }
 
 fn relates(left: Value, relation: Relation, right: Value) -> Bool {

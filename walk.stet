@@ -1,6 +1,7 @@
 // Goes through a form from top to bottom, and works out each field that applies.
 
 import ./answer { Address, Answer, Answers, items_in }
+import ./definition { Part }
 import ./field { Field, misfit }
 import ./form { Form }
 import ./scope { Scope }
@@ -33,15 +34,18 @@ fn Walk.start(form: Form) -> Walk {
 // Adds the field for the next part, given what's stored for it.
 fn Walk.visit(take self, form: Form, answer: Answer?) -> Walk {
   address = @next else return self
-  field = field_for(form, @visible, address, answer)
-  @pending.append(addresses_inside(form, field).reversed())
+  part = form.part(address.name)
+  scope = Scope.at(form, address)
+  field = field_for(part, address, answer, @visible, scope)
+  @pending.append(addresses_inside(part, field).reversed())
   @visible.add(field)
+  @visible.check_last(part.checks, scope)
   @next = pop_shown(edit @pending, form, @visible)
   self
 }
 
-fn addresses_inside(form: Form, field: Field) -> List<Address> {
-  parts = form.part(field.address.name).kind.inner_parts()
+fn addresses_inside(group: Part, field: Field) -> List<Address> {
+  parts = group.kind.inner_parts()
   outer = field.address.items
   if field.role is not :repeat {
     return parts.map(part => Address { name: part.name, items: outer })
@@ -60,24 +64,34 @@ fn pop_shown(edit pending: List<Address>, form: Form, visible: Visible) -> Addre
   none
 }
 
-fn field_for(form: Form, visible: Visible, address: Address, answer: Answer?) -> Field {
-  part = form.part(address.name)
+fn field_for(
+  part: Part,
+  address: Address,
+  answer: Answer?,
+  visible: Visible,
+  scope: Scope,
+) -> Field {
   var field = Field {
     address,
     role: part.kind.role(),
-    is_required: visible.holds(part.required_when, Scope.at(form, address)),
+    is_required: visible.holds(part.required_when, scope),
     value: none,
     is_touched: answer is not none,
     problems: [],
   }
 
-  match field.role {
-    :question => if answer is some(:given(value)) and not value.is_blank() {
+  match part.kind {
+    :text(_) | :number(_) | :yes_no | :date | :choice(_) => if answer is some(:given(value))
+        and not value.is_blank() {
       field.value = value
       if misfit(part.kind, value) is some(problem) { field.problems.push(problem) }
     }
-    :repeat => field.value = :items(items_in(answer))
-    :section => {}
+    :total(names) => match visible.total(names, scope) {
+      some(sum) => field.value = :number(sum)
+      none => field.problems.push(:overflow)
+    }
+    :repeat(_) => field.value = :items(items_in(answer))
+    :section(_) => {}
   }
 
   if field.is_required and field.is_blank() { field.problems.push(:missing) }

@@ -1,0 +1,137 @@
+import /claimform { FormState }
+import /definition { Check, Condition, NumberLimits, Part }
+import /form { BadDefinition, Form }
+import ./helpers {
+  amount, any_text, at, errors, is_shown, is_yes, only_if, optional, start, submitted, value_at,
+}
+
+fn priced_goods() -> FormState {
+  start([
+    optional("goods", :repeat([
+      optional("repair", amount),
+      optional("hired", :yes_no),
+      only_if(is_yes("hired"), optional("hire", amount)),
+      optional("subtotal", :total(["repair", "hire"])),
+    ])),
+    optional("travel", amount),
+    optional("total", :total(["subtotal", "travel"])),
+    only_if(:compare("total", :above, :number(100)), optional("assessor", :yes_no)),
+  ])
+}
+
+test "a total adds up its own item inside a repeat, and every item outside it" {
+  var state = priced_goods()
+  expect value_at(state, at("total")) == :number(0)
+
+  car = state.add_item(at("goods"))
+  bike = state.add_item(at("goods"))
+  state.answer(at("repair", [car]), :number(50))
+  state.answer(at("repair", [bike]), :number(7))
+  state.answer(at("travel"), :number(3))
+  expect value_at(state, at("subtotal", [bike])) == :number(7)
+  expect submitted(state).has((at("total"), :number(60)))
+
+  state.remove_item(at("goods"), car)
+  expect value_at(state, at("total")) == :number(10)
+}
+
+test "a hidden amount isn't in a total, or in a condition on one" {
+  var state = priced_goods()
+  car = state.add_item(at("goods"))
+  state.answer(at("hired", [car]), :yes_no(true))
+  state.answer(at("hire", [car]), :number(200))
+  expect value_at(state, at("total")) == :number(200) and is_shown(state, at("assessor"))
+
+  state.answer(at("hired", [car]), :yes_no(false))
+  expect value_at(state, at("total")) == :number(0) and not is_shown(state, at("assessor"))
+}
+
+test "an amount outside its limits isn't in a total" {
+  var state = priced_goods()
+  state.answer(at("travel"), :number(-5))
+  expect value_at(state, at("total")) == :number(0) and not state.view().is_complete
+}
+
+test "a total can count the items of a repeat, however deep" {
+  var state = start([
+    optional("rooms", :repeat([optional("goods", :repeat([]))])),
+    optional("count", :total(["goods"])),
+  ])
+
+  for size in [2, 0, 3] {
+    room = state.add_item(at("rooms"))
+    for _ in 0..size { _ = state.add_item(at("goods", [room])) }
+  }
+
+  expect value_at(state, at("count")) == :number(5)
+}
+
+test "a total that's too large is an error, unless later amounts bring it back" {
+  names: List<Text> = ["a", "b", "c"]
+  questions = names.map(name => optional(name, :number(NumberLimits {})))
+  var state = start(questions + [optional("total", :total(names))])
+  state.answer(at("a"), :number(Int.max_value()))
+  state.answer(at("b"), :number(1))
+  expect errors(state) == [(at("total"), :overflow)] and value_at(state, at("total")) is none
+
+  state.answer(at("c"), :number(-1))
+  expect value_at(state, at("total")) == :number(Int.max_value())
+}
+
+fn checked(part: Part, fails_when: Condition) -> Part {
+  Part { ..part, checks: [Check { fails_when, message: "too much" }] }
+}
+
+test "a check's error belongs to its own item, and the amount still counts" {
+  var state = start([
+    optional("goods", :repeat([
+      optional("price", amount),
+      checked(optional("repair", amount), :compare_answers("repair", :above, "price")),
+    ])),
+    checked(optional("total", :total(["repair"])), :compare("total", :above, :number(100))),
+  ])
+
+  car = state.add_item(at("goods"))
+  bike = state.add_item(at("goods"))
+  state.answer(at("repair", [car]), :number(80))
+  state.answer(at("repair", [bike]), :number(30))
+  state.answer(at("price", [bike]), :number(29))
+  expect errors(state)
+    == [(at("repair", [bike]), :failed_check("too much")), (at("total"), :failed_check("too much"))]
+}
+
+test "a check isn't tried on a blank, or on an answer outside its limits" {
+  var state = start([checked(optional("cost", amount), :always)])
+  expect errors(state) == []
+  state.answer(at("cost"), :number(-1))
+  expect errors(state) == [(at("cost"), :too_small(0))]
+}
+
+test "a check can limit a repeat's number of items" {
+  var state =
+    start([checked(optional("goods", :repeat([])), :compare("goods", :above, :number(1)))])
+  _ = state.add_item(at("goods"))
+  expect state.view().is_complete
+  _ = state.add_item(at("goods"))
+  expect errors(state) == [(at("goods"), :failed_check("too much"))]
+}
+
+test "a total takes only earlier numbers" {
+  note = optional("note", any_text)
+  expect Form([note, optional("t", :total(["note"]))]) fails BadDefinition {
+    flaw: :unsuitable(_),
+    ..,
+  }
+
+  expect Form([optional("t", :total(["t"]))]) fails BadDefinition { flaw: :not_earlier(_), .. }
+}
+
+test "an item can't depend on the repeat that it's in" {
+  goods = optional("goods", :repeat([optional("count", :total(["goods"]))]))
+  expect Form([goods]) fails BadDefinition { part: "count", flaw: :not_earlier("goods") }
+}
+
+expect Form([checked(optional("s", :section([])), :always)]) fails BadDefinition {
+  flaw: :unsuitable("s"),
+  ..,
+}
