@@ -32,7 +32,16 @@ pub fn Value.is_blank(self) -> Bool {
 }
 
 // What's remembered for one address.
-pub type Answer = given(Value) | skipped
+pub type Answer = given(Value) | skipped | confirmed(Snapshot)
+
+// The visible values that a confirmation covers.
+pub type Snapshot = Map<Address, Value>
+
+// Returns the addresses whose values have changed, appeared or gone.
+pub fn changes(before: Snapshot, after: Snapshot) -> List<Address> {
+  after.keys().filter(address => before.get(address) != after.get(address))
+    + before.keys().filter(address => not after.has(address))
+}
 
 pub fn items_in(answer: Answer?) -> List<ItemId> {
   if answer is some(:given(:items(items))) { items } else { [] }

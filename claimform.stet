@@ -3,8 +3,10 @@
 import ./answer { Address, Answers, ItemId, Value, items_in }
 import ./field { Field, misfit }
 import ./form { Form }
+import ./scope { Scope }
 import ./view { Entry, Incomplete, View, entries_of, view_of }
-import ./walk { fields_of }
+import ./visible { Visible }
+import ./walk { find_visible }
 
 // One person's answers to a form.
 pub type FormState { form: Form, answers: Answers, next_item: Int }
@@ -46,7 +48,16 @@ export fn FormState.answer(edit self, address: Address, value: Value) fails Refu
   @answers[address] = :given(value)
 }
 
-// Leaves a question or an empty repeat blank, and erases any answer that it had.
+// Gives a confirmation, of the answers that it covers as they are now.
+export fn FormState.confirm(edit self, address: Address) fails Refusal {
+  _ = @shown_field(address)
+  :confirmation(names) = @form.part(address.name).kind else fail Refusal.wrong_kind
+  snapshot = @visible().snapshot(names, Scope.at(@form, address))
+  @answers[address] = :confirmed(snapshot)
+}
+
+// Leaves a question or an empty repeat blank, and erases any answer that it had. It also withdraws
+// a confirmation.
 export fn FormState.skip(edit self, address: Address) fails Refusal {
   field = @shown_field(address)
   if not field.role.is_asked() { fail Refusal.wrong_kind }
@@ -73,7 +84,7 @@ export fn FormState.remove_item(edit self, repeat: Address, item: ItemId) fails 
 }
 
 // Returns what applies, what's wrong and what to ask next.
-export fn FormState.view(self) -> View { view_of(@fields()) }
+export fn FormState.view(self) -> View { view_of(@visible().into_fields()) }
 
 // Returns the answers that apply, in the order that they're asked, without the blank ones.
 export fn FormState.submission(self) -> List<Entry> fails Incomplete {
@@ -82,9 +93,9 @@ export fn FormState.submission(self) -> List<Entry> fails Incomplete {
   entries_of(current.fields)
 }
 
-fn FormState.fields(self) -> List<Field> { fields_of(@form, @answers) }
+fn FormState.visible(self) -> Visible { find_visible(@form, @answers) }
 
 fn FormState.shown_field(self, address: Address) -> Field fails Refusal {
   if not @form.has(address.name) { fail :unknown_name }
-  @fields().first_where(field => field.address == address) else fail :hidden
+  @visible().fields.first_where(field => field.address == address) else fail :hidden
 }

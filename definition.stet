@@ -2,7 +2,8 @@
 
 import ./answer { Value }
 
-// A question, a total, or a group of other parts. No other part of the form may have the same name.
+// A question, a confirmation, a total, or a group of other parts. No other part of the form may
+// have the same name.
 pub data Part {
   name: Text,
   kind: Kind,
@@ -24,6 +25,9 @@ pub type Kind =
   | date
   // Text that has to be one of these options.
   | choice(List<Text>)
+  // The person's word that these earlier parts, and all that's inside them, are right. It reaches
+  // into repeats as a total does. Its value is yes while they're as they were when it was given.
+  | confirmation(List<Text>)
   // The sum of these earlier numbers and totals. It takes in every item of a repeat that it's
   // outside, and only its own item of one that it's inside. A repeat adds its number of items.
   | total(List<Text>)
@@ -61,16 +65,17 @@ pub type Relation = equals | differs | below | at_most | above | at_least
 pub fn Kind.inner_parts(self) -> [Part] {
   match self {
     :section(parts) | :repeat(parts) => parts
-    :text(_) | :number(_) | :yes_no | :date | :choice(_) | :total(_) => []
+    :text(_) | :number(_) | :yes_no | :date | :choice(_) | :confirmation(_) | :total(_) => []
   }
 }
 
 // What a person does with a part.
-pub type Role = question | total | section | repeat
+pub type Role = question | confirmation | total | section | repeat
 
 pub fn Kind.role(self) -> Role {
   match self {
     :text(_) | :number(_) | :yes_no | :date | :choice(_) => :question
+    :confirmation(_) => :confirmation
     :total(_) => :total
     :section(_) => :section
     :repeat(_) => :repeat
@@ -79,6 +84,6 @@ pub fn Kind.role(self) -> Role {
 
 // Returns true if the person fills it in, so that it can be required, skipped or asked next.
 pub table Role.is_asked(self) -> Bool {
-  :question or :repeat => true
-  :total or :section   => false
+  :question or :confirmation or :repeat => true
+  :total or :section                    => false
 }

@@ -13,6 +13,9 @@ pub data Field {
   value: Value?,
   // Whether the person has answered or skipped it.
   is_touched: Bool,
+  // For a confirmation that was given and no longer stands, what has changed, appeared or gone
+  // since. Such a confirmation is blank.
+  undone_by: List<Address>,
   problems: List<Problem>,
 }
 
@@ -42,6 +45,8 @@ pub fn Field.is_blank(self) -> Bool {
   value = @value else return true
   value.is_blank()
 }
+
+pub fn Field.is_undone(self) -> Bool { not @undone_by.is_empty() }
 
 // Returns a repeat's items. Any other field has none.
 pub fn Field.items(self) -> [ItemId] {

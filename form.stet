@@ -91,6 +91,10 @@ fn Builder.check_part(self, part: Part, repeats: List<Text>) fails Flaw {
 
   @check_condition(part.shown_when, repeats)
   @check_condition(part.required_when, repeats)
+  if part.kind is :confirmation(names) {
+    for name in names { _ = @earlier(name) }
+  }
+
   if part.kind is :total(names) {
     for name in names {
       if @sort_of(name, @earlier(name).repeats) is not :number { fail :unsuitable(name) }
@@ -112,7 +116,7 @@ fn is_answerable(kind: Kind) -> Bool {
     :text(limits) => limits.max_length != 0
     :number(limits) => (limits.min else Int.min_value()) <= (limits.max else Int.max_value())
     :choice(options) => not options.is_empty()
-    :yes_no | :date | :total(_) | :section(_) | :repeat(_) => true
+    :yes_no | :date | :confirmation(_) | :total(_) | :section(_) | :repeat(_) => true
   }
 }
 
@@ -163,7 +167,7 @@ fn Builder.sort_of(self, name: Str, repeats: [Text]) -> Sort fails Flaw {
   match @kind_in_reach(name, repeats) {
     :text(_) | :choice(_) => :text
     :number(_) | :total(_) | :repeat(_) => :number
-    :yes_no => :yes_no
+    :yes_no | :confirmation(_) => :yes_no
     :date => :date
     :section(_) => fail :unsuitable(name)
   }

@@ -4,7 +4,7 @@ import ./answer { Address, ItemId }
 import ./form { Form }
 
 // One item for each of some repeats.
-pub type Scope { form: read Form, chosen: List<Chosen> }
+pub type Scope { pub readonly form: read Form, chosen: List<Chosen> }
 
 type Chosen { repeat: Str, item: ItemId }
 
@@ -29,8 +29,6 @@ pub fn Scope.address_of(self, name: Str) -> Address {
 
   Address { name, items }
 }
-
-pub fn Scope.repeats_around(self, name: Str) -> [Text] { @form.repeats_around(name) }
 
 pub fn Scope.item_of(self, repeat: Str) -> ItemId? {
   @chosen.first_where(chosen => chosen.repeat == repeat)?.item

@@ -7,6 +7,8 @@ pub data View {
   // The parts that apply, in the order that they're asked. Any other part is hidden.
   fields: List<Field>,
   errors: List<FieldError>,
+  // The confirmations that later changes have undone. Their fields say which changes.
+  undone: List<Address>,
   // The first blank field that's required, or that hasn't been skipped.
   next: Address?,
   // Whether the form can be submitted, which is when there are no errors.
@@ -27,8 +29,9 @@ Incomplete is Shown {
 
 pub fn view_of(take fields: List<Field>) -> View {
   errors = fields.flat_map(errors_of)
+  undone = fields.filter_map(field => if field.is_undone() { field.address } else { none })
   next = fields.first_where(is_waiting)?.address
-  View { is_complete: errors.is_empty(), next, errors, fields }
+  View { is_complete: errors.is_empty(), next, undone, errors, fields }
 }
 
 fn errors_of(field: Field) -> List<FieldError> {
@@ -36,7 +39,9 @@ fn errors_of(field: Field) -> List<FieldError> {
 }
 
 fn is_waiting(field: Field) -> Bool {
-  field.role.is_asked() and field.is_blank() and (field.is_required or not field.is_touched)
+  field.role.is_asked()
+    and field.is_blank()
+    and (field.is_required or not field.is_touched or field.is_undone())
 }
 
 pub fn entries_of(fields: [Field]) -> List<Entry> {

@@ -1,8 +1,8 @@
 // The fields that have been found to apply so far, and the questions that a form asks of them.
 // This module never sees the stored answers, so nothing that's hidden can reach it.
 
-import ./answer { Address, ItemId, Value }
-import ./definition { Check, Condition, Relation }
+import ./answer { Address, ItemId, Snapshot, Value }
+import ./definition { Check, Condition, Part, Relation }
 import ./field { Field }
 import ./scope { Scope }
 
@@ -61,10 +61,25 @@ pub fn Visible.total(self, names: [Text], scope: Scope) -> Int? {
   Int.of(sum)
 }
 
+// Returns the values of the named parts, and of all that's inside them.
+pub fn Visible.snapshot(self, names: [Text], scope: Scope) -> Snapshot {
+  var snapshot = Snapshot()
+  for name in names { @add_values(scope.form.part(name), scope, edit snapshot) }
+  snapshot
+}
+
+fn Visible.add_values(self, part: Part, scope: Scope, edit snapshot: Snapshot) {
+  for address in @addresses_of(part.name, scope) {
+    if @get(address) is some(field) and field.value is some(value) { snapshot[address] = value }
+  }
+
+  for inner in part.kind.inner_parts() { @add_values(inner, scope, edit snapshot) }
+}
+
 // Returns the part's address in each visible item, except that it keeps to the scope's own items.
 fn Visible.addresses_of(self, name: Str, scope: Scope) -> List<Address> {
   var paths: List<List<ItemId>> = [[]]
-  for repeat in scope.repeats_around(name) {
+  for repeat in scope.form.repeats_around(name) {
     if scope.item_of(repeat) is some(item) {
       for edit path in paths { path.push(item) }
     } else {

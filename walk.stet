@@ -1,6 +1,6 @@
 // Goes through a form from top to bottom, and works out each field that applies.
 
-import ./answer { Address, Answer, Answers, items_in }
+import ./answer { Address, Answer, Answers, changes, items_in }
 import ./definition { Part }
 import ./field { Field, misfit }
 import ./form { Form }
@@ -8,12 +8,12 @@ import ./scope { Scope }
 import ./visible { Visible }
 
 // Returns the fields that apply, in the order that they're asked.
-pub fn fields_of(form: Form, answers: Answers) -> List<Field> {
+pub fn find_visible(form: Form, answers: Answers) -> Visible {
   var walk = Walk.start(form)
 
   // This is the only place where a stored answer is read, and `next` is never a hidden part.
   while walk.next is some(address) { walk = walk.visit(form, answers.get(address)) }
-  walk.visible.into_fields()
+  take walk.visible
 }
 
 type Walk {
@@ -77,6 +77,7 @@ fn field_for(
     is_required: visible.holds(part.required_when, scope),
     value: none,
     is_touched: answer is not none,
+    undone_by: [],
     problems: [],
   }
 
@@ -85,6 +86,14 @@ fn field_for(
         and not value.is_blank() {
       field.value = value
       if misfit(part.kind, value) is some(problem) { field.problems.push(problem) }
+    }
+    :confirmation(names) => if answer is some(:confirmed(confirmed)) {
+      current = visible.snapshot(names, scope)
+      if current == confirmed {
+        field.value = :yes_no(true)
+      } else {
+        field.undone_by = changes(confirmed, current)
+      }
     }
     :total(names) => match visible.total(names, scope) {
       some(sum) => field.value = :number(sum)

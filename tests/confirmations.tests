@@ -1,0 +1,120 @@
+import /answer { ItemId }
+import /claimform { FormState }
+import /form { BadDefinition, Form }
+import ./helpers {
+  amount, any_text, at, errors, field_at, is_yes, only_if, optional, required, start, submitted,
+}
+
+// Returns a complete form and its two items, with everything confirmed.
+fn signed_claim() -> (FormState, ItemId, ItemId) {
+  var state = start([
+    optional("phone", any_text),
+    required("damaged", :yes_no),
+    only_if(
+      is_yes("damaged"),
+      optional("goods", :repeat([
+        optional("cost", amount),
+        optional("checked", :confirmation(["cost"])),
+      ])),
+    ),
+    required("signed", :confirmation(["goods"])),
+  ])
+
+  state.skip(at("phone"))
+  state.answer(at("damaged"), :yes_no(true))
+  sofa = state.add_item(at("goods"))
+  lamp = state.add_item(at("goods"))
+  for item in [sofa, lamp] {
+    state.answer(at("cost", [item]), :number(20))
+    state.confirm(at("checked", [item]))
+  }
+
+  state.confirm(at("signed"))
+  (state, sofa, lamp)
+}
+
+test "a change undoes the confirmations that cover it, and no others" {
+  var (state, _, lamp) = signed_claim()
+  expect submitted(state).has((at("signed"), :yes_no(true)))
+
+  state.answer(at("cost", [lamp]), :number(25))
+  expect state.view().undone == [at("checked", [lamp]), at("signed")]
+  expect field_at(state, at("signed")).undone_by == [at("cost", [lamp]), at("checked", [lamp])]
+  expect errors(state) == [(at("signed"), :missing)]
+  expect state.view().next == at("checked", [lamp])
+
+  state.confirm(at("signed"))
+  expect state.view().undone == [at("checked", [lamp])]
+  expect not submitted(state).any(((address, _)) => address == at("checked", [lamp]))
+}
+
+test "a confirmation survives a change elsewhere, and the same answer given again" {
+  var (state, sofa, _) = signed_claim()
+  state.answer(at("phone"), :text("555 0100"))
+  state.answer(at("cost", [sofa]), :number(20))
+  expect state.view().is_complete and state.view().undone == []
+}
+
+test "adding an item undoes a confirmation of the repeat, even if the item is blank" {
+  var (state, _, _) = signed_claim()
+  _ = state.add_item(at("goods"))
+  expect field_at(state, at("signed")).undone_by == [at("goods")]
+}
+
+test "removing an item undoes a confirmation of the repeat, but not another item's" {
+  var (state, sofa, _) = signed_claim()
+  state.remove_item(at("goods"), sofa)
+  expect state.view().undone == [at("signed")]
+}
+
+test "hiding what was confirmed undoes it, and taking that back restores it" {
+  var (state, _, _) = signed_claim()
+  before = state.view()
+  state.answer(at("damaged"), :yes_no(false))
+  expect state.view().undone == [at("signed")] and not state.view().is_complete
+
+  state.answer(at("damaged"), :yes_no(true))
+  expect state.view() == before
+}
+
+test "a confirmation doesn't reach to answers that were hidden when it was given" {
+  var (state, _, _) = signed_claim()
+  state.answer(at("damaged"), :yes_no(false))
+  state.confirm(at("signed"))
+  state.answer(at("damaged"), :yes_no(true))
+  expect state.view().undone == [at("signed")]
+}
+
+test "a confirmation comes back undone if what it covers changed while it was hidden" {
+  var state = start([
+    optional("account", any_text),
+    optional("by_bank", :yes_no),
+    only_if(is_yes("by_bank"), required("checked", :confirmation(["account"]))),
+  ])
+
+  state.answer(at("by_bank"), :yes_no(true))
+  state.confirm(at("checked"))
+  state.answer(at("by_bank"), :yes_no(false))
+  state.answer(at("account"), :text("1234"))
+  expect state.view().undone == []
+
+  state.answer(at("by_bank"), :yes_no(true))
+  expect state.view().undone == [at("checked")]
+}
+
+test "a confirmation that's withdrawn is blank, and not undone" {
+  var (state, _, _) = signed_claim()
+  state.skip(at("signed"))
+  expect errors(state) == [(at("signed"), :missing)] and state.view().undone == []
+}
+
+test "a confirmation isn't a question" {
+  var (state, _, _) = signed_claim()
+  expect state.answer(at("signed"), :yes_no(true)) fails :wrong_kind
+  expect state.confirm(at("damaged")) fails :wrong_kind
+}
+
+expect Form([
+  optional("signed", :confirmation(["cost"])),
+  optional("cost", amount),
+]) fails BadDefinition { part: "signed", flaw: :not_earlier("cost") }
