@@ -1,5 +1,6 @@
 // What a person has said, and where in the form they said it.
 
+import json { Json }
 import time
 import unicode
 
@@ -8,7 +9,7 @@ import unicode
 pub type ItemId = distinct Int
 
 // Says which part of a form is meant, and in which item.
-pub data Address {
+pub data Address is Json {
   name: Text,
   // One item for each repeat that the part is inside, outermost first.
   items: List<ItemId> = [],
@@ -22,6 +23,8 @@ pub type Value =
   // A repeat's items, in the order that they were added.
   | items(List<ItemId>)
 
+pub Value is Json
+
 // Returns true for text that has nothing but whitespace, and for a repeat with no items.
 pub fn Value.is_blank(self) -> Bool {
   match self {
@@ -33,6 +36,8 @@ pub fn Value.is_blank(self) -> Bool {
 
 // What's remembered for one address.
 pub type Answer = given(Value) | skipped | confirmed(Snapshot)
+
+pub Answer is Json
 
 // The visible values that a confirmation covers.
 pub type Snapshot = Map<Address, Value>

@@ -1,6 +1,7 @@
 // The live answers to a form with conditional and repeating sections.
 
 import ./answer { Address, Answers, ItemId, Value, items_in }
+import ./draft { Draft, Unreadable }
 import ./field { Field, misfit }
 import ./form { Form }
 import ./scope { Scope }
@@ -23,6 +24,8 @@ pub type Refusal =
   | unknown_item
   // A repeat can only be skipped while it has no items.
   | has_items
+  // Every item id has been used, which takes a draft that was edited by hand.
+  | no_ids_left
 
 Refusal is Shown {
   fn text(self) -> Text {
@@ -32,6 +35,7 @@ Refusal is Shown {
       :wrong_kind => "that part doesn't take that kind of edit or value"
       :unknown_item => "that repeat has no such item"
       :has_items => "a repeat that has items can't be skipped"
+      :no_ids_left => "every item id has been used"
     }
   }
 }
@@ -39,6 +43,18 @@ Refusal is Shown {
 // Starts a form with no answers.
 export fn FormState.new(form: Form) -> FormState {
   FormState { form, answers: Map(), next_item: 1 }
+}
+
+// Carries on from a saved draft. The form may have changed since it was saved: an answer that no
+// longer has a question is kept as a hidden one, and one that no longer fits is an error.
+export fn FormState.resume(form: Form, saved: Str) -> FormState fails Unreadable {
+  Draft { answers, next_item } = Draft.from_json(saved)
+  FormState { form, answers, next_item }
+}
+
+// Returns JSON for `resume`. It has the hidden answers too, so it's not for submitting.
+export fn FormState.draft(self) -> Text {
+  Draft { answers: @answers, next_item: @next_item }.to_json()
 }
 
 // Answers a question. A value that breaks the question's limits is kept, and shown as an error.
@@ -69,7 +85,7 @@ export fn FormState.skip(edit self, address: Address) fails Refusal {
 export fn FormState.add_item(edit self, repeat: Address) -> ItemId fails Refusal {
   if @shown_field(repeat).role is not :repeat { fail Refusal.wrong_kind }
   item = ItemId(@next_item)
-  @next_item += 1
+  @next_item = @next_item.checked_add(1) else fail Refusal.no_ids_left
   @answers[repeat] = :given(:items(items_in(@answers.get(repeat)) + [item]))
   item
 }
