@@ -1,5 +1,6 @@
 // How a caller describes a form.
 
+import json { Json }
 import ./answer { Value }
 
 // A question, a confirmation, a total, or a group of other parts. No other part of the form may
@@ -12,6 +13,8 @@ pub data Part {
   required_when: Condition = :never,
   checks: List<Check> = [],
 }
+
+pub Part is Json
 
 // A rule of the caller's own. It's only tried on a part that has a value within its limits, and
 // its condition may name that part as well as earlier ones.

@@ -1,7 +1,9 @@
 // Checks a form's definition once, so that nothing that follows has to doubt it.
 
+import json
 import ./answer { Value }
 import ./definition { Condition, Kind, Part, Relation }
+import ./draft { Unreadable }
 
 // A definition that has been checked.
 pub type Form { top: List<Text>, nodes: Map<Text, Node> }
@@ -48,6 +50,13 @@ export fn Form.new(parts: [Part]) -> Form fails BadDefinition {
   var builder = Builder { seen: Set(), finished: Map() }
   for part in parts { builder.add(part, []) }
   Form { top: parts.map(part => part.name), nodes: take builder.finished }
+}
+
+// Reads and checks a definition that's written as a JSON list of parts. An unknown field is
+// refused, since a misspelled `required_when` would leave a question optional.
+export fn Form.from_json(text: Str) -> Form fails Unreadable | BadDefinition {
+  parts = json.decode_strict<List<Part>>(text) catch e { fail Unreadable { reason: "{e}" } }
+  Form(parts)
 }
 
 // Returns the names of the parts that aren't inside any other.
