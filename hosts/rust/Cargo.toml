@@ -1,0 +1,7 @@
+[package]
+name = "claim"
+version = "0.1.0"
+edition = "2021"
+
+[dependencies]
+stet_claimform = { path = "../../dist/rust" }

@@ -1,0 +1,107 @@
+//! Fills in a home insurance claim, one edit for each run. Like a service that handles a request,
+//! it loads the draft, passes on the edit, saves the draft and draws the page.
+
+mod page;
+
+use std::{error::Error, fs, io::ErrorKind, io::Write, process::ExitCode};
+use stet_claimform::{stet, Address, Form, FormState, ItemId, TimeDate, Value};
+
+type Result<T> = std::result::Result<T, Box<dyn Error>>;
+
+const DEFINITION: &str = include_str!("../home_claim.json");
+
+const USAGE: &str = "usage: claim DRAFT COMMAND
+  show | submit
+  text ADDRESS TEXT | number ADDRESS N | date ADDRESS YYYY-MM-DD | yes ADDRESS | no ADDRESS
+  skip ADDRESS | confirm ADDRESS | add ADDRESS | remove ADDRESS ITEM
+An address is a name and the ids of the items that it's in, such as cause or cost/2.";
+
+fn main() -> ExitCode {
+    let args: Vec<String> = std::env::args().skip(1).collect();
+    let words: Vec<&str> = args.iter().map(String::as_str).collect();
+    match run(&words) {
+        Ok(output) => {
+            print!("{output}");
+            ExitCode::SUCCESS
+        }
+        Err(error) => {
+            eprintln!("{error}");
+            ExitCode::FAILURE
+        }
+    }
+}
+
+fn run(words: &[&str]) -> Result<String> {
+    let [path, command @ ..] = words else {
+        return Err(USAGE.into());
+    };
+    let mut state = load(&Form::from_json(DEFINITION)?, path)?;
+    match command {
+        ["show"] => {}
+        ["submit"] => return submit(&state),
+        edit => {
+            apply(&mut state, edit)?;
+            save(&state, path)?;
+        }
+    }
+    Ok(page::of_view(&state.view()?))
+}
+
+fn apply(state: &mut FormState, edit: &[&str]) -> Result<()> {
+    let [verb, address, rest @ ..] = edit else {
+        return Err(USAGE.into());
+    };
+    let at = parse_address(address)?;
+    match (*verb, rest) {
+        ("text", [text]) => state.answer(&at, &Value::Text(text.to_string()))?,
+        ("number", [number]) => state.answer(&at, &Value::Number(number.parse()?))?,
+        ("date", [date]) => state.answer(&at, &Value::Date(parse_date(date)?))?,
+        ("yes" | "no", []) => state.answer(&at, &Value::YesNo(*verb == "yes"))?,
+        ("skip", []) => state.skip(&at)?,
+        ("confirm", []) => state.confirm(&at)?,
+        ("add", []) => _ = state.add_item(&at)?,
+        ("remove", [item]) => state.remove_item(&at, ItemId(item.parse()?))?,
+        _ => return Err(USAGE.into()),
+    }
+    Ok(())
+}
+
+fn submit(state: &FormState) -> Result<String> {
+    match state.submission() {
+        Ok(entries) => Ok(page::of_submission(&entries)),
+        Err(stet::Error::Failed(incomplete)) => Err(page::of_incomplete(&incomplete).into()),
+        Err(other) => Err(other.into()),
+    }
+}
+
+fn load(form: &Form, path: &str) -> Result<FormState> {
+    match fs::read_to_string(path) {
+        Ok(draft) => Ok(FormState::resume(form, &draft)?),
+        Err(error) if error.kind() == ErrorKind::NotFound => Ok(FormState::new(form)?),
+        Err(error) => Err(error.into()),
+    }
+}
+
+/// Replaces the file in one step, so that a crash can't leave half a draft.
+fn save(state: &FormState, path: &str) -> Result<()> {
+    let temporary = format!("{path}.{}.new", std::process::id());
+    let mut file = fs::File::create(&temporary)?;
+    file.write_all(state.draft()?.as_bytes())?;
+    file.sync_all()?;
+    Ok(fs::rename(temporary, path)?)
+}
+
+fn parse_address(text: &str) -> Result<Address> {
+    let mut pieces = text.split('/');
+    let name = pieces.next().ok_or(USAGE)?.to_string();
+    let items = pieces.map(|id| Ok(ItemId(id.parse()?))).collect::<Result<_>>()?;
+    Ok(Address { name, items })
+}
+
+/// The library refuses a day that the month doesn't have.
+fn parse_date(text: &str) -> Result<TimeDate> {
+    let [year, month, day] = text.split('-').collect::<Vec<_>>()[..] else {
+        return Err("write a date as YYYY-MM-DD".into());
+    };
+    Ok(TimeDate { year: year.parse()?, month: month.parse()?, day: day.parse()? })
+}

@@ -1,0 +1,99 @@
+//! Runs the built caller, so that each edit also goes through a saved draft.
+
+use std::{fs, path::PathBuf, process::Command};
+
+struct Claim {
+    draft: PathBuf,
+}
+
+impl Claim {
+    /// Starts a theft claim for a bike (item 1) and a lamp (item 2), which is ready to submit.
+    fn complete(name: &str) -> Claim {
+        let file = format!("{name}-{}.json", std::process::id());
+        let claim = Claim { draft: PathBuf::from(env!("CARGO_TARGET_TMPDIR")).join(file) };
+        for command in [
+            "date happened_on 2027-01-02",
+            "text cause theft",
+            "text police_reference CR-17",
+            "number new_locks 8000",
+            "add goods",
+            "add goods",
+            "text what/1 bike",
+            "number cost/1 30000",
+            "text what/2 lamp",
+            "number cost/2 2500",
+            "confirm declaration",
+        ] {
+            claim.run(command).unwrap();
+        }
+        claim
+    }
+
+    fn run(&self, command: &str) -> Result<String, String> {
+        let mut program = Command::new(env!("CARGO_BIN_EXE_claim"));
+        let output = program.arg(&self.draft).args(command.split(' ')).output().unwrap();
+        match output.status.code() {
+            Some(0) => Ok(String::from_utf8(output.stdout).unwrap()),
+            Some(1) => Err(String::from_utf8(output.stderr).unwrap()),
+            _ => panic!("{output:?}"),
+        }
+    }
+}
+
+impl Drop for Claim {
+    fn drop(&mut self) {
+        _ = fs::remove_file(&self.draft);
+    }
+}
+
+#[test]
+fn hidden_answers_stay_out_of_the_submission_and_come_back() {
+    let claim = Claim::complete("hidden");
+    let as_theft = claim.run("submit").unwrap();
+    assert!(as_theft.contains("police_reference = \"CR-17\"\n"));
+    assert!(as_theft.contains("claimed = 40500\n"));
+
+    let page = claim.run("text cause fire").unwrap();
+    assert!(page.contains("declaration = _  (is required)  (undone by claimed)\n"));
+    claim.run("confirm declaration").unwrap();
+    assert_eq!(
+        claim.run("submit").unwrap(),
+        "happened_on = 2027-01-02\ncause = \"fire\"\ngoods = [1, 2]\n\
+         what/1 = \"bike\"\ncost/1 = 30000\nwhat/2 = \"lamp\"\ncost/2 = 2500\n\
+         claimed = 32500\ndeclaration = yes\n"
+    );
+
+    claim.run("text cause theft").unwrap();
+    claim.run("confirm declaration").unwrap();
+    assert_eq!(claim.run("submit").unwrap(), as_theft);
+}
+
+#[test]
+fn an_error_stays_with_its_item() {
+    let claim = Claim::complete("errors");
+    claim.run("number cost/2 60000").unwrap();
+    let page = claim.run("remove goods 1").unwrap();
+    assert!(page.ends_with("Next: receipt/2\n"));
+    assert_eq!(
+        claim.run("submit").unwrap_err(),
+        "the form has 2 errors\nreceipt/2 is required\ndeclaration is required\n"
+    );
+}
+
+#[test]
+fn a_refused_edit_leaves_the_draft_alone() {
+    let claim = Claim::complete("refused");
+    let before = fs::read(&claim.draft).unwrap();
+    for command in ["number cost/3 1", "yes cause", "date happened_on 2027-02-30", "remove goods 9"] {
+        claim.run(command).unwrap_err();
+        assert_eq!(fs::read(&claim.draft).unwrap(), before);
+    }
+}
+
+#[test]
+fn a_damaged_draft_is_not_overwritten() {
+    let claim = Claim::complete("damaged");
+    fs::write(&claim.draft, "{\"answers\":[").unwrap();
+    claim.run("text cause fire").unwrap_err();
+    assert_eq!(fs::read_to_string(&claim.draft).unwrap(), "{\"answers\":[");
+}
