@@ -16,11 +16,11 @@ pub type FormState { form: Form, answers: Answers, next_item: Int }
 pub type Refusal =
   // The form has no part of that name.
   | unknown_name
-  // The part doesn't apply at the moment, or is in an item that doesn't exist.
+  // The part doesn't apply at the moment.
   | hidden
   // The part doesn't take that kind of edit or value.
   | wrong_kind
-  // The repeat has no such item. It may have been removed already.
+  // The edit is for an item that doesn't exist, or that isn't where its address says.
   | unknown_item
   // A repeat can only be skipped while it has no items.
   | has_items
@@ -33,7 +33,7 @@ Refusal is Shown {
       :unknown_name => "the form has no part of that name"
       :hidden => "that part doesn't apply at the moment"
       :wrong_kind => "that part doesn't take that kind of edit or value"
-      :unknown_item => "that repeat has no such item"
+      :unknown_item => "there's no such item"
       :has_items => "a repeat that has items can't be skipped"
       :no_ids_left => "every item id has been used"
     }
@@ -113,5 +113,18 @@ fn FormState.visible(self) -> Visible { find_visible(@form, @answers) }
 
 fn FormState.shown_field(self, address: Address) -> Field fails Refusal {
   if not @form.has(address.name) { fail :unknown_name }
+  if not @has_items_of(address) { fail :unknown_item }
   @visible().fields.first_where(field => field.address == address) else fail :hidden
+}
+
+// Returns true if the address has an item of each repeat around its part, hidden or not.
+fn FormState.has_items_of(self, address: Address) -> Bool {
+  repeats = @form.repeats_around(address.name)
+  if repeats.size != address.items.size { return false }
+  for depth, item in address.items {
+    repeat = Address { name: repeats[depth], items: address.items[..depth] }
+    if not items_in(@answers.get(repeat)).has(item) { return false }
+  }
+
+  true
 }

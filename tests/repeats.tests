@@ -77,7 +77,7 @@ test "a late edit to a removed item doesn't land on a new one" {
   state.remove_item(at("goods"), sofa)
 
   lamp = state.add_item(at("goods"))
-  expect state.answer(at("cost", [sofa]), :number(950)) fails :hidden
+  expect state.answer(at("cost", [sofa]), :number(950)) fails :unknown_item
   expect state.remove_item(at("goods"), sofa) fails :unknown_item
   expect value_at(state, at("cost", [lamp])) is none
 }
@@ -90,6 +90,7 @@ test "a hidden repeat's items count for nothing, and come back" {
 
   state.answer(at("damaged"), :yes_no(false))
   expect state.view().fields.size == 1 and state.view().is_complete
+  expect state.answer(at("cost", [lamp]), :number(1)) fails :hidden
   expect state.add_item(at("goods")) fails :hidden
   expect state.remove_item(at("goods"), lamp) fails :hidden
 
@@ -104,7 +105,7 @@ test "only adding and removing change a repeat's items" {
   expect state.answer(at("cost", [sofa]), :items([])) fails :wrong_kind
   expect state.skip(at("goods")) fails :has_items
   expect state.add_item(at("damaged")) fails :wrong_kind
-  expect state.answer(at("cost"), :number(1)) fails :hidden
+  expect state.answer(at("cost"), :number(1)) fails :unknown_item
 }
 
 test "an optional repeat is asked next until it's skipped" {
@@ -129,6 +130,7 @@ test "a repeat can be inside another" {
   state.answer(at("flooded", [cellar]), :yes_no(true))
   expect errors(state) == [(at("dried", [cellar, boiler]), :missing)]
   expect state.remove_item(at("goods", [cellar]), rug) fails :unknown_item
+  expect state.skip(at("dried", [hall, boiler])) fails :unknown_item
 
   state.remove_item(at("rooms"), cellar)
   expect errors(state) == [] and value_at(state, at("goods", [hall])) == :items([rug])
