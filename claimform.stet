@@ -122,7 +122,7 @@ fn FormState.has_items_of(self, address: Address) -> Bool {
   repeats = @form.repeats_around(address.name)
   if repeats.size != address.items.size { return false }
   for depth, item in address.items {
-    repeat = Address { name: repeats[depth], items: address.items[..depth] }
+    repeat = Address { name: repeats[depth], items: copy address.items[..depth] }
     if not items_in(@answers.get(repeat)).has(item) { return false }
   }
 
