@@ -7,7 +7,7 @@ import ./form { Form }
 import ./scope { Scope }
 import ./view { Entry, Incomplete, View, entries_of, view_of }
 import ./visible { Visible }
-import ./walk { find_visible }
+import ./walk { agree_on, find_visible, is_outcome, only_visible_answers_matter }
 
 // One person's answers to a form.
 pub type FormState { form: Form, answers: Answers, next_item: Int }
@@ -100,13 +100,35 @@ export fn FormState.remove_item(edit self, repeat: Address, item: ItemId) fails 
 }
 
 // Returns what applies, what's wrong and what to ask next.
-export fn FormState.view(self) -> View { view_of(@visible().into_fields()) }
+export fn FormState.view(self) -> View {
+  claim is_outcome(@form, @answers, result.fields)
+  claim result == view_of(result.fields)
+
+  view_of(@visible().into_fields())
+}
 
 // Returns the answers that apply, in the order that they're asked, without the blank ones.
 export fn FormState.submission(self) -> List<Entry> fails Incomplete {
+  claim fails == not @view().is_complete
+  claim if succeeds { result == entries_of(@view().fields) }
+
   current = @view()
   if not current.is_complete { fail Incomplete { errors: current.errors } }
   entries_of(current.fields)
+}
+
+// Whatever else two states of a form hold, if they agree on what one of them shows, then they show
+// the same. By `submission`'s claims, they also submit the same.
+pub proof fn hidden_answers_change_nothing(a: FormState, b: FormState) {
+  require identical(a.form, b.form)
+
+  claim if a.view() returns seen and b.view() returns other {
+    if agree_on(seen.fields, a.answers, b.answers) { seen == other }
+  }
+
+  if a.view() returns seen and b.view() returns other {
+    only_visible_answers_matter(a.form, a.answers, b.answers, seen.fields, other.fields)
+  }
 }
 
 fn FormState.visible(self) -> Visible { find_visible(@form, @answers) }

@@ -17,6 +17,12 @@ pub fn Visible.add(edit self, take field: Field) {
 
 // Tries the newest field's checks. They may mention it, so it has to be added first.
 pub fn Visible.check_last(edit self, checks: [Check], scope: Scope) {
+  require not @fields.is_empty()
+  spec before = old @fields
+  claim @fields.size == before.size and @fields[..before.size - 1] == before[..before.size - 1]
+  claim @fields[before.size - 1]
+    == Field { ..before[before.size - 1], problems: @fields[before.size - 1].problems }
+
   last = @fields.size - 1
   if @fields[last].usable_value() is none { return }
   for check in checks {

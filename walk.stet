@@ -1,5 +1,7 @@
 // Goes through a form from top to bottom, and works out each field that applies.
 
+part proofs/walk
+
 import ./answer { Address, Answer, Answers, changes, items_in }
 import ./definition { Part }
 import ./field { Field, misfit }
@@ -9,10 +11,16 @@ import ./visible { Visible }
 
 // Returns the fields that apply, in the order that they're asked.
 pub fn find_visible(form: Form, answers: Answers) -> Visible {
-  var walk = Walk.start(form)
+  claim is_outcome(form, answers, result.fields)
 
-  // This is the only place where a stored answer is read, and `next` is never a hidden part.
-  while walk.next is some(address) { walk = walk.visit(form, answers.get(address)) }
+  var walk = Walk.start(form)
+  while walk.next is some(address) {
+    invariant identical(walked(form, answers, walk.visible.fields.size), some(walk))
+
+    // This is the only place where a stored answer is read, and `next` is never a hidden part.
+    walk = walk.visit(form, answers.get(address))
+  }
+
   take walk.visible
 }
 
@@ -25,6 +33,8 @@ type Walk {
 }
 
 fn Walk.start(form: Form) -> Walk {
+  claim result.visible.fields.is_empty()
+
   pending = form.top_names().reversed().map(name => Address { name })
   var walk = Walk { visible: Visible(), next: none, pending }
   walk.next = pop_shown(edit walk.pending, form, walk.visible)
@@ -33,6 +43,13 @@ fn Walk.start(form: Form) -> Walk {
 
 // Adds the field for the next part, given what's stored for it.
 fn Walk.visit(take self, form: Form, answer: Answer?) -> Walk {
+  spec before = (old self).visible.fields
+  claim if (old self).next is some(visited) {
+    result.visible.fields.size == before.size + 1
+      and result.visible.fields[..before.size] == before
+      and result.visible.fields[before.size].address == visited
+  }
+
   address = @next else return self
   part = form.part(address.name)
   scope = Scope.at(form, address)
@@ -105,4 +122,18 @@ fn field_for(
 
   if field.is_required and field.is_blank() { field.problems.push(:missing) }
   field
+}
+
+// Returns true if this is what a whole walk finds.
+pub spec fn is_outcome(form: Form, answers: Answers, fields: [Field]) -> Bool {
+  opaque
+
+  walked(form, answers, fields.size) is some(walk)
+    and walk.next is none
+    and walk.visible.fields == fields
+}
+
+// Returns true if the same is stored for each of these fields.
+pub spec fn agree_on(fields: [Field], a: Answers, b: Answers) -> Bool {
+  every field in fields { identical(a.get(field.address), b.get(field.address)) }
 }
