@@ -7,7 +7,7 @@ import ./form { Form }
 import ./scope { Scope }
 import ./view { Entry, Incomplete, View, entries_of, view_of }
 import ./visible { Visible }
-import ./walk { agree_on, find_visible, is_outcome, only_visible_answers_matter }
+import ./walk { agree_on, find_visible, is_faithful, is_outcome, only_visible_answers_matter }
 
 // One person's answers to a form.
 pub type FormState { form: Form, answers: Answers, next_item: Int }
@@ -103,6 +103,12 @@ export fn FormState.remove_item(edit self, repeat: Address, item: ItemId) fails 
 export fn FormState.view(self) -> View {
   claim is_outcome(@form, @answers, result.fields)
   claim result == view_of(result.fields)
+  claim every field in result.fields { is_faithful(field, @form, @answers.get(field.address)) }
+
+  // A form with a visible required blank is never complete.
+  claim every field in result.fields {
+    if field.is_required and field.is_blank() { not result.is_complete }
+  }
 
   view_of(@visible().into_fields())
 }
@@ -134,7 +140,7 @@ pub proof fn hidden_answers_change_nothing(a: FormState, b: FormState) {
 fn FormState.visible(self) -> Visible { find_visible(@form, @answers) }
 
 fn FormState.shown_field(self, address: Address) -> Field fails Refusal {
-  if not @form.has(address.name) { fail :unknown_name }
+  if @form.find(address.name) is none { fail :unknown_name }
   if not @has_items_of(address) { fail :unknown_item }
   @visible().fields.first_where(field => field.address == address) else fail :hidden
 }

@@ -62,7 +62,7 @@ export fn Form.from_json(text: Str) -> Form fails Unreadable | BadDefinition {
 // Returns the names of the parts that aren't inside any other.
 internal fn Form.top_names(self) -> [Text] { @top }
 
-internal fn Form.has(self, name: Str) -> Bool { @nodes.has(name) }
+internal fn Form.find(self, name: Str) -> read Part? { (try @nodes.get(name)).part }
 
 internal fn Form.part(self, name: Str) -> read Part { @node(name).part }
 

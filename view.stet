@@ -28,6 +28,16 @@ Incomplete is Shown {
 }
 
 pub fn view_of(take fields: List<Field>) -> View {
+  claim result.fields == old fields
+  claim result.is_complete == every field in result.fields { field.problems.is_empty() }
+
+  // Each error is on the field that has the problem.
+  claim every error in result.errors {
+    any field in result.fields {
+      field.address == error.address and field.problems.has(error.problem)
+    }
+  }
+
   errors = fields.flat_map(errors_of)
   undone = fields.filter_map(field => if field.is_undone() { field.address } else { none })
   next = fields.first_where(is_waiting)?.address
@@ -45,5 +55,15 @@ fn is_waiting(field: Field) -> Bool {
 }
 
 pub fn entries_of(fields: [Field]) -> List<Entry> {
+  claim every entry in result {
+    any field in fields {
+      field.address == entry.address and field.value == entry.value
+    }
+  }
+
+  claim every field in fields {
+    if field.value is some(value) { result.has(Entry { address: field.address, value }) }
+  }
+
   fields.filter_map(field => field.value.map(value => Entry { address: field.address, value }))
 }

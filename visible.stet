@@ -23,6 +23,10 @@ pub fn Visible.check_last(edit self, checks: [Check], scope: Scope) {
   claim @fields[before.size - 1]
     == Field { ..before[before.size - 1], problems: @fields[before.size - 1].problems }
 
+  claim every problem in before[before.size - 1].problems {
+    @fields[before.size - 1].problems.has(problem)
+  }
+
   last = @fields.size - 1
   if @fields[last].usable_value() is none { return }
   for check in checks {

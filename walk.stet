@@ -12,10 +12,14 @@ import ./visible { Visible }
 // Returns the fields that apply, in the order that they're asked.
 pub fn find_visible(form: Form, answers: Answers) -> Visible {
   claim is_outcome(form, answers, result.fields)
+  claim every field in result.fields { is_faithful(field, form, answers.get(field.address)) }
 
   var walk = Walk.start(form)
   while walk.next is some(address) {
     invariant identical(walked(form, answers, walk.visible.fields.size), some(walk))
+    invariant every field in walk.visible.fields {
+      is_faithful(field, form, answers.get(field.address))
+    }
 
     // This is the only place where a stored answer is read, and `next` is never a hidden part.
     walk = walk.visit(form, answers.get(address))
@@ -48,6 +52,7 @@ fn Walk.visit(take self, form: Form, answer: Answer?) -> Walk {
     result.visible.fields.size == before.size + 1
       and result.visible.fields[..before.size] == before
       and result.visible.fields[before.size].address == visited
+      and is_faithful(result.visible.fields[before.size], form, answer)
   }
 
   address = @next else return self
@@ -88,6 +93,8 @@ fn field_for(
   visible: Visible,
   scope: Scope,
 ) -> Field {
+  claim result.address == address and suits(result, part, answer)
+
   var field = Field {
     address,
     role: part.kind.role(),
@@ -122,6 +129,26 @@ fn field_for(
 
   if field.is_required and field.is_blank() { field.problems.push(:missing) }
   field
+}
+
+// Returns true if the field tells the truth about its part, and about what's stored for it.
+pub spec fn is_faithful(field: Field, form: Form, answer: Answer?) -> Bool {
+  form.find(field.address.name) is some(part) and suits(field, part, answer)
+}
+
+pub spec fn suits(field: Field, part: Part, answer: Answer?) -> Bool {
+  field.role == part.kind.role()
+    and (field.is_required or part.required_when is not :always)
+    and (field.problems.has(:missing) or not (field.is_required and field.is_blank()))
+    and match field.role {
+      :question => match answer {
+        some(:given(value)) if not value.is_blank() => field.value == value
+        else => field.value is none
+      }
+      :confirmation => field.value is none or answer is some(:confirmed(_))
+      :repeat => field.value is some(:items(items)) and items == items_in(answer)
+      :total | :section => true
+    }
 }
 
 // Returns true if this is what a whole walk finds.
