@@ -1,7 +1,7 @@
 // The live answers to a form with conditional and repeating sections.
 
 import ./answer { Address, Answers, ItemId, Value, items_in }
-import ./draft { Draft, Unreadable }
+import ./draft { Draft, Unreadable, ids_are_below }
 import ./field { Field, misfit }
 import ./form { Form }
 import ./scope { Scope }
@@ -11,6 +11,7 @@ import ./walk { agree_on, find_visible, is_faithful, is_outcome, only_visible_an
 
 // One person's answers to a form.
 pub type FormState { form: Form, answers: Answers, next_item: Int }
+  claim ids_are_below(@answers, @next_item)
 
 // Says why an edit was refused. A refused edit changes nothing.
 pub type Refusal =
@@ -59,6 +60,9 @@ export fn FormState.draft(self) -> Text {
 
 // Answers a question. A value that breaks the question's limits is kept, and shown as an error.
 export fn FormState.answer(edit self, address: Address, value: Value) fails Refusal {
+  claim if fails { identical(self, old self) } else { @differs_only_at(address, old self) }
+  claim if succeeds { @answers.get(address) == :given(value) }
+
   if @shown_field(address).role is not :question { fail Refusal.wrong_kind }
   if misfit(@form.part(address.name).kind, value) == :wrong_kind { fail Refusal.wrong_kind }
   @answers[address] = :given(value)
@@ -66,6 +70,8 @@ export fn FormState.answer(edit self, address: Address, value: Value) fails Refu
 
 // Gives a confirmation, of the answers that it covers as they are now.
 export fn FormState.confirm(edit self, address: Address) fails Refusal {
+  claim if fails { identical(self, old self) } else { @differs_only_at(address, old self) }
+
   _ = @shown_field(address)
   :confirmation(names) = @form.part(address.name).kind else fail Refusal.wrong_kind
   snapshot = @visible().snapshot(names, Scope.at(@form, address))
@@ -75,6 +81,8 @@ export fn FormState.confirm(edit self, address: Address) fails Refusal {
 // Leaves a question or an empty repeat blank, and erases any answer that it had. It also withdraws
 // a confirmation.
 export fn FormState.skip(edit self, address: Address) fails Refusal {
+  claim if fails { identical(self, old self) } else { @differs_only_at(address, old self) }
+
   field = @shown_field(address)
   if not field.role.is_asked() { fail Refusal.wrong_kind }
   if not field.items().is_empty() { fail Refusal.has_items }
@@ -83,17 +91,45 @@ export fn FormState.skip(edit self, address: Address) fails Refusal {
 
 // Adds a blank item to the end of a repeat.
 export fn FormState.add_item(edit self, repeat: Address) -> ItemId fails Refusal {
+  claim if fails { identical(self, old self) } else { @differs_only_at(repeat, old self) }
+  claim if succeeds { @items_of(repeat) == (old self).items_of(repeat) + [result] }
+
+  // The id is a new one, and the item inherits nothing.
+  claim if succeeds {
+    Int(result) == old @next_item and @next_item > old @next_item
+  }
+
+  claim if succeeds {
+    every address, _ in @answers { not address.items.has(result) }
+  }
+
   if @shown_field(repeat).role is not :repeat { fail Refusal.wrong_kind }
   item = ItemId(@next_item)
   @next_item = @next_item.checked_add(1) else fail Refusal.no_ids_left
-  @answers[repeat] = :given(:items(items_in(@answers.get(repeat)) + [item]))
+  @answers[repeat] = :given(:items(@items_of(repeat) + [item]))
   item
 }
 
 // Removes an item for good, with all the answers and items in it, even hidden ones.
 export fn FormState.remove_item(edit self, repeat: Address, item: ItemId) fails Refusal {
+  claim if fails { identical(self, old self) } else { @follows_edit_of(repeat, old self) }
+  claim if succeeds {
+    @items_of(repeat) == (old self).items_of(repeat).filter(other => other != item)
+  }
+
+  // The item's answers are gone, and every other answer is still at the address that it had.
+  claim if succeeds {
+    every address: Address {
+      if address.items.has(item) {
+        address == repeat or not @answers.has(address)
+      } else {
+        address == repeat or @is_same_at(address, old self)
+      }
+    }
+  }
+
   if @shown_field(repeat).role is not :repeat { fail Refusal.wrong_kind }
-  items = items_in(@answers.get(repeat))
+  items = @items_of(repeat)
   if not items.has(item) { fail Refusal.unknown_item }
   @answers.retain((address, _) => not address.items.has(item))
   @answers[repeat] = :given(:items(items.filter(other => other != item)))
@@ -102,6 +138,7 @@ export fn FormState.remove_item(edit self, repeat: Address, item: ItemId) fails 
 // Returns what applies, what's wrong and what to ask next.
 export fn FormState.view(self) -> View {
   claim is_outcome(@form, @answers, result.fields)
+  claim result.fields == @visible().fields
   claim result == view_of(result.fields)
   claim every field in result.fields { is_faithful(field, @form, @answers.get(field.address)) }
 
@@ -139,7 +176,13 @@ pub proof fn hidden_answers_change_nothing(a: FormState, b: FormState) {
 
 fn FormState.visible(self) -> Visible { find_visible(@form, @answers) }
 
+fn FormState.items_of(self, repeat: Address) -> List<ItemId> { items_in(@answers.get(repeat)) }
+
 fn FormState.shown_field(self, address: Address) -> Field fails Refusal {
+  claim if succeeds {
+    @shows(address) and every item in address.items { Int(item) < @next_item }
+  }
+
   if @form.find(address.name) is none { fail :unknown_name }
   if not @has_items_of(address) { fail :unknown_item }
   @visible().fields.first_where(field => field.address == address) else fail :hidden
@@ -147,12 +190,35 @@ fn FormState.shown_field(self, address: Address) -> Field fails Refusal {
 
 // Returns true if the address has an item of each repeat around its part, hidden or not.
 fn FormState.has_items_of(self, address: Address) -> Bool {
+  claim if result {
+    every item in address.items { Int(item) < @next_item }
+  }
+
   repeats = @form.repeats_around(address.name)
   if repeats.size != address.items.size { return false }
   for depth, item in address.items {
     repeat = Address { name: repeats[depth], items: copy address.items[..depth] }
-    if not items_in(@answers.get(repeat)).has(item) { return false }
+    if not @items_of(repeat).has(item) { return false }
   }
 
   true
+}
+
+spec fn FormState.shows(self, address: Address) -> Bool {
+  any field in @visible().fields { field.address == address }
+}
+
+spec fn FormState.is_same_at(self, address: Address, before: FormState) -> Bool {
+  identical(@answers.get(address), before.answers.get(address))
+}
+
+// What every edit promises: its part was visible, the form is the same, and no id is freed.
+spec fn FormState.follows_edit_of(self, address: Address, before: FormState) -> Bool {
+  before.shows(address) and identical(@form, before.form) and @next_item >= before.next_item
+}
+
+// Such an edit leaves every hidden answer as it was.
+spec fn FormState.differs_only_at(self, address: Address, before: FormState) -> Bool {
+  @follows_edit_of(address, before)
+    and every other: Address { other == address or @is_same_at(other, before) }
 }

@@ -17,6 +17,8 @@ Unreadable is Shown {
 pub fn Draft.to_json(self) -> Text { json.encode(self) }
 
 pub fn Draft.from_json(text: Str) -> Draft fails Unreadable {
+  claim if succeeds { ids_are_below(result.answers, result.next_item) }
+
   draft = json.decode_strict<Draft>(text) catch e { fail Unreadable { reason: "{e}" } }
 
   // Either of these would let two items share their answers.
@@ -31,7 +33,15 @@ pub fn Draft.from_json(text: Str) -> Draft fails Unreadable {
   draft
 }
 
-pub fn uses_only_ids_below(answers: Answers, limit: Int) -> Bool {
+// Returns true if no item in these answers could be mistaken for one whose id is `limit` or more.
+pub spec fn ids_are_below(answers: Answers, limit: Int) -> Bool {
+  every address, answer in answers {
+    every item in address.items { Int(item) < limit }
+      and every item in items_in(answer) { Int(item) < limit }
+  }
+}
+
+fn uses_only_ids_below(answers: Answers, limit: Int) -> Bool {
   answers.all((address, answer) => {
     address.items.all(item => Int(item) < limit) and items_in(answer).all(item => Int(item) < limit)
   })
