@@ -44,6 +44,10 @@ pub type Snapshot = Map<Address, Value>
 
 // Returns the addresses whose values have changed, appeared or gone.
 pub fn changes(before: Snapshot, after: Snapshot) -> List<Address> {
+  claim every address: Address {
+    result.has(address) == (before.get(address) != after.get(address))
+  }
+
   after.keys().filter(address => before.get(address) != after.get(address))
     + before.keys().filter(address => not after.has(address))
 }

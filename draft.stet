@@ -14,7 +14,11 @@ Unreadable is Shown {
   fn text(self) -> Text { @reason }
 }
 
-pub fn Draft.to_json(self) -> Text { json.encode(self) }
+pub fn Draft.to_json(self) -> Text {
+  claim if Draft.from_json(result) returns draft { draft == self }
+
+  json.encode(self)
+}
 
 pub fn Draft.from_json(text: Str) -> Draft fails Unreadable {
   claim if succeeds { ids_are_below(result.answers, result.next_item) }

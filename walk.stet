@@ -95,6 +95,15 @@ fn field_for(
 ) -> Field {
   claim result.address == address and suits(result, part, answer)
 
+  // A confirmation that was given stands if what it covers is unchanged, and otherwise is undone.
+  claim if part.kind is :confirmation(names) and answer is some(:confirmed(then)) {
+    if then == visible.snapshot(names, scope) {
+      result.value == :yes_no(true) and not result.is_undone()
+    } else {
+      result.value is none and result.is_undone()
+    }
+  }
+
   var field = Field {
     address,
     role: part.kind.role(),
