@@ -19,3 +19,28 @@ The spec is silent on these, so each has been decided for now.
    blank.
 5. I'm never taken to have confirmed answers other than the ones that I confirmed.
 6. A saved draft brings back my form just as it was, hidden answers included.
+
+## Other rules
+- Text that's empty or only whitespace is blank. No and zero are answers.
+- An answer outside its limits is kept and shown with an error, which stops submission even if the
+  question is optional. Conditions and totals treat it as blank.
+- An answer that only fails one of the definition's `checks` still counts in conditions and totals.
+  Checks aren't tried on a blank question or confirmation, but are on a repeat with no items.
+- Every comparison with a hidden or blank part is false, even `differs`. Use `none_of` for the
+  opposite. A visible repeat with no items compares as 0.
+- A total of nothing is 0. One that doesn't fit in 64 bits is an error, and has no value.
+- A required repeat needs one item. Any other limit on their number is written as a check.
+- Skipping erases an answer, or withdraws a confirmation. A repeat that has items can't be skipped.
+- Hiding or showing an answer that a confirmation covers undoes it, since what would be submitted
+  has changed. Showing a blank question doesn't.
+- An undone confirmation is blank. It's asked next even if it's optional, but only a required one
+  stops submission.
+- A submission has the totals, the standing confirmations and each repeat's list of items, as well
+  as the answers.
+- Removing an item can't be undone. A confirmation keeps its own copy of what it covered, so the
+  item's values stay in the draft until that confirmation is given again or withdrawn.
+- A draft can be resumed under a changed definition, and is matched to it by name. An answer whose
+  question has gone stays hidden, and one of the wrong kind is an error or a blank. The library
+  doesn't see wording, so rename a confirmation to have everyone give it again.
+- Item ids are new within one line of drafts. Going back to an older draft gives out the later ids
+  again.
