@@ -55,6 +55,10 @@ export fn FormState.resume(form: Form, saved: Str) -> FormState fails Unreadable
 
 // Returns JSON for `resume`. It has the hidden answers too, so it's not for submitting.
 export fn FormState.draft(self) -> Text {
+  claim if FormState.resume(@form, result) returns resumed {
+    resumed.answers == @answers and resumed.next_item == @next_item
+  }
+
   Draft { answers: @answers, next_item: @next_item }.to_json()
 }
 
