@@ -39,10 +39,8 @@ pub fn Model.apply(edit self, change: Edit) -> Bool {
   address = change.address
   row = rows.first_where(row => row.address == address) else return false
   what: What = match (change.action, row.part.kind) {
-    (:answer(:yes_no(yes)), :yes_no) => :answered(:yes_no(yes))
-    (:answer(:number(number)), :number(_)) => :answered(:number(number))
-    (:answer(:text(text)), :choice(_)) => :answered(:text(text))
-    (:skip, :yes_no | :number(_) | :choice(_) | :confirmation(_)) => :skipped
+    (:answer(value), kind) if takes(kind, value) => :answered(value)
+    (:skip, :yes_no | :number(_) | :text(_) | :date | :choice(_) | :confirmation(_)) => :skipped
     (:skip, :repeat(_)) if @items(address).is_empty() => :skipped
     (:confirm, :confirmation(names)) => :confirmed(covered(rows, names, row.within))
     (:add_item, :repeat(_)) => :added(ItemId(@items_added + 1))
@@ -53,6 +51,14 @@ pub fn Model.apply(edit self, change: Edit) -> Bool {
   if what is :added(_) { @items_added += 1 }
   @history.push(Accepted { address, what })
   true
+}
+
+table takes(kind: Kind, value: Value) -> Bool {
+  :yes_no                | :yes_no(_) => true
+  :number(_)             | :number(_) => true
+  :text(_) or :choice(_) | :text(_)   => true
+  :date                  | :date(_)   => true
+  _                      | _          => false
 }
 
 pub fn Model.items(self, address: Address) -> List<ItemId> {
@@ -105,30 +111,56 @@ fn Model.filled(self, take row: Row, rows: [Row]) -> Row {
     (:repeat(_), _) => row.value = :items(@items(row.address))
     (:total(names), _) => {
       amounts = rows.filter(other => names.has(other.part.name) and agrees(other, row.within))
-      row.value = :number(amounts.sum(other => if other.counts { number(other.value) } else { 0 }))
+      sum = amounts.sum(other => if other.counts { number(other.value) } else { 0 })
+      if Int.of(sum) is some(total) {
+        row.value = :number(total)
+      } else {
+        row.problems = [:overflow]
+      }
     }
     (:confirmation(names), some(:confirmed(then))) => {
       row.is_undone = then != covered(rows, names, row.within)
       if not row.is_undone { row.value = :yes_no(true) }
     }
-    (_, some(:answered(value))) if value != :text(" ") => row.value = value
+    (_, some(:answered(value))) if not is_whitespace(value) => {
+      row.value = value
+      row.problems = broken_limits(row.part.kind, value)
+    }
     else => {}
   }
 
-  // These are the limits that every random form has.
-  if row.part.kind is :number(_) and number(row.value) < 0 { row.problems.push(:too_small(0)) }
-  if row.part.kind is :number(_) and number(row.value) > 3 { row.problems.push(:too_large(3)) }
-  if row.value == :text("c") { row.problems.push(:not_an_option) }
   row.counts = row.problems.is_empty()
 
   is_blank = row.value is none or row.value == :items([])
   row.is_required = holds(rows, row.part.required_when, row.within)
   if is_blank and row.is_required { row.problems.push(:missing) }
   row.is_waiting = is_blank
-    and row.part.kind is not :section(_)
+    and row.part.kind is not (:section(_) | :total(_))
     and (row.is_required or row.is_undone or last is none)
 
   row
+}
+
+fn is_whitespace(value: Value) -> Bool {
+  value is :text(text) and text.char_list().all(letter => letter.is_space())
+}
+
+fn broken_limits(kind: Kind, value: Value) -> List<Problem> {
+  var problems = List<Problem>()
+  if kind is :number(limits) and value is :number(given) {
+    if limits.min is some(least) and given < least { problems.push(:too_small(least)) }
+    if limits.max is some(most) and given > most { problems.push(:too_large(most)) }
+  }
+
+  if kind is :text(limits) and limits.max_length is some(most) and value is :text(text) {
+    if text.char_list().size > most { problems.push(:too_long(most)) }
+  }
+
+  if kind is :choice(options) and value is :text(text) and not options.has(text) {
+    problems.push(:not_an_option)
+  }
+
+  problems
 }
 
 // Returns false if the row is in another item of one of these repeats.
@@ -148,9 +180,11 @@ fn value_of(rows: [Row], name: Str, within: [(Text, ItemId)]) -> Value? {
   if row.counts { row.value } else { none }
 }
 
-fn number(value: Value?) -> Int {
+// A date comes to a number such as 20270102, which puts dates in order.
+fn number(value: Value?) -> i128 {
   match value {
     some(:number(number)) => number
+    some(:date(date)) => Int(date.year) * 10_000 + Int(date.month) * 100 + Int(date.day)
     some(:items(items)) => items.size
     else => 0
   }

@@ -1,9 +1,28 @@
 // Makes up valid forms and edits to them. Values are few, so that conditions often hold.
 
 import random
+import time
 import /answer { Address, ItemId, Value }
 import /claimform { FormState }
-import /definition { Check, Condition, Kind, NumberLimits, Part, Relation }
+import /definition { Check, Condition, Kind, NumberLimits, Part, Relation, TextLimits }
+
+// Each list has its common values first, and then its odd ones.
+const texts: List<Text> = ["a", "b", "c", "ab", "åö", " a ", "", " ", "\u{a0}\n"]
+const numbers: List<Int> = [0, 1, 2, 3, 4, -1, -2, Int.max_value(), Int.min_value()]
+
+const dates: List<time.Date> = [
+  time.Date { year: 2026, month: 12, day: 31 },
+  time.Date { year: 2027, month: 1, day: 2 },
+  time.Date { year: 2027, month: 2, day: 1 },
+  time.Date { year: 1969, month: 12, day: 31 },
+  time.Date { year: 9999, month: 12, day: 31 },
+  time.Date { year: 0, month: 1, day: 1 },
+]
+
+// Returns one of the values, and more often an early one.
+fn one_of<T: Copy>(edit rng: random.Rng, values: [T]) -> T {
+  values[min(rng.below(values.size), rng.below(values.size))]
+}
 
 pub fn random_form(edit rng: random.Rng) -> List<Part> {
   var maker = Maker { rng: random.new(u64(rng.below(1 << 40))), earlier: [], names_used: 0 }
@@ -24,27 +43,46 @@ fn Maker.part(edit self, repeats: List<Text>, depth: Int) -> Part {
   @names_used += 1
   shown_when: Condition = if @rng.below(2) == 0 { :always } else { @condition(repeats) }
   required_when: Condition = if @rng.below(4) == 0 { @condition(repeats) } else { :never }
+  earlier_count = @earlier.size
   kind = @kind(name, repeats, depth)
+
+  // The parts inside it don't come before it, so its checks can't mention them.
+  inside = @earlier.split_off(earlier_count)
   @earlier.push(Earlier { name, kind, repeats })
 
   var part = Part { name, kind, shown_when }
   if kind is not (:total(_) | :section(_)) { part.required_when = required_when }
-  if kind is :number(_) | :total(_) | :repeat(_) and @rng.below(5) == 0 {
-    part.checks.push(Check { fails_when: :compare(name, :above, :number(2)), message: name })
+  while kind is not :section(_) and @rng.below(6) == 0 {
+    part.checks.push(Check { fails_when: @check_of(part, repeats), message: "{part.checks.size}" })
   }
 
+  @earlier.append(inside)
   part
 }
 
+// A check is usually about its own part, but it can be about any earlier one.
+fn Maker.check_of(edit self, part: Part, repeats: List<Text>) -> Condition {
+  if @rng.below(2) == 0 { @comparison(part.name, part.kind) } else { @condition(repeats) }
+}
+
 fn Maker.kind(edit self, name: Str, repeats: List<Text>, depth: Int) -> Kind {
-  match @rng.below(if depth < 3 { 10 } else { 7 }) {
+  match @rng.below(if depth < 3 { 13 } else { 10 }) {
     0 | 1 => :yes_no
-    2 | 3 => :number(NumberLimits { min: 0, max: 3 })
-    4 => :choice(["a", "b"])
-    5 => :confirmation(@some_names(copy @earlier))
-    6 => :total(@some_names(@earlier.filter(part => is_number(part.kind))))
-    7 => :section(@parts(2, repeats, depth + 1))
+    2 | 3 => :number(@number_limits())
+    4 => :choice(if @rng.below(3) == 0 { ["a"] } else { ["b", "a"] })
+    5 => :text(TextLimits { max_length: one_of<Size?>(edit @rng, [none, 2, 1]) })
+    6 => :date
+    7 | 8 => :confirmation(@some_names(copy @earlier))
+    9 => :total(@some_names(@earlier.filter(part => sort_of(part.kind) == :number)))
+    10 => :section(@parts(2, repeats, depth + 1))
     else => :repeat(@parts(3, copy repeats + ["{name}"], depth + 1))
+  }
+}
+
+fn Maker.number_limits(edit self) -> NumberLimits {
+  NumberLimits {
+    min: one_of<Int?>(edit @rng, [none, 0, -1, 1]),
+    max: one_of<Int?>(edit @rng, [none, 3, 1]),
   }
 }
 
@@ -57,32 +95,65 @@ fn Maker.some_names(edit self, parts: [Earlier]) -> List<Text> {
   names
 }
 
-fn is_number(kind: Kind) -> Bool { kind is :number(_) | :total(_) | :repeat(_) }
+// Two parts can be compared if they're of the same sort. A section is of none.
+type Sort = text | number | yes_no | date
+
+table sort_of(kind: Kind) -> Sort? {
+  :text(_) or :choice(_)                => :text
+  :number(_) or :total(_) or :repeat(_) => :number
+  :yes_no or :confirmation(_)           => :yes_no
+  :date                                 => :date
+  :section(_)                           => none
+}
 
 fn Maker.condition(edit self, repeats: List<Text>) -> Condition {
   in_reach = @earlier.filter(part => part.repeats.all(repeat => repeats.has(repeat)))
   part = @rng.choice(in_reach) else return :always
-  relation = Relation.all[@rng.below(Relation.all.size)]
-  match @rng.below(10) {
-    0 => return :all_of([@condition(repeats), @condition(repeats)])
-    1 => return :any_of([@condition(repeats), @condition(repeats)])
-    2 => return :none_of([@condition(repeats)])
-    3 if part.kind is not :section(_) => return :is_answered(part.name)
-    4 if is_number(part.kind) => {
-      other = @rng.choice(in_reach.filter(each => is_number(each.kind))).map(each => each.name)
-      return :compare_answers(part.name, relation, other else part.name)
+  sort = sort_of(part.kind) else return :always
+  match @rng.below(12) {
+    0 => :all_of(@conditions(repeats))
+    1 => :any_of(@conditions(repeats))
+    2 => :none_of(@conditions(repeats))
+    3 => :is_answered(part.name)
+    4 | 5 => {
+      alike = in_reach.filter(other => sort_of(other.kind) == sort)
+      :compare_answers(part.name, @relation(sort), alike[@rng.below(alike.size)].name)
     }
-    5..=7 if part.kind is :repeat(_) and not repeats.has(part.name) => {
-      return :any_item(part.name, @condition(copy repeats + [part.name]))
+    6..=9 if part.kind is :repeat(_) and not repeats.has(part.name) => {
+      :any_item(part.name, @condition(copy repeats + [part.name]))
     }
-    else => {}
+    else => @comparison(part.name, part.kind)
+  }
+}
+
+fn Maker.conditions(edit self, repeats: List<Text>) -> List<Condition> {
+  var conditions = List<Condition>()
+  for _ in 0..one_of(edit @rng, [2, 1, 3, 0]) { conditions.push(@condition(repeats)) }
+  conditions
+}
+
+fn Maker.comparison(edit self, name: Str, kind: Kind) -> Condition {
+  sort = sort_of(kind) else return :always
+  value = if kind is :choice(options) {
+    Value.text(one_of(edit @rng, options))
+  } else {
+    random_value(edit @rng, sort)
   }
 
-  match part.kind {
-    :yes_no | :confirmation(_) => :compare(part.name, :equals, :yes_no(true))
-    :choice(_) => :compare(part.name, :differs, :text("a"))
-    :number(_) | :total(_) | :repeat(_) => :compare(part.name, relation, :number(@rng.below(3)))
-    else => :always
+  :compare(name, @relation(sort), value)
+}
+
+fn Maker.relation(edit self, sort: Sort) -> Relation {
+  if sort is :number | :date { return Relation.all[@rng.below(Relation.all.size)] }
+  if @rng.below(3) > 0 { :equals } else { :differs }
+}
+
+fn random_value(edit rng: random.Rng, sort: Sort) -> Value {
+  match sort {
+    :text => :text(one_of(edit rng, texts))
+    :number => :number(one_of(edit rng, numbers))
+    :yes_no => :yes_no(rng.below(4) > 0)
+    :date => :date(one_of(edit rng, dates))
   }
 }
 
@@ -97,17 +168,16 @@ pub fn random_action(edit rng: random.Rng, kind: Kind, items: [ItemId]) -> Actio
     :confirm,
     :add_item,
     :remove_item(ItemId(1)),
-    :answer(:number(1)),
+    :answer(random_value(edit rng, Sort.all[rng.below(Sort.all.size)])),
+    :answer(:items(copy items)),
   ]
-  if rng.below(6) == 0 { return odd[rng.below(odd.size)] }
+  if rng.below(5) == 0 { return odd[rng.below(odd.size)] }
   match kind {
-    :yes_no => :answer(:yes_no(rng.below(3) > 0))
-    :number(_) => :answer(:number(rng.below(6) - 1))
-    :choice(_) => :answer(:text(["a", "b", "b", "c", " "][rng.below(5)]))
     :repeat(_) if not items.is_empty() and rng.below(3) == 0 =>
       :remove_item(items[rng.below(items.size)])
     :repeat(_) => :add_item
-    else => :confirm
+    :confirmation(_) | :total(_) | :section(_) => :confirm
+    else => :answer(random_value(edit rng, sort_of(kind) else panic("a question has a sort")))
   }
 }
 
