@@ -1,7 +1,8 @@
 // A slow, plain form, written from the rules. It shares the library's types and none of its code.
 
 import /answer { Address, ItemId, Value }
-import /definition { Condition, Kind, Part, Relation }
+import /claimform { Refusal }
+import /definition { Condition, Kind, Part, Relation, Role }
 import /field { Problem }
 import ./random_forms { Edit }
 
@@ -26,31 +27,71 @@ pub data Row {
   value: Value? = none,
   counts: Bool = true,
   is_required: Bool = false,
+  is_touched: Bool = false,
   is_undone: Bool = false,
+  undone_by: List<Address> = [],
   is_waiting: Bool = false,
   problems: List<Problem> = [],
 }
 
 pub fn Model.new(parts: [Part]) -> Model { Model { parts: copy parts } }
 
-// Returns whether the edit is accepted.
-pub fn Model.apply(edit self, change: Edit) -> Bool {
+// Returns why the edit is refused, or none if it's accepted.
+pub fn Model.apply(edit self, change: Edit) -> Refusal? {
   rows = @rows()
   address = change.address
-  row = rows.first_where(row => row.address == address) else return false
+  row = rows.first_where(row => row.address == address) else return @why_not_shown(address)
   what: What = match (change.action, row.part.kind) {
     (:answer(value), kind) if takes(kind, value) => :answered(value)
-    (:skip, :yes_no | :number(_) | :text(_) | :date | :choice(_) | :confirmation(_)) => :skipped
-    (:skip, :repeat(_)) if @items(address).is_empty() => :skipped
+    (:skip, :repeat(_)) if not @items(address).is_empty() => return :has_items
+    (:skip, kind) if kind is not (:total(_) | :section(_)) => :skipped
     (:confirm, :confirmation(names)) => :confirmed(covered(rows, names, row.within))
     (:add_item, :repeat(_)) => :added(ItemId(@items_added + 1))
     (:remove_item(item), :repeat(_)) if @items(address).has(item) => :removed(item)
-    else => return false
+    (:remove_item(_), :repeat(_)) => return :unknown_item
+    else => return :wrong_kind
   }
 
   if what is :added(_) { @items_added += 1 }
   @history.push(Accepted { address, what })
-  true
+  none
+}
+
+fn Model.why_not_shown(self, address: Address) -> Refusal {
+  if @places().any(place => place.0 == address) { return :hidden }
+  if names_in(@parts).has(address.name) { :unknown_item } else { :unknown_name }
+}
+
+fn names_in(parts: [Part]) -> List<Text> {
+  parts.flat_map(part => match part.kind {
+    :section(inner) | :repeat(inner) => [part.name] + names_in(inner)
+    else => [part.name]
+  })
+}
+
+// Returns every address that there would be if nothing were hidden, with its part's kind.
+pub fn Model.places(self) -> List<(Address, Kind)> { @places_of(@parts, []) }
+
+fn Model.places_of(self, parts: [Part], items: List<ItemId>) -> List<(Address, Kind)> {
+  var places = List<(Address, Kind)>()
+  for part in parts {
+    address = Address { name: part.name, items }
+    places.push((address, part.kind))
+    if part.kind is :section(inner) { places.append(@places_of(inner, items)) }
+    if part.kind is :repeat(inner) {
+      for item in @items(address) { places.append(@places_of(inner, copy items + [item])) }
+    }
+  }
+
+  places
+}
+
+pub table role_of(kind: Kind) -> Role {
+  :confirmation(_) => :confirmation
+  :total(_)        => :total
+  :section(_)      => :section
+  :repeat(_)       => :repeat
+  _                => :question
 }
 
 table takes(kind: Kind, value: Value) -> Bool {
@@ -119,7 +160,12 @@ fn Model.filled(self, take row: Row, rows: [Row]) -> Row {
       }
     }
     (:confirmation(names), some(:confirmed(then))) => {
-      row.is_undone = then != covered(rows, names, row.within)
+      now = covered(rows, names, row.within)
+      row.is_undone = not (then.all(entry => now.has(entry)) and now.all(entry => then.has(entry)))
+      for entry in then + now {
+        if then.has(entry) != now.has(entry) { row.undone_by.push_unique(entry.0) }
+      }
+
       if not row.is_undone { row.value = :yes_no(true) }
     }
     (_, some(:answered(value))) if not is_whitespace(value) => {
@@ -130,6 +176,7 @@ fn Model.filled(self, take row: Row, rows: [Row]) -> Row {
   }
 
   row.counts = row.problems.is_empty()
+  row.is_touched = last is not none
 
   is_blank = row.value is none or row.value == :items([])
   row.is_required = holds(rows, row.part.required_when, row.within)

@@ -2,12 +2,12 @@
 
 import random
 import /answer { Address, ItemId }
-import /claimform { FormState }
+import /claimform { FormState, Refusal }
 import /definition { Kind }
 import /draft { Draft }
 import /form { Form }
 import /view { Incomplete }
-import ./model { Model }
+import ./model { Model, role_of }
 import ./random_forms { Edit, apply, random_action, random_form }
 
 // Shows each edit to `check`, with the states before and after it. By then the model has it too.
@@ -15,26 +15,40 @@ fn run_session(seed: u64, check: fn(Form, Model, FormState, Edit, FormState)) {
   var rng = random.new(seed)
   parts = random_form(edit rng)
   form = Form(parts)
-  var state = FormState(form), model = Model(parts), ever_shown = Map<Address, Kind>()
+  var state = FormState(form), model = Model(parts), ever_seen = Map<Address, Kind>()
   for _ in 0..60 {
-    for row in model.rows() { ever_shown[row.address] = row.part.kind }
-    addresses = ever_shown.keys()
-    address = rng.choice(addresses) else return
-    kind = ever_shown.get(address) else panic("it's one of the keys")
-    change = Edit { address, action: random_action(edit rng, kind, model.items(address)) }
-
+    for (address, kind) in model.places() { ever_seen[address] = kind }
+    change = random_edit(edit rng, model, ever_seen)
     before = copy state
-    is_accepted = {
+    refusal: Refusal? = {
       apply(edit state, change)
-      true
-    } catch _ {
-      false
+      none
+    } catch reason {
+      reason
     }
 
-    expect is_accepted == model.apply(change)
-    if not is_accepted { expect state.draft() == before.draft() }
+    expect refusal == model.apply(change)
+    if refusal is not none { expect state.draft() == before.draft() }
     check(form, model, before, change, state)
   }
+}
+
+// Most edits are to a visible part. The others may be to one that's hidden or gone, or to an
+// address that never was.
+fn random_edit(edit rng: random.Rng, model: Model, ever_seen: Map<Address, Kind>) -> Edit {
+  shown = model.rows().map(row => (row.address, row.part.kind))
+  seen = ever_seen.map((address, kind) => (address, kind))
+  places = if shown.is_empty() or rng.below(4) == 0 { seen } else { shown }
+  var (address, kind) = copy places[rng.below(places.size)]
+  match rng.below(40) {
+    0 => address.name = "nowhere"
+    1 => address.items = seen[rng.below(seen.size)].0.items
+    2 => address.items.reverse()
+    3 => if not address.items.is_empty() { address.items[0] = ItemId(rng.below(5)) }
+    else => {}
+  }
+
+  Edit { address, action: random_action(edit rng, kind, model.items(address)) }
 }
 
 test "the library agrees with the model" (seed: u64) {
@@ -43,6 +57,16 @@ test "the library agrees with the model" (seed: u64) {
     view = state.view()
     expect view.fields.map(field => (field.address, field.value, field.is_required))
       == rows.map(row => (row.address, row.value, row.is_required))
+
+    for at, field in view.fields {
+      row = rows[at]
+      expect field.role == role_of(row.part.kind) and field.is_touched == row.is_touched
+      expect field.problems == row.problems
+
+      // Their order isn't promised.
+      expect field.undone_by.size == row.undone_by.size
+      expect Set.of(field.undone_by) == Set.of(row.undone_by)
+    }
 
     errors = rows.flat_map(row => row.problems.map(problem => (row.address, problem)))
     expect view.errors.map(error => (error.address, error.problem)) == errors
@@ -54,7 +78,7 @@ test "the library agrees with the model" (seed: u64) {
       expect state.submission().map(entry => (entry.address, entry.value))
         == rows.filter_map(row => (row.address, try row.value))
     } else {
-      expect state.submission() fails Incomplete { .. }
+      expect state.submission() fails Incomplete { errors: view.errors }
     }
   })
 }
