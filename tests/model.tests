@@ -7,7 +7,7 @@ import /field { Problem }
 import ./random_forms { Edit }
 
 // It keeps every edit that it has accepted, and works everything out from those.
-pub type Model { parts: List<Part>, history: List<Accepted> = [], items_added: Int = 0 }
+pub type Model { pub parts: List<Part>, history: List<Accepted> = [], items_added: Int = 0 }
 
 type Accepted { address: Address, what: What }
 
@@ -105,8 +105,12 @@ table takes(kind: Kind, value: Value) -> Bool {
 pub fn Model.items(self, address: Address) -> List<ItemId> {
   var items = List<ItemId>()
   for accepted in @history.filter(accepted => accepted.address == address) {
-    if accepted.what is :added(item) { items.push(item) }
-    if accepted.what is :removed(item) { items.retain(other => other != item) }
+    match accepted.what {
+      :added(item) => items.push(item)
+      :removed(item) => items.retain(other => other != item)
+      // The part was of another kind then, and this took the place of its items.
+      :answered(_) | :skipped | :confirmed(_) => items.clear()
+    }
   }
 
   items
@@ -168,9 +172,15 @@ fn Model.filled(self, take row: Row, rows: [Row]) -> Row {
 
       if not row.is_undone { row.value = :yes_no(true) }
     }
+    (:confirmation(_) | :section(_), _) => {}
     (_, some(:answered(value))) if not is_whitespace(value) => {
       row.value = value
       row.problems = broken_limits(row.part.kind, value)
+    }
+    // This question used to be a repeat.
+    _ if not @items(row.address).is_empty() => {
+      row.value = :items(@items(row.address))
+      row.problems = [:wrong_kind]
     }
     else => {}
   }
@@ -193,6 +203,8 @@ fn is_whitespace(value: Value) -> Bool {
 }
 
 fn broken_limits(kind: Kind, value: Value) -> List<Problem> {
+  if not takes(kind, value) { return [:wrong_kind] }
+
   var problems = List<Problem>()
   if kind is :number(limits) and value is :number(given) {
     if limits.min is some(least) and given < least { problems.push(:too_small(least)) }

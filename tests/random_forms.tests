@@ -24,12 +24,25 @@ fn one_of<T: Copy>(edit rng: random.Rng, values: [T]) -> T {
   values[min(rng.below(values.size), rng.below(values.size))]
 }
 
-pub fn random_form(edit rng: random.Rng) -> List<Part> {
-  var maker = Maker { rng: random.new(u64(rng.below(1 << 40))), earlier: [], names_used: 0 }
+// Stands for a form. Each part is drawn from the seed, its number and how often it has been
+// redrawn, so redrawing a few parts gives a form that's much like the one before.
+pub data Recipe { seed: u64, redrawn: List<Int> = [] }
+
+pub fn random_form(recipe: Recipe) -> List<Part> {
+  var maker = Maker { recipe, rng: random.new(recipe.seed), earlier: [], names_used: 0 }
   maker.parts(8, [], 0)
 }
 
-type Maker { rng: random.Rng, earlier: List<Earlier>, names_used: Int }
+// Redraws a part, or takes back the last change.
+pub fn Recipe.revise(edit self, edit rng: random.Rng) {
+  if rng.below(3) > 0 or @redrawn.pop() is none { @redrawn.push(rng.below(12)) }
+}
+
+fn Recipe.rng_for(self, number: Int) -> random.Rng {
+  random.new(@seed +% u64(number * 1000 + @redrawn.count(each => each == number)))
+}
+
+type Maker { recipe: Recipe, rng: random.Rng, earlier: List<Earlier>, names_used: Int }
 type Earlier { name: Text, kind: Kind, repeats: List<Text> }
 
 fn Maker.parts(edit self, count: Int, repeats: List<Text>, depth: Int) -> List<Part> {
@@ -40,11 +53,15 @@ fn Maker.parts(edit self, count: Int, repeats: List<Text>, depth: Int) -> List<P
 
 fn Maker.part(edit self, repeats: List<Text>, depth: Int) -> Part {
   name = "p{@names_used}"
+  @rng = @recipe.rng_for(@names_used)
   @names_used += 1
+
+  // This is drawn first, so that a change to the earlier parts seldom changes this one's kind.
+  roll = @rng.below(if depth < 3 { 13 } else { 10 })
   shown_when: Condition = if @rng.below(2) == 0 { :always } else { @condition(repeats) }
   required_when: Condition = if @rng.below(4) == 0 { @condition(repeats) } else { :never }
   earlier_count = @earlier.size
-  kind = @kind(name, repeats, depth)
+  kind = @kind(roll, name, repeats, depth)
 
   // The parts inside it don't come before it, so its checks can't mention them.
   inside = @earlier.split_off(earlier_count)
@@ -65,8 +82,8 @@ fn Maker.check_of(edit self, part: Part, repeats: List<Text>) -> Condition {
   if @rng.below(2) == 0 { @comparison(part.name, part.kind) } else { @condition(repeats) }
 }
 
-fn Maker.kind(edit self, name: Str, repeats: List<Text>, depth: Int) -> Kind {
-  match @rng.below(if depth < 3 { 13 } else { 10 }) {
+fn Maker.kind(edit self, roll: Int, name: Str, repeats: List<Text>, depth: Int) -> Kind {
+  match roll {
     0 | 1 => :yes_no
     2 | 3 => :number(@number_limits())
     4 => :choice(if @rng.below(3) == 0 { ["a"] } else { ["b", "a"] })

@@ -1,4 +1,5 @@
-// Makes random edits to random forms, some of them stale or unsuitable.
+// Makes random edits to random forms, some of them stale or unsuitable. Now and then the definition
+// changes, and the draft is resumed under the new one.
 
 import random
 import /answer { Address, ItemId }
@@ -8,15 +9,25 @@ import /draft { Draft }
 import /form { Form }
 import /view { Incomplete }
 import ./model { Model, role_of }
-import ./random_forms { Edit, apply, random_action, random_form }
+import ./random_forms { Edit, Recipe, apply, random_action, random_form }
 
 // Shows each edit to `check`, with the states before and after it. By then the model has it too.
 fn run_session(seed: u64, check: fn(Form, Model, FormState, Edit, FormState)) {
   var rng = random.new(seed)
-  parts = random_form(edit rng)
-  form = Form(parts)
-  var state = FormState(form), model = Model(parts), ever_seen = Map<Address, Kind>()
-  for _ in 0..60 {
+  var recipe = Recipe { seed: u64(rng.below(1 << 40)) }
+  var model = Model(random_form(recipe)), ever_seen = Map<Address, Kind>()
+  var form = Form(model.parts)
+  var state = FormState(form)
+  for step in 0..80 {
+    if step >= 40 and rng.below(6) == 0 {
+      recipe.revise(edit rng)
+      model.parts = random_form(recipe)
+      form = Form(model.parts)
+      saved = state.draft()
+      state = FormState.resume(form, saved)
+      expect state.draft() == saved
+    }
+
     for (address, kind) in model.places() { ever_seen[address] = kind }
     change = random_edit(edit rng, model, ever_seen)
     before = copy state
