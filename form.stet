@@ -124,7 +124,7 @@ fn is_answerable(kind: Kind) -> Bool {
   match kind {
     :text(limits) => limits.max_length != 0
     :number(limits) => (limits.min else Int.min_value()) <= (limits.max else Int.max_value())
-    :choice(options) => not options.is_empty()
+    :choice(options) => options.any(option => not Value.text(option).is_blank())
     :yes_no | :date | :confirmation(_) | :total(_) | :section(_) | :repeat(_) => true
   }
 }

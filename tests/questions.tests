@@ -78,6 +78,7 @@ test "names have to differ" {
 test "a question has to allow some answer" {
   part = each(
     optional("q", :choice([])),
+    optional("q", :choice(["", " "])),
     optional("q", :number(NumberLimits { min: 2, max: 1 })),
     optional("q", :text(TextLimits { max_length: 0 })),
   )
