@@ -10,6 +10,8 @@ The spec is silent on these, so each has been decided for now.
   answered or skipped. So a form can be complete and still have a next question.
 - **May a hidden question be edited?** No. The edit is refused, since it most likely comes from a
   page that's out of date.
+- **May a total name a part twice?** It may, and the part is then added twice. That could as well
+  be a slip that doubles a claim, so the definition's check could refuse it instead.
 
 ## Rules that must always hold
 1. An answer that's hidden never affects a total, another question or what I submit.
@@ -26,6 +28,8 @@ The spec is silent on these, so each has been decided for now.
   question is optional. Conditions and totals treat it as blank.
 - An answer that only fails one of the definition's `checks` still counts in conditions and totals.
   Checks aren't tried on a blank question or confirmation, but are on a repeat with no items.
+- A repeat's checks can mention the repeat, but not the parts inside it. A section has no checks.
+- A choice needs an option that isn't blank.
 - Every comparison with a hidden or blank part is false, even `differs`. Use `none_of` for the
   opposite. A visible repeat with no items compares as 0.
 - A total of nothing is 0. One that doesn't fit in 64 bits is an error, and has no value.

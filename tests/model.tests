@@ -155,7 +155,10 @@ fn Model.filled(self, take row: Row, rows: [Row]) -> Row {
   match (row.part.kind, last) {
     (:repeat(_), _) => row.value = :items(@items(row.address))
     (:total(names), _) => {
-      amounts = rows.filter(other => names.has(other.part.name) and agrees(other, row.within))
+      amounts = names.flat_map(name => {
+        rows.filter(other => other.part.name == name and agrees(other, row.within))
+      })
+
       sum = amounts.sum(other => if other.counts { number(other.value) } else { 0 })
       if Int.of(sum) is some(total) {
         row.value = :number(total)

@@ -1,4 +1,4 @@
-// Makes up valid forms and edits to them. Values are few, so that conditions often hold.
+// Makes up forms and edits to them. Values are few, so that conditions often hold.
 
 import random
 import time
@@ -26,7 +26,12 @@ fn one_of<T: Copy>(edit rng: random.Rng, values: [T]) -> T {
 
 // Stands for a form. Each part is drawn from the seed, its number and how often it has been
 // redrawn, so redrawing a few parts gives a form that's much like the one before.
-pub data Recipe { seed: u64, redrawn: List<Int> = [] }
+pub data Recipe {
+  seed: u64,
+  redrawn: List<Int> = [],
+  // These parts are drawn with little regard for the rules. With none, the form is valid.
+  careless: List<Int> = [],
+}
 
 pub fn random_form(recipe: Recipe) -> List<Part> {
   var maker = Maker { recipe, rng: random.new(recipe.seed), earlier: [], names_used: 0 }
@@ -52,8 +57,9 @@ fn Maker.parts(edit self, count: Int, repeats: List<Text>, depth: Int) -> List<P
 }
 
 fn Maker.part(edit self, repeats: List<Text>, depth: Int) -> Part {
-  name = "p{@names_used}"
-  @rng = @recipe.rng_for(@names_used)
+  number = @names_used
+  name = "p{number}"
+  @rng = @recipe.rng_for(number)
   @names_used += 1
 
   // This is drawn first, so that a change to the earlier parts seldom changes this one's kind.
@@ -74,7 +80,50 @@ fn Maker.part(edit self, repeats: List<Text>, depth: Int) -> Part {
   }
 
   @earlier.append(inside)
+  if @recipe.careless.has(number) { @make_a_slip(edit part) }
   part
+}
+
+// Changes one thing about a part, in a way that may or may not be allowed.
+fn Maker.make_a_slip(edit self, edit part: Part) {
+  match @rng.below(12) {
+    0 => part.name = @any_name()
+    1..=3 => part.shown_when = @any_condition()
+    4 | 5 => part.required_when = @any_condition()
+    6..=8 => part.checks.push(Check { fails_when: @any_condition(), message: "slip" })
+    9 => part.kind = :total([@any_name(), @any_name()])
+    10 => part.kind = :confirmation([@any_name()])
+    else => part.kind = match @rng.below(3) {
+      0 => :text(TextLimits { max_length: @rng.below(2) })
+      1 => :number(NumberLimits { min: @rng.below(2), max: @rng.below(2) })
+      else => :choice(texts.filter(_ => @rng.below(8) == 0))
+    }
+  }
+}
+
+// It may be the name of this part, of one around or inside it, of a later one or of none.
+fn Maker.any_name(edit self) -> Text { "p{@rng.below(@names_used + 1)}" }
+
+fn Maker.any_condition(edit self) -> Condition {
+  relation = one_of(edit @rng, Relation.all)
+  match @rng.below(12) {
+    0 => :all_of([:always, @any_condition()])
+    1 => :any_of([@any_condition(), :never])
+    2 => :none_of([@any_condition()])
+    3 | 4 => :is_answered(@any_name())
+    5 | 6 => :compare_answers(@any_name(), relation, @any_name())
+    7 | 8 => {
+      repeat = @rng.choice(@earlier.filter(part => part.kind is :repeat(_))).map(part => part.name)
+      name = if @rng.below(4) > 0 and repeat is some(found) { found } else { @any_name() }
+      :any_item(name, @any_condition())
+    }
+    9 if @rng.below(4) == 0 => :compare(@any_name(), relation, :items([]))
+    else => :compare(@any_name(), relation, any_value(edit @rng))
+  }
+}
+
+fn any_value(edit rng: random.Rng) -> Value {
+  random_value(edit rng, Sort.all[rng.below(Sort.all.size)])
 }
 
 // A check is usually about its own part, but it can be about any earlier one.
@@ -113,9 +162,9 @@ fn Maker.some_names(edit self, parts: [Earlier]) -> List<Text> {
 }
 
 // Two parts can be compared if they're of the same sort. A section is of none.
-type Sort = text | number | yes_no | date
+pub type Sort = text | number | yes_no | date
 
-table sort_of(kind: Kind) -> Sort? {
+pub table sort_of(kind: Kind) -> Sort? {
   :text(_) or :choice(_)                => :text
   :number(_) or :total(_) or :repeat(_) => :number
   :yes_no or :confirmation(_)           => :yes_no
@@ -185,7 +234,7 @@ pub fn random_action(edit rng: random.Rng, kind: Kind, items: [ItemId]) -> Actio
     :confirm,
     :add_item,
     :remove_item(ItemId(1)),
-    :answer(random_value(edit rng, Sort.all[rng.below(Sort.all.size)])),
+    :answer(any_value(edit rng)),
     :answer(:items(copy items)),
   ]
   if rng.below(5) == 0 { return odd[rng.below(odd.size)] }

@@ -12,14 +12,13 @@ import ./model { Model, role_of }
 import ./random_forms { Edit, Recipe, apply, random_action, random_form }
 
 // Shows each edit to `check`, with the states before and after it. By then the model has it too.
-fn run_session(seed: u64, check: fn(Form, Model, FormState, Edit, FormState)) {
-  var rng = random.new(seed)
-  var recipe = Recipe { seed: u64(rng.below(1 << 40)) }
+pub fn run_session(take recipe: Recipe, check: fn(Form, Model, FormState, Edit, FormState)) {
+  var rng = random.new(~recipe.seed)
   var model = Model(random_form(recipe)), ever_seen = Map<Address, Kind>()
   var form = Form(model.parts)
   var state = FormState(form)
   for step in 0..80 {
-    if step >= 40 and rng.below(6) == 0 {
+    if step >= 40 and rng.below(6) == 0 and recipe.careless.is_empty() {
       recipe.revise(edit rng)
       model.parts = random_form(recipe)
       form = Form(model.parts)
@@ -62,40 +61,42 @@ fn random_edit(edit rng: random.Rng, model: Model, ever_seen: Map<Address, Kind>
   Edit { address, action: random_action(edit rng, kind, model.items(address)) }
 }
 
+pub fn expect_agreement(state: FormState, model: Model) {
+  rows = model.rows()
+  view = state.view()
+  expect view.fields.map(field => (field.address, field.value, field.is_required))
+    == rows.map(row => (row.address, row.value, row.is_required))
+
+  for at, field in view.fields {
+    row = rows[at]
+    expect field.role == role_of(row.part.kind) and field.is_touched == row.is_touched
+    expect field.problems == row.problems
+
+    // Their order isn't promised.
+    expect field.undone_by.size == row.undone_by.size
+    expect Set.of(field.undone_by) == Set.of(row.undone_by)
+  }
+
+  errors = rows.flat_map(row => row.problems.map(problem => (row.address, problem)))
+  expect view.errors.map(error => (error.address, error.problem)) == errors
+  expect view.is_complete == errors.is_empty()
+  expect view.undone == rows.filter(row => row.is_undone).map(row => row.address)
+  expect view.next == rows.first_where(row => row.is_waiting)?.address
+
+  if errors.is_empty() {
+    expect state.submission().map(entry => (entry.address, entry.value))
+      == rows.filter_map(row => (row.address, try row.value))
+  } else {
+    expect state.submission() fails Incomplete { errors: view.errors }
+  }
+}
+
 test "the library agrees with the model" (seed: u64) {
-  run_session(seed, (_, model, _, _, state) => {
-    rows = model.rows()
-    view = state.view()
-    expect view.fields.map(field => (field.address, field.value, field.is_required))
-      == rows.map(row => (row.address, row.value, row.is_required))
-
-    for at, field in view.fields {
-      row = rows[at]
-      expect field.role == role_of(row.part.kind) and field.is_touched == row.is_touched
-      expect field.problems == row.problems
-
-      // Their order isn't promised.
-      expect field.undone_by.size == row.undone_by.size
-      expect Set.of(field.undone_by) == Set.of(row.undone_by)
-    }
-
-    errors = rows.flat_map(row => row.problems.map(problem => (row.address, problem)))
-    expect view.errors.map(error => (error.address, error.problem)) == errors
-    expect view.is_complete == errors.is_empty()
-    expect view.undone == rows.filter(row => row.is_undone).map(row => row.address)
-    expect view.next == rows.first_where(row => row.is_waiting)?.address
-
-    if errors.is_empty() {
-      expect state.submission().map(entry => (entry.address, entry.value))
-        == rows.filter_map(row => (row.address, try row.value))
-    } else {
-      expect state.submission() fails Incomplete { errors: view.errors }
-    }
-  })
+  run_session(Recipe { seed }, (_, model, _, _, state) => expect_agreement(state, model))
 }
 
 test "erasing the hidden answers from a draft changes nothing that's shown" (seed: u64) {
-  run_session(seed, (form, _, _, _, state) => {
+  run_session(Recipe { seed }, (form, _, _, _, state) => {
     view = state.view()
     var draft = Draft.from_json(state.draft())
     draft.answers.retain((address, _) => view.fields.any(field => field.address == address))
@@ -104,7 +105,7 @@ test "erasing the hidden answers from a draft changes nothing that's shown" (see
 }
 
 test "removing an item changes nothing in the repeat's other items" (seed: u64) {
-  run_session(seed, (_, model, before, change, after) => {
+  run_session(Recipe { seed }, (_, model, before, change, after) => {
     if change.action is :remove_item(_) {
       for item in model.items(change.address) {
         expect after.view().fields.filter(field => field.address.items.has(item))
@@ -115,7 +116,7 @@ test "removing an item changes nothing in the repeat's other items" (seed: u64) 
 }
 
 test "a draft brings back the same state" (seed: u64) {
-  run_session(seed, (form, _, _, _, state) => {
+  run_session(Recipe { seed }, (form, _, _, _, state) => {
     expect FormState.resume(form, state.draft()) == state
   })
 }

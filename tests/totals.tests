@@ -66,6 +66,12 @@ test "a total can count the items of a repeat, however deep" {
   expect value_at(state, at("count")) == :number(5)
 }
 
+test "a total adds a part once for each time that it names it" {
+  var state = start([optional("cost", amount), optional("total", :total(["cost", "cost"]))])
+  state.answer(at("cost"), :number(3))
+  expect value_at(state, at("total")) == :number(6)
+}
+
 test "a total that's too large is an error, unless later amounts bring it back" {
   names: List<Text> = ["a", "b", "c"]
   questions = names.map(name => optional(name, :number(NumberLimits {})))
