@@ -86,6 +86,7 @@ export fn FormState.confirm(edit self, address: Address) fails Refusal {
 // a confirmation.
 export fn FormState.skip(edit self, address: Address) fails Refusal {
   claim if fails { identical(self, old self) } else { @differs_only_at(address, old self) }
+  claim if succeeds { @answers.get(address) == :skipped }
 
   field = @shown_field(address)
   if not field.role.is_asked() { fail Refusal.wrong_kind }

@@ -38,6 +38,25 @@ pub fn view_of(take fields: List<Field>) -> View {
     }
   }
 
+  // Every problem is reported, and just once.
+  claim result.errors.size == result.fields.sum(field => field.problems.size)
+  claim every field in result.fields {
+    every problem in field.problems {
+      result.errors.has(FieldError { address: field.address, problem })
+    }
+  }
+
+  claim every address: Address {
+    result.undone.has(address)
+      == any field in result.fields { field.address == address and field.undone_by.size > 0 }
+  }
+
+  // The next question is the first that needs an answer, and there's none only if none does.
+  claim match result.fields.find_where(field => needs_an_answer(field)) {
+    some(at) => result.next == result.fields[at].address
+    none => result.next is none
+  }
+
   errors = fields.flat_map(errors_of)
   undone = fields.filter_map(field => if field.is_undone() { field.address } else { none })
   next = fields.first_where(is_waiting)?.address
@@ -46,6 +65,12 @@ pub fn view_of(take fields: List<Field>) -> View {
 
 fn errors_of(field: Field) -> List<FieldError> {
   field.problems.map(problem => FieldError { address: field.address, problem })
+}
+
+spec fn needs_an_answer(field: Field) -> Bool {
+  field.role is :question | :confirmation | :repeat
+    and field.is_blank()
+    and not (field.is_touched and not field.is_required and field.undone_by.size == 0)
 }
 
 fn is_waiting(field: Field) -> Bool {
