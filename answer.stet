@@ -57,3 +57,9 @@ pub fn items_in(answer: Answer?) -> List<ItemId> {
 }
 
 pub type Answers = Map<Address, Answer>
+
+pub spec fn are_distinct<T: Exact + Equal>(values: [T]) -> Bool {
+  every j in 0..values.size {
+    every i in 0..j { values[i] != values[j] }
+  }
+}

@@ -1,7 +1,7 @@
 // The live answers to a form with conditional and repeating sections.
 
 import ./answer { Address, Answers, ItemId, Value, items_in }
-import ./draft { Draft, Unreadable, ids_are_below }
+import ./draft { Draft, Unreadable, ids_are_below, lists_each_item_once }
 import ./field { Field, misfit }
 import ./form { Form }
 import ./scope { Scope }
@@ -12,6 +12,7 @@ import ./walk { agree_on, find_visible, is_faithful, is_outcome, only_visible_an
 // One person's answers to a form.
 pub type FormState { form: Form, answers: Answers, next_item: Int }
   claim ids_are_below(@answers, @next_item)
+  claim lists_each_item_once(@answers)
 
 // Says why an edit was refused. A refused edit changes nothing.
 pub type Refusal =
@@ -55,9 +56,10 @@ export fn FormState.resume(form: Form, saved: Str) -> FormState fails Unreadable
 
 // Returns JSON for `resume`. It has the hidden answers too, so it's not for submitting.
 export fn FormState.draft(self) -> Text {
-  claim if FormState.resume(@form, result) returns resumed {
-    resumed.answers == @answers and resumed.next_item == @next_item
-  }
+  // Every draft is accepted, and brings back all that was stored.
+  spec resumed = FormState.resume(@form, result)
+  claim resumed succeeds
+  claim resumed.answers == @answers and resumed.next_item == @next_item
 
   Draft { answers: @answers, next_item: @next_item }.to_json()
 }

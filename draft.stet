@@ -1,7 +1,7 @@
 // The saved form of a FormState.
 
 import json { Json }
-import ./answer { Answers, ItemId, items_in }
+import ./answer { Answers, ItemId, are_distinct, items_in }
 
 pub data Draft { answers: Answers, next_item: Int }
 
@@ -15,13 +15,16 @@ Unreadable is Shown {
 }
 
 pub fn Draft.to_json(self) -> Text {
-  claim if Draft.from_json(result) returns draft { draft == self }
+  claim if ids_are_below(@answers, @next_item) and lists_each_item_once(@answers) {
+    Draft.from_json(result) == self
+  }
 
   json.encode(self)
 }
 
 pub fn Draft.from_json(text: Str) -> Draft fails Unreadable {
   claim if succeeds { ids_are_below(result.answers, result.next_item) }
+  claim if succeeds { lists_each_item_once(result.answers) }
 
   draft = json.decode_strict<Draft>(text) catch e { fail Unreadable { reason: "{e}" } }
 
@@ -45,6 +48,15 @@ pub spec fn ids_are_below(answers: Answers, limit: Int) -> Bool {
   }
 }
 
+// Returns true if no item is in two repeats, or twice in one.
+pub spec fn lists_each_item_once(answers: Answers) -> Bool {
+  every address, answer in answers {
+    are_distinct(items_in(answer)) and every other_address, other in answers {
+      other_address == address or every item in items_in(answer) { not items_in(other).has(item) }
+    }
+  }
+}
+
 fn uses_only_ids_below(answers: Answers, limit: Int) -> Bool {
   answers.all((address, answer) => {
     address.items.all(item => Int(item) < limit) and items_in(answer).all(item => Int(item) < limit)
@@ -52,9 +64,30 @@ fn uses_only_ids_below(answers: Answers, limit: Int) -> Bool {
 }
 
 fn lists_an_item_twice(answers: Answers) -> Bool {
+  claim result == not lists_each_item_once(answers)
+
   var seen = Set<ItemId>()
   for _, answer in answers {
-    for item in items_in(answer) {
+    invariant every item: ItemId {
+      seen.has(item)
+        == any done, other in answers { not _rest.has(done) and items_in(other).has(item) }
+    }
+
+    invariant every done, listed in answers {
+      _rest.has(done)
+        or (are_distinct(items_in(listed)) and every other_address, other in answers {
+          _rest.has(other_address)
+            or other_address == done
+            or every item in items_in(listed) { not items_in(other).has(item) }
+        })
+    }
+
+    spec before = seen
+    items = items_in(answer)
+    for at, item in items {
+      invariant every id: ItemId { seen.has(id) == (before.has(id) or items[..at].has(id)) }
+      invariant are_distinct(items[..at]) and every id in items[..at] { not before.has(id) }
+
       if seen.has(item) { return true }
       seen.add(item)
     }
