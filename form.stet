@@ -1,15 +1,33 @@
 // Checks a form's definition once, so that nothing that follows has to doubt it.
 
+part proofs/form
+
 import json
-import ./answer { Value }
+import ./answer { Value, are_distinct }
 import ./definition { Condition, Kind, Part, Relation }
 import ./draft { Unreadable }
+import ./rules/checked {
+  are_checked, are_in_order, has_inner_parts, has_sound_checks, is_checked, is_in_reach, is_sound,
+  mentions_earlier_parts, repeats_inside, sort_in, sort_named,
+}
 
 // A definition that has been checked.
-pub type Form { top: List<Text>, nodes: Map<Text, Node> }
+pub type Form { top: List<Text>, nodes: Nodes }
+  claim are_checked(@nodes)
+  claim are_in_order(@nodes, @top)
+  claim every name in @top { @nodes.get(name) is some(node) and node.repeats == [] }
 
-// A part, with the names of the repeats that it's inside, outermost first.
-type Node { part: Part, repeats: List<Text> }
+pub type Nodes = Map<Text, Node>
+
+pub data Node {
+  part: Part,
+  // The names of the repeats that it's inside, outermost first.
+  repeats: List<Text>,
+  // How many parts begin before this one does, and how many have begun when it ends. Only
+  // claims read these, but as ProofOnly fields they'd leave a Form with no `==`.
+  position: Size,
+  end: Size,
+}
 
 // Says which part of a definition is wrong, and how.
 pub data BadDefinition { part: Text, flaw: Flaw }
@@ -47,8 +65,24 @@ BadDefinition is Shown {
 
 // Checks a definition, which lists the form's parts in the order that they're asked.
 export fn Form.new(parts: [Part]) -> Form fails BadDefinition {
+  // The form has just the parts that it was given.
+  claim if succeeds {
+    result.top_names() == parts.map(part => part.name)
+      and every part in parts { result.find(part.name) is some(found) and found == part }
+  }
+
   var builder = Builder { seen: Set(), finished: Map() }
-  for part in parts { builder.add(part, []) }
+  for at, part in parts {
+    invariant builder.is_valid()
+    invariant every done in parts[..at] {
+      builder.finished.get(done.name) is some(node) and node.part == done and node.repeats == []
+    }
+
+    invariant are_in_order(builder.finished, parts[..at].map(done => done.name))
+
+    builder.add(part, [])
+  }
+
   Form { top: parts.map(part => part.name), nodes: take builder.finished }
 }
 
@@ -73,10 +107,28 @@ fn Form.node(self, name: Str) -> read Node {
 }
 
 // A part may only mention those that are finished, so no two parts can depend on each other.
-type Builder { seen: Set<Text>, finished: Map<Text, Node> }
+type Builder { seen: Set<Text>, finished: Nodes }
 
 fn Builder.add(edit self, part: Part, repeats: List<Text>) fails BadDefinition {
-  node = Node { part, repeats }
+  proved require @is_valid(), are_distinct(repeats), every repeat in repeats { @seen.has(repeat) }
+  claim if succeeds { @is_valid() and keeps(old @finished, @finished) }
+  claim if succeeds {
+    @seen.size > old @seen.size and every name in old @seen { @seen.has(name) }
+  }
+
+  claim if succeeds {
+    every name, _ in @finished { (old @finished).has(name) or not (old @seen).has(name) }
+  }
+
+  claim if succeeds {
+    @finished.get(part.name) is some(added)
+      and added.part == part
+      and added.repeats == repeats
+      and added.position == old @seen.size
+  }
+
+  spec start = self
+  var node = Node { part, repeats, position: @seen.size, end: @seen.size }
   {
     @check_part(part, repeats)
     @check_checks(node)
@@ -84,14 +136,47 @@ fn Builder.add(edit self, part: Part, repeats: List<Text>) fails BadDefinition {
     fail BadDefinition { part: part.name, flaw }
   }
 
+  proof all_stay_checked(start.finished, @finished)
   @seen.add(part.name)
 
   inner_repeats = if part.kind is :repeat(_) { repeats + [part.name] } else { repeats }
-  for inner in part.kind.inner_parts() { @add(inner, inner_repeats) }
+  parts = part.kind.inner_parts()
+  for at, inner in parts {
+    invariant @is_valid() and keeps(start.finished, @finished)
+    invariant @seen.size > start.seen.size and @seen.has(part.name) and not @finished.has(part.name)
+    invariant every name in start.seen { @seen.has(name) }
+    invariant every name, _ in @finished { start.finished.has(name) or not start.seen.has(name) }
+    invariant every done in parts[..at] {
+      @finished.get(done.name) is some(found)
+        and found.part == done
+        and found.repeats == inner_repeats
+        and found.position > node.position
+    }
+
+    invariant are_in_order(@finished, parts[..at].map(done => done.name))
+
+    @add(inner, inner_repeats)
+  }
+
+  spec inside = @finished
+  node.end = @seen.size
+  spec whole = node
   @finished[part.name] = node
+  proof {
+    all_stay_checked(inside, @finished)
+    mentions_stay(start.finished, @finished, part, repeats, whole.position)
+    prove has_inner_parts(@finished, whole)
+    prove has_sound_checks(@finished, part, repeats, whole.position)
+    prove is_checked(@finished, whole)
+  }
 }
 
 fn Builder.check_part(self, part: Part, repeats: List<Text>) fails Flaw {
+  proved require @is_valid()
+  claim if succeeds {
+    not @seen.has(part.name) and mentions_earlier_parts(@finished, part, repeats, @seen.size)
+  }
+
   if @seen.has(part.name) { fail :duplicate_name }
   if not is_answerable(part.kind) { fail :unanswerable }
   if part.required_when is not :never and not part.kind.role().is_asked() {
@@ -113,10 +198,31 @@ fn Builder.check_part(self, part: Part, repeats: List<Text>) fails Flaw {
 
 // A part's checks may mention the part itself, so it counts as finished for them alone.
 fn Builder.check_checks(edit self, node: Node) fails Flaw {
+  proved require @is_valid(), not @seen.has(node.part.name), node.position == @seen.size
+  claim identical(@seen, old @seen)
+  claim if succeeds {
+    keeps(old @finished, @finished) and keeps(@finished, old @finished)
+  }
+
+  claim every later: Nodes {
+    if succeeds and keeps(old @finished, later) and has_part(later, node) {
+      has_sound_checks(later, node.part, node.repeats, node.position)
+    }
+  }
+
   name = node.part.name
   if node.part.kind is :section(_) and not node.part.checks.is_empty() { fail :unsuitable(name) }
   @finished[name] = node
   for check in node.part.checks { @check_condition(check.fails_when, node.repeats) }
+  prove has_sound_checks(@finished, node.part, node.repeats, node.position)
+  prove every later: Nodes {
+    if keeps(old @finished, later) and has_part(later, node) {
+      has_sound_checks(later, node.part, node.repeats, node.position)
+    }
+  } by {
+    checks_stay(@finished, later, node.part, node.repeats, node.position)
+  }
+
   _ = @finished.swap_remove(name)
 }
 
@@ -131,6 +237,12 @@ fn is_answerable(kind: Kind) -> Bool {
 
 // `repeats` has the repeats for which the condition will be given an item.
 fn Builder.check_condition(self, condition: Condition, repeats: List<Text>) fails Flaw {
+  claim every limit: Int {
+    if succeeds and every _, node in @finished { node.position < limit } {
+      is_sound(@finished, condition, repeats, limit)
+    }
+  }
+
   match condition {
     :always | :never => {}
     :is_answered(name) => _ = @sort_of(name, repeats)
@@ -170,7 +282,7 @@ fn Builder.kind_in_reach(self, name: Str, repeats: [Text]) -> read Kind fails Fl
 }
 
 // The sort of value that a condition finds in a part.
-type Sort = text | number | yes_no | date
+pub type Sort = text | number | yes_no | date
 
 fn Builder.sort_of(self, name: Str, repeats: [Text]) -> Sort fails Flaw {
   match @kind_in_reach(name, repeats) {
