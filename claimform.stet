@@ -50,12 +50,16 @@ export fn FormState.new(form: Form) -> FormState {
 // Carries on from a saved draft. The form may have changed since it was saved: an answer that no
 // longer has a question is kept as a hidden one, and one that no longer fits is an error.
 export fn FormState.resume(form: Form, saved: Str) -> FormState fails Unreadable {
+  claim never panics
+
   Draft { answers, next_item } = Draft.from_json(saved)
   FormState { form, answers, next_item }
 }
 
 // Returns JSON for `resume`. It has the hidden answers too, so it's not for submitting.
 export fn FormState.draft(self) -> Text {
+  claim never panics
+
   // Every draft is accepted, and brings back all that was stored.
   spec resumed = FormState.resume(@form, result)
   claim resumed succeeds
@@ -66,6 +70,7 @@ export fn FormState.draft(self) -> Text {
 
 // Answers a question. A value that breaks the question's limits is kept, and shown as an error.
 export fn FormState.answer(edit self, address: Address, value: Value) fails Refusal {
+  claim never panics except ["deep recursion", Visible.total]
   claim if fails { identical(self, old self) } else { @differs_only_at(address, old self) }
   claim if succeeds { @answers.get(address) == :given(value) }
 
@@ -76,6 +81,7 @@ export fn FormState.answer(edit self, address: Address, value: Value) fails Refu
 
 // Gives a confirmation, of the answers that it covers as they are now.
 export fn FormState.confirm(edit self, address: Address) fails Refusal {
+  claim never panics except ["deep recursion", Visible.total]
   claim if fails { identical(self, old self) } else { @differs_only_at(address, old self) }
 
   _ = @shown_field(address)
@@ -87,6 +93,7 @@ export fn FormState.confirm(edit self, address: Address) fails Refusal {
 // Leaves a question or an empty repeat blank, and erases any answer that it had. It also withdraws
 // a confirmation.
 export fn FormState.skip(edit self, address: Address) fails Refusal {
+  claim never panics except ["deep recursion", Visible.total]
   claim if fails { identical(self, old self) } else { @differs_only_at(address, old self) }
   claim if succeeds { @answers.get(address) == :skipped }
 
@@ -98,6 +105,7 @@ export fn FormState.skip(edit self, address: Address) fails Refusal {
 
 // Adds a blank item to the end of a repeat.
 export fn FormState.add_item(edit self, repeat: Address) -> ItemId fails Refusal {
+  claim never panics except ["deep recursion", Visible.total]
   claim if fails { identical(self, old self) } else { @differs_only_at(repeat, old self) }
   claim if succeeds { @items_of(repeat) == (old self).items_of(repeat) + [result] }
 
@@ -119,6 +127,7 @@ export fn FormState.add_item(edit self, repeat: Address) -> ItemId fails Refusal
 
 // Removes an item for good, with all the answers and items in it, even hidden ones.
 export fn FormState.remove_item(edit self, repeat: Address, item: ItemId) fails Refusal {
+  claim never panics except ["deep recursion", Visible.total]
   claim if fails { identical(self, old self) } else { @follows_edit_of(repeat, old self) }
   claim if succeeds {
     @items_of(repeat) == (old self).items_of(repeat).filter(other => other != item)
@@ -144,6 +153,7 @@ export fn FormState.remove_item(edit self, repeat: Address, item: ItemId) fails 
 
 // Returns what applies, what's wrong and what to ask next.
 export fn FormState.view(self) -> View {
+  claim never panics except ["deep recursion", Visible.total]
   claim is_outcome(@form, @answers, result.fields)
   claim result.fields == @visible().fields
   claim result == view_of(result.fields)
@@ -159,6 +169,7 @@ export fn FormState.view(self) -> View {
 
 // Returns the answers that apply, in the order that they're asked, without the blank ones.
 export fn FormState.submission(self) -> List<Entry> fails Incomplete {
+  claim never panics except ["deep recursion", Visible.total]
   claim fails == not @view().is_complete
   claim if succeeds { result == entries_of(@view().fields) }
 
@@ -197,6 +208,7 @@ fn FormState.shown_field(self, address: Address) -> Field fails Refusal {
 
 // Returns true if the address has an item of each repeat around its part, hidden or not.
 fn FormState.has_items_of(self, address: Address) -> Bool {
+  proved require @form.outline().has(address.name)
   claim if result {
     every item in address.items { Int(item) < @next_item }
   }

@@ -2,6 +2,7 @@
 
 import ./answer { Address, ItemId, Value }
 import ./definition { Kind, Role }
+import ./rules/reach { counted_value }
 
 // A part of the form that applies.
 pub data Field {
@@ -55,6 +56,8 @@ pub fn Field.items(self) -> [ItemId] {
 
 // Returns the value that later parts go by. One that's outside its limits counts as none.
 pub fn Field.usable_value(self) -> read Value? {
+  claim result == counted_value(self)
+
   if @problems.any(problem => problem.is_misfit()) { return none }
   try @value
 }

@@ -65,6 +65,8 @@ BadDefinition is Shown {
 
 // Checks a definition, which lists the form's parts in the order that they're asked.
 export fn Form.new(parts: [Part]) -> Form fails BadDefinition {
+  claim never panics except ["deep recursion"]
+
   // The form has just the parts that it was given.
   claim if succeeds {
     result.top_names() == parts.map(part => part.name)
@@ -89,20 +91,36 @@ export fn Form.new(parts: [Part]) -> Form fails BadDefinition {
 // Reads and checks a definition that's written as a JSON list of parts. An unknown field is
 // refused, since a misspelled `required_when` would leave a question optional.
 export fn Form.from_json(text: Str) -> Form fails Unreadable | BadDefinition {
+  claim never panics except ["deep recursion"]
+
   parts = json.decode_strict<List<Part>>(text) catch e { fail Unreadable { reason: "{e}" } }
   Form(parts)
 }
+
+// Lets claims read the form's parts.
+internal spec fn Form.outline(self) -> Nodes { @nodes }
 
 // Returns the names of the parts that aren't inside any other.
 internal fn Form.top_names(self) -> [Text] { @top }
 
 internal fn Form.find(self, name: Str) -> read Part? { (try @nodes.get(name)).part }
 
-internal fn Form.part(self, name: Str) -> read Part { @node(name).part }
+internal fn Form.part(self, name: Str) -> read Part {
+  proved require @outline().has(name)
 
-internal fn Form.repeats_around(self, name: Str) -> [Text] { @node(name).repeats }
+  @node(name).part
+}
+
+internal fn Form.repeats_around(self, name: Str) -> [Text] {
+  proved require @outline().has(name)
+
+  @node(name).repeats
+}
 
 fn Form.node(self, name: Str) -> read Node {
+  proved require @nodes.has(name)
+  claim never panics
+
   @nodes.get(name) else panic("a checked form only mentions its own parts")
 }
 

@@ -4,9 +4,22 @@
 import ./answer { Address, ItemId, Snapshot, Value }
 import ./definition { Check, Condition, Part, Relation }
 import ./field { Field }
+import ./form { Nodes }
+import ./rules/checked {
+  are_comparable, sort_held, has_sound_checks, is_sound, sort_in, sort_named,
+}
+import ./rules/reach { counted_value, fits_its_part }
 import ./scope { Scope }
 
 pub type Visible { pub readonly fields: List<Field>, positions: Map<Address, Size> }
+  claim every address, position in @positions {
+    @fields.get(position) is some(field) and field.address == address
+  }
+
+// Returns true if each field belongs to a part among these.
+pub spec fn Visible.fits(self, nodes: Nodes) -> Bool {
+  every field in @fields { fits_its_part(nodes, field) }
+}
 
 pub fn Visible.new() -> Visible { Visible { fields: [], positions: Map() } }
 
@@ -18,6 +31,9 @@ pub fn Visible.add(edit self, take field: Field) {
 // Tries the newest field's checks. They may mention it, so it has to be added first.
 pub fn Visible.check_last(edit self, checks: [Check], scope: Scope) {
   require not @fields.is_empty()
+  proved require @fits(scope.form.outline())
+  proved require every check in checks { scope.suits(check.fails_when) }
+  claim @fits(scope.form.outline())
   spec before = old @fields
   claim @fields.size == before.size and @fields[..before.size - 1] == before[..before.size - 1]
   claim @fields[before.size - 1]
@@ -30,6 +46,8 @@ pub fn Visible.check_last(edit self, checks: [Check], scope: Scope) {
   last = @fields.size - 1
   if @fields[last].usable_value() is none { return }
   for check in checks {
+    invariant @fits(scope.form.outline())
+
     if @holds(check.fails_when, scope) { @fields[last].problems.push(:failed_check(check.message)) }
   }
 }
@@ -37,6 +55,9 @@ pub fn Visible.check_last(edit self, checks: [Check], scope: Scope) {
 pub fn Visible.into_fields(take self) -> List<Field> { take @fields }
 
 pub fn Visible.holds(self, condition: Condition, scope: Scope) -> Bool {
+  proved require @fits(scope.form.outline()), scope.suits(condition)
+  claim never panics except ["deep recursion"]
+
   match condition {
     :always => true
     :never => false
@@ -61,6 +82,10 @@ pub fn Visible.holds(self, condition: Condition, scope: Scope) -> Bool {
 
 // Returns the sum of the named parts, or none if it doesn't fit in an Int.
 pub fn Visible.total(self, names: [Text], scope: Scope) -> Int? {
+  proved require @fits(scope.form.outline())
+  proved require every name in names { sort_named(scope.form.outline(), name) == :number }
+  claim never panics except [Visible.total]
+
   var sum: i128 = 0
   for name in names {
     for address in @addresses_of(name, scope) {
@@ -73,12 +98,18 @@ pub fn Visible.total(self, names: [Text], scope: Scope) -> Int? {
 
 // Returns the values of the named parts, and of all that's inside them.
 pub fn Visible.snapshot(self, names: [Text], scope: Scope) -> Snapshot {
+  proved require every name in names { scope.form.outline().has(name) }
+  claim never panics except ["deep recursion"]
+
   var snapshot = Snapshot()
   for name in names { @add_values(scope.form.part(name), scope, edit snapshot) }
   snapshot
 }
 
 fn Visible.add_values(self, part: Part, scope: Scope, edit snapshot: Snapshot) {
+  proved require scope.form.outline().get(part.name) is some(node) and node.part == part
+  claim never panics except ["deep recursion"]
+
   for address in @addresses_of(part.name, scope) {
     if @get(address) is some(field) and field.value is some(value) { snapshot[address] = value }
   }
@@ -88,6 +119,9 @@ fn Visible.add_values(self, part: Part, scope: Scope, edit snapshot: Snapshot) {
 
 // Returns the part's address in each visible item, except that it keeps to the scope's own items.
 fn Visible.addresses_of(self, name: Str, scope: Scope) -> List<Address> {
+  proved require scope.form.outline().has(name)
+  claim every address in result { address.name == name }
+
   var paths: List<List<ItemId>> = [[]]
   for repeat in scope.form.repeats_around(name) {
     if scope.item_of(repeat) is some(item) {
@@ -119,11 +153,15 @@ fn Visible.value_at(self, address: Address) -> read Value? {
 
 fn Visible.value(self, name: Str, scope: Scope) -> read Value? {
   from self
+  proved require scope.reaches(name)
 
   @value_at(scope.address_of(name))
 }
 
 fn relates(left: Value, relation: Relation, right: Value) -> Bool {
+  proved require are_comparable(sort_held(left), relation, sort_held(right))
+  claim never panics
+
   match relation {
     :equals => is_same(left, right)
     :differs => not is_same(left, right)
@@ -135,10 +173,15 @@ fn relates(left: Value, relation: Relation, right: Value) -> Bool {
 }
 
 fn is_same(left: Value, right: Value) -> Bool {
+  proved require sort_held(left) == sort_held(right)
+
   if left is :number(_) | :items(_) { rank(left) == rank(right) } else { left == right }
 }
 
 fn rank(value: Value) -> Int {
+  proved require sort_held(value) is :number | :date
+  claim never panics
+
   match value {
     :number(number) => number
     :items(items) => items.size

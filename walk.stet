@@ -6,58 +6,71 @@ import ./answer { Address, Answer, Answers, changes, items_in }
 import ./definition { Part }
 import ./field { Field, misfit }
 import ./form { Form }
-import ./scope { Scope }
+import ./rules/checked { is_checked, mentions_earlier_parts }
+import ./rules/reach { fits_its_part, is_address, place_of }
+import ./scope { Scope, suits_own_conditions }
 import ./visible { Visible }
 
 // Returns the fields that apply, in the order that they're asked.
 pub fn find_visible(form: Form, answers: Answers) -> Visible {
+  claim never panics except ["deep recursion", Visible.total]
+  claim result.fits(form.outline())
   claim is_outcome(form, answers, result.fields)
   claim every field in result.fields { is_faithful(field, form, answers.get(field.address)) }
 
   var walk = Walk.start(form)
   while walk.next is some(address) {
+    invariant identical(walk.form, form)
     invariant identical(walked(form, answers, walk.visible.fields.size), some(walk))
     invariant every field in walk.visible.fields {
       is_faithful(field, form, answers.get(field.address))
     }
 
     // This is the only place where a stored answer is read, and `next` is never a hidden part.
-    walk = walk.visit(form, answers.get(address))
+    walk = walk.visit(answers.get(address))
   }
 
   take walk.visible
 }
 
 type Walk {
+  form: read Form,
   visible: Visible,
   // The next part that applies.
   next: Address?,
   // The parts after that, last first. It isn't known yet whether they apply.
   pending: List<Address>,
 }
+  claim @visible.fits(@form.outline())
+  claim if @next is some(address) { is_address(@form.outline(), address) }
+  claim every address in @pending { is_address(@form.outline(), address) }
 
 fn Walk.start(form: Form) -> Walk {
-  claim result.visible.fields.is_empty()
+  claim identical(result.form, form) and result.visible.fields.is_empty()
 
   pending = form.top_names().reversed().map(name => Address { name })
-  var walk = Walk { visible: Visible(), next: none, pending }
+  var walk = Walk { form, visible: Visible(), next: none, pending }
   walk.next = pop_shown(edit walk.pending, form, walk.visible)
   walk
 }
 
 // Adds the field for the next part, given what's stored for it.
-fn Walk.visit(take self, form: Form, answer: Answer?) -> Walk {
+fn Walk.visit(take self, answer: Answer?) -> Walk {
+  from self
   spec before = (old self).visible.fields
+  claim identical(result.form, (old self).form)
   claim if (old self).next is some(visited) {
     result.visible.fields.size == before.size + 1
       and result.visible.fields[..before.size] == before
       and result.visible.fields[before.size].address == visited
-      and is_faithful(result.visible.fields[before.size], form, answer)
+      and is_faithful(result.visible.fields[before.size], result.form, answer)
   }
 
   address = @next else return self
+  form = @form
   part = form.part(address.name)
   scope = Scope.at(form, address)
+  proof suits_own_conditions(scope, form.outline()[address.name])
   field = field_for(part, address, answer, @visible, scope)
   @pending.append(addresses_inside(part, field).reversed())
   @visible.add(field)
@@ -79,8 +92,17 @@ fn addresses_inside(group: Part, field: Field) -> List<Address> {
 
 // Drops hidden parts until it comes to one that applies, and returns that.
 fn pop_shown(edit pending: List<Address>, form: Form, visible: Visible) -> Address? {
+  proved require visible.fits(form.outline())
+  proved require every address in pending { is_address(form.outline(), address) }
+  claim every address in pending { is_address(form.outline(), address) }
+  claim if result is some(address) { is_address(form.outline(), address) }
+
   while pending.pop() is some(address) {
-    if visible.holds(form.part(address.name).shown_when, Scope.at(form, address)) { return address }
+    invariant every other in pending { is_address(form.outline(), other) }
+
+    scope = Scope.at(form, address)
+    proof suits_own_conditions(scope, form.outline()[address.name])
+    if visible.holds(form.part(address.name).shown_when, scope) { return address }
   }
 
   none
@@ -93,6 +115,10 @@ fn field_for(
   visible: Visible,
   scope: Scope,
 ) -> Field {
+  spec nodes = scope.form.outline()
+  proved require visible.fits(nodes), is_address(nodes, address)
+  proved require nodes[address.name].part == part, scope.place() == place_of(nodes, address)
+  claim fits_its_part(nodes, result)
   claim result.address == address and suits(result, part, answer)
 
   // A confirmation that was given stands if what it covers is unchanged, and otherwise is undone.
@@ -104,6 +130,7 @@ fn field_for(
     }
   }
 
+  proof suits_own_conditions(scope, nodes[address.name])
   var field = Field {
     address,
     role: part.kind.role(),

@@ -7,12 +7,17 @@ part of walk
 spec fn walked(form: Form, answers: Answers, visits: Int) -> Walk? {
   if visits <= 0 { return started(form) }
   walk = try walked(form, answers, visits - 1)
-  visited(walk, form, answers.get(try walk.next))
+  visited(walk, answers.get(try walk.next))
 }
 
 // To a proof, these are none if the call doesn't return.
 fn started(form: Form) -> Walk? { Walk.start(form) }
-fn visited(walk: Walk, form: Form, answer: Answer?) -> Walk? { walk.visit(form, answer) }
+
+fn visited(walk: Walk, answer: Answer?) -> Walk? {
+  from walk
+
+  walk.visit(answer)
+}
 
 pub proof fn only_visible_answers_matter(
   form: Form,
