@@ -4,6 +4,7 @@ import ./answer { Address, ItemId, are_distinct }
 import ./definition { Condition }
 import ./form { Form, Node }
 import ./rules/checked { is_checked, is_sound }
+import ./rules/conditions { is_meant }
 import ./rules/reach { Place, is_address, place_of, repeats_of }
 
 // One item for each of some repeats.
@@ -40,6 +41,14 @@ pub fn Scope.address_of(self, name: Str) -> Address {
   claim never panics
   claim result.name == name and is_address(@form.outline(), result)
 
+  // Of all the part's addresses, this is the only one that isn't in some other item.
+  claim @place().agrees_with(place_of(@form.outline(), result))
+  claim every other: Address {
+    if is_address(@form.outline(), other) and is_meant(@form.outline(), other, name, @place()) {
+      other == result
+    }
+  }
+
   items = @form.repeats_around(name).map(repeat => {
     @item_of(repeat) else panic("a checked form only mentions parts that are in reach")
   })
@@ -49,6 +58,7 @@ pub fn Scope.address_of(self, name: Str) -> Address {
 
 pub fn Scope.item_of(self, repeat: Str) -> ItemId? {
   claim (result is not none) == @place().repeats.has(repeat)
+  claim every at, each in @place().repeats { each != repeat or result == @place().items[at] }
 
   @chosen.first_where(chosen => chosen.repeat == repeat)?.item
 }

@@ -8,6 +8,7 @@ import ./form { Nodes }
 import ./rules/checked {
   are_comparable, sort_held, has_sound_checks, is_sound, sort_in, sort_named,
 }
+import ./rules/conditions { field_named, is_met, is_related, value_named }
 import ./rules/reach { counted_value, fits_its_part }
 import ./scope { Scope }
 
@@ -15,6 +16,7 @@ pub type Visible { pub readonly fields: List<Field>, positions: Map<Address, Siz
   claim every address, position in @positions {
     @fields.get(position) is some(field) and field.address == address
   }
+  claim every at, field in @fields { @positions.get(field.address) is some(last) and at <= last }
 
 // Returns true if each field belongs to a part among these.
 pub spec fn Visible.fits(self, nodes: Nodes) -> Bool {
@@ -56,6 +58,7 @@ pub fn Visible.into_fields(take self) -> List<Field> { take @fields }
 
 pub fn Visible.holds(self, condition: Condition, scope: Scope) -> Bool {
   proved require @fits(scope.form.outline()), scope.suits(condition)
+  claim result == is_met(scope.form.outline(), @fields, condition, scope.place())
   claim never panics except ["deep recursion"]
 
   match condition {
@@ -74,7 +77,7 @@ pub fn Visible.holds(self, condition: Condition, scope: Scope) -> Bool {
     :any_of(conditions) => conditions.any(inner => @holds(inner, scope))
     :none_of(conditions) => not conditions.any(inner => @holds(inner, scope))
     :any_item(name, inner) => {
-      repeat = @get(scope.address_of(name)) else return false
+      repeat = @field(name, scope) else return false
       repeat.items().any(item => @holds(inner, scope.with_item(name, item)))
     }
   }
@@ -153,14 +156,24 @@ fn Visible.value_at(self, address: Address) -> read Value? {
 
 fn Visible.value(self, name: Str, scope: Scope) -> read Value? {
   from self
-  proved require scope.reaches(name)
+  proved require @fits(scope.form.outline()), scope.reaches(name)
+  claim result == value_named(scope.form.outline(), @fields, name, scope.place())
 
-  @value_at(scope.address_of(name))
+  (try @field(name, scope)).usable_value()
+}
+
+fn Visible.field(self, name: Str, scope: Scope) -> read Field? {
+  from self
+  proved require @fits(scope.form.outline()), scope.reaches(name)
+  claim result == field_named(scope.form.outline(), @fields, name, scope.place())
+
+  @get(scope.address_of(name))
 }
 
 fn relates(left: Value, relation: Relation, right: Value) -> Bool {
   proved require are_comparable(sort_held(left), relation, sort_held(right))
   claim never panics
+  claim result == is_related(left, relation, right)
 
   match relation {
     :equals => is_same(left, right)
