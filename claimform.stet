@@ -4,6 +4,7 @@ import ./answer { Address, Answers, ItemId, Value, items_in }
 import ./draft { Draft, Unreadable, ids_are_below, lists_each_item_once }
 import ./field { Field, misfit }
 import ./form { Form }
+import ./rules/applies { are_those_that_apply, is_demanded }
 import ./scope { Scope }
 import ./view { Entry, Incomplete, View, entries_of, view_of }
 import ./visible { Visible }
@@ -158,6 +159,13 @@ export fn FormState.view(self) -> View {
   claim result.fields == @visible().fields
   claim result == view_of(result.fields)
   claim every field in result.fields { is_faithful(field, @form, @answers.get(field.address)) }
+
+  // A part is shown just if its group is shown and its `shown_when` is met, and it's required just
+  // if its `required_when` is.
+  claim are_those_that_apply(@form, result.fields)
+  claim every field in result.fields {
+    field.is_required == is_demanded(@form.outline(), result.fields, field.address)
+  }
 
   // A form with a visible required blank is never complete.
   claim every field in result.fields {

@@ -2,10 +2,16 @@
 
 part proofs/walk
 
-import ./answer { Address, Answer, Answers, changes, items_in }
+import ./answer { Address, Answer, Answers, are_distinct, changes, items_in }
 import ./definition { Part }
+import ./draft { lists_each_item_once }
 import ./field { Field, misfit }
-import ./form { Form }
+import ./form { Form, Nodes }
+import ./proofs/order {
+  adding_stays_on_track, items_are_apart, are_inside, dropping_stays_on_track,
+  ends_with_those_that_apply, is_beyond, is_on_track, starts_on_track,
+}
+import ./rules/applies { are_those_that_apply, is_called_for, is_demanded, is_directly_in }
 import ./rules/checked { is_checked, mentions_earlier_parts }
 import ./rules/reach { fits_its_part, is_address, place_of }
 import ./scope { Scope, suits_own_conditions }
@@ -13,8 +19,14 @@ import ./visible { Visible }
 
 // Returns the fields that apply, in the order that they're asked.
 pub fn find_visible(form: Form, answers: Answers) -> Visible {
+  proved require lists_each_item_once(answers)
   claim never panics except ["deep recursion", Visible.total]
   claim result.fits(form.outline())
+  claim are_those_that_apply(form, result.fields)
+  claim every field in result.fields {
+    field.is_required == is_demanded(form.outline(), result.fields, field.address)
+  }
+
   claim is_outcome(form, answers, result.fields)
   claim every field in result.fields { is_faithful(field, form, answers.get(field.address)) }
 
@@ -30,6 +42,7 @@ pub fn find_visible(form: Form, answers: Answers) -> Visible {
     walk = walk.visit(answers.get(address))
   }
 
+  proof ends_with_those_that_apply(form, walk.visible.fields)
   take walk.visible
 }
 
@@ -42,13 +55,22 @@ type Walk {
   pending: List<Address>,
 }
   claim @visible.fits(@form.outline())
-  claim if @next is some(address) { is_address(@form.outline(), address) }
-  claim every address in @pending { is_address(@form.outline(), address) }
+  claim is_on_track(@form, @visible.fields, queue_of(@pending, @next))
+  claim if @next is some(address) {
+    is_called_for(@form.outline(), @visible.fields, address)
+  } else {
+    @pending.is_empty()
+  }
+
+spec fn queue_of(pending: [Address], next: Address?) -> [Address] {
+  if next is some(address) { pending + [address] } else { pending }
+}
 
 fn Walk.start(form: Form) -> Walk {
   claim identical(result.form, form) and result.visible.fields.is_empty()
 
   pending = form.top_names().reversed().map(name => Address { name })
+  proof starts_on_track(form, pending)
   var walk = Walk { form, visible: Visible(), next: none, pending }
   walk.next = pop_shown(edit walk.pending, form, walk.visible)
   walk
@@ -57,6 +79,7 @@ fn Walk.start(form: Form) -> Walk {
 // Adds the field for the next part, given what's stored for it.
 fn Walk.visit(take self, answer: Answer?) -> Walk {
   from self
+  proved require are_distinct(items_in(answer))
   spec before = (old self).visible.fields
   claim identical(result.form, (old self).form)
   claim if (old self).next is some(visited) {
@@ -68,41 +91,92 @@ fn Walk.visit(take self, answer: Answer?) -> Walk {
 
   address = @next else return self
   form = @form
+  proof unfold is_on_track(form, before, @pending + [address])
   part = form.part(address.name)
   scope = Scope.at(form, address)
   proof suits_own_conditions(scope, form.outline()[address.name])
   field = field_for(part, address, answer, @visible, scope)
-  @pending.append(addresses_inside(part, field).reversed())
+  inside = addresses_inside(part, field, proof_only(form)).reversed()
+  spec rest = @pending
+  spec added_inside = inside
+  prove are_inside(form.outline(), inside, field)
+  @pending.append(inside)
   @visible.add(field)
   @visible.check_last(part.checks, scope)
+  spec added = @visible.fields[before.size]
+  prove @visible.fields == before + [added]
+  prove are_inside(form.outline(), added_inside, added)
+  proof adding_stays_on_track(form, before, rest, added, added_inside)
   @next = pop_shown(edit @pending, form, @visible)
   self
 }
 
-fn addresses_inside(group: Part, field: Field) -> List<Address> {
+fn addresses_inside(group: Part, field: Field, form: ProofOnly<Form>) -> List<Address> {
+  spec nodes = form.outline()
+  proved require is_address(nodes, field.address), nodes[field.address.name].part == group
+  proved require field.role == group.kind.role(), are_distinct(field.items())
+  claim every address: Address { result.has(address) == is_directly_in(nodes, address, field) }
+  claim every j in 0..result.size {
+    every i in 0..j { is_beyond(nodes, result[j], result[i]) }
+  }
+
+  proof unfold is_checked(nodes, nodes[field.address.name])
   parts = group.kind.inner_parts()
   outer = field.address.items
   if field.role is not :repeat {
     return parts.map(part => Address { name: part.name, items: outer })
   }
 
-  field.items()
-    .flat_map(item => parts.map(part => Address { name: part.name, items: outer + [item] }))
+  items = field.items()
+  var addresses = List<Address>()
+  for at, item in items {
+    invariant every address: Address {
+      addresses.has(address)
+        == (parts.any(part => part.name == address.name)
+          and any done in items[..at] { address.items == outer + [done] })
+    }
+
+    invariant every j in 0..addresses.size {
+      every i in 0..j { is_beyond(nodes, addresses[j], addresses[i]) }
+    }
+
+    in_item = parts.map(part => Address { name: part.name, items: outer + [item] })
+    prove every earlier in addresses {
+      every later in in_item { is_beyond(nodes, later, earlier) }
+    } by {
+      items_are_apart(nodes, field, earlier, later)
+    }
+
+    prove every j in 0..in_item.size {
+      every i in 0..j { is_beyond(nodes, in_item[j], in_item[i]) }
+    }
+
+    addresses.append(in_item)
+  }
+
+  addresses
 }
 
 // Drops hidden parts until it comes to one that applies, and returns that.
 fn pop_shown(edit pending: List<Address>, form: Form, visible: Visible) -> Address? {
   proved require visible.fits(form.outline())
-  proved require every address in pending { is_address(form.outline(), address) }
-  claim every address in pending { is_address(form.outline(), address) }
-  claim if result is some(address) { is_address(form.outline(), address) }
+  proved require is_on_track(form, visible.fields, pending)
+  claim is_on_track(form, visible.fields, queue_of(pending, result))
+  claim if result is some(address) {
+    is_called_for(form.outline(), visible.fields, address)
+  } else {
+    pending.is_empty()
+  }
 
   while pending.pop() is some(address) {
-    invariant every other in pending { is_address(form.outline(), other) }
+    invariant is_on_track(form, visible.fields, pending)
 
+    prove is_on_track(form, visible.fields, pending + [address])
+    proof unfold is_on_track(form, visible.fields, pending + [address])
     scope = Scope.at(form, address)
     proof suits_own_conditions(scope, form.outline()[address.name])
     if visible.holds(form.part(address.name).shown_when, scope) { return address }
+    proof dropping_stays_on_track(form, visible.fields, pending, address)
   }
 
   none
@@ -119,6 +193,7 @@ fn field_for(
   proved require visible.fits(nodes), is_address(nodes, address)
   proved require nodes[address.name].part == part, scope.place() == place_of(nodes, address)
   claim fits_its_part(nodes, result)
+  claim result.is_required == is_demanded(nodes, visible.fields, address)
   claim result.address == address and suits(result, part, answer)
 
   // A confirmation that was given stands if what it covers is unchanged, and otherwise is undone.
@@ -191,7 +266,8 @@ pub spec fn suits(field: Field, part: Part, answer: Answer?) -> Bool {
 pub spec fn is_outcome(form: Form, answers: Answers, fields: [Field]) -> Bool {
   opaque
 
-  walked(form, answers, fields.size) is some(walk)
+  lists_each_item_once(answers)
+    and walked(form, answers, fields.size) is some(walk)
     and walk.next is none
     and walk.visible.fields == fields
 }

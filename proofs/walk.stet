@@ -5,6 +5,8 @@ part of walk
 
 // Returns the walk after so many visits, or none if it doesn't get that far.
 spec fn walked(form: Form, answers: Answers, visits: Int) -> Walk? {
+  require lists_each_item_once(answers)
+
   if visits <= 0 { return started(form) }
   walk = try walked(form, answers, visits - 1)
   visited(walk, answers.get(try walk.next))
@@ -15,6 +17,7 @@ fn started(form: Form) -> Walk? { Walk.start(form) }
 
 fn visited(walk: Walk, answer: Answer?) -> Walk? {
   from walk
+  proved require are_distinct(items_in(answer))
 
   walk.visit(answer)
 }
@@ -35,6 +38,7 @@ pub proof fn only_visible_answers_matter(
 }
 
 proof fn walks_agree(form: Form, a: Answers, b: Answers, visits: Int) {
+  require lists_each_item_once(a), lists_each_item_once(b)
   claim if walked(form, a, visits) is some(walk) and agree_on(walk.visible.fields, a, b) {
     identical(walked(form, b, visits), some(walk))
   }
@@ -43,6 +47,7 @@ proof fn walks_agree(form: Form, a: Answers, b: Answers, visits: Int) {
 }
 
 proof fn stays_ended(form: Form, answers: Answers, end: Int, later: Int) {
+  require lists_each_item_once(answers)
   claim if 0 <= end < later and walked(form, answers, end) is some(walk) and walk.next is none {
     walked(form, answers, later) is none
   }
