@@ -5,6 +5,7 @@ import ./draft { Draft, Unreadable, ids_are_below, lists_each_item_once }
 import ./field { Field, misfit }
 import ./form { Form }
 import ./rules/applies { are_those_that_apply, is_demanded }
+import ./rules/covered { is_copy, stands_rightly }
 import ./scope { Scope }
 import ./view { Entry, Incomplete, View, entries_of, view_of }
 import ./visible { Visible }
@@ -84,6 +85,12 @@ export fn FormState.answer(edit self, address: Address, value: Value) fails Refu
 export fn FormState.confirm(edit self, address: Address) fails Refusal {
   claim never panics except ["deep recursion", Visible.total]
   claim if fails { identical(self, old self) } else { @differs_only_at(address, old self) }
+
+  // It stores a copy of all that it covers, as the person saw it.
+  claim if succeeds {
+    @answers.get(address) is some(:confirmed(stored))
+      and is_copy(stored, @form.outline(), (old self).visible().fields, address)
+  }
 
   _ = @shown_field(address)
   :confirmation(names) = @form.part(address.name).kind else fail Refusal.wrong_kind
@@ -165,6 +172,11 @@ export fn FormState.view(self) -> View {
   claim are_those_that_apply(@form, result.fields)
   claim every field in result.fields {
     field.is_required == is_demanded(@form.outline(), result.fields, field.address)
+  }
+
+  // A confirmation stands just while what it covers is as it was confirmed.
+  claim every field in result.fields {
+    stands_rightly(@form.outline(), result.fields, field, @answers.get(field.address))
   }
 
   // A form with a visible required blank is never complete.

@@ -5,11 +5,14 @@ import ./answer { Address, ItemId, Snapshot, Value }
 import ./definition { Check, Condition, Part, Relation }
 import ./field { Field }
 import ./form { Nodes }
+import ./proofs/confirming { are_nested, is_listed, items_are_listed }
+import ./rules/applies { has_each_once }
 import ./rules/checked {
   are_comparable, sort_held, has_sound_checks, is_sound, sort_in, sort_named,
 }
-import ./rules/conditions { field_named, is_met, is_related, value_named }
-import ./rules/reach { counted_value, fits_its_part }
+import ./rules/conditions { field_named, is_meant, is_met, is_related, value_named }
+import ./rules/covered { covers, includes, shown_value }
+import ./rules/reach { Place, place_of, repeats_of, is_address, counted_value, fits_its_part }
 import ./scope { Scope }
 
 pub type Visible { pub readonly fields: List<Field>, positions: Map<Address, Size> }
@@ -85,7 +88,7 @@ pub fn Visible.holds(self, condition: Condition, scope: Scope) -> Bool {
 
 // Returns the sum of the named parts, or none if it doesn't fit in an Int.
 pub fn Visible.total(self, names: [Text], scope: Scope) -> Int? {
-  proved require @fits(scope.form.outline())
+  proved require @fits(scope.form.outline()), are_nested(scope.form, @fields)
   proved require every name in names { sort_named(scope.form.outline(), name) == :number }
   claim never panics except [Visible.total]
 
@@ -101,36 +104,134 @@ pub fn Visible.total(self, names: [Text], scope: Scope) -> Int? {
 
 // Returns the values of the named parts, and of all that's inside them.
 pub fn Visible.snapshot(self, names: [Text], scope: Scope) -> Snapshot {
-  proved require every name in names { scope.form.outline().has(name) }
+  spec nodes = scope.form.outline()
+  proved require are_nested(scope.form, @fields), every name in names { nodes.has(name) }
   claim never panics except ["deep recursion"]
+  claim every address: Address {
+    result.get(address)
+      == if covers(nodes, names, scope.place(), address) {
+        shown_value(@fields, address)
+      } else {
+        none
+      }
+  }
 
   var snapshot = Snapshot()
-  for name in names { @add_values(scope.form.part(name), scope, edit snapshot) }
+  for at, name in names {
+    invariant every address: Address {
+      snapshot.get(address)
+        == if covers(nodes, names[..at], scope.place(), address) {
+          shown_value(@fields, address)
+        } else {
+          none
+        }
+    }
+
+    @add_values(scope.form.part(name), scope, edit snapshot)
+  }
+
   snapshot
 }
 
 fn Visible.add_values(self, part: Part, scope: Scope, edit snapshot: Snapshot) {
+  spec before = old snapshot
+  proved require are_nested(scope.form, @fields)
   proved require scope.form.outline().get(part.name) is some(node) and node.part == part
   claim never panics except ["deep recursion"]
+  claim every address: Address {
+    snapshot.get(address)
+      == if includes(part, address.name) {
+        @value_or(before, address, scope)
+      } else {
+        before.get(address)
+      }
+  }
 
-  for address in @addresses_of(part.name, scope) {
+  addresses = @addresses_of(part.name, scope)
+  for at, address in addresses {
+    invariant every other: Address {
+      snapshot.get(other)
+        == if addresses[..at].has(other) {
+          @value_or(before, other, scope)
+        } else {
+          before.get(other)
+        }
+    }
+
     if @get(address) is some(field) and field.value is some(value) { snapshot[address] = value }
   }
 
-  for inner in part.kind.inner_parts() { @add_values(inner, scope, edit snapshot) }
+  parts = part.kind.inner_parts()
+  for at, inner in parts {
+    invariant every address: Address {
+      snapshot.get(address)
+        == if address.name == part.name
+            or any done in parts[..at] { includes(done, address.name) } {
+              @value_or(before, address, scope)
+            } else {
+              before.get(address)
+            }
+    }
+
+    @add_values(inner, scope, edit snapshot)
+  }
+}
+
+// Returns the value that's shown at the address, unless it's in another item than the scope's.
+// Failing that, it returns the snapshot's.
+spec fn Visible.value_or(self, snapshot: Snapshot, address: Address, scope: Scope) -> Value? {
+  is_in_scope = scope.place().agrees_with(place_of(scope.form.outline(), address))
+  if is_in_scope and shown_value(@fields, address) is some(value) {
+    value
+  } else {
+    snapshot.get(address)
+  }
 }
 
 // Returns the part's address in each visible item, except that it keeps to the scope's own items.
 fn Visible.addresses_of(self, name: Str, scope: Scope) -> List<Address> {
-  proved require scope.form.outline().has(name)
-  claim every address in result { address.name == name }
+  spec nodes = scope.form.outline()
+  proved require nodes.has(name), are_nested(scope.form, @fields)
+  claim every address in result { is_meant(nodes, address, name, scope.place()) }
+  claim every field in @fields {
+    if is_meant(nodes, field.address, name, scope.place()) { result.has(field.address) }
+  }
 
   var paths: List<List<ItemId>> = [[]]
-  for repeat in scope.form.repeats_around(name) {
+  repeats = scope.form.repeats_around(name)
+  for depth, repeat in repeats {
+    invariant every path in paths {
+      path.size == depth
+        and scope.place().agrees_with(Place { repeats: repeats[..depth], items: path })
+    }
+
+    invariant every field in @fields {
+      if is_meant(nodes, field.address, name, scope.place()) {
+        paths.has(field.address.items[..depth])
+      }
+    }
+
+    spec outer = paths
     if scope.item_of(repeat) is some(item) {
       for edit path in paths { path.push(item) }
+      prove paths.size == outer.size
+        and every at in 0..outer.size { paths[at] == outer[at] + [item] }
+      prove every field in @fields {
+        if is_meant(nodes, field.address, name, scope.place()) {
+          field.address.items[..depth + 1] == field.address.items[..depth] + [item]
+        }
+      }
     } else {
       paths = paths.flat_map(path => @paths_inside(Address { name: repeat, items: path }))
+      prove every field in @fields {
+        if is_meant(nodes, field.address, name, scope.place()) {
+          paths.has(field.address.items[..depth + 1])
+        }
+      } by {
+        items_are_listed(scope.form, @fields, field, depth)
+        prove field.address.items[..depth + 1]
+          == field.address.items[..depth] + [field.address.items[depth]]
+      }
     }
   }
 
@@ -138,6 +239,16 @@ fn Visible.addresses_of(self, name: Str, scope: Scope) -> List<Address> {
 }
 
 fn Visible.paths_inside(self, repeat: Address) -> List<List<ItemId>> {
+  claim every path in result {
+    path.size == repeat.items.size + 1 and path[..repeat.items.size] == repeat.items
+  }
+
+  claim every field in @fields {
+    if has_each_once(@fields) and field.address == repeat {
+      every item in field.items() { result.has(repeat.items + [item]) }
+    }
+  }
+
   field = @get(repeat) else return []
   field.items().map(item => repeat.items + [item])
 }

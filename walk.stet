@@ -7,12 +7,14 @@ import ./definition { Part }
 import ./draft { lists_each_item_once }
 import ./field { Field, misfit }
 import ./form { Form, Nodes }
+import ./proofs/confirming { are_nested, standing_ignores }
 import ./proofs/order {
-  adding_stays_on_track, items_are_apart, are_inside, dropping_stays_on_track,
+  comes_after, adding_stays_on_track, items_are_apart, are_inside, dropping_stays_on_track,
   ends_with_those_that_apply, is_beyond, is_on_track, starts_on_track,
 }
 import ./rules/applies { are_those_that_apply, is_called_for, is_demanded, is_directly_in }
 import ./rules/checked { is_checked, mentions_earlier_parts }
+import ./rules/covered { covered_value, is_copy, stands_rightly }
 import ./rules/reach { fits_its_part, is_address, place_of }
 import ./scope { Scope, suits_own_conditions }
 import ./visible { Visible }
@@ -27,6 +29,10 @@ pub fn find_visible(form: Form, answers: Answers) -> Visible {
     field.is_required == is_demanded(form.outline(), result.fields, field.address)
   }
 
+  claim every field in result.fields {
+    stands_rightly(form.outline(), result.fields, field, answers.get(field.address))
+  }
+
   claim is_outcome(form, answers, result.fields)
   claim every field in result.fields { is_faithful(field, form, answers.get(field.address)) }
 
@@ -38,8 +44,26 @@ pub fn find_visible(form: Form, answers: Answers) -> Visible {
       is_faithful(field, form, answers.get(field.address))
     }
 
+    invariant every field in walk.visible.fields {
+      stands_rightly(form.outline(), walk.visible.fields, field, answers.get(field.address))
+    }
+
+    spec before = walk.visible.fields
+    proof unfold is_on_track(form, before, walk.pending + [address])
+    prove every field in before {
+      comes_after(form.outline(), address, field.address)
+        and is_address(form.outline(), field.address)
+    }
+
     // This is the only place where a stored answer is read, and `next` is never a hidden part.
     walk = walk.visit(answers.get(address))
+    spec added = walk.visible.fields[before.size]
+    prove walk.visible.fields == before + [added]
+    prove every field in before {
+      stands_rightly(form.outline(), before + [added], field, answers.get(field.address))
+    } by {
+      standing_ignores(form.outline(), before, added, field, answers.get(field.address))
+    }
   }
 
   proof ends_with_those_that_apply(form, walk.visible.fields)
@@ -87,6 +111,12 @@ fn Walk.visit(take self, answer: Answer?) -> Walk {
       and result.visible.fields[..before.size] == before
       and result.visible.fields[before.size].address == visited
       and is_faithful(result.visible.fields[before.size], result.form, answer)
+      and stands_rightly(
+        result.form.outline(),
+        result.visible.fields,
+        result.visible.fields[before.size],
+        answer,
+      )
   }
 
   address = @next else return self
@@ -106,6 +136,8 @@ fn Walk.visit(take self, answer: Answer?) -> Walk {
   spec added = @visible.fields[before.size]
   prove @visible.fields == before + [added]
   prove are_inside(form.outline(), added_inside, added)
+  prove stands_rightly(form.outline(), before, added, answer)
+  proof standing_ignores(form.outline(), before, added, added, answer)
   proof adding_stays_on_track(form, before, rest, added, added_inside)
   @next = pop_shown(edit @pending, form, @visible)
   self
@@ -190,20 +222,15 @@ fn field_for(
   scope: Scope,
 ) -> Field {
   spec nodes = scope.form.outline()
-  proved require visible.fits(nodes), is_address(nodes, address)
+  proved require visible.fits(nodes),
+    are_nested(scope.form, visible.fields),
+    is_address(nodes, address)
   proved require nodes[address.name].part == part, scope.place() == place_of(nodes, address)
   claim fits_its_part(nodes, result)
   claim result.is_required == is_demanded(nodes, visible.fields, address)
   claim result.address == address and suits(result, part, answer)
 
-  // A confirmation that was given stands if what it covers is unchanged, and otherwise is undone.
-  claim if part.kind is :confirmation(names) and answer is some(:confirmed(then)) {
-    if then == visible.snapshot(names, scope) {
-      result.value == :yes_no(true) and not result.is_undone()
-    } else {
-      result.value is none and result.is_undone()
-    }
-  }
+  claim stands_rightly(nodes, visible.fields, result, answer)
 
   proof suits_own_conditions(scope, nodes[address.name])
   var field = Field {
@@ -224,6 +251,8 @@ fn field_for(
     }
     :confirmation(names) => if answer is some(:confirmed(confirmed)) {
       current = visible.snapshot(names, scope)
+      prove is_copy(current, nodes, visible.fields, address)
+      prove (current == confirmed) == is_copy(confirmed, nodes, visible.fields, address)
       if current == confirmed {
         field.value = :yes_no(true)
       } else {

@@ -1,0 +1,70 @@
+// What a confirmation covers, and when it stands, in the words that claims use.
+
+import /answer { Address, Answer, Snapshot, Value }
+import /definition { Part }
+import /field { Field }
+import /form { Nodes }
+import ./reach { Place, place_of }
+
+// Returns true if the snapshot has each value that the confirmation covers, and nothing else.
+pub spec fn is_copy(
+  snapshot: Snapshot,
+  nodes: Nodes,
+  fields: [Field],
+  confirmation: Address,
+) -> Bool {
+  every address: Address {
+    snapshot.get(address) == covered_value(nodes, fields, confirmation, address)
+  }
+}
+
+// A confirmation that was given stands if its copy is still right. Otherwise it's blank, and is
+// undone by just the addresses at which the copy is wrong. No other field is ever undone.
+pub spec fn stands_rightly(nodes: Nodes, fields: [Field], field: Field, answer: Answer?) -> Bool {
+  opaque
+
+  if field.role is :confirmation and answer is some(:confirmed(snapshot)) {
+    is_right = is_copy(snapshot, nodes, fields, field.address)
+    (if is_right { field.value == :yes_no(true) } else { field.value is none })
+      and every address: Address {
+        field.undone_by.has(address)
+          == (snapshot.get(address) != covered_value(nodes, fields, field.address, address))
+      }
+  } else {
+    field.undone_by.size == 0
+  }
+}
+
+// Returns the value that's shown at the address, if the confirmation covers it.
+pub spec fn covered_value(
+  nodes: Nodes,
+  fields: [Field],
+  confirmation: Address,
+  address: Address,
+) -> Value? {
+  :confirmation(names) = (try nodes.get(confirmation.name)).part.kind else return none
+  if covers(nodes, names, place_of(nodes, confirmation), address) {
+    shown_value(fields, address)
+  } else {
+    none
+  }
+}
+
+// Returns true if the address is that of a named part or of one inside it, and isn't in another
+// item than the place.
+pub spec fn covers(nodes: Nodes, names: [Text], place: Place, address: Address) -> Bool {
+  place.agrees_with(place_of(nodes, address)) and any name in names {
+    nodes.get(name) is some(node) and includes(node.part, address.name)
+  }
+}
+
+pub spec fn includes(part: Part, name: Text) -> Bool {
+  part.name == name or match part.kind {
+    :section(parts) | :repeat(parts) => any inner in parts { includes(inner, name) }
+    else => false
+  }
+}
+
+pub spec fn shown_value(fields: [Field], address: Address) -> Value? {
+  fields[try fields.find_last_where(field => field.address == address)].value
+}
