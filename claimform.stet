@@ -1,11 +1,17 @@
 // The live answers to a form with conditional and repeating sections.
 
+part proofs/claimform
+
 import ./answer { Address, Answers, ItemId, Value, items_in }
+import ./definition { Role }
 import ./draft { Draft, Unreadable, ids_are_below, lists_each_item_once }
 import ./field { Field, misfit }
 import ./form { Form }
-import ./rules/applies { are_those_that_apply, is_demanded }
+import ./proofs/confirming { are_nested, items_are_listed }
+import ./rules/applies { are_those_that_apply, is_demanded, shows }
+import ./rules/checked { is_checked, sort_held, sort_named }
 import ./rules/covered { is_copy, stands_rightly }
+import ./rules/reach { is_address, repeats_of }
 import ./scope { Scope }
 import ./view { Entry, Incomplete, View, entries_of, view_of }
 import ./visible { Visible }
@@ -75,6 +81,9 @@ export fn FormState.answer(edit self, address: Address, value: Value) fails Refu
   claim never panics except ["deep recursion", Visible.total]
   claim if fails { identical(self, old self) } else { @differs_only_at(address, old self) }
   claim if succeeds { @answers.get(address) == :given(value) }
+  claim if (old self).visible() returns seen {
+    succeeds == (is_shown_as(seen.fields, address, :question) and @is_of_its_sort(address, value))
+  }
 
   if @shown_field(address).role is not :question { fail Refusal.wrong_kind }
   if misfit(@form.part(address.name).kind, value) == :wrong_kind { fail Refusal.wrong_kind }
@@ -85,6 +94,9 @@ export fn FormState.answer(edit self, address: Address, value: Value) fails Refu
 export fn FormState.confirm(edit self, address: Address) fails Refusal {
   claim never panics except ["deep recursion", Visible.total]
   claim if fails { identical(self, old self) } else { @differs_only_at(address, old self) }
+  claim if (old self).visible() returns seen {
+    succeeds == is_shown_as(seen.fields, address, :confirmation)
+  }
 
   // It stores a copy of all that it covers, as the person saw it.
   claim if succeeds {
@@ -94,6 +106,8 @@ export fn FormState.confirm(edit self, address: Address) fails Refusal {
 
   _ = @shown_field(address)
   :confirmation(names) = @form.part(address.name).kind else fail Refusal.wrong_kind
+  proof unfold is_checked(@form.outline(), @form.outline()[address.name])
+  prove every name in names { @form.outline().has(name) }
   snapshot = @visible().snapshot(names, Scope.at(@form, address))
   @answers[address] = :confirmed(snapshot)
 }
@@ -104,6 +118,12 @@ export fn FormState.skip(edit self, address: Address) fails Refusal {
   claim never panics except ["deep recursion", Visible.total]
   claim if fails { identical(self, old self) } else { @differs_only_at(address, old self) }
   claim if succeeds { @answers.get(address) == :skipped }
+  claim if (old self).visible() returns seen {
+    succeeds
+      == (is_shown_as(seen.fields, address, :question)
+        or is_shown_as(seen.fields, address, :confirmation)
+        or (is_shown_as(seen.fields, address, :repeat) and (old self).items_of(address).is_empty()))
+  }
 
   field = @shown_field(address)
   if not field.role.is_asked() { fail Refusal.wrong_kind }
@@ -116,6 +136,9 @@ export fn FormState.add_item(edit self, repeat: Address) -> ItemId fails Refusal
   claim never panics except ["deep recursion", Visible.total]
   claim if fails { identical(self, old self) } else { @differs_only_at(repeat, old self) }
   claim if succeeds { @items_of(repeat) == (old self).items_of(repeat) + [result] }
+  claim if (old self).visible() returns seen {
+    succeeds == (is_shown_as(seen.fields, repeat, :repeat) and old @next_item < Int.max_value())
+  }
 
   // The id is a new one, and the item inherits nothing.
   claim if succeeds {
@@ -139,6 +162,11 @@ export fn FormState.remove_item(edit self, repeat: Address, item: ItemId) fails 
   claim if fails { identical(self, old self) } else { @follows_edit_of(repeat, old self) }
   claim if succeeds {
     @items_of(repeat) == (old self).items_of(repeat).filter(other => other != item)
+  }
+
+  claim if (old self).visible() returns seen {
+    succeeds
+      == (is_shown_as(seen.fields, repeat, :repeat) and (old self).items_of(repeat).has(item))
   }
 
   // The item's answers are gone, and every other answer is still at the address that it had.
@@ -217,10 +245,15 @@ fn FormState.visible(self) -> Visible { find_visible(@form, @answers) }
 fn FormState.items_of(self, repeat: Address) -> List<ItemId> { items_in(@answers.get(repeat)) }
 
 fn FormState.shown_field(self, address: Address) -> Field fails Refusal {
+  claim if @visible() returns seen { succeeds == shows(seen.fields, address) }
   claim if succeeds {
-    @shows(address) and every item in address.items { Int(item) < @next_item }
+    @shows(address)
+      and result.address == address
+      and is_faithful(result, @form, @answers.get(address))
+      and every item in address.items { Int(item) < @next_item }
   }
 
+  proof shown_items_exist(self, address)
   if @form.find(address.name) is none { fail :unknown_name }
   if not @has_items_of(address) { fail :unknown_item }
   @visible().fields.first_where(field => field.address == address) else fail :hidden
@@ -229,6 +262,7 @@ fn FormState.shown_field(self, address: Address) -> Field fails Refusal {
 // Returns true if the address has an item of each repeat around its part, hidden or not.
 fn FormState.has_items_of(self, address: Address) -> Bool {
   proved require @form.outline().has(address.name)
+  claim if @has_every_item_of(address) { result }
   claim if result {
     every item in address.items { Int(item) < @next_item }
   }
@@ -243,8 +277,14 @@ fn FormState.has_items_of(self, address: Address) -> Bool {
   true
 }
 
-spec fn FormState.shows(self, address: Address) -> Bool {
-  any field in @visible().fields { field.address == address }
+spec fn FormState.shows(self, address: Address) -> Bool { shows(@visible().fields, address) }
+
+spec fn is_shown_as(fields: [Field], address: Address, role: Role) -> Bool {
+  any field in fields { field.address == address and field.role == role }
+}
+
+spec fn FormState.is_of_its_sort(self, address: Address, value: Value) -> Bool {
+  value is not :items(_) and sort_named(@form.outline(), address.name) == sort_held(value)
 }
 
 spec fn FormState.is_same_at(self, address: Address, before: FormState) -> Bool {

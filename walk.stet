@@ -23,7 +23,7 @@ import ./visible { Visible }
 pub fn find_visible(form: Form, answers: Answers) -> Visible {
   proved require lists_each_item_once(answers)
   claim never panics except ["deep recursion", Visible.total]
-  claim result.fits(form.outline())
+  claim result.fits(form.outline()) and are_nested(form, result.fields)
   claim are_those_that_apply(form, result.fields)
   claim every field in result.fields {
     field.is_required == is_demanded(form.outline(), result.fields, field.address)

@@ -1,0 +1,46 @@
+// Shows that each item around a visible field is stored, so no edit to it is refused for its items.
+
+part of claimform
+
+spec fn FormState.has_every_item_of(self, address: Address) -> Bool {
+  is_address(@form.outline(), address)
+    and every depth in 0..address.items.size { @has_item_at(address, depth) }
+}
+
+spec fn FormState.has_item_at(self, address: Address, depth: Int) -> Bool {
+  0 <= depth < address.items.size and any repeat, answer in @answers {
+    repeats_of(@form.outline(), address.name).get(depth) == repeat.name
+      and repeat.items == address.items[..depth]
+      and items_in(answer).has(address.items[depth])
+  }
+}
+
+proof fn shown_items_exist(state: FormState, address: Address) {
+  claim if state.visible() returns seen and shows(seen.fields, address) {
+    state.has_every_item_of(address)
+  }
+
+  if state.visible() returns seen
+      and seen.fields.first_where(field => field.address == address) is some(field) {
+    prove every depth in 0..address.items.size { state.has_item_at(address, depth) } by {
+      shown_item_exists(state, seen.fields, field, depth)
+    }
+  }
+}
+
+proof fn shown_item_exists(state: FormState, fields: [Field], field: Field, depth: Int) {
+  require are_nested(state.form, fields), fields.has(field), 0 <= depth < field.address.items.size
+  require every each in fields {
+    is_faithful(each, state.form, state.answers.get(each.address))
+  }
+
+  claim state.has_item_at(field.address, depth)
+
+  items_are_listed(state.form, fields, field, depth)
+  prove every repeat in fields {
+    if repeat.items().has(field.address.items[depth]) {
+      state.answers.get(repeat.address) is some(answer)
+        and items_in(answer).has(field.address.items[depth])
+    }
+  }
+}
