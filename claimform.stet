@@ -12,6 +12,7 @@ import ./rules/applies { are_those_that_apply, is_demanded, shows }
 import ./rules/checked { is_checked, sort_held, sort_named }
 import ./rules/covered { is_copy, stands_rightly }
 import ./rules/reach { is_address, repeats_of }
+import ./rules/totals { adds_up }
 import ./scope { Scope }
 import ./view { Entry, Incomplete, View, entries_of, view_of }
 import ./visible { Visible }
@@ -201,6 +202,9 @@ export fn FormState.view(self) -> View {
   claim every field in result.fields {
     field.is_required == is_demanded(@form.outline(), result.fields, field.address)
   }
+
+  // A total is the sum of the visible amounts that it names.
+  claim every field in result.fields { adds_up(@form.outline(), result.fields, field) }
 
   // A confirmation stands just while what it covers is as it was confirmed.
   claim every field in result.fields {

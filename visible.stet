@@ -1,10 +1,11 @@
 // The fields that have been found to apply so far, and the questions that a form asks of them.
 // This module never sees the stored answers, so nothing that's hidden can reach it.
 
-import ./answer { Address, ItemId, Snapshot, Value }
+import ./answer { Address, ItemId, Snapshot, Value, are_distinct }
 import ./definition { Check, Condition, Part, Relation }
 import ./field { Field }
 import ./form { Nodes }
+import ./proofs/adding { amount_at, one_more_address, sum_at }
 import ./proofs/confirming { are_nested, is_listed, items_are_listed }
 import ./rules/applies { has_each_once }
 import ./rules/checked {
@@ -13,6 +14,7 @@ import ./rules/checked {
 import ./rules/conditions { field_named, is_meant, is_met, is_related, value_named }
 import ./rules/covered { covers, includes, shown_value }
 import ./rules/reach { Place, place_of, repeats_of, is_address, counted_value, fits_its_part }
+import ./rules/totals { sum_of, sum_of_part }
 import ./scope { Scope }
 
 pub type Visible { pub readonly fields: List<Field>, positions: Map<Address, Size> }
@@ -91,12 +93,33 @@ pub fn Visible.total(self, names: [Text], scope: Scope) -> Int? {
   proved require @fits(scope.form.outline()), are_nested(scope.form, @fields)
   proved require every name in names { sort_named(scope.form.outline(), name) == :number }
   claim never panics except [Visible.total]
+  spec nodes = scope.form.outline()
+  spec exact = sum_of(nodes, @fields, names, scope.place())
+  claim if result is some(total) {
+    total == exact
+  } else {
+    not Int.min_value() <= exact <= Int.max_value()
+  }
 
   var sum: i128 = 0
-  for name in names {
-    for address in @addresses_of(name, scope) {
+  for names_done, name in names {
+    invariant sum == sum_of(nodes, @fields, names[..names_done], scope.place())
+
+    spec before = sum
+    addresses = @addresses_of(name, scope)
+    for at, address in addresses {
+      invariant sum == before + sum_at(@fields, addresses[..at])
+
+      proof one_more_address(@fields, addresses[..at], address)
+      prove addresses[..at + 1] == addresses[..at] + [address]
       if @value_at(address) is some(value) { sum += rank(value) }
     }
+
+    prove every field in @fields {
+      addresses.has(field.address) == is_meant(nodes, field.address, name, scope.place())
+    }
+
+    prove sum_at(@fields, addresses) == sum_of_part(nodes, @fields, name, scope.place())
   }
 
   Int.of(sum)
@@ -192,6 +215,7 @@ spec fn Visible.value_or(self, snapshot: Snapshot, address: Address, scope: Scop
 fn Visible.addresses_of(self, name: Str, scope: Scope) -> List<Address> {
   spec nodes = scope.form.outline()
   proved require nodes.has(name), are_nested(scope.form, @fields)
+  claim if @fits(nodes) { are_distinct(result) }
   claim every address in result { is_meant(nodes, address, name, scope.place()) }
   claim every field in @fields {
     if is_meant(nodes, field.address, name, scope.place()) { result.has(field.address) }
@@ -200,6 +224,7 @@ fn Visible.addresses_of(self, name: Str, scope: Scope) -> List<Address> {
   var paths: List<List<ItemId>> = [[]]
   repeats = scope.form.repeats_around(name)
   for depth, repeat in repeats {
+    invariant if @fits(nodes) { are_distinct(paths) }
     invariant every path in paths {
       path.size == depth
         and scope.place().agrees_with(Place { repeats: repeats[..depth], items: path })
@@ -222,7 +247,7 @@ fn Visible.addresses_of(self, name: Str, scope: Scope) -> List<Address> {
         }
       }
     } else {
-      paths = paths.flat_map(path => @paths_inside(Address { name: repeat, items: path }))
+      paths = @paths_inside(repeat, paths)
       prove every field in @fields {
         if is_meant(nodes, field.address, name, scope.place()) {
           paths.has(field.address.items[..depth + 1])
@@ -238,19 +263,43 @@ fn Visible.addresses_of(self, name: Str, scope: Scope) -> List<Address> {
   paths.map(items => Address { name, items })
 }
 
-fn Visible.paths_inside(self, repeat: Address) -> List<List<ItemId>> {
-  claim every path in result {
-    path.size == repeat.items.size + 1 and path[..repeat.items.size] == repeat.items
-  }
+// Returns each path with each item of the repeat that it leads to.
+fn Visible.paths_inside(self, repeat: Str, paths: [List<ItemId>]) -> List<List<ItemId>> {
+  spec has_no_twins = are_distinct(paths) and every field in @fields { are_distinct(field.items()) }
+  proved require has_each_once(@fields)
+  claim if has_no_twins { are_distinct(result) }
+  claim @are_paths_inside(result, repeat, paths)
 
-  claim every field in @fields {
-    if has_each_once(@fields) and field.address == repeat {
-      every item in field.items() { result.has(repeat.items + [item]) }
+  var longer = List<List<ItemId>>()
+  for at, path in paths {
+    invariant if has_no_twins { are_distinct(longer) }
+    invariant @are_paths_inside(longer, repeat, paths[..at])
+
+    field = @get(Address { name: repeat, items: path }) else continue
+    more = field.items().map(item => path + [item])
+    prove every each in more { each.size > 0 and each[..each.size - 1] == path }
+    prove if has_no_twins {
+      are_distinct(more) and every each in more { not longer.has(each) }
     }
+
+    longer.append(more)
   }
 
-  field = @get(repeat) else return []
-  field.items().map(item => repeat.items + [item])
+  longer
+}
+
+spec fn Visible.are_paths_inside(
+  self,
+  longer: [[ItemId]],
+  repeat: Text,
+  paths: [[ItemId]],
+) -> Bool {
+  every path in longer { path.size > 0 and paths.has(path[..path.size - 1]) }
+    and every field in @fields {
+      if field.address.name == repeat and paths.has(field.address.items) {
+        every item in field.items() { longer.has(field.address.items + [item]) }
+      }
+    }
 }
 
 fn Visible.get(self, address: Address) -> read Field? {

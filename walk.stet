@@ -7,6 +7,7 @@ import ./definition { Part }
 import ./draft { lists_each_item_once }
 import ./field { Field, misfit }
 import ./form { Form, Nodes }
+import ./proofs/adding { total_ignores }
 import ./proofs/confirming { are_nested, standing_ignores }
 import ./proofs/order {
   comes_after, adding_stays_on_track, items_are_apart, are_inside, dropping_stays_on_track,
@@ -16,6 +17,7 @@ import ./rules/applies { are_those_that_apply, is_called_for, is_demanded, is_di
 import ./rules/checked { is_checked, mentions_earlier_parts }
 import ./rules/covered { covered_value, is_copy, stands_rightly }
 import ./rules/reach { fits_its_part, is_address, place_of }
+import ./rules/totals { adds_up }
 import ./scope { Scope, suits_own_conditions }
 import ./visible { Visible }
 
@@ -33,6 +35,7 @@ pub fn find_visible(form: Form, answers: Answers) -> Visible {
     stands_rightly(form.outline(), result.fields, field, answers.get(field.address))
   }
 
+  claim every field in result.fields { adds_up(form.outline(), result.fields, field) }
   claim is_outcome(form, answers, result.fields)
   claim every field in result.fields { is_faithful(field, form, answers.get(field.address)) }
 
@@ -79,6 +82,7 @@ type Walk {
   pending: List<Address>,
 }
   claim @visible.fits(@form.outline())
+  claim every field in @visible.fields { adds_up(@form.outline(), @visible.fields, field) }
   claim is_on_track(@form, @visible.fields, queue_of(@pending, @next))
   claim if @next is some(address) {
     is_called_for(@form.outline(), @visible.fields, address)
@@ -138,6 +142,12 @@ fn Walk.visit(take self, answer: Answer?) -> Walk {
   prove are_inside(form.outline(), added_inside, added)
   prove stands_rightly(form.outline(), before, added, answer)
   proof standing_ignores(form.outline(), before, added, added, answer)
+  prove adds_up(form.outline(), before, added)
+  proof total_ignores(form.outline(), before, added, added)
+  prove every earlier in before { adds_up(form.outline(), before + [added], earlier) } by {
+    total_ignores(form.outline(), before, added, earlier)
+  }
+
   proof adding_stays_on_track(form, before, rest, added, added_inside)
   @next = pop_shown(edit @pending, form, @visible)
   self
@@ -226,7 +236,8 @@ fn field_for(
     are_nested(scope.form, visible.fields),
     is_address(nodes, address)
   proved require nodes[address.name].part == part, scope.place() == place_of(nodes, address)
-  claim fits_its_part(nodes, result)
+  proved require are_distinct(items_in(answer))
+  claim fits_its_part(nodes, result) and adds_up(nodes, visible.fields, result)
   claim result.is_required == is_demanded(nodes, visible.fields, address)
   claim result.address == address and suits(result, part, answer)
 

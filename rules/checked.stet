@@ -60,7 +60,9 @@ pub spec fn mentions_earlier_parts(
         nodes.get(name) is some(node) and node.end <= position
       }
       :total(names) => every name in names {
-        nodes.get(name) is some(node) and sort_in(node.part.kind) == :number
+        nodes.get(name) is some(node)
+          and node.position < position
+          and sort_in(node.part.kind) == :number
       }
       else => true
     }

@@ -1,6 +1,6 @@
 // Which item's answer a name stands for, in the words that claims use.
 
-import /answer { Address, ItemId, Value }
+import /answer { Address, ItemId, Value, are_distinct }
 import /field { Field }
 import /form { Nodes }
 import ./checked { sort_held, sort_named }
@@ -41,9 +41,11 @@ pub spec fn counted_value(field: Field) -> Value? {
   if is_misfit { none } else { field.value }
 }
 
-// Returns true if the field is a part's, and any value that counts is of that part's sort.
+// Returns true if the field is a part's, has no item twice, and any value that counts is of that
+// part's sort.
 pub spec fn fits_its_part(nodes: Nodes, field: Field) -> Bool {
   is_address(nodes, field.address)
+    and are_distinct(field.items())
     and if counted_value(field) is some(value) {
       sort_named(nodes, field.address.name) == sort_held(value)
     } else {
