@@ -5,10 +5,10 @@ part proofs/claimform
 import ./answer { Address, Answers, ItemId, Value, items_in }
 import ./definition { Role }
 import ./draft { Draft, Unreadable, ids_are_below, lists_each_item_once }
-import ./field { Field, misfit }
+import ./field { Field, is_within_limits, misfit }
 import ./form { Form }
 import ./proofs/confirming { are_nested, items_are_listed }
-import ./rules/applies { are_those_that_apply, is_demanded, shows }
+import ./rules/applies { are_those_that_apply, has_a_place, is_called_for, is_demanded, shows }
 import ./rules/checked { is_checked, sort_held, sort_named }
 import ./rules/covered { is_copy, stands_rightly }
 import ./rules/reach { is_address, repeats_of }
@@ -53,6 +53,8 @@ Refusal is Shown {
 
 // Starts a form with no answers.
 export fn FormState.new(form: Form) -> FormState {
+  claim identical(result.form, form) and result.answers.is_empty()
+
   FormState { form, answers: Map(), next_item: 1 }
 }
 
@@ -60,6 +62,7 @@ export fn FormState.new(form: Form) -> FormState {
 // longer has a question is kept as a hidden one, and one that no longer fits is an error.
 export fn FormState.resume(form: Form, saved: Str) -> FormState fails Unreadable {
   claim never panics
+  claim if succeeds { identical(result.form, form) }
 
   Draft { answers, next_item } = Draft.from_json(saved)
   FormState { form, answers, next_item }
@@ -224,6 +227,37 @@ export fn FormState.submission(self) -> List<Entry> fails Incomplete {
   claim never panics except ["deep recursion", Visible.total]
   claim fails == not @view().is_complete
   claim if succeeds { result == entries_of(@view().fields) }
+
+  // Nothing that's hidden is submitted, and nor is an answer outside its limits.
+  spec nodes = @form.outline()
+  spec seen = @view().fields
+  claim if succeeds {
+    every entry in result {
+      has_a_place(@form, seen, entry.address)
+        and is_called_for(nodes, seen, entry.address)
+        and is_within_limits(nodes[entry.address.name].part.kind, entry.value)
+    }
+  }
+
+  // Nothing that has to be filled in is left blank.
+  claim every address: Address {
+    if succeeds
+        and has_a_place(@form, seen, address)
+        and is_called_for(nodes, seen, address)
+        and is_demanded(nodes, seen, address) {
+      any entry in result { entry.address == address and not entry.value.is_blank() }
+    }
+  }
+
+  // Nobody is taken to have confirmed anything but what's being submitted.
+  claim if succeeds {
+    every entry in result {
+      if nodes[entry.address.name].part.kind is :confirmation(_) {
+        @answers.get(entry.address) is some(:confirmed(stored))
+          and is_copy(stored, nodes, seen, entry.address)
+      }
+    }
+  }
 
   current = @view()
   if not current.is_complete { fail Incomplete { errors: current.errors } }

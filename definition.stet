@@ -66,6 +66,8 @@ pub type Relation = equals | differs | below | at_most | above | at_least
 
 // Returns the parts that are directly inside a part of this kind.
 pub fn Kind.inner_parts(self) -> [Part] {
+  claim if self is :section(inner) | :repeat(inner) { result == inner } else { result.is_empty() }
+
   match self {
     :section(parts) | :repeat(parts) => parts
     :text(_) | :number(_) | :yes_no | :date | :choice(_) | :confirmation(_) | :total(_) => []

@@ -51,6 +51,8 @@ pub fn Field.is_undone(self) -> Bool { not @undone_by.is_empty() }
 
 // Returns a repeat's items. Any other field has none.
 pub fn Field.items(self) -> [ItemId] {
+  claim if @role is :repeat and @value is some(:items(listed)) { result == listed }
+
   if @role is :repeat and @value is some(:items(items)) { items } else { [] }
 }
 
@@ -64,6 +66,9 @@ pub fn Field.usable_value(self) -> read Value? {
 
 // Returns why a question of this kind can't accept the value, or none if it can.
 pub fn misfit(kind: Kind, value: Value) -> Problem? {
+  claim if kind.role() is :question { (result is none) == is_within_limits(kind, value) }
+  claim if result is some(problem) { problem.is_misfit() }
+
   match (kind, value) {
     (:text(limits), :text(text)) => {
       if limits.max_length is some(most) and text.char_count() > most { return :too_long(most) }
@@ -77,5 +82,19 @@ pub fn misfit(kind: Kind, value: Value) -> Problem? {
     (:choice(options), :text(text)) => if options.has(text) { none } else { :not_an_option }
     (:yes_no, :yes_no(_)) | (:date, :date(_)) => none
     else => :wrong_kind
+  }
+}
+
+// Returns true if a question of this kind allows the value. Other parts have no limits.
+pub spec fn is_within_limits(kind: Kind, value: Value) -> Bool {
+  match kind {
+    :text(limits) =>
+      value is :text(text) and text.char_count() <= (limits.max_length else text.char_count())
+    :number(limits) =>
+      value is :number(number) and (limits.min else number) <= number <= (limits.max else number)
+    :choice(options) => value is :text(text) and options.has(text)
+    :yes_no => value is :yes_no(_)
+    :date => value is :date(_)
+    :confirmation(_) | :total(_) | :section(_) | :repeat(_) => true
   }
 }

@@ -50,6 +50,8 @@ pub fn Visible.check_last(edit self, checks: [Check], scope: Scope) {
     @fields[before.size - 1].problems.has(problem)
   }
 
+  claim counted_value(@fields[before.size - 1]) == counted_value(before[before.size - 1])
+
   last = @fields.size - 1
   if @fields[last].usable_value() is none { return }
   for check in checks {

@@ -5,7 +5,7 @@ part proofs/walk
 import ./answer { Address, Answer, Answers, are_distinct, changes, items_in }
 import ./definition { Part }
 import ./draft { lists_each_item_once }
-import ./field { Field, misfit }
+import ./field { Field, is_within_limits, misfit }
 import ./form { Form, Nodes }
 import ./proofs/adding { total_ignores }
 import ./proofs/confirming { are_nested, standing_ignores }
@@ -16,7 +16,7 @@ import ./proofs/order {
 import ./rules/applies { are_those_that_apply, is_called_for, is_demanded, is_directly_in }
 import ./rules/checked { is_checked, mentions_earlier_parts }
 import ./rules/covered { covered_value, is_copy, stands_rightly }
-import ./rules/reach { fits_its_part, is_address, place_of }
+import ./rules/reach { counted_value, fits_its_part, is_address, place_of }
 import ./rules/totals { adds_up }
 import ./scope { Scope, suits_own_conditions }
 import ./visible { Visible }
@@ -291,6 +291,7 @@ pub spec fn suits(field: Field, part: Part, answer: Answer?) -> Bool {
   field.role == part.kind.role()
     and (field.is_required or part.required_when is not :always)
     and (field.problems.has(:missing) or not (field.is_required and field.is_blank()))
+    and counts_if_within_limits(field, part)
     and match field.role {
       :question => match answer {
         some(:given(value)) if not value.is_blank() => field.value == value
@@ -300,6 +301,12 @@ pub spec fn suits(field: Field, part: Part, answer: Answer?) -> Bool {
       :repeat => field.value is some(:items(items)) and items == items_in(answer)
       :total | :section => true
     }
+}
+
+// An answer that breaks its limits has an error that says so, and no other value has such an error.
+spec fn counts_if_within_limits(field: Field, part: Part) -> Bool {
+  value = field.value else return true
+  (counted_value(field) is not none) == is_within_limits(part.kind, value)
 }
 
 // Returns true if this is what a whole walk finds.
