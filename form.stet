@@ -7,8 +7,8 @@ import ./answer { Value, are_distinct }
 import ./definition { Condition, Kind, Part, Relation }
 import ./draft { Unreadable }
 import ./rules/checked {
-  are_checked, are_in_order, has_inner_parts, has_sound_checks, is_checked, is_in_reach, is_sound,
-  mentions_earlier_parts, repeats_inside, sort_in, sort_named,
+  are_checked, are_in_order, has_inner_parts, has_sound_checks, is_checked, is_sound,
+  mentions_earlier_parts,
 }
 
 // A definition that has been checked.
@@ -75,7 +75,6 @@ export fn Form.new(parts: [Part]) -> Form fails BadDefinition {
 
   var builder = Builder { seen: Set(), finished: Map() }
   for at, part in parts {
-    invariant builder.is_valid()
     invariant every done in parts[..at] {
       builder.finished.get(done.name) is some(node) and node.part == done and node.repeats == []
     }

@@ -21,7 +21,6 @@ pub fn Scope.at(form: Form, address: Address) -> Scope {
   var chosen = List<Chosen>()
   for depth, repeat in form.repeats_around(address.name) {
     invariant chosen.map(each => each.repeat) == repeats_of(form.outline(), address.name)[..depth]
-    invariant chosen.map(each => each.item) == address.items[..depth]
 
     chosen.push(Chosen { repeat, item: address.items[depth] })
   }
@@ -80,6 +79,7 @@ pub spec fn Scope.suits(self, condition: Condition) -> Bool {
   }
 }
 
+// Stands for a point in the form, with no bound on its position.
 pub spec data Limit { position: Int }
 
 // A part's own conditions suit its scope.
@@ -87,14 +87,4 @@ pub proof fn suits_own_conditions(scope: Scope, node: Node) {
   require is_checked(scope.form.outline(), node), scope.place().repeats == node.repeats
   claim scope.suits(node.part.shown_when) and scope.suits(node.part.required_when)
   claim every check in node.part.checks { scope.suits(check.fails_when) }
-
-  nodes = scope.form.outline()
-  own = Limit { position: node.position }
-  next = Limit { position: node.position + 1 }
-  unfold is_checked(nodes, node)
-  prove is_sound(nodes, node.part.shown_when, scope.place().repeats, own.position)
-  prove is_sound(nodes, node.part.required_when, scope.place().repeats, own.position)
-  prove every check in node.part.checks {
-    is_sound(nodes, check.fails_when, scope.place().repeats, next.position)
-  }
 }

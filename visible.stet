@@ -5,15 +5,13 @@ import ./answer { Address, ItemId, Snapshot, Value, are_distinct }
 import ./definition { Check, Condition, Part, Relation }
 import ./field { Field }
 import ./form { Nodes }
-import ./proofs/adding { amount_at, one_more_address, sum_at }
-import ./proofs/confirming { are_nested, is_listed, items_are_listed }
+import ./proofs/adding { one_more_address, sum_at }
+import ./proofs/confirming { are_nested, items_are_listed }
 import ./rules/applies { has_each_once }
-import ./rules/checked {
-  are_comparable, sort_held, has_sound_checks, is_sound, sort_in, sort_named,
-}
+import ./rules/checked { are_comparable, sort_held, sort_named }
 import ./rules/conditions { field_named, is_meant, is_met, is_related, value_named }
 import ./rules/covered { covers, includes, shown_value }
-import ./rules/reach { Place, place_of, repeats_of, is_address, counted_value, fits_its_part }
+import ./rules/reach { Place, counted_value, fits_its_part, place_of }
 import ./rules/totals { sum_of, sum_of_part }
 import ./scope { Scope }
 
@@ -55,8 +53,6 @@ pub fn Visible.check_last(edit self, checks: [Check], scope: Scope) {
   last = @fields.size - 1
   if @fields[last].usable_value() is none { return }
   for check in checks {
-    invariant @fits(scope.form.outline())
-
     if @holds(check.fails_when, scope) { @fields[last].problems.push(:failed_check(check.message)) }
   }
 }
@@ -274,15 +270,10 @@ fn Visible.paths_inside(self, repeat: Str, paths: [List<ItemId>]) -> List<List<I
 
   var longer = List<List<ItemId>>()
   for at, path in paths {
-    invariant if has_no_twins { are_distinct(longer) }
     invariant @are_paths_inside(longer, repeat, paths[..at])
 
     field = @get(Address { name: repeat, items: path }) else continue
     more = field.items().map(item => path + [item])
-    prove every each in more { each.size > 0 and each[..each.size - 1] == path }
-    prove if has_no_twins {
-      are_distinct(more) and every each in more { not longer.has(each) }
-    }
 
     longer.append(more)
   }

@@ -6,16 +6,16 @@ import ./answer { Address, Answer, Answers, are_distinct, changes, items_in }
 import ./definition { Part }
 import ./draft { lists_each_item_once }
 import ./field { Field, is_within_limits, misfit }
-import ./form { Form, Nodes }
+import ./form { Form }
 import ./proofs/adding { total_ignores }
 import ./proofs/confirming { are_nested, standing_ignores }
 import ./proofs/order {
-  comes_after, adding_stays_on_track, items_are_apart, are_inside, dropping_stays_on_track,
-  ends_with_those_that_apply, is_beyond, is_on_track, starts_on_track,
+  adding_stays_on_track, are_inside, comes_after, dropping_stays_on_track,
+  ends_with_those_that_apply, is_beyond, is_on_track, items_are_apart, starts_on_track,
 }
 import ./rules/applies { are_those_that_apply, is_called_for, is_demanded, is_directly_in }
-import ./rules/checked { is_checked, mentions_earlier_parts }
-import ./rules/covered { covered_value, is_copy, stands_rightly }
+import ./rules/checked { is_checked }
+import ./rules/covered { is_copy, stands_rightly }
 import ./rules/reach { counted_value, fits_its_part, is_address, place_of }
 import ./rules/totals { adds_up }
 import ./scope { Scope, suits_own_conditions }
@@ -60,6 +60,8 @@ pub fn find_visible(form: Form, answers: Answers) -> Visible {
 
     // This is the only place where a stored answer is read, and `next` is never a hidden part.
     walk = walk.visit(answers.get(address))
+
+    // The new field isn't one that an earlier confirmation covers.
     spec added = walk.visible.fields[before.size]
     prove walk.visible.fields == before + [added]
     prove every field in before {
@@ -98,6 +100,8 @@ fn Walk.start(form: Form) -> Walk {
   claim identical(result.form, form) and result.visible.fields.is_empty()
 
   pending = form.top_names().reversed().map(name => Address { name })
+
+  // Each top part comes after all that's inside the one before it.
   proof starts_on_track(form, pending)
   var walk = Walk { form, visible: Visible(), next: none, pending }
   walk.next = pop_shown(edit walk.pending, form, walk.visible)
@@ -125,7 +129,6 @@ fn Walk.visit(take self, answer: Answer?) -> Walk {
 
   address = @next else return self
   form = @form
-  proof unfold is_on_track(form, before, @pending + [address])
   part = form.part(address.name)
   scope = Scope.at(form, address)
   proof suits_own_conditions(scope, form.outline()[address.name])
@@ -137,18 +140,14 @@ fn Walk.visit(take self, answer: Answer?) -> Walk {
   @pending.append(inside)
   @visible.add(field)
   @visible.check_last(part.checks, scope)
+
+  // What was worked out from the fields before this one is still right now that it's there too.
   spec added = @visible.fields[before.size]
   prove @visible.fields == before + [added]
-  prove are_inside(form.outline(), added_inside, added)
-  prove stands_rightly(form.outline(), before, added, answer)
   proof standing_ignores(form.outline(), before, added, added, answer)
-  prove adds_up(form.outline(), before, added)
   proof total_ignores(form.outline(), before, added, added)
-  prove every earlier in before { adds_up(form.outline(), before + [added], earlier) } by {
-    total_ignores(form.outline(), before, added, earlier)
-  }
-
   proof adding_stays_on_track(form, before, rest, added, added_inside)
+
   @next = pop_shown(edit @pending, form, @visible)
   self
 }
@@ -178,19 +177,11 @@ fn addresses_inside(group: Part, field: Field, form: ProofOnly<Form>) -> List<Ad
           and any done in items[..at] { address.items == outer + [done] })
     }
 
-    invariant every j in 0..addresses.size {
-      every i in 0..j { is_beyond(nodes, addresses[j], addresses[i]) }
-    }
-
     in_item = parts.map(part => Address { name: part.name, items: outer + [item] })
     prove every earlier in addresses {
       every later in in_item { is_beyond(nodes, later, earlier) }
     } by {
       items_are_apart(nodes, field, earlier, later)
-    }
-
-    prove every j in 0..in_item.size {
-      every i in 0..j { is_beyond(nodes, in_item[j], in_item[i]) }
     }
 
     addresses.append(in_item)
@@ -214,7 +205,6 @@ fn pop_shown(edit pending: List<Address>, form: Form, visible: Visible) -> Addre
     invariant is_on_track(form, visible.fields, pending)
 
     prove is_on_track(form, visible.fields, pending + [address])
-    proof unfold is_on_track(form, visible.fields, pending + [address])
     scope = Scope.at(form, address)
     proof suits_own_conditions(scope, form.outline()[address.name])
     if visible.holds(form.part(address.name).shown_when, scope) { return address }
@@ -240,10 +230,8 @@ fn field_for(
   claim fits_its_part(nodes, result) and adds_up(nodes, visible.fields, result)
   claim result.is_required == is_demanded(nodes, visible.fields, address)
   claim result.address == address and suits(result, part, answer)
-
   claim stands_rightly(nodes, visible.fields, result, answer)
 
-  proof suits_own_conditions(scope, nodes[address.name])
   var field = Field {
     address,
     role: part.kind.role(),

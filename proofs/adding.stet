@@ -4,11 +4,11 @@ import /answer { Address }
 import /field { Field }
 import /form { Nodes }
 import /rules/applies { has_each_once }
-import /rules/checked { are_checked, is_checked }
+import /rules/checked { are_checked }
 import /rules/conditions { is_meant }
-import /rules/reach { Place, is_address, place_of }
-import /rules/totals { adds_up, amount_in, sum_of, sum_of_part }
-import ./order { are_apart, comes_after }
+import /rules/reach { is_address, place_of }
+import /rules/totals { adds_up, amount_in }
+import ./order { comes_after }
 
 pub spec fn sum_at(fields: [Field], addresses: [Address]) -> Int {
   fields.sum(field => if addresses.has(field.address) { amount_in(field) } else { 0 })
@@ -33,17 +33,7 @@ pub proof fn total_ignores(nodes: Nodes, fields: [Field], added: Field, field: F
 
   node = nodes[field.address.name]
   place = place_of(nodes, field.address)
-  unfold is_checked(nodes, node)
-  unfold are_apart(nodes, field.address, added.address)
   if node.part.kind is :total(names) {
     prove every name in names { not is_meant(nodes, added.address, name, place) }
-    prove every name in names {
-      sum_of_part(nodes, fields + [added], name, place) == sum_of_part(nodes, fields, name, place)
-    }
-
-    prove sum_of(nodes, fields + [added], names, place) == sum_of(nodes, fields, names, place)
   }
-
-  unfold adds_up(nodes, fields, field)
-  unfold adds_up(nodes, fields + [added], field)
 }

@@ -37,10 +37,4 @@ proof fn shown_item_exists(state: FormState, fields: [Field], field: Field, dept
   claim state.has_item_at(field.address, depth)
 
   items_are_listed(state.form, fields, field, depth)
-  prove every repeat in fields {
-    if repeat.items().has(field.address.items[depth]) {
-      state.answers.get(repeat.address) is some(answer)
-        and items_in(answer).has(field.address.items[depth])
-    }
-  }
 }

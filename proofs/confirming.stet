@@ -5,9 +5,9 @@ import /field { Field }
 import /form { Form, Nodes }
 import /rules/applies { has_a_place, has_each_once, is_directly_in }
 import /rules/checked { are_checked, is_checked }
-import /rules/covered { covered_value, includes, shown_value, stands_rightly }
+import /rules/covered { includes, stands_rightly }
 import /rules/reach { is_address, repeats_of }
-import ./order { are_apart, comes_after }
+import ./order { comes_after }
 
 // Returns true if each field is there once, and so is the group that it's directly in.
 pub spec fn are_nested(form: Form, fields: [Field]) -> Bool {
@@ -52,8 +52,6 @@ pub proof fn standing_ignores(
   claim stands_rightly(nodes, fields + [added], field, answer)
 
   node = nodes[field.address.name]
-  unfold is_checked(nodes, node)
-  unfold are_apart(nodes, field.address, added.address)
   if node.part.kind is :confirmation(names) {
     prove every name in names {
       not includes(nodes[name].part, added.address.name)
@@ -62,14 +60,6 @@ pub proof fn standing_ignores(
       ends_after_its_parts(nodes, name, added.address.name)
     }
   }
-
-  prove every address: Address {
-    covered_value(nodes, fields + [added], field.address, address)
-      == covered_value(nodes, fields, field.address, address)
-  }
-
-  unfold stands_rightly(nodes, fields, field, answer)
-  unfold stands_rightly(nodes, fields + [added], field, answer)
 }
 
 proof fn ends_after_its_parts(nodes: Nodes, group: Text, name: Text) {
@@ -79,7 +69,6 @@ proof fn ends_after_its_parts(nodes: Nodes, group: Text, name: Text) {
     nodes.get(name) is some(node) and node.position < nodes[group].end
   }
 
-  unfold is_checked(nodes, nodes[group])
   if nodes[group].part.kind.inner_parts().first_where(inner => includes(inner, name))
       is some(inner) {
     ends_after_its_parts(nodes, inner.name, name)

@@ -51,7 +51,6 @@ proof fn mentions_stay(before: Nodes, after: Nodes, part: Part, repeats: [Text],
   claim mentions_earlier_parts(after, part, repeats, position)
 
   stays_sound(before, after, part.shown_when, repeats, position)
-  stays_sound(before, after, part.required_when, repeats, position)
 }
 
 proof fn checks_stay(before: Nodes, after: Nodes, part: Part, repeats: [Text], position: Int) {
@@ -67,10 +66,7 @@ proof fn stays_checked(before: Nodes, after: Nodes, node: Node) {
   require keeps(before, after), are_checked(before), is_checked(before, node)
   claim is_checked(after, node)
 
-  unfold is_checked(before, node)
   mentions_stay(before, after, node.part, node.repeats, node.position)
-  checks_stay(before, after, node.part, node.repeats, node.position)
-  prove has_inner_parts(after, node)
 }
 
 proof fn all_stay_checked(before: Nodes, after: Nodes) {

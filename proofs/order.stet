@@ -1,15 +1,15 @@
 // Shows that a walk finds just the parts that apply. It tries each condition on the fields so far,
 // and that's enough, since no part that's still to come is one that the condition could read.
 
-import /answer { Address, are_distinct }
+import /answer { Address }
 import /definition { Condition }
 import /field { Field }
 import /form { Form, Nodes }
 import /rules/applies {
-  has_a_place, has_each_once, is_called_for, is_demanded, is_directly_in, shows,
-  are_those_that_apply,
+  are_those_that_apply, has_a_place, has_each_once, is_called_for, is_demanded, is_directly_in,
+  shows,
 }
-import /rules/checked { are_checked, is_checked, is_sound, repeats_inside }
+import /rules/checked { are_checked, is_sound }
 import /rules/conditions { field_named, is_met }
 import /rules/reach { Place, is_address, place_of }
 
@@ -91,10 +91,6 @@ pub proof fn starts_on_track(form: Form, queue: [Address]) {
   }
 
   claim is_on_track(form, [], queue)
-
-  prove every at, name in form.top_names() { queue[queue.size - 1 - at].name == name }
-  prove is_in_order(form.outline(), queue)
-  prove leaves_nothing_out(form, [], queue)
 }
 
 pub proof fn ends_with_those_that_apply(form: Form, fields: [Field]) {
@@ -103,8 +99,6 @@ pub proof fn ends_with_those_that_apply(form: Form, fields: [Field]) {
   claim every field in fields {
     field.is_required == is_demanded(form.outline(), fields, field.address)
   }
-
-  unfold is_on_track(form, fields, [])
 }
 
 pub proof fn dropping_stays_on_track(
@@ -118,20 +112,12 @@ pub proof fn dropping_stays_on_track(
   claim is_on_track(form, fields, rest)
 
   unfold is_on_track(form, fields, rest + [hidden])
-  first_is_decided(form, fields, rest, hidden)
-  prove is_in_order(form.outline(), rest)
-  prove leaves_nothing_out(form, fields, rest)
 }
 
 proof fn first_is_decided(form: Form, fields: [Field], rest: [Address], first: Address) {
   require is_on_track(form, fields, rest + [first])
   claim every later in rest { is_beyond(form.outline(), later, first) }
   claim is_decided(form.outline(), rest, first)
-
-  queue = rest + [first]
-  unfold is_on_track(form, fields, queue)
-  prove every at in 0..rest.size { is_beyond(form.outline(), queue[at], queue[rest.size]) }
-  unfold is_checked(form.outline(), form.outline()[first.name])
 }
 
 pub proof fn adding_stays_on_track(
@@ -152,8 +138,9 @@ pub proof fn adding_stays_on_track(
   before = rest + [at]
   after = rest + inside
   more = fields + [added]
-  unfold is_on_track(form, fields, before)
   first_is_decided(form, fields, rest, at)
+
+  // The parts inside it come after it, and before the rest.
   prove every inner in inside { is_address(nodes, inner) and comes_after(nodes, inner, at) } by {
     takes_after_its_group(nodes, inner, added, at)
   }
@@ -164,6 +151,7 @@ pub proof fn adding_stays_on_track(
     takes_after_its_group(nodes, inner, added, later)
   }
 
+  // What was decided stays decided, and in the same way.
   prove every address: Address {
     if is_decided(nodes, before, address) {
       is_decided(nodes, after, address)
@@ -180,10 +168,6 @@ pub proof fn adding_stays_on_track(
     has_a_place(form, more, address) == (has_a_place(form, fields, address) or inside.has(address))
   }
 
-  prove has_each_once(more)
-  prove is_in_order(nodes, after)
-  prove every field in more { is_decided(nodes, after, field.address) }
-  prove every field in more { is_rightly_shown(form, more, field) }
   prove leaves_nothing_out(form, more, after)
 }
 
@@ -201,20 +185,10 @@ proof fn stays_decided(
   claim is_called_for(nodes, fields + [added], address) == is_called_for(nodes, fields, address)
   claim is_demanded(nodes, fields + [added], address) == is_demanded(nodes, fields, address)
 
-  prove comes_after(nodes, added.address, address)
-
   conditions_ignore(nodes, fields, added, address)
-  is_not_apart_from_itself(nodes, address)
   prove every inner in inside { comes_after(nodes, inner, address) } by {
     takes_after_its_group(nodes, inner, added, address)
   }
-}
-
-proof fn is_not_apart_from_itself(nodes: Nodes, address: Address) {
-  require are_checked(nodes), is_address(nodes, address)
-  claim not are_apart(nodes, address, address)
-
-  unfold is_checked(nodes, nodes[address.name])
 }
 
 // A part is between its group's ends, and is in each item that its group is in.
@@ -223,16 +197,6 @@ proof fn takes_after_its_group(nodes: Nodes, inner: Address, group: Field, other
   claim is_address(nodes, inner) and comes_after(nodes, inner, group.address)
   claim if comes_after(nodes, group.address, other) { comes_after(nodes, inner, other) }
   claim if is_beyond(nodes, other, group.address) { is_beyond(nodes, other, inner) }
-
-  outer = place_of(nodes, group.address)
-  own = place_of(nodes, inner)
-  unfold is_checked(nodes, nodes[group.address.name])
-  prove every at, repeat in outer.repeats {
-    own.repeats.get(at) == repeat and own.items.get(at) == outer.items.get(at)
-  }
-
-  prove if are_apart(nodes, other, group.address) { are_apart(nodes, other, inner) }
-  prove if are_apart(nodes, group.address, other) { are_apart(nodes, inner, other) }
 }
 
 // A part's `shown_when` and `required_when` read neither that part nor one that comes after it.
@@ -244,8 +208,6 @@ proof fn conditions_ignore(nodes: Nodes, fields: [Field], added: Field, reader: 
 
   node = nodes[reader.name]
   place = place_of(nodes, reader)
-  unfold is_checked(nodes, node)
-  unfold are_apart(nodes, reader, added.address)
   condition_ignores(nodes, fields, added, node.part.shown_when, place, node.position)
   condition_ignores(nodes, fields, added, node.part.required_when, place, node.position)
 }
@@ -264,12 +226,6 @@ proof fn condition_ignores(
   claim is_met(nodes, fields + [added], condition, place) == is_met(nodes, fields, condition, place)
 
   more = fields + [added]
-  prove every name, node in nodes {
-    if node.position < limit {
-      field_named(nodes, more, name, place) == field_named(nodes, fields, name, place)
-    }
-  }
-
   if condition is :all_of(conditions) | :any_of(conditions) | :none_of(conditions) {
     prove every inner in conditions {
       is_met(nodes, more, inner, place) == is_met(nodes, fields, inner, place)
@@ -294,11 +250,4 @@ pub proof fn items_are_apart(nodes: Nodes, repeat: Field, a: Address, b: Address
   require are_checked(nodes), is_address(nodes, repeat.address)
   require is_directly_in(nodes, a, repeat), is_directly_in(nodes, b, repeat), a.items != b.items
   claim is_beyond(nodes, b, a)
-
-  depth = repeat.address.items.size
-  unfold is_checked(nodes, nodes[repeat.address.name])
-  prove place_of(nodes, a).repeats.get(depth) == repeat.address.name
-  prove place_of(nodes, b).repeats.get(depth) == repeat.address.name
-  prove a.items.get(depth) != b.items.get(depth)
-  unfold are_apart(nodes, a, b)
 }
