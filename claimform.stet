@@ -90,7 +90,11 @@ export fn FormState.answer(edit self, address: Address, value: Value) fails Refu
   }
 
   if @shown_field(address).role is not :question { fail Refusal.wrong_kind }
+
+  // These steps keep the proof quick.
+  prove @form.outline()[address.name].part.kind.role() is :question
   if misfit(@form.part(address.name).kind, value) == :wrong_kind { fail Refusal.wrong_kind }
+  prove value is not :items(_)
   @answers[address] = :given(value)
 }
 

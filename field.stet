@@ -2,6 +2,7 @@
 
 import ./answer { Address, ItemId, Value }
 import ./definition { Kind, Role }
+import ./rules/checked { sort_held, sort_in }
 import ./rules/reach { counted_value }
 
 // A part of the form that applies.
@@ -68,6 +69,9 @@ pub fn Field.usable_value(self) -> read Value? {
 pub fn misfit(kind: Kind, value: Value) -> Problem? {
   claim if kind.role() is :question { (result is none) == is_within_limits(kind, value) }
   claim if result is some(problem) { problem.is_misfit() }
+  claim if kind.role() is :question {
+    (result == :wrong_kind) == (value is :items(_) or sort_in(kind) != sort_held(value))
+  }
 
   match (kind, value) {
     (:text(limits), :text(text)) => {

@@ -48,6 +48,10 @@ pub fn Visible.check_last(edit self, checks: [Check], scope: Scope) {
     @fields[before.size - 1].problems.has(problem)
   }
 
+  claim every problem in @fields[before.size - 1].problems {
+    problem is :failed_check(_) or before[before.size - 1].problems.has(problem)
+  }
+
   claim counted_value(@fields[before.size - 1]) == counted_value(before[before.size - 1])
 
   last = @fields.size - 1

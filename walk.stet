@@ -278,7 +278,8 @@ pub spec fn is_faithful(field: Field, form: Form, answer: Answer?) -> Bool {
 pub spec fn suits(field: Field, part: Part, answer: Answer?) -> Bool {
   field.role == part.kind.role()
     and (field.is_required or part.required_when is not :always)
-    and (field.problems.has(:missing) or not (field.is_required and field.is_blank()))
+    and field.is_touched == (answer is not none)
+    and field.problems.has(:missing) == (field.is_required and field.is_blank())
     and counts_if_within_limits(field, part)
     and match field.role {
       :question => match answer {
