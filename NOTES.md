@@ -34,6 +34,8 @@ The spec is silent on these, so each has been decided for now.
   opposite. A visible repeat with no items compares as 0.
 - A total of nothing is 0. One that doesn't fit in 64 bits is an error, and has no value.
 - A required repeat needs one item. Any other limit on their number is written as a check.
+- An optional question isn't asked next once anything is stored for it. That includes blank text,
+  a repeat whose last item was removed, and what it held when it was a part of another kind.
 - Skipping erases an answer, or withdraws a confirmation. A repeat that has items can't be skipped.
 - Hiding or showing an answer that a confirmation covers undoes it, since what would be submitted
   has changed. Showing a blank question doesn't.

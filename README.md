@@ -98,27 +98,53 @@ makes one edit, and keeps the draft in a file. Run it with no arguments to list 
     hosts/rust/target/debug/claim draft.json show
 
 ## What's proved
-For every form and every state, in each call that returns:
-- Hidden answers affect nothing. Two states that store the same for the visible fields have the
+For every form and every state, in each call that returns. The words that the claims use are
+defined in rules/, and `stet prove --list-claims` lists the claims.
+- **What applies.** A part is in the view, once, exactly when its `shown_when` holds and it's at the
+  top of the form, in a visible section or in an item of a visible repeat. It's required exactly
+  when its `required_when` holds. Conditions go by the visible values that are within their limits.
+- **Hidden answers affect nothing.** Two states that store the same for the visible fields have the
   same view, totals and errors included, and the same submission.
-- An edit changes only what's stored for the visible part that it names, and a refused edit changes
-  nothing. Removing an item also erases what's in that item. A visible question shows just what's
-  stored for it, or a blank if that's only whitespace. So a hidden answer comes back intact.
-- Removing an item leaves every other answer at its own address, and each error is reported at the
-  address of the field that has it. A new item has a new id and no answers.
-- A form is never complete while a visible field is marked as required and is blank. It can be
-  submitted exactly when it's complete, and the submission has exactly the visible values.
-- If a draft is accepted when it's read back, it has the answers that were written.
+- **Edits.** An edit is accepted exactly when it suits a visible part, unless the item ids have run
+  out. It stores what it was given, and changes nothing that's stored for another part, except that
+  removing an item erases what's in that item. A refused edit changes nothing. A visible question
+  shows just what's stored for it, or a blank if that's blank. So a hidden answer comes back intact.
+- **Items.** Removing an item leaves every other answer at its own address. A new item has a new id
+  and no answers.
+- **Totals.** A total is the exact sum of the visible amounts that it names and that are within
+  their limits. If that doesn't fit in 64 bits, it has an error and no value.
+- **Confirmations.** `confirm` stores a copy of every visible value that the confirmation covers,
+  and of nothing else. It then stands exactly while those values match the copy. Otherwise it's
+  blank and undone, and `undone_by` has just the addresses that differ.
+- **The view.** `errors` has just the fields' problems, each at its field's address, and `undone`
+  has just the undone confirmations. `next` is the first blank question, confirmation or repeat in
+  `fields` that's required, undone or has nothing stored for it.
+- **Submitting.** A form is complete exactly when it has no errors, and never while a visible
+  required field is blank or a visible answer is outside its limits. It can be submitted exactly
+  when it's complete, and the submission has exactly the visible values.
+- **Drafts.** Every draft that the library writes is accepted, and has the answers that were stored.
+- **Definitions.** A form that's accepted has the parts that it was given. Their conditions only
+  mention parts that are earlier and in reach, and compare like with like.
+- **Panics.** No edit, view or submission panics, and nor does reading a definition or reading or
+  writing a draft. There are two exceptions: running out of stack on a deeply nested definition,
+  and overflowing the 128 bits in which a total is added, which would take 2^64 amounts. A panic
+  would come back to Rust as an error.
+
+The proofs don't show that a call ends, or that it has enough memory.
 
 ## What's only tested
-Random edits to random forms are compared with a plain model, and there are examples of each of
-these:
-- Which parts a condition shows or requires, which values count as blank, what a total comes to,
-  which errors a field has, which question is next, and that a good edit is accepted.
+Random edits to random forms are compared with a plain model, field by field. The forms have every
+kind of part, and their definitions change between drafts. That, and examples, are all that covers:
+- Which text counts as blank, and which kinds of part count as questions. The claims use the code's
+  own `is_blank` and `role` for those.
+- The order of the fields, which `next` goes by.
+- The definition's own `checks`, which error a broken limit gets, and that a good form has no other
+  errors. So it's only tested that a form which is filled in properly can be submitted.
+- The reason that's given for a refusal.
+- That a confirmation stands as soon as it's given.
 - That removing an item leaves the errors of the repeat's other items as they were.
-- Confirmations. A field is proved to stand if the values that were gathered for it are the ones
-  that were stored with it, and else to be undone. Gathering them is only tested.
-- That a draft which the library wrote is accepted.
+- That a resumed draft has the same view, and what it shows under a changed definition.
 
-Dates, text limits, overflow, bad definitions, damaged drafts and the Rust caller have example
-tests alone. It isn't proved that no call panics. A panic would come back to Rust as an error.
+Random definitions with slips in them are compared with a plain list of flaws. That tests that a
+good definition is accepted, that each kind of flaw is refused, and which one is reported. Reading
+a definition from JSON, refusing a damaged draft and the Rust caller have example tests alone.
