@@ -123,8 +123,8 @@ defined in rules/, and `stet prove --list-claims` lists the claims.
   required field is blank or a visible answer is outside its limits. It can be submitted exactly
   when it's complete, and the submission has exactly the visible values.
 - **Drafts.** Every draft that the library writes is accepted, and has the answers that were stored.
-- **Definitions.** A form that's accepted has the parts that it was given. Their conditions only
-  mention parts that are earlier and in reach, and compare like with like.
+- **Definitions.** A form that's accepted has the parts that it was given. Their conditions compare
+  like with like, and only mention parts that are in reach and begin earlier, or a check's own.
 - **Panics.** No edit, view or submission panics, and nor does reading a definition or reading or
   writing a draft. There are two exceptions: running out of stack on a deeply nested definition,
   and overflowing the 128 bits in which a total is added, which would take 2^64 amounts. A panic
