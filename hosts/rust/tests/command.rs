@@ -1,6 +1,6 @@
 //! Runs the built caller, so that each edit also goes through a saved draft.
 
-use std::{fs, path::PathBuf, process::Command};
+use std::{fs, path::PathBuf, process::Command, thread};
 
 struct Claim {
     draft: PathBuf,
@@ -37,6 +37,15 @@ impl Claim {
             Some(1) => Err(String::from_utf8(output.stderr).unwrap()),
             _ => panic!("{output:?}"),
         }
+    }
+
+    /// Runs the commands at the same time. Each has to succeed.
+    fn run_at_once(&self, commands: &[&str]) {
+        thread::scope(|scope| {
+            for command in commands {
+                scope.spawn(|| self.run(command).unwrap());
+            }
+        });
     }
 }
 
@@ -96,4 +105,13 @@ fn a_damaged_draft_is_not_overwritten() {
     fs::write(&claim.draft, "{\"answers\":[").unwrap();
     claim.run("text cause fire").unwrap_err();
     assert_eq!(fs::read_to_string(&claim.draft).unwrap(), "{\"answers\":[");
+}
+
+#[test]
+fn items_that_are_added_at_once_are_all_kept() {
+    let claim = Claim::complete("adds");
+    claim.run_at_once(&["add goods"; 20]);
+    let page = claim.run("show").unwrap();
+    let ids: Vec<i64> = (1..=22).collect();
+    assert!(page.contains(&format!("goods = {ids:?}\n")), "{page}");
 }
