@@ -115,3 +115,29 @@ fn items_that_are_added_at_once_are_all_kept() {
     let ids: Vec<i64> = (1..=22).collect();
     assert!(page.contains(&format!("goods = {ids:?}\n")), "{page}");
 }
+
+/// These edits don't depend on each other, so every order of them has the same outcome.
+#[test]
+fn edits_of_every_kind_come_to_the_same_at_once_as_in_turn() {
+    let edits = [
+        "date happened_on 2027-01-03",
+        "text police_reference CR-18",
+        "skip new_locks",
+        "remove goods 1",
+        "add goods",
+        "number cost/2 2600",
+        "text receipt/2 R-4",
+        "skip declaration",
+        "show",
+    ];
+    let in_turn = Claim::complete("in-turn");
+    for edit in edits {
+        in_turn.run(edit).unwrap();
+    }
+
+    for first in 0..edits.len() {
+        let at_once = Claim::complete("at-once");
+        at_once.run_at_once(&[&edits[first..], &edits[..first]].concat());
+        assert_eq!(at_once.run("show"), in_turn.run("show"));
+    }
+}
