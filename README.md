@@ -55,8 +55,11 @@ fn main() -> Result<(), Box<dyn std::error::Error>> {
 | `submission` | Returns the visible values in order, or the errors if the form isn't complete |
 
 An `Address` is a part's name and the ids of the items that it's in. Put those ids in your pages,
-and not positions. `confirm` is about the answers as they are when it's called, so if a draft can
-be open in two places, check first that the person's page was drawn from the current one.
+and not positions. The library doesn't know when a draft is open in two places, so:
+- Lock a draft from when you load it until you've saved it, as the demo does. Otherwise two requests
+  can give out the same item id, and one's edit is saved over the other's.
+- Before you call `confirm`, check that the person's page was drawn from the current draft. It's
+  about the answers as they are when it's called.
 
 Each call goes over the whole form. An edit and a view of the demo's claim took 0.5 ms with 100
 items, 4 ms with 1,000 and 0.8 s with 100,000.
@@ -89,7 +92,8 @@ mention earlier parts, and a check can also mention its own. A repeat counts as 
 
 ## The demo
 hosts/rust is a small caller that fills in the home insurance claim in home_claim.json. Each run
-makes one edit, and keeps the draft in a file. Run it with no arguments to list its commands.
+makes one edit, and keeps the draft in a file. Run it with no arguments to list its commands. It
+needs Unix and Rust 1.89, since it locks the draft's folder so that runs take turns.
 
     cargo build --manifest-path hosts/rust/Cargo.toml
     hosts/rust/target/debug/claim draft.json text cause theft

@@ -1,9 +1,11 @@
 //! Fills in a home insurance claim, one edit for each run. Like a service that handles a request,
-//! it loads the draft, passes on the edit, saves the draft and draws the page.
+//! it locks and loads the draft, passes on the edit, saves the draft and draws the page.
 
+mod draft_file;
 mod page;
 
-use std::{error::Error, fs, io::ErrorKind, io::Write, process::ExitCode};
+use draft_file::DraftFile;
+use std::{error::Error, path::Path, process::ExitCode};
 use stet_claimform::{stet, Address, Form, FormState, ItemId, TimeDate, Value};
 
 type Result<T> = std::result::Result<T, Box<dyn Error>>;
@@ -35,13 +37,18 @@ fn run(words: &[&str]) -> Result<String> {
     let [path, command @ ..] = words else {
         return Err(USAGE.into());
     };
-    let mut state = load(&Form::from_json(DEFINITION)?, path)?;
+    let form = Form::from_json(DEFINITION)?;
+    let file = DraftFile::lock(Path::new(path))?;
+    let mut state = match file.read()? {
+        Some(draft) => FormState::resume(&form, &draft)?,
+        None => FormState::new(&form)?,
+    };
     match command {
         ["show"] => {}
         ["submit"] => return submit(&state),
         edit => {
             apply(&mut state, edit)?;
-            save(&state, path)?;
+            file.save(&state.draft()?)?;
         }
     }
     Ok(page::of_view(&state.view()?))
@@ -72,23 +79,6 @@ fn submit(state: &FormState) -> Result<String> {
         Err(stet::Error::Failed(incomplete)) => Err(page::of_incomplete(&incomplete).into()),
         Err(other) => Err(other.into()),
     }
-}
-
-fn load(form: &Form, path: &str) -> Result<FormState> {
-    match fs::read_to_string(path) {
-        Ok(draft) => Ok(FormState::resume(form, &draft)?),
-        Err(error) if error.kind() == ErrorKind::NotFound => Ok(FormState::new(form)?),
-        Err(error) => Err(error.into()),
-    }
-}
-
-/// Replaces the file in one step, so that a crash can't leave half a draft.
-fn save(state: &FormState, path: &str) -> Result<()> {
-    let temporary = format!("{path}.{}.new", std::process::id());
-    let mut file = fs::File::create(&temporary)?;
-    file.write_all(state.draft()?.as_bytes())?;
-    file.sync_all()?;
-    Ok(fs::rename(temporary, path)?)
 }
 
 fn parse_address(text: &str) -> Result<Address> {
