@@ -1,6 +1,12 @@
 //! Runs the built caller, so that each edit also goes through a saved draft.
 
-use std::{fs, path::PathBuf, process::Command, thread};
+use std::{
+    fs::{self, Permissions},
+    os::unix::fs::{symlink, PermissionsExt},
+    path::PathBuf,
+    process::Command,
+    thread,
+};
 
 struct Claim {
     draft: PathBuf,
@@ -140,4 +146,21 @@ fn edits_of_every_kind_come_to_the_same_at_once_as_in_turn() {
         at_once.run_at_once(&[&edits[first..], &edits[..first]].concat());
         assert_eq!(at_once.run("show"), in_turn.run("show"));
     }
+}
+
+#[test]
+fn a_private_draft_stays_private() {
+    let claim = Claim::complete("private");
+    fs::set_permissions(&claim.draft, Permissions::from_mode(0o600)).unwrap();
+    claim.run("text cause fire").unwrap();
+    assert_eq!(fs::metadata(&claim.draft).unwrap().permissions().mode() & 0o777, 0o600);
+}
+
+#[test]
+fn an_edit_through_a_link_reaches_the_draft() {
+    let claim = Claim::complete("linked");
+    let link = Claim { draft: claim.draft.with_extension("link") };
+    symlink(&claim.draft, &link.draft).unwrap();
+    link.run("text cause fire").unwrap();
+    assert!(claim.run("show").unwrap().contains("cause = \"fire\"\n"));
 }
