@@ -1,0 +1,98 @@
+//! A save changes what the draft says, and nothing else on the disk.
+
+use std::{
+    collections::BTreeMap,
+    fs::{self, Permissions},
+    os::unix::fs::{symlink, PermissionsExt},
+    path::{Path, PathBuf},
+    process::Command,
+    thread,
+};
+
+const CLAIM: &str = env!("CARGO_BIN_EXE_claim");
+const DRAFT: &str = "drafts/ann.json";
+
+/// The draft's own name, a link beside it, one in another folder, one to that, and a linked folder.
+const ROUTES: [&str; 5] = [DRAFT, "drafts/latest", "links/ann", "chain", "folder/ann.json"];
+
+/// Has every route to the draft, which doesn't exist yet.
+struct Folder(PathBuf);
+
+impl Folder {
+    fn new(name: &str) -> Folder {
+        let name = format!("{name}-{}", std::process::id());
+        let top = Path::new(env!("CARGO_TARGET_TMPDIR")).join(name);
+        fs::create_dir_all(top.join("drafts")).unwrap();
+        fs::create_dir(top.join("links")).unwrap();
+        symlink("ann.json", top.join("drafts/latest")).unwrap();
+        symlink("../drafts/ann.json", top.join("links/ann")).unwrap();
+        symlink(top.join("links/ann"), top.join("chain")).unwrap();
+        symlink("drafts", top.join("folder")).unwrap();
+        Folder(top)
+    }
+
+    fn run(&self, route: &str, command: &str) -> String {
+        let mut program = Command::new(CLAIM);
+        program.current_dir(&self.0).arg(route).args(command.split(' '));
+        let output = program.output().unwrap();
+        assert!(output.status.success(), "{route}: {output:?}");
+        String::from_utf8(output.stdout).unwrap()
+    }
+
+    /// Returns each name with its mode, which has its permissions and whether it's a link.
+    fn listing(&self) -> BTreeMap<PathBuf, String> {
+        let folders = [".", "drafts", "links"].map(|name| fs::read_dir(self.0.join(name)).unwrap());
+        let entries = folders.into_iter().flatten().map(Result::unwrap);
+        let mode = |entry: &fs::DirEntry| entry.metadata().unwrap().permissions().mode();
+        entries.map(|entry| (entry.file_name().into(), format!("{:o}", mode(&entry)))).collect()
+    }
+}
+
+impl Drop for Folder {
+    fn drop(&mut self) {
+        _ = fs::remove_dir_all(&self.0);
+    }
+}
+
+#[test]
+fn by_any_route_a_save_changes_only_what_the_draft_says() {
+    for route in ROUTES {
+        let folder = Folder::new("routes");
+        let first = folder.run(route, "add goods");
+        assert_eq!(folder.run(DRAFT, "show"), first, "{route}");
+
+        for mode in [0o600, 0o640, 0o644, 0o660, 0o666] {
+            fs::set_permissions(folder.0.join(DRAFT), Permissions::from_mode(mode)).unwrap();
+            let before = folder.listing();
+            let page = folder.run(route, "add goods");
+            assert_eq!(folder.run(DRAFT, "show"), page, "{route}");
+            assert_eq!(folder.listing(), before, "{route}");
+        }
+    }
+}
+
+#[test]
+fn runs_that_come_by_different_routes_take_turns() {
+    let folder = &Folder::new("turns");
+    thread::scope(|scope| {
+        for route in ROUTES.repeat(4) {
+            scope.spawn(move || folder.run(route, "add goods"));
+        }
+    });
+    let ids: Vec<i64> = (1..=20).collect();
+    assert!(folder.run(DRAFT, "show").contains(&format!("goods = {ids:?}\n")));
+}
+
+#[test]
+fn a_save_that_has_no_room_changes_nothing() {
+    let folder = Folder::new("full");
+    let page = folder.run(DRAFT, "add goods");
+    let before = folder.listing();
+
+    let no_room = r#"trap "" XFSZ; ulimit -f 0; exec "$0" "$1" add goods"#;
+    let mut shell = Command::new("sh");
+    let output = shell.current_dir(&folder.0).args(["-c", no_room, CLAIM, DRAFT]).output().unwrap();
+    assert_eq!(output.status.code(), Some(1));
+    assert_eq!(folder.run(DRAFT, "show"), page);
+    assert_eq!(folder.listing(), before);
+}
