@@ -50,3 +50,5 @@ The spec is silent on these, so each has been decided for now.
   doesn't see wording, so rename a confirmation to have everyone give it again.
 - Item ids are new within one line of drafts. Going back to an older draft gives out the later ids
   again.
+- The demo saves through a symbolic link, and keeps the draft's permissions. It doesn't keep the
+  file's owner, group or hard links.

@@ -3,6 +3,7 @@
 use std::{
     fs::{self, File},
     io::{ErrorKind, Result, Write},
+    os::unix::fs::{OpenOptionsExt, PermissionsExt},
     path::{self, Path, PathBuf},
 };
 
@@ -17,7 +18,7 @@ pub struct DraftFile {
 impl DraftFile {
     /// Waits until no other run has the draft.
     pub fn lock(path: &Path) -> Result<DraftFile> {
-        let path = path::absolute(path)?;
+        let path = follow_links(&path::absolute(path)?)?;
         let folder = File::open(path.parent().ok_or(ErrorKind::IsADirectory)?)?;
         folder.lock()?;
         Ok(DraftFile { path, _locked_folder: folder })
@@ -25,19 +26,49 @@ impl DraftFile {
 
     /// Returns none if nothing has been saved yet.
     pub fn read(&self) -> Result<Option<String>> {
-        match fs::read_to_string(&self.path) {
-            Err(error) if error.kind() == ErrorKind::NotFound => Ok(None),
-            other => other.map(Some),
-        }
+        unless_missing(fs::read_to_string(&self.path))
     }
 
     /// Replaces the file in one step, so that a crash can't leave half a draft.
     pub fn save(&self, draft: &str) -> Result<()> {
         let mut temporary = self.path.clone().into_os_string();
         temporary.push(format!(".{}.new", std::process::id()));
-        let mut file = File::create(&temporary)?;
+        self.write_copy(temporary.as_ref(), draft)
+            .and_then(|()| fs::rename(&temporary, &self.path))
+            .inspect_err(|_| _ = fs::remove_file(&temporary))
+    }
+
+    /// The copy has the draft's permissions from the start, so nobody can open it in between.
+    fn write_copy(&self, copy: &Path, draft: &str) -> Result<()> {
+        let permissions = unless_missing(fs::metadata(&self.path))?.map(|old| old.permissions());
+        let mode = permissions.as_ref().map_or(0o666, PermissionsExt::mode);
+        let mut file =
+            File::options().write(true).create(true).truncate(true).mode(mode).open(copy)?;
+
+        // This puts back what the umask took off.
+        if let Some(permissions) = permissions {
+            file.set_permissions(permissions)?;
+        }
         file.write_all(draft.as_bytes())?;
-        file.sync_all()?;
-        fs::rename(temporary, &self.path)
+        file.sync_all()
+    }
+}
+
+/// Returns where the file really is, or where it will be once it's saved.
+fn follow_links(path: &Path) -> Result<PathBuf> {
+    if let Some(real) = unless_missing(fs::canonicalize(path))? {
+        return Ok(real);
+    }
+    match fs::read_link(path) {
+        Ok(target) => follow_links(&path.with_file_name(target)),
+        // It isn't a link. Any other trouble shows up when it's opened.
+        Err(_) => Ok(path.into()),
+    }
+}
+
+fn unless_missing<T>(result: Result<T>) -> Result<Option<T>> {
+    match result {
+        Err(error) if error.kind() == ErrorKind::NotFound => Ok(None),
+        other => other.map(Some),
     }
 }
