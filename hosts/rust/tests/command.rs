@@ -164,3 +164,10 @@ fn an_edit_through_a_link_reaches_the_draft() {
     link.run("text cause fire").unwrap();
     assert!(claim.run("show").unwrap().contains("cause = \"fire\"\n"));
 }
+
+#[test]
+fn a_date_with_the_day_first_is_refused() {
+    let claim = Claim::complete("day-first");
+    let refusal = claim.run("date happened_on 02-01-27").unwrap_err();
+    assert_eq!(refusal, "write a date as YYYY-MM-DD\n");
+}
