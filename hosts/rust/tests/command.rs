@@ -171,3 +171,19 @@ fn a_date_with_the_day_first_is_refused() {
     let refusal = claim.run("date happened_on 02-01-27").unwrap_err();
     assert_eq!(refusal, "write a date as YYYY-MM-DD\n");
 }
+
+#[test]
+fn a_date_is_taken_just_if_its_whole_year_comes_first() {
+    let claim = Claim::complete("dates");
+    for year in ["2027", "27", "027", "+027", "7"] {
+        for (month, day) in [("01", "02"), ("1", "2")] {
+            for pieces in [[year, month, day], [day, month, year], [month, day, year]] {
+                let date = pieces.join("-");
+                let page = claim.run(&format!("date happened_on {date}")).ok();
+                let shown = page.as_ref().and_then(|page| page.lines().next());
+                let meant = (pieces[0] == "2027").then_some("happened_on = 2027-01-02");
+                assert_eq!(shown, meant, "{date}");
+            }
+        }
+    }
+}
