@@ -88,10 +88,13 @@ fn parse_address(text: &str) -> Result<Address> {
     Ok(Address { name, items })
 }
 
-/// The library refuses a day that the month doesn't have.
+/// A year has to have four digits, since 02-01-27 could mean several dates. The library refuses a
+/// day that the month doesn't have.
 fn parse_date(text: &str) -> Result<TimeDate> {
-    let [year, month, day] = text.split('-').collect::<Vec<_>>()[..] else {
-        return Err("write a date as YYYY-MM-DD".into());
-    };
-    Ok(TimeDate { year: year.parse()?, month: month.parse()?, day: day.parse()? })
+    match text.split('-').collect::<Vec<_>>()[..] {
+        [year, month, day] if year.len() == 4 && year.bytes().all(|byte| byte.is_ascii_digit()) => {
+            Ok(TimeDate { year: year.parse()?, month: month.parse()?, day: day.parse()? })
+        }
+        _ => Err("write a date as YYYY-MM-DD".into()),
+    }
 }
