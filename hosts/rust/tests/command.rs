@@ -1,7 +1,9 @@
 //! Runs the built caller, so that each edit also goes through a saved draft.
 
 use std::{
-    fs::{self, Permissions},
+    ffi::OsStr,
+    fs::{self, File, Permissions},
+    os::unix::ffi::OsStrExt,
     os::unix::fs::{symlink, PermissionsExt},
     path::PathBuf,
     process::Command,
@@ -35,9 +37,14 @@ impl Claim {
         claim
     }
 
-    fn run(&self, command: &str) -> Result<String, String> {
+    fn program(&self, command: &str) -> Command {
         let mut program = Command::new(env!("CARGO_BIN_EXE_claim"));
-        let output = program.arg(&self.draft).args(command.split(' ')).output().unwrap();
+        program.arg(&self.draft).args(command.split(' '));
+        program
+    }
+
+    fn run(&self, command: &str) -> Result<String, String> {
+        let output = self.program(command).output().unwrap();
         match output.status.code() {
             Some(0) => Ok(String::from_utf8(output.stdout).unwrap()),
             Some(1) => Err(String::from_utf8(output.stderr).unwrap()),
@@ -186,4 +193,24 @@ fn a_date_is_taken_just_if_its_whole_year_comes_first() {
             }
         }
     }
+}
+
+#[test]
+fn text_that_is_not_utf8_is_refused() {
+    let claim = Claim::complete("latin-1");
+    let output = claim.program("text what/1").arg(OsStr::from_bytes(b"caf\xe9")).output().unwrap();
+    assert_eq!(output.status.code(), Some(1));
+    assert_eq!(output.stderr, b"an argument isn't UTF-8\n");
+}
+
+#[test]
+fn output_that_cannot_be_written_is_an_error() {
+    let claim = Claim::complete("unwritten");
+    let full_disk = || File::options().write(true).open("/dev/full").unwrap();
+    let output = claim.program("submit").stdout(full_disk()).output().unwrap();
+    assert_eq!(output.status.code(), Some(1));
+    assert!(output.stderr.starts_with(b"the command was done, but its output was lost: "));
+
+    let status = claim.program("submit").stdout(full_disk()).stderr(full_disk()).status().unwrap();
+    assert_eq!(status.code(), Some(1));
 }
