@@ -5,7 +5,7 @@ mod draft_file;
 mod page;
 
 use draft_file::DraftFile;
-use std::{error::Error, path::Path, process::ExitCode};
+use std::{error::Error, io, io::Write, path::Path, process::ExitCode};
 use stet_claimform::{stet, Address, Form, FormState, ItemId, TimeDate, Value};
 
 type Result<T> = std::result::Result<T, Box<dyn Error>>;
@@ -19,18 +19,21 @@ const USAGE: &str = "usage: claim DRAFT COMMAND
 An address is a name and the ids of the items that it's in, such as cause or cost/2.";
 
 fn main() -> ExitCode {
-    let args: Vec<String> = std::env::args().skip(1).collect();
-    let words: Vec<&str> = args.iter().map(String::as_str).collect();
-    match run(&words) {
-        Ok(output) => {
-            print!("{output}");
-            ExitCode::SUCCESS
-        }
-        Err(error) => {
-            eprintln!("{error}");
-            ExitCode::FAILURE
-        }
-    }
+    let Err(error) = run_and_print() else {
+        return ExitCode::SUCCESS;
+    };
+    // If this fails too, the exit code is all that's left.
+    _ = writeln!(io::stderr(), "{error}");
+    ExitCode::FAILURE
+}
+
+fn run_and_print() -> Result<()> {
+    let args: Vec<_> = std::env::args_os().skip(1).collect();
+    let words: Option<Vec<&str>> = args.iter().map(|arg| arg.to_str()).collect();
+    let output = run(&words.ok_or("an argument isn't UTF-8")?)?;
+    io::stdout()
+        .write_all(output.as_bytes())
+        .map_err(|error| format!("the command was done, but its output was lost: {error}").into())
 }
 
 fn run(words: &[&str]) -> Result<String> {
