@@ -125,7 +125,8 @@ defined in rules/, and `stet prove --list-claims` lists the claims.
   `fields` that's required, undone or has nothing stored for it.
 - **Submitting.** A form is complete exactly when it has no errors, and never while a visible
   required field is blank or a visible answer is outside its limits. It can be submitted exactly
-  when it's complete, and the submission has exactly the visible values.
+  when it's complete. The submission has each visible value once, in the order of `fields`, and
+  nothing else. One that's refused has the view's errors.
 - **Drafts.** Every draft that the library writes is accepted, and has the answers that were stored.
 - **Definitions.** A form that's accepted has the parts that it was given. Their conditions compare
   like with like, and only mention parts that are in reach and begin earlier, or a check's own.

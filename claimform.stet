@@ -2,7 +2,7 @@
 
 part proofs/claimform
 
-import ./answer { Address, Answers, ItemId, Value, items_in }
+import ./answer { Address, Answers, ItemId, Value, are_distinct, items_in }
 import ./definition { Role }
 import ./draft { Draft, Unreadable, ids_are_below, lists_each_item_once }
 import ./field { Field, is_within_limits, misfit }
@@ -226,11 +226,16 @@ export fn FormState.view(self) -> View {
   view_of(@visible().into_fields())
 }
 
-// Returns the answers that apply, in the order that they're asked, without the blank ones.
+// Returns the values that apply, in the order that they're asked. It leaves out blank questions and
+// confirmations, but has a repeat's list of items even if that's empty.
 export fn FormState.submission(self) -> List<Entry> fails Incomplete {
   claim never panics except ["deep recursion", Visible.total]
   claim fails == not @view().is_complete
   claim if succeeds { result == entries_of(@view().fields) }
+  claim if fails Incomplete(refusal) { refusal.errors == @view().errors }
+
+  // Nothing is submitted twice.
+  claim if succeeds { are_distinct(result.map(entry => entry.address)) }
 
   // Nothing that's hidden is submitted, and nor is an answer outside its limits.
   spec nodes = @form.outline()

@@ -90,5 +90,8 @@ pub fn entries_of(fields: [Field]) -> List<Entry> {
     if field.value is some(value) { result.has(Entry { address: field.address, value }) }
   }
 
+  claim result.map(entry => entry.address)
+    == fields.filter(field => field.value is not none).map(field => field.address)
+
   fields.filter_map(field => field.value.map(value => Entry { address: field.address, value }))
 }
