@@ -62,7 +62,9 @@ and not positions. The library doesn't know when a draft is open in two places, 
   about the answers as they are when it's called.
 
 Each call goes over the whole form. An edit and a view of the demo's claim took 0.5 ms with 100
-items, 4 ms with 1,000 and 0.8 s with 100,000.
+items, 4 ms with 1,000 and 0.8 s with 100,000. It's slower if each item of one repeat has an
+`any_item`, a total or a confirmation over another, since that's worked out again for each item.
+With an `any_item`, a view took 2 ms with 100 items in each, 0.1 s with 1,000 and 2 s with 4,000.
 
 ## Defining a form
 A definition is a list of parts, in the order that they're asked. Each has a `name` that no other
@@ -111,12 +113,14 @@ defined in rules/, and `stet prove --list-claims` lists the claims.
   same view, totals and errors included, and the same submission.
 - **Edits.** An edit is accepted exactly when it suits a visible part, unless the item ids have run
   out. It stores what it was given, and changes nothing that's stored for another part, except that
-  removing an item erases what's in that item. A refused edit changes nothing. A visible question
-  shows just what's stored for it, or a blank if that's blank. So a hidden answer comes back intact.
-- **Items.** Removing an item leaves every other answer at its own address. A new item has a new id
-  and no answers.
+  removing an item erases what's in that item (but not a confirmation's copy of it). A refused edit
+  changes nothing. A visible question shows just what's stored for it, or a blank if that's blank.
+  So a hidden answer comes back intact.
+- **Items.** Removing an item leaves every other answer at its own address. A new item has no
+  answers, and an id that this state and the drafts that led to it have never given out.
 - **Totals.** A total is the exact sum of the visible amounts that it names and that are within
-  their limits. If that doesn't fit in 64 bits, it has an error and no value.
+  their limits. If that doesn't fit in 64 bits, it has an error and no value, and a total that
+  names it leaves it out.
 - **Confirmations.** `confirm` stores a copy of every visible value that the confirmation covers,
   and of nothing else. It then stands exactly while those values match the copy. Otherwise it's
   blank and undone, and `undone_by` has just the addresses that differ.
@@ -132,8 +136,8 @@ defined in rules/, and `stet prove --list-claims` lists the claims.
   like with like, and only mention parts that are in reach and begin earlier, or a check's own.
 - **Panics.** No edit, view or submission panics, and nor does reading a definition or reading or
   writing a draft. There are two exceptions: running out of stack on a deeply nested definition,
-  and overflowing the 128 bits in which a total is added, which would take 2^64 amounts. A panic
-  would come back to Rust as an error.
+  and the function that adds up a total. That adds in 128 bits, which it would take 2^64 amounts to
+  overflow, but it's only tested. A panic would come back to Rust as an error.
 
 The proofs don't show that a call ends, or that it has enough memory.
 
@@ -144,7 +148,8 @@ kind of part, and their definitions change between drafts. That, and examples, a
   own `is_blank` and `role` for those.
 - The order of the fields, which `next` goes by.
 - The definition's own `checks`, which error a broken limit gets, and that a good form has no other
-  errors. So it's only tested that a form which is filled in properly can be submitted.
+  errors. So it's only tested that a failed check, such as a policy's limit, stops a submission, and
+  that a form which is filled in properly can be submitted.
 - The reason that's given for a refusal.
 - That a confirmation stands as soon as it's given.
 - That removing an item leaves the errors of the repeat's other items as they were.
