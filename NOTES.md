@@ -11,7 +11,22 @@ The spec is silent on these, so each has been decided for now.
 - **May a hidden question be edited?** No. The edit is refused, since it most likely comes from a
   page that's out of date.
 - **May a total name a part twice?** It may, and the part is then added twice. That could as well
-  be a slip that doubles a claim, so the definition's check could refuse it instead.
+  be a slip that doubles a claim, so the definition's check could refuse it instead. The same goes
+  for a total that names both a subtotal and a part that's in it.
+- **Is text that can't be seen an answer?** It is, unless it's whitespace. So a zero-width space
+  (U+200B) fills a required question, which looks blank in a complete form. It could count as blank.
+- **Should removing an item erase it from a confirmation's copy?** It doesn't, so the item's values
+  stay in the draft until that confirmation is given again or withdrawn. They're never shown or
+  submitted. If removal has to erase personal data, this has to change.
+- **Should the library catch a confirmation from a page that's out of date?** It doesn't, so rule 5
+  holds only if the service checks. `confirm` could take the values that the page showed instead.
+- **Should `next` lead to an answer that has an error?** It only leads to blanks. So a form can have
+  no next question and still not be complete, and the service has to show `errors`.
+- **May a condition be one that can never hold?** It may. A confirmation that isn't given is blank,
+  so "equals no" is never true of it, and a question that's required on that never is. The
+  definition's check could refuse that, as it does an unknown option.
+- **Should the demo's declaration cover the whole claim?** It covers the goods and the amount, so it
+  still stands after the date or the cause has changed, unless that changes the amount.
 
 ## Rules that must always hold
 1. An answer that's hidden never affects a total, another question or what I submit.
@@ -43,8 +58,7 @@ The spec is silent on these, so each has been decided for now.
   stops submission.
 - A submission has the totals, the standing confirmations and each repeat's list of items, as well
   as the answers.
-- Removing an item can't be undone. A confirmation keeps its own copy of what it covered, so the
-  item's values stay in the draft until that confirmation is given again or withdrawn.
+- Removing an item can't be undone.
 - A draft can be resumed under a changed definition, and is matched to it by name. An answer whose
   question has gone stays hidden, and one of the wrong kind is an error or a blank. The library
   doesn't see wording, so rename a confirmation to have everyone give it again.
