@@ -38,3 +38,8 @@ pub fn errors(state: FormState) -> List<(Address, Problem)> {
 pub fn submitted(state: FormState) -> List<(Address, Value)> {
   state.submission().map(entry => (entry.address, entry.value))
 }
+
+// Ticks a confirmation on a page that was drawn from an earlier state.
+pub fn confirm_from(_page: FormState, edit state: FormState, address: Address) {
+  state.confirm(address)
+}
