@@ -168,7 +168,7 @@ fn Model.filled(self, take row: Row, rows: [Row]) -> Row {
     }
     (:confirmation(names), some(:confirmed(then))) => {
       now = covered(rows, names, row.within)
-      row.is_undone = not (then.all(entry => now.has(entry)) and now.all(entry => then.has(entry)))
+      row.is_undone = not are_the_same(then, now)
       for entry in then + now {
         if then.has(entry) != now.has(entry) { row.undone_by.push_unique(entry.0) }
       }
@@ -230,11 +230,15 @@ fn agrees(row: Row, within: [(Text, ItemId)]) -> Bool {
   row.within.all(theirs => within.all(ours => ours.0 != theirs.0 or ours.1 == theirs.1))
 }
 
-fn covered(rows: [Row], names: [Text], within: [(Text, ItemId)]) -> List<(Address, Value)> {
+pub fn covered(rows: [Row], names: [Text], within: [(Text, ItemId)]) -> List<(Address, Value)> {
   rows.filter_map(row => {
     is_named = names.has(row.part.name) or row.groups.any(group => names.has(group))
     if is_named and agrees(row, within) { (row.address, try row.value) } else { none }
   })
+}
+
+pub fn are_the_same(then: [(Address, Value)], now: [(Address, Value)]) -> Bool {
+  then.all(entry => now.has(entry)) and now.all(entry => then.has(entry))
 }
 
 fn value_of(rows: [Row], name: Str, within: [(Text, ItemId)]) -> Value? {
