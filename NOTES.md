@@ -18,8 +18,6 @@ The spec is silent on these, so each has been decided for now.
 - **Should removing an item erase it from a confirmation's copy?** It doesn't, so the item's values
   stay in the draft until that confirmation is given again or withdrawn. They're never shown or
   submitted. If removal has to erase personal data, this has to change.
-- **Should the library catch a confirmation from a page that's out of date?** It doesn't, so rule 5
-  holds only if the service checks. `confirm` could take the values that the page showed instead.
 - **Should `next` lead to an answer that has an error?** It only leads to blanks. So a form can have
   no next question and still not be complete, and the service has to show `errors`.
 - **May a condition be one that can never hold?** It may. A confirmation that isn't given is blank,
@@ -29,12 +27,12 @@ The spec is silent on these, so each has been decided for now.
   still stands after the date or the cause has changed, unless that changes the amount.
 
 ## Rules that must always hold
-1. An answer that's hidden never affects a total, another question or what I submit.
+1. An answer that's hidden never affects a total, another question, a stamp or what I submit.
 2. When a question comes back, my answer to it is just as I left it.
 3. Removing an item never moves answers or errors onto another item, now or when I add one later.
 4. My form is never complete, and can't be submitted, while a required question that I can see is
    blank.
-5. I'm never taken to have confirmed answers other than the ones that I confirmed.
+5. I'm never taken to have confirmed answers other than the ones that my page showed.
 6. A saved draft brings back my form just as it was, hidden answers included.
 
 ## Other rules
@@ -54,6 +52,8 @@ The spec is silent on these, so each has been decided for now.
 - Skipping erases an answer, or withdraws a confirmation. A repeat that has items can't be skipped.
 - Hiding or showing an answer that a confirmation covers undoes it, since what would be submitted
   has changed. Showing a blank question doesn't.
+- Another confirmation's stamp, another item's, and text that's no stamp are refused as out of date.
+  Any other reason to refuse comes first.
 - An undone confirmation is blank. It's asked next even if it's optional, but only a required one
   stops submission.
 - A submission has the totals, the standing confirmations and each repeat's list of items, as well

@@ -51,15 +51,22 @@ fn main() -> Result<(), Box<dyn std::error::Error>> {
 | `Form::from_json`, `Form::new` | Checks a definition, given as JSON or as `Part` values |
 | `FormState::new`, `resume`, `draft` | Starts, restores and saves one person's answers |
 | `answer`, `skip`, `confirm`, `add_item`, `remove_item` | Makes an edit, or returns a `Refusal` |
+| `stamp` | Returns the text that `confirm` needs for a visible confirmation, or a `Refusal` |
 | `view` | Returns the visible `fields`, the `errors`, the `undone` confirmations, the `next` question and `is_complete` |
 | `submission` | Returns the visible values in order, or the errors if the form isn't complete |
 
 An `Address` is a part's name and the ids of the items that it's in. Put those ids in your pages,
-and not positions. The library doesn't know when a draft is open in two places, so:
-- Lock a draft from when you load it until you've saved it, as the demo does. Otherwise two requests
-  can give out the same item id, and one's edit is saved over the other's.
-- Before you call `confirm`, check that the person's page was drawn from the current draft. It's
-  about the answers as they are when it's called.
+and not positions. Lock a draft from when you load it until you've saved it, as the demo does.
+Otherwise two requests can give out the same item id, and one's edit is saved over the other's.
+
+When you draw a confirmation, get its `stamp` from the same state as the view, and put it in the
+page. Give `confirm` the stamp that the page sends back, and never a fresh one. If the values that
+the confirmation covers are no longer the same, it's refused as `OutOfDate`, so draw the page again.
+
+A stamp is 64 hex digits: the SHA-256 digest of the confirmation's address and of the visible values
+that it covers. That takes on trust that no two texts with the same digest will ever be found, by
+chance or on purpose. It has no key, so it doesn't show who ticked or in which draft, and someone
+who has it can test guesses at the values. Keep it as private as the page.
 
 Each call goes over the whole form. An edit and a view of the demo's claim took 0.5 ms with 100
 items, 4 ms with 1,000 and 0.8 s with 100,000. It's slower if each item of one repeat has an
@@ -102,6 +109,9 @@ needs Unix and Rust 1.89, since it locks the draft's folder so that runs take tu
     hosts/rust/target/debug/claim draft.json add goods
     hosts/rust/target/debug/claim draft.json number cost/1 60000
     hosts/rust/target/debug/claim draft.json show
+    hosts/rust/target/debug/claim draft.json confirm declaration STAMP
+
+The page that it prints has a line `Stamp: ADDRESS STAMP` for each confirmation.
 
 ## What's proved
 For every form and every state, in each call that returns. The words that the claims use are

@@ -15,6 +15,8 @@ pub data Address is Json {
   items: List<ItemId> = [],
 }
 
+pub Address is Ordered
+
 pub type Value =
   | text(Text)
   | number(Int)

@@ -2,7 +2,7 @@
 
 part proofs/claimform
 
-import ./answer { Address, Answers, ItemId, Value, are_distinct, items_in }
+import ./answer { Address, Answers, ItemId, Snapshot, Value, are_distinct, items_in }
 import ./definition { Role }
 import ./draft { Draft, Unreadable, ids_are_below, lists_each_item_once }
 import ./field { Field, is_within_limits, misfit }
@@ -14,6 +14,7 @@ import ./rules/covered { is_copy, stands_rightly }
 import ./rules/reach { is_address, repeats_of }
 import ./rules/totals { adds_up }
 import ./scope { Scope }
+import ./stamp { stamp_of }
 import ./view { Entry, Incomplete, View, entries_of, view_of }
 import ./visible { Visible }
 import ./walk { agree_on, find_visible, is_faithful, is_outcome, only_visible_answers_matter }
@@ -37,6 +38,8 @@ pub type Refusal =
   | has_items
   // Every item id has been used, which takes a draft that was edited by hand.
   | no_ids_left
+  // The stamp isn't the one that the confirmation has now, so the page has to be drawn again.
+  | out_of_date
 
 Refusal is Shown {
   fn text(self) -> Text {
@@ -47,6 +50,7 @@ Refusal is Shown {
       :unknown_item => "there's no such item"
       :has_items => "a repeat that has items can't be skipped"
       :no_ids_left => "every item id has been used"
+      :out_of_date => "that stamp is out of date"
     }
   }
 }
@@ -98,12 +102,21 @@ export fn FormState.answer(edit self, address: Address, value: Value) fails Refu
   @answers[address] = :given(value)
 }
 
-// Gives a confirmation, of the answers that it covers as they are now.
-export fn FormState.confirm(edit self, address: Address) fails Refusal {
+// Returns a visible confirmation's stamp, to put in the page that shows what it covers.
+export fn FormState.stamp(self, address: Address) -> Text fails Refusal {
+  claim never panics except ["deep recursion", Visible.total]
+  claim if @visible() returns seen { succeeds == is_shown_as(seen.fields, address, :confirmation) }
+
+  stamp_of(address, @covered_by(address))
+}
+
+// Gives a confirmation, if the values that it covers are the same as when the stamp was got.
+export fn FormState.confirm(edit self, address: Address, stamp: Str) fails Refusal {
   claim never panics except ["deep recursion", Visible.total]
   claim if fails { identical(self, old self) } else { @differs_only_at(address, old self) }
   claim if (old self).visible() returns seen {
-    succeeds == is_shown_as(seen.fields, address, :confirmation)
+    succeeds
+      == (is_shown_as(seen.fields, address, :confirmation) and stamp == (old self).stamp(address))
   }
 
   // It stores a copy of all that it covers, as the person saw it.
@@ -112,11 +125,8 @@ export fn FormState.confirm(edit self, address: Address) fails Refusal {
       and is_copy(stored, @form.outline(), (old self).visible().fields, address)
   }
 
-  _ = @shown_field(address)
-  :confirmation(names) = @form.part(address.name).kind else fail Refusal.wrong_kind
-  proof unfold is_checked(@form.outline(), @form.outline()[address.name])
-  prove every name in names { @form.outline().has(name) }
-  snapshot = @visible().snapshot(names, Scope.at(@form, address))
+  snapshot = @covered_by(address)
+  if stamp != stamp_of(address, snapshot) { fail Refusal.out_of_date }
   @answers[address] = :confirmed(snapshot)
 }
 
@@ -290,6 +300,18 @@ pub proof fn hidden_answers_change_nothing(a: FormState, b: FormState) {
 fn FormState.visible(self) -> Visible { find_visible(@form, @answers) }
 
 fn FormState.items_of(self, repeat: Address) -> List<ItemId> { items_in(@answers.get(repeat)) }
+
+// Returns the values that a visible confirmation covers.
+fn FormState.covered_by(self, address: Address) -> Snapshot fails Refusal {
+  claim if @visible() returns seen { succeeds == is_shown_as(seen.fields, address, :confirmation) }
+  claim if succeeds { is_copy(result, @form.outline(), @visible().fields, address) }
+
+  _ = @shown_field(address)
+  :confirmation(names) = @form.part(address.name).kind else fail Refusal.wrong_kind
+  proof unfold is_checked(@form.outline(), @form.outline()[address.name])
+  prove every name in names { @form.outline().has(name) }
+  @visible().snapshot(names, Scope.at(@form, address))
+}
 
 fn FormState.shown_field(self, address: Address) -> Field fails Refusal {
   claim if @visible() returns seen { succeeds == shows(seen.fields, address) }

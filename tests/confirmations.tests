@@ -2,7 +2,8 @@ import /answer { ItemId }
 import /claimform { FormState }
 import /form { BadDefinition, Form }
 import ./helpers {
-  amount, any_text, at, errors, field_at, is_yes, only_if, optional, required, start, submitted,
+  amount, any_text, at, confirm, errors, field_at, is_yes, only_if, optional, required, start,
+  submitted,
 }
 
 // Returns a complete form and its two items, with everything confirmed.
@@ -26,10 +27,10 @@ fn signed_claim() -> (FormState, ItemId, ItemId) {
   lamp = state.add_item(at("goods"))
   for item in [sofa, lamp] {
     state.answer(at("cost", [item]), :number(20))
-    state.confirm(at("checked", [item]))
+    confirm(edit state, at("checked", [item]))
   }
 
-  state.confirm(at("signed"))
+  confirm(edit state, at("signed"))
   (state, sofa, lamp)
 }
 
@@ -43,7 +44,7 @@ test "a change undoes the confirmations that cover it, and no others" {
   expect errors(state) == [(at("signed"), :missing)]
   expect state.view().next == at("checked", [lamp])
 
-  state.confirm(at("signed"))
+  confirm(edit state, at("signed"))
   expect state.view().undone == [at("checked", [lamp])]
   expect not submitted(state).any(((address, _)) => address == at("checked", [lamp]))
 }
@@ -80,7 +81,7 @@ test "hiding what was confirmed undoes it, and taking that back restores it" {
 test "a confirmation doesn't reach to answers that were hidden when it was given" {
   var (state, _, _) = signed_claim()
   state.answer(at("damaged"), :yes_no(false))
-  state.confirm(at("signed"))
+  confirm(edit state, at("signed"))
   state.answer(at("damaged"), :yes_no(true))
   expect state.view().undone == [at("signed")]
 }
@@ -93,7 +94,7 @@ test "a confirmation comes back undone if what it covers changed while it was hi
   ])
 
   state.answer(at("by_bank"), :yes_no(true))
-  state.confirm(at("checked"))
+  confirm(edit state, at("checked"))
   state.answer(at("by_bank"), :yes_no(false))
   state.answer(at("account"), :text("1234"))
   expect state.view().undone == []
@@ -111,7 +112,8 @@ test "a confirmation that's withdrawn is blank, and not undone" {
 test "a confirmation isn't a question" {
   var (state, _, _) = signed_claim()
   expect state.answer(at("signed"), :yes_no(true)) fails :wrong_kind
-  expect state.confirm(at("damaged")) fails :wrong_kind
+  expect state.stamp(at("damaged")) fails :wrong_kind
+  expect state.confirm(at("damaged"), state.stamp(at("signed"))) fails :wrong_kind
 }
 
 expect Form([

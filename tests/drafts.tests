@@ -5,7 +5,8 @@ import /definition { Part }
 import /draft { Unreadable }
 import /form { Form }
 import ./helpers {
-  amount, any_text, at, errors, is_yes, only_if, optional, required, start, submitted, value_at,
+  amount, any_text, at, confirm, errors, is_yes, only_if, optional, required, start, submitted,
+  value_at,
 }
 
 fn parts() -> List<Part> {
@@ -25,7 +26,7 @@ fn filled_in() -> FormState {
   state.answer(at("damaged"), :yes_no(true))
   sofa = state.add_item(at("goods"))
   state.answer(at("what", [sofa]), :text("sofa"))
-  state.confirm(at("signed"))
+  confirm(edit state, at("signed"))
   state
 }
 

@@ -39,7 +39,7 @@ pub fn submitted(state: FormState) -> List<(Address, Value)> {
   state.submission().map(entry => (entry.address, entry.value))
 }
 
-// Ticks a confirmation on a page that was drawn from an earlier state.
-pub fn confirm_from(_page: FormState, edit state: FormState, address: Address) {
-  state.confirm(address)
+// Gives a confirmation from a page that's up to date.
+pub fn confirm(edit state: FormState, address: Address) {
+  state.confirm(address, state.stamp(address))
 }

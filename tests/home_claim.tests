@@ -4,7 +4,7 @@ import time
 import /answer { ItemId }
 import /claimform { FormState }
 import /form { Form }
-import ./helpers { at, confirm_from }
+import ./helpers { at }
 
 const definition: Str = embed "../hosts/rust/home_claim.json"
 const tv = ItemId(1)
@@ -21,10 +21,15 @@ fn fire_claim() -> FormState {
 }
 
 test "a declaration is refused if its page showed another cost" {
-  page = fire_claim()
   var state = fire_claim()
+  stamp = state.stamp(at("declaration"))
   state.answer(at("cost", [tv]), :number(45000))
   before = state.draft()
-  expect confirm_from(page, edit state, at("declaration")) fails _
+  expect state.confirm(at("declaration"), each(stamp, "", "x")) fails :out_of_date
   expect state.draft() == before
+
+  state.answer(at("cost", [tv]), :number(30000))
+  var resumed = FormState.resume(Form.from_json(definition), state.draft())
+  resumed.confirm(at("declaration"), stamp)
+  expect resumed.view().is_complete
 }

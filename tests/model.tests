@@ -46,6 +46,7 @@ pub fn Model.apply(edit self, change: Edit) -> Refusal? {
     (:skip, :repeat(_)) if not @items(address).is_empty() => return :has_items
     (:skip, kind) if kind is not (:total(_) | :section(_)) => :skipped
     (:confirm, :confirmation(names)) => :confirmed(covered(rows, names, row.within))
+    (:confirm_without_stamp, :confirmation(_)) => return :out_of_date
     (:add_item, :repeat(_)) => :added(ItemId(@items_added + 1))
     (:remove_item(item), :repeat(_)) if @items(address).has(item) => :removed(item)
     (:remove_item(_), :repeat(_)) => return :unknown_item

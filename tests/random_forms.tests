@@ -224,7 +224,14 @@ fn random_value(edit rng: random.Rng, sort: Sort) -> Value {
 }
 
 pub data Edit { address: Address, action: Action }
-pub type Action = answer(Value) | skip | confirm | add_item | remove_item(ItemId)
+
+pub type Action =
+  | answer(Value)
+  | skip
+  | confirm
+  | confirm_without_stamp
+  | add_item
+  | remove_item(ItemId)
 
 // Returns an edit that usually suits a part of this kind. `items` has the ids worth removing.
 pub fn random_action(edit rng: random.Rng, kind: Kind, items: [ItemId]) -> Action {
@@ -232,6 +239,7 @@ pub fn random_action(edit rng: random.Rng, kind: Kind, items: [ItemId]) -> Actio
     :skip,
     :skip,
     :confirm,
+    :confirm_without_stamp,
     :add_item,
     :remove_item(ItemId(1)),
     :answer(any_value(edit rng)),
@@ -251,7 +259,8 @@ pub fn apply(edit state: FormState, change: Edit) {
   match change.action {
     :answer(value) => state.answer(change.address, value)
     :skip => state.skip(change.address)
-    :confirm => state.confirm(change.address)
+    :confirm => state.confirm(change.address, state.stamp(change.address))
+    :confirm_without_stamp => state.confirm(change.address, "")
     :add_item => _ = state.add_item(change.address)
     :remove_item(item) => state.remove_item(change.address, item)
   }

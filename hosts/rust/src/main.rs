@@ -6,7 +6,7 @@ mod page;
 
 use draft_file::DraftFile;
 use std::{error::Error, io, io::Write, path::Path, process::ExitCode};
-use stet_claimform::{stet, Address, Form, FormState, ItemId, TimeDate, Value};
+use stet_claimform::{stet, Address, Form, FormState, ItemId, Role, TimeDate, Value};
 
 type Result<T> = std::result::Result<T, Box<dyn Error>>;
 
@@ -15,8 +15,9 @@ const DEFINITION: &str = include_str!("../home_claim.json");
 const USAGE: &str = "usage: claim DRAFT COMMAND
   show | submit
   text ADDRESS TEXT | number ADDRESS N | date ADDRESS YYYY-MM-DD | yes ADDRESS | no ADDRESS
-  skip ADDRESS | confirm ADDRESS | add ADDRESS | remove ADDRESS ITEM
-An address is a name and the ids of the items that it's in, such as cause or cost/2.";
+  skip ADDRESS | confirm ADDRESS STAMP | add ADDRESS | remove ADDRESS ITEM
+An address is a name and the ids of the items that it's in, such as cause or cost/2.
+The page gives each confirmation's stamp.";
 
 fn main() -> ExitCode {
     let Err(error) = run_and_print() else {
@@ -54,7 +55,16 @@ fn run(words: &[&str]) -> Result<String> {
             file.save(&state.draft()?)?;
         }
     }
-    Ok(page::of_view(&state.view()?))
+    show(&state)
+}
+
+fn show(state: &FormState) -> Result<String> {
+    let view = state.view()?;
+    let mut stamps = Vec::new();
+    for field in view.fields.iter().filter(|field| field.role == Role::Confirmation) {
+        stamps.push((&field.address, state.stamp(&field.address)?));
+    }
+    Ok(page::of_view(&view, &stamps))
 }
 
 fn apply(state: &mut FormState, edit: &[&str]) -> Result<()> {
@@ -68,7 +78,7 @@ fn apply(state: &mut FormState, edit: &[&str]) -> Result<()> {
         ("date", [date]) => state.answer(&at, &Value::Date(parse_date(date)?))?,
         ("yes" | "no", []) => state.answer(&at, &Value::YesNo(*verb == "yes"))?,
         ("skip", []) => state.skip(&at)?,
-        ("confirm", []) => state.confirm(&at)?,
+        ("confirm", [stamp]) => state.confirm(&at, stamp)?,
         ("add", []) => _ = state.add_item(&at)?,
         ("remove", [item]) => state.remove_item(&at, ItemId(item.parse()?))?,
         _ => return Err(USAGE.into()),

@@ -2,9 +2,12 @@
 
 use stet_claimform::{Address, Entry, Field, Incomplete, Problem, Role, Value, View};
 
-pub fn of_view(view: &View) -> String {
+pub fn of_view(view: &View, stamps: &[(&Address, String)]) -> String {
     let fields = view.fields.iter().filter(|field| field.role != Role::Section);
     let mut page: String = fields.map(line).collect();
+    for (confirmation, stamp) in stamps {
+        page += &format!("Stamp: {} {stamp}\n", address(confirmation));
+    }
     if let Some(next) = &view.next {
         page += &format!("Next: {}\n", address(next));
     }

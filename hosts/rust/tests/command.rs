@@ -30,11 +30,21 @@ impl Claim {
             "number cost/1 30000",
             "text what/2 lamp",
             "number cost/2 2500",
-            "confirm declaration",
         ] {
             claim.run(command).unwrap();
         }
+        claim.declare();
         claim
+    }
+
+    /// Reads the declaration's stamp from the page.
+    fn stamp(&self) -> String {
+        let page = self.run("show").unwrap();
+        page.lines().find_map(|line| line.strip_prefix("Stamp: declaration ")).unwrap().into()
+    }
+
+    fn declare(&self) {
+        self.run(&format!("confirm declaration {}", self.stamp())).unwrap();
     }
 
     fn program(&self, command: &str) -> Command {
@@ -77,7 +87,7 @@ fn hidden_answers_stay_out_of_the_submission_and_come_back() {
 
     let page = claim.run("text cause fire").unwrap();
     assert!(page.contains("declaration = _  (is required)  (undone by claimed)\n"));
-    claim.run("confirm declaration").unwrap();
+    claim.declare();
     assert_eq!(
         claim.run("submit").unwrap(),
         "happened_on = 2027-01-02\ncause = \"fire\"\ngoods = [1, 2]\n\
@@ -86,8 +96,36 @@ fn hidden_answers_stay_out_of_the_submission_and_come_back() {
     );
 
     claim.run("text cause theft").unwrap();
-    claim.run("confirm declaration").unwrap();
+    claim.declare();
     assert_eq!(claim.run("submit").unwrap(), as_theft);
+}
+
+#[test]
+fn a_declaration_needs_the_stamp_of_a_page_that_is_up_to_date() {
+    let claim = Claim::complete("stale");
+    let tick = format!("confirm declaration {}", claim.stamp());
+    claim.run("number cost/1 45000").unwrap();
+    let before = fs::read(&claim.draft).unwrap();
+    assert_eq!(claim.run(&tick).unwrap_err(), "that stamp is out of date\n");
+    assert!(claim.run("confirm declaration").unwrap_err().starts_with("usage: "));
+    assert_eq!(fs::read(&claim.draft).unwrap(), before);
+}
+
+/// The tick is undone if it comes first, and refused if it comes second.
+#[test]
+fn a_tick_at_the_same_time_as_a_change_never_confirms_that_change() {
+    let claim = Claim::complete("race");
+    for cost in 1..=10 {
+        let tick = format!("confirm declaration {}", claim.stamp());
+        thread::scope(|scope| {
+            scope.spawn(|| claim.run(&format!("number cost/1 {cost}")).unwrap());
+            if let Err(refusal) = claim.run(&tick) {
+                assert_eq!(refusal, "that stamp is out of date\n");
+            }
+        });
+        let refusal = claim.run("submit").unwrap_err();
+        assert_eq!(refusal, "the form has 1 error\ndeclaration is required\n");
+    }
 }
 
 #[test]

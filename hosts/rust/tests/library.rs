@@ -62,7 +62,10 @@ fn a_claim_can_have_a_hundred_thousand_items() {
     let form = Form::from_json(include_str!("../home_claim.json")).unwrap();
     for count in [100, 1_000, 100_000] {
         let mut state = FormState::resume(&form, &draft_with_items(count)).unwrap();
-        state.confirm(&at("declaration", &[])).unwrap();
+        let start = Instant::now();
+        let stamp = state.stamp(&at("declaration", &[])).unwrap();
+        state.confirm(&at("declaration", &[]), &stamp).unwrap();
+        println!("{count} items: a stamp and a confirmation take {:?}", start.elapsed());
 
         let start = Instant::now();
         state.remove_item(&at("goods", &[]), ItemId(1)).unwrap();
