@@ -120,12 +120,12 @@ defined in rules/, and `stet prove --list-claims` lists the claims.
   top of the form, in a visible section or in an item of a visible repeat. It's required exactly
   when its `required_when` holds. Conditions go by the visible values that are within their limits.
 - **Hidden answers affect nothing.** Two states that store the same for the visible fields have the
-  same view, totals and errors included, and the same submission.
+  same view, totals and errors included, the same stamps and the same submission.
 - **Edits.** An edit is accepted exactly when it suits a visible part, unless the item ids have run
-  out. It stores what it was given, and changes nothing that's stored for another part, except that
-  removing an item erases what's in that item (but not a confirmation's copy of it). A refused edit
-  changes nothing. A visible question shows just what's stored for it, or a blank if that's blank.
-  So a hidden answer comes back intact.
+  out, or `confirm` is given any text but what `stamp` now returns. It stores what it was given, and
+  changes nothing that's stored for another part, except that removing an item erases what's in that
+  item (but not a confirmation's copy of it). A refused edit changes nothing. A visible question
+  shows just what's stored for it, or a blank if that's blank. So a hidden answer comes back intact.
 - **Items.** Removing an item leaves every other answer at its own address. A new item has no
   answers, and an id that this state and the drafts that led to it have never given out.
 - **Totals.** A total is the exact sum of the visible amounts that it names and that are within
@@ -134,6 +134,9 @@ defined in rules/, and `stet prove --list-claims` lists the claims.
 - **Confirmations.** `confirm` stores a copy of every visible value that the confirmation covers,
   and of nothing else. It then stands exactly while those values match the copy. Otherwise it's
   blank and undone, and `undone_by` has just the addresses that differ.
+- **Stamps.** Just the visible confirmations have stamps. Two stamps, from any two states of any two
+  forms, are the same exactly when they're for the same address and cover the same values, or
+  SHA-256 collides.
 - **The view.** `errors` has just the fields' problems, each at its field's address, and `undone`
   has just the undone confirmations. `next` is the first blank question, confirmation or repeat in
   `fields` that's required, undone or has nothing stored for it.
@@ -144,10 +147,10 @@ defined in rules/, and `stet prove --list-claims` lists the claims.
 - **Drafts.** Every draft that the library writes is accepted, and has the answers that were stored.
 - **Definitions.** A form that's accepted has the parts that it was given. Their conditions compare
   like with like, and only mention parts that are in reach and begin earlier, or a check's own.
-- **Panics.** No edit, view or submission panics, and nor does reading a definition or reading or
-  writing a draft. There are two exceptions: running out of stack on a deeply nested definition,
-  and the function that adds up a total. That adds in 128 bits, which it would take 2^64 amounts to
-  overflow, but it's only tested. A panic would come back to Rust as an error.
+- **Panics.** No edit, stamp, view or submission panics, and nor does reading a definition or
+  reading or writing a draft. There are two exceptions: running out of stack on a deeply nested
+  definition, and the function that adds up a total. That adds in 128 bits, which it would take 2^64
+  amounts to overflow, but it's only tested. A panic would come back to Rust as an error.
 
 The proofs don't show that a call ends, or that it has enough memory.
 

@@ -14,7 +14,10 @@ import ./rules/covered { is_copy, stands_rightly }
 import ./rules/reach { is_address, repeats_of }
 import ./rules/totals { adds_up }
 import ./scope { Scope }
-import ./stamp { stamp_of }
+import ./stamp {
+  is_collision, is_readable, same_values_have_one_stamp, stamp_of, stamped_text,
+  stamps_tell_pages_apart,
+}
 import ./view { Entry, Incomplete, View, entries_of, view_of }
 import ./visible { Visible }
 import ./walk { agree_on, find_visible, is_faithful, is_outcome, only_visible_answers_matter }
@@ -294,6 +297,46 @@ pub proof fn hidden_answers_change_nothing(a: FormState, b: FormState) {
 
   if a.view() returns seen and b.view() returns other {
     only_visible_answers_matter(a.form, a.answers, b.answers, seen.fields, other.fields)
+  }
+}
+
+// Two such states have the same stamps too.
+pub proof fn hidden_answers_change_no_stamp(a: FormState, b: FormState, address: Address) {
+  require identical(a.form, b.form)
+
+  claim if a.view() returns seen
+      and b.view() returns _
+      and a.stamp(address) returns stamp
+      and b.stamp(address) returns other {
+    if agree_on(seen.fields, a.answers, b.answers) { stamp == other }
+  }
+
+  hidden_answers_change_nothing(a, b)
+  if a.covered_by(address) returns ours and b.covered_by(address) returns theirs {
+    prove if a.visible().fields == b.visible().fields { ours == theirs }
+    same_values_have_one_stamp(address, ours, theirs)
+  }
+}
+
+// A page's stamp is the one that `confirm` wants now just if it's for the same confirmation and the
+// same values, or SHA-256 collides. Anything may have happened in between, even to the definition.
+pub proof fn a_stamp_stands_for_its_page(
+  page: FormState,
+  shown: Address,
+  now: FormState,
+  ticked: Address,
+) {
+  claim if page.stamp(shown) returns sent and now.stamp(ticked) returns wanted {
+    seen = page.covered_by(shown)
+    current = now.covered_by(ticked)
+    is_readable(stamped_text(shown, seen))
+      and (sent == wanted)
+        == ((shown == ticked and seen == current)
+          or is_collision(stamped_text(shown, seen), stamped_text(ticked, current)))
+  }
+
+  if page.covered_by(shown) returns seen and now.covered_by(ticked) returns current {
+    stamps_tell_pages_apart(shown, seen, ticked, current)
   }
 }
 
