@@ -4,7 +4,7 @@ import time
 import /answer { ItemId }
 import /claimform { FormState }
 import /form { Form }
-import ./helpers { at }
+import ./helpers { at, confirm, field_at }
 
 const definition: Str = embed "../hosts/rust/home_claim.json"
 const tv = ItemId(1)
@@ -32,4 +32,16 @@ test "a declaration is refused if its page showed another cost" {
   var resumed = FormState.resume(Form.from_json(definition), state.draft())
   resumed.confirm(at("declaration"), stamp)
   expect resumed.view().is_complete
+}
+
+test "a change to the cause or the date undoes the declaration" {
+  var state = fire_claim()
+  confirm(edit state, at("declaration"))
+  state.answer(at("cause"), :text("flood"))
+  expect field_at(state, at("declaration")).undone_by == [at("cause")]
+  expect not state.view().is_complete
+
+  state.answer(at("cause"), :text("fire"))
+  state.answer(at("happened_on"), :date(time.Date { year: 2026, month: 1, day: 2 }))
+  expect field_at(state, at("declaration")).undone_by == [at("happened_on")]
 }
