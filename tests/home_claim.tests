@@ -1,17 +1,19 @@
 // Fills in the demo's form.
 
+import json
 import time
 import /answer { ItemId }
 import /claimform { FormState }
+import /definition { Part }
 import /form { Form }
 import ./helpers { at, confirm, field_at }
 
-const definition: Str = embed "../hosts/rust/home_claim.json"
+const demo_json: Str = embed "../hosts/rust/home_claim.json"
 const tv = ItemId(1)
 
 // Returns a claim that only needs its declaration.
 fn fire_claim() -> FormState {
-  var state = FormState(Form.from_json(definition))
+  var state = FormState(Form.from_json(demo_json))
   state.answer(at("happened_on"), :date(time.Date { year: 2027, month: 1, day: 2 }))
   state.answer(at("cause"), :text("fire"))
   expect state.add_item(at("goods")) == tv
@@ -29,7 +31,7 @@ test "a declaration is refused if its page showed another cost" {
   expect state.draft() == before
 
   state.answer(at("cost", [tv]), :number(30000))
-  var resumed = FormState.resume(Form.from_json(definition), state.draft())
+  var resumed = FormState.resume(Form.from_json(demo_json), state.draft())
   resumed.confirm(at("declaration"), stamp)
   expect resumed.view().is_complete
 }
@@ -44,4 +46,10 @@ test "a change to the cause or the date undoes the declaration" {
   state.answer(at("cause"), :text("fire"))
   state.answer(at("happened_on"), :date(time.Date { year: 2026, month: 1, day: 2 }))
   expect field_at(state, at("declaration")).undone_by == [at("happened_on")]
+}
+
+test "the declaration comes last, and covers every part before it" {
+  var parts = json.decode_strict<List<Part>>(demo_json)
+  declaration = parts.pop()
+  expect declaration?.kind == :confirmation(parts.map(part => part.name))
 }
