@@ -23,8 +23,6 @@ The spec is silent on these, so each has been decided for now.
 - **May a condition be one that can never hold?** It may. A confirmation that isn't given is blank,
   so "equals no" is never true of it, and a question that's required on that never is. The
   definition's check could refuse that, as it does an unknown option.
-- **Should the demo's declaration cover the whole claim?** It covers the goods and the amount, so it
-  still stands after the date or the cause has changed, unless that changes the amount.
 
 ## Rules that must always hold
 1. An answer that's hidden never affects a total, another question, a stamp or what I submit.
@@ -62,7 +60,10 @@ The spec is silent on these, so each has been decided for now.
 - A draft can be resumed under a changed definition, and is matched to it by name. An answer whose
   question has gone stays hidden, and one of the wrong kind is an error or a blank. The library
   doesn't see wording, so rename a confirmation to have everyone give it again.
+- A confirmation in a saved draft stands if the values that it covers now are the ones that were
+  confirmed.
 - Item ids are new within one line of drafts. Going back to an older draft gives out the later ids
   again.
+- The demo's declaration covers every part before it.
 - The demo saves through a symbolic link, and keeps the draft's permissions. It doesn't keep the
   file's owner, group or hard links.

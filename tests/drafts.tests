@@ -111,3 +111,11 @@ test "item ids don't wrap around" {
   expect state.add_item(at("goods")) fails :no_ids_left
   expect state.draft() == last
 }
+
+test "a saved confirmation that now covers more stands just if that adds no value" {
+  (added, stands) = each(("phone", true), ("when", false))
+  var wider = parts()
+  wider[wider.size - 1].kind = :confirmation([added, "goods"])
+  state = FormState.resume(Form(wider), saved)
+  expect submitted(state).has((at("signed"), :yes_no(true))) == stands
+}

@@ -30,5 +30,9 @@
       "message": "is more than the policy covers"
     }]
   },
-  {"name": "declaration", "kind": {"confirmation": ["goods", "claimed"]}, "required_when": "always"}
+  {
+    "name": "declaration",
+    "kind": {"confirmation": ["happened_on", "cause", "theft", "goods", "claimed"]},
+    "required_when": "always"
+  }
 ]

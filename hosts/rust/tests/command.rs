@@ -86,7 +86,8 @@ fn hidden_answers_stay_out_of_the_submission_and_come_back() {
     assert!(as_theft.contains("claimed = 40500\n"));
 
     let page = claim.run("text cause fire").unwrap();
-    assert!(page.contains("declaration = _  (is required)  (undone by claimed)\n"));
+    let changes = "cause, claimed, police_reference, new_locks";
+    assert!(page.contains(&format!("declaration = _  (is required)  (undone by {changes})\n")));
     claim.declare();
     assert_eq!(
         claim.run("submit").unwrap(),
