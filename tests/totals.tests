@@ -66,10 +66,38 @@ test "a total can count the items of a repeat, however deep" {
   expect value_at(state, at("count")) == :number(5)
 }
 
-test "a total adds a part once for each time that it names it" {
-  var state = start([optional("cost", amount), optional("total", :total(["cost", "cost"]))])
-  state.answer(at("cost"), :number(3))
-  expect value_at(state, at("total")) == :number(6)
+fn with_subtotals(names: List<Text>) -> List<Part> {
+  [
+    optional("cost", amount),
+    optional("a", :total(["cost"])),
+    optional("b", :total(["cost"])),
+    optional("t", :total(names)),
+  ]
+}
+
+test "a total can't reach a part by two routes" {
+  names: List<Text> = each(["cost", "cost"], ["a", "cost"], ["a", "b"])
+  expect Form(with_subtotals(names)) fails BadDefinition { part: "t", .. }
+  expect Form(with_subtotals(["a"])) succeeds
+}
+
+test "a total can take one route once for each item" {
+  var state = start([
+    optional("fee", amount),
+    optional("goods", :repeat([
+      optional("cost", amount),
+      optional("line", :total(["cost", "fee"])),
+    ])),
+    optional("claimed", :total(["line"])),
+  ])
+
+  state.answer(at("fee"), :number(10))
+  for cost in [100, 200] {
+    item = state.add_item(at("goods"))
+    state.answer(at("cost", [item]), :number(cost))
+  }
+
+  expect value_at(state, at("claimed")) == :number(320)
 }
 
 test "a total that's too large is an error, unless later amounts bring it back" {
