@@ -10,11 +10,13 @@ import ./rules/checked {
   are_checked, are_in_order, has_inner_parts, has_sound_checks, is_checked, is_sound,
   mentions_earlier_parts,
 }
+import ./rules/routes { counts_nothing_twice }
 
 // A definition that has been checked.
 pub type Form { top: List<Text>, nodes: Nodes }
   claim are_checked(@nodes)
   claim are_in_order(@nodes, @top)
+  claim counts_nothing_twice(@nodes)
   claim every name in @top { @nodes.get(name) is some(node) and node.repeats == [] }
 
 pub type Nodes = Map<Text, Node>
