@@ -10,9 +10,6 @@ The spec is silent on these, so each has been decided for now.
   answered or skipped. So a form can be complete and still have a next question.
 - **May a hidden question be edited?** No. The edit is refused, since it most likely comes from a
   page that's out of date.
-- **May a total name a part twice?** It may, and the part is then added twice. That could as well
-  be a slip that doubles a claim, so the definition's check could refuse it instead. The same goes
-  for a total that names both a subtotal and a part that's in it.
 - **Is text that can't be seen an answer?** It is, unless it's whitespace. So a zero-width space
   (U+200B) fills a required question, which looks blank in a complete form. It could count as blank.
 - **Should removing an item erase it from a confirmation's copy?** It doesn't, so the item's values
@@ -32,6 +29,7 @@ The spec is silent on these, so each has been decided for now.
    blank.
 5. I'm never taken to have confirmed answers other than the ones that my page showed.
 6. A saved draft brings back my form just as it was, hidden answers included.
+7. No total counts an amount of mine by two routes.
 
 ## Other rules
 - Text that's empty or only whitespace is blank. No and zero are answers.

@@ -99,6 +99,10 @@ is `{"fails_when": CONDITION, "message": "…"}`.
 The relations are `equals`, `differs`, `below`, `at_most`, `above` and `at_least`. A part can only
 mention earlier parts, and a check can also mention its own. A repeat counts as its number of items.
 
+A total may not reach a part by two routes, directly or through other totals, as it would by naming
+both a subtotal and a cost inside it. That's refused as `CountedTwice`, which names such a part. One
+route may still be taken once for each item, as when each item's subtotal adds the same fee.
+
 ## The demo
 hosts/rust is a small caller that fills in the home insurance claim in home_claim.json. Each run
 makes one edit, and keeps the draft in a file. Run it with no arguments to list its commands. It

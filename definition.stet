@@ -33,6 +33,7 @@ pub type Kind =
   | confirmation(List<Text>)
   // The sum of these earlier numbers and totals. It takes in every item of a repeat that it's
   // outside, and only its own item of one that it's inside. A repeat adds its number of items.
+  // It may not reach a part by two routes, as it would by naming a subtotal and a number in it.
   | total(List<Text>)
   // Parts that are shown or hidden together.
   | section(List<Part>)

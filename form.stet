@@ -48,6 +48,8 @@ pub type Flaw =
   | unsuitable(Text)
   // It compares a choice with this text, which isn't one of the options.
   | unknown_option(Text)
+  // It's a total that reaches this part by two routes, directly or through other totals.
+  | counted_twice(Text)
 
 BadDefinition is Shown {
   fn text(self) -> Text {
@@ -59,6 +61,7 @@ BadDefinition is Shown {
       :in_repeat(name) => "mentions {name} from outside its repeat"
       :unsuitable(name) => "uses {name} in a way that doesn't suit its kind"
       :unknown_option(option) => "mentions {option}, which isn't an option"
+      :counted_twice(name) => "counts {name} twice"
     }
 
     "{@part} {why}"
@@ -212,7 +215,21 @@ fn Builder.check_part(self, part: Part, repeats: List<Text>) fails Flaw {
     for name in names {
       if @sort_of(name, @earlier(name).repeats) is not :number { fail :unsuitable(name) }
     }
+
+    if reached_twice(@finished, names) is some(name) { fail :counted_twice(name) }
   }
+}
+
+// Returns a part that a total of these names would reach by two routes, if there's one.
+fn reached_twice(nodes: Nodes, names: [Text]) -> Text? {
+  var reached = Set<Text>(), pending = copy names
+  while pending.pop() is some(name) {
+    if reached.has(name) { return name }
+    if nodes.get(name) is some(node) and node.part.kind is :total(inner) { pending.extend(inner) }
+    reached.add(name)
+  }
+
+  none
 }
 
 // A part's checks may mention the part itself, so it counts as finished for them alone.

@@ -4,6 +4,7 @@ import random
 import /answer { Value }
 import /definition { Condition, Kind, Part, Relation }
 import /form { BadDefinition, Flaw, Form }
+import ./helpers { amount, optional }
 import ./random_forms { Recipe, Sort, random_form, sort_of }
 import ./sessions { expect_agreement, run_session }
 
@@ -60,7 +61,22 @@ fn flaws_at(lines: [Line], at: Int) -> List<Flaw> {
     }
   }
 
+  if part.kind is :total(names) {
+    ends = ends_of_routes(names, earlier)
+    for name in ends {
+      if ends.count(other => other == name) > 1 { flaws.push(:counted_twice(name)) }
+    }
+  }
+
   flaws
+}
+
+// Lists a part once for each route to it.
+fn ends_of_routes(names: [Text], earlier: [Line]) -> List<Text> {
+  names.flat_map(name => match kind_of(name, earlier) {
+    some(:total(inner)) => [name] + ends_of_routes(inner, earlier)
+    else => [name]
+  })
 }
 
 fn allows_no_answer(kind: Kind) -> Bool {
@@ -141,17 +157,31 @@ fn careless_recipe(edit rng: random.Rng) -> Recipe {
   Recipe { seed: u64(rng.below(1 << 40)), careless: [rng.below(8), rng.below(30)] }
 }
 
+fn expect_right_verdict(parts: [Part]) {
+  flaws = first_flaws(parts)
+  _ = Form(parts) catch found {
+    expect flaws.has(found)
+    return
+  }
+
+  expect flaws == []
+}
+
 test "a definition is refused just if it has a flaw, and the first such part is named" (seed: u64) {
   var rng = random.new(seed)
-  for _ in 0..40 {
-    parts = random_form(careless_recipe(edit rng))
-    flaws = first_flaws(parts)
-    _ = Form(parts) catch found {
-      expect flaws.has(found)
-      continue
-    }
+  for _ in 0..40 { expect_right_verdict(random_form(careless_recipe(edit rng))) }
+}
 
-    expect flaws == []
+test "totals of totals are refused just if one counts a part twice" (seed: u64) {
+  var rng = random.new(seed)
+  var parts: List<Part> = [
+    optional("p0", amount),
+    optional("p1", :repeat([optional("p2", amount)])),
+  ]
+  for number in 3..10 {
+    names = List.filled_by(rng.below(3), _ => "p{rng.below(number)}")
+    parts.push(optional("p{number}", :total(names)))
+    expect_right_verdict(parts)
   }
 }
 

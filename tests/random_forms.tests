@@ -139,7 +139,7 @@ fn Maker.kind(edit self, roll: Int, name: Str, repeats: List<Text>, depth: Int) 
     5 => :text(TextLimits { max_length: one_of<Size?>(edit @rng, [none, 2, 1]) })
     6 => :date
     7 | 8 => :confirmation(@some_names(copy @earlier))
-    9 => :total(@some_names(@earlier.filter(part => sort_of(part.kind) == :number)))
+    9 => :total(@some_amounts())
     10 => :section(@parts(2, repeats, depth + 1))
     else => :repeat(@parts(3, copy repeats + ["{name}"], depth + 1))
   }
@@ -159,6 +159,28 @@ fn Maker.some_names(edit self, parts: [Earlier]) -> List<Text> {
   }
 
   names
+}
+
+// Returns names for a total that counts nothing twice.
+fn Maker.some_amounts(edit self) -> List<Text> {
+  var names = List<Text>(), counted = List<Text>()
+  for name in @some_names(@earlier.filter(part => sort_of(part.kind) == :number)).reversed() {
+    inside = @counted_in(name)
+    if inside.any(part => counted.has(part)) { continue }
+    counted.append(inside)
+    names.push(name)
+  }
+
+  names
+}
+
+fn Maker.counted_in(self, name: Text) -> List<Text> {
+  var counted: List<Text> = [name]
+  for part in reverse @earlier {
+    if counted.has(part.name) and part.kind is :total(names) { counted.extend(names) }
+  }
+
+  counted
 }
 
 // Two parts can be compared if they're of the same sort. A section is of none.

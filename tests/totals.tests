@@ -77,8 +77,15 @@ fn with_subtotals(names: List<Text>) -> List<Part> {
 
 test "a total can't reach a part by two routes" {
   names: List<Text> = each(["cost", "cost"], ["a", "cost"], ["a", "b"])
-  expect Form(with_subtotals(names)) fails BadDefinition { part: "t", .. }
+  expect Form(with_subtotals(names)) fails BadDefinition { part: "t", flaw: :counted_twice("cost") }
   expect Form(with_subtotals(["a"])) succeeds
+}
+
+test "a second route is found however long it is" {
+  var parts: List<Part> = [optional("p0", amount)]
+  for depth in 1..=100 { parts.push(optional("p{depth}", :total(["p{depth - 1}"]))) }
+  parts.push(optional("t", :total(each(["p0", "p100"], ["p100", "p0"]))))
+  expect Form(parts) fails BadDefinition { part: "t", flaw: :counted_twice("p0") }
 }
 
 test "a total can take one route once for each item" {
