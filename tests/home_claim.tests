@@ -6,7 +6,7 @@ import /answer { ItemId }
 import /claimform { FormState }
 import /definition { Part }
 import /form { Form }
-import ./helpers { at, confirm, field_at }
+import ./helpers { at, confirm, errors, field_at, submitted, value_at }
 
 const demo_json: Str = embed "../hosts/rust/home_claim.json"
 const tv = ItemId(1)
@@ -52,4 +52,17 @@ test "the declaration comes last, and covers every part before it" {
   var parts = json.decode_strict<List<Part>>(demo_json)
   declaration = parts.pop()
   expect declaration?.kind == :confirmation(parts.map(part => part.name))
+}
+
+test "a description that can't be seen is blank" {
+  var state = fire_claim()
+  what = at("what", [tv])
+  state.answer(what, :text(each("\u{200b}", "\u{0}", "\u{3164}", "\u{feff} \u{2060}")))
+  expect value_at(state, what) is none and state.view().next == what
+  expect errors(state) == [(what, :missing), (at("declaration"), :missing)]
+
+  text: Text = each("t\u{200b}v", "\u{feff} tv\u{0}")
+  state.answer(what, :text(text))
+  confirm(edit state, at("declaration"))
+  expect submitted(state).has((what, :text(text)))
 }

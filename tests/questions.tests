@@ -79,6 +79,7 @@ test "a question has to allow some answer" {
   part = each(
     optional("q", :choice([])),
     optional("q", :choice(["", " "])),
+    optional("q", :choice(["\u{200b}"])),
     optional("q", :number(NumberLimits { min: 2, max: 1 })),
     optional("q", :text(TextLimits { max_length: 0 })),
   )
