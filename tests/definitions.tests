@@ -5,6 +5,7 @@ import /answer { Value }
 import /definition { Condition, Kind, Part, Relation }
 import /form { BadDefinition, Flaw, Form }
 import ./helpers { amount, optional }
+import ./model { is_unseen }
 import ./random_forms { Recipe, Sort, random_form, sort_of }
 import ./sessions { expect_agreement, run_session }
 
@@ -83,7 +84,7 @@ fn allows_no_answer(kind: Kind) -> Bool {
   match kind {
     :text(limits) => limits.max_length == 0
     :number(limits) => limits.min is some(least) and limits.max is some(most) and least > most
-    :choice(options) => options.all(option => option.char_list().all(letter => letter.is_space()))
+    :choice(options) => options.all(option => is_unseen(option))
     else => false
   }
 }

@@ -177,7 +177,7 @@ fn Model.filled(self, take row: Row, rows: [Row]) -> Row {
       if not row.is_undone { row.value = :yes_no(true) }
     }
     (:confirmation(_) | :section(_), _) => {}
-    (_, some(:answered(value))) if not is_whitespace(value) => {
+    (_, some(:answered(value))) if not (value is :text(text) and is_unseen(text)) => {
       row.value = value
       row.problems = broken_limits(row.part.kind, value)
     }
@@ -202,8 +202,19 @@ fn Model.filled(self, take row: Row, rows: [Row]) -> Row {
   row
 }
 
-fn is_whitespace(value: Value) -> Bool {
-  value is :text(text) and text.char_list().all(letter => letter.is_space())
+pub fn is_unseen(text: Str) -> Bool {
+  text.char_list().all(letter => letter.is_space() or is_control_or_ignorable(Int(letter)))
+}
+
+// The first row is category Cc, and the others are Unicode's Default_Ignorable_Code_Point.
+table is_control_or_ignorable(code: Int) -> Bool {
+  0..=0x1f or 0x7f..=0x9f                   => true
+  0xad or 0x34f or 0x61c or 0x115f..=0x1160 => true
+  0x17b4..=0x17b5 or 0x180b..=0x180f        => true
+  0x200b..=0x200f or 0x202a..=0x202e or 0x2060..=0x206f => true
+  0x3164 or 0xfe00..=0xfe0f or 0xfeff or 0xffa0 or 0xfff0..=0xfff8 => true
+  0x1bca0..=0x1bca3 or 0x1d173..=0x1d17a or 0xe0000..=0xe0fff => true
+  else                                      => false
 }
 
 fn broken_limits(kind: Kind, value: Value) -> List<Problem> {

@@ -1,7 +1,9 @@
+import /answer { Value }
 import /definition { NumberLimits, TextLimits }
 import /form { BadDefinition, Form }
 import /view { Incomplete }
 import ./helpers { amount, any_text, at, errors, optional, required, start, submitted, value_at }
+import ./model { is_unseen }
 
 test "a form is complete once its required questions are answered" {
   var state = start([required("name", any_text), optional("phone", any_text)])
@@ -20,6 +22,20 @@ test "no and zero are answers, and whitespace isn't" {
   state.answer(at("cost"), :number(0))
   state.answer(at("why"), :text(each("", " \t\n", "\u{a0}\u{3000}")))
   expect errors(state) == [(at("why"), :missing)]
+}
+
+test "a character is blank just if it's whitespace, a control or ignorable" {
+  for code in 0..=0x10_ffff {
+    letter = Char.of(u32(code)) else continue
+    text = "{letter}"
+    expect (code, Value.text(text).is_blank()) == (code, is_unseen(text))
+  }
+}
+
+test "text is blank just if none of it can be seen, and is otherwise kept as given" (text: Text) {
+  var state = start([optional("why", any_text)])
+  state.answer(at("why"), :text(text))
+  expect value_at(state, at("why")) == if is_unseen(text) { none } else { :text(text) }
 }
 
 test "the next question passes over an optional one that was skipped, but not a required one" {

@@ -7,7 +7,20 @@ import /claimform { FormState }
 import /definition { Check, Condition, Kind, NumberLimits, Part, Relation, TextLimits }
 
 // Each list has its common values first, and then its odd ones.
-const texts: List<Text> = ["a", "b", "c", "ab", "åö", " a ", "", " ", "\u{a0}\n"]
+const texts: List<Text> = [
+  "a",
+  "b",
+  "c",
+  "ab",
+  "åö",
+  " a ",
+  "",
+  " ",
+  "\u{a0}\n",
+  "\u{200b}\u{0} ",
+  "\u{200b}a",
+]
+
 const numbers: List<Int> = [0, 1, 2, 3, 4, -1, -2, Int.max_value(), Int.min_value()]
 
 const dates: List<time.Date> = [
