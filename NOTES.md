@@ -10,8 +10,6 @@ The spec is silent on these, so each has been decided for now.
   answered or skipped. So a form can be complete and still have a next question.
 - **May a hidden question be edited?** No. The edit is refused, since it most likely comes from a
   page that's out of date.
-- **Is text that can't be seen an answer?** It is, unless it's whitespace. So a zero-width space
-  (U+200B) fills a required question, which looks blank in a complete form. It could count as blank.
 - **Should removing an item erase it from a confirmation's copy?** It doesn't, so the item's values
   stay in the draft until that confirmation is given again or withdrawn. They're never shown or
   submitted. If removal has to erase personal data, this has to change.
@@ -32,7 +30,7 @@ The spec is silent on these, so each has been decided for now.
 7. No total counts an amount of mine by two routes.
 
 ## Other rules
-- Text that's empty or only whitespace is blank. No and zero are answers.
+- No and zero are answers.
 - An answer outside its limits is kept and shown with an error, which stops submission even if the
   question is optional. Conditions and totals treat it as blank.
 - An answer that only fails one of the definition's `checks` still counts in conditions and totals.
@@ -59,7 +57,7 @@ The spec is silent on these, so each has been decided for now.
   question has gone stays hidden, and one of the wrong kind is an error or a blank. The library
   doesn't see wording, so rename a confirmation to have everyone give it again.
 - A confirmation in a saved draft stands if the values that it covers now are the ones that were
-  confirmed.
+  confirmed. So it's undone if its copy has text that now counts as blank.
 - Item ids are new within one line of drafts. Going back to an older draft gives out the later ids
   again.
 - The demo's declaration covers every part before it.

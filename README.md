@@ -103,6 +103,11 @@ A total may not reach a part by two routes, directly or through other totals, as
 both a subtotal and a cost inside it. That's refused as `CountedTwice`, which names such a part. One
 route may still be taken once for each item, as when each item's subtotal adds the same fee.
 
+Text is blank when each of its characters is whitespace, a control character (Unicode category Cc)
+or a Default_Ignorable_Code_Point, such as a zero-width space. That goes for a choice's options too.
+Other text is kept exactly as given. Other characters count as answers even if they look empty, as
+the blank Braille pattern (U+2800) does.
+
 ## The demo
 hosts/rust is a small caller that fills in the home insurance claim in home_claim.json. Each run
 makes one edit, and keeps the draft in a file. Run it with no arguments to list its commands. It

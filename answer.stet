@@ -27,13 +27,17 @@ pub type Value =
 
 pub Value is Json
 
-// Returns true for text that has nothing but whitespace, and for a repeat with no items.
+// Returns true for text that has nothing to see, and for a repeat with no items.
 pub fn Value.is_blank(self) -> Bool {
   match self {
-    :text(text) => unicode.trim(text).is_empty()
+    :text(text) => unicode.trim_where(text, is_invisible).is_empty()
     :items(items) => items.is_empty()
     :number(_) | :yes_no(_) | :date(_) => false
   }
+}
+
+fn is_invisible(letter: Char) -> Bool {
+  letter.is_space() or unicode.category(letter) is :control or unicode.is_default_ignorable(letter)
 }
 
 // What's remembered for one address.
