@@ -1,5 +1,6 @@
 import /answer { ItemId }
 import /claimform { FormState }
+import /definition { Part }
 import /form { BadDefinition, Form }
 import ./helpers {
   amount, any_text, at, confirm, errors, field_at, is_yes, only_if, optional, required, start,
@@ -120,3 +121,26 @@ expect Form([
   optional("signed", :confirmation(["cost"])),
   optional("cost", amount),
 ]) fails BadDefinition { part: "signed", flaw: :not_earlier("cost") }
+
+fn after_a_confirmation(why: Part) -> List<Part> {
+  [optional("a", :yes_no), optional("c", :confirmation(["a"])), why]
+}
+
+test "a condition that a confirmation is no is refused" {
+  why = each(
+    Part { name: "why", kind: any_text, required_when: :compare("c", :equals, :yes_no(false)) },
+    only_if(:any_of([:compare("c", :differs, :yes_no(true))]), optional("why", any_text)),
+  )
+
+  expect Form(after_a_confirmation(why)) fails BadDefinition { part: "why", flaw: :unsuitable("c") }
+}
+
+test "a question can be required just while a confirmation doesn't stand" {
+  why = Part { name: "why", kind: any_text, required_when: :none_of([is_yes("c")]) }
+  var state = start(after_a_confirmation(why))
+  expect field_at(state, at("why")).is_required
+  confirm(edit state, at("c"))
+  expect not field_at(state, at("why")).is_required
+  state.answer(at("a"), :yes_no(true))
+  expect field_at(state, at("why")).is_required
+}
