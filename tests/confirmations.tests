@@ -1,6 +1,6 @@
 import /answer { ItemId }
 import /claimform { FormState }
-import /definition { Part }
+import /definition { Check, Condition, Part, Relation }
 import /form { BadDefinition, Form }
 import ./helpers {
   amount, any_text, at, confirm, errors, field_at, is_yes, only_if, optional, required, start,
@@ -133,6 +133,32 @@ test "a condition that a confirmation is no is refused" {
   )
 
   expect Form(after_a_confirmation(why)) fails BadDefinition { part: "why", flaw: :unsuitable("c") }
+}
+
+test "a comparison with a confirmation is accepted, anywhere, just if it can hold" {
+  relation = each(Relation.equals, :differs)
+  value = each(true, false)
+  comparison = Condition.compare("c", relation, :yes_no(value))
+  condition: Condition = each(
+    comparison,
+    :all_of([:always, comparison]),
+    :any_of([:none_of([comparison])]),
+    :any_item("goods", comparison),
+  )
+
+  why = each(
+    Part { name: "why", kind: any_text, shown_when: condition },
+    Part { name: "why", kind: any_text, required_when: condition },
+    Part { name: "why", kind: any_text, checks: [Check { fails_when: condition, message: "no" }] },
+  )
+
+  parts = [optional("goods", :repeat([]))] + after_a_confirmation(why)
+  holds_of_yes = (relation is :equals) == value
+  if holds_of_yes {
+    expect Form(parts) succeeds
+  } else {
+    expect Form(parts) fails BadDefinition { part: "why", flaw: :unsuitable("c") }
+  }
 }
 
 test "a question can be required just while a confirmation doesn't stand" {

@@ -100,6 +100,11 @@ fn flaws_in(condition: Condition, earlier: [Line], repeats: List<Text>) -> List<
         flaws.push(:unsuitable(name))
       }
 
+      if kind_of(name, earlier) is some(:confirmation(_))
+          and (relation, value) is (:equals, :yes_no(false)) | (:differs, :yes_no(true)) {
+        flaws.push(:unsuitable(name))
+      }
+
       if kind_of(name, earlier) is some(:choice(options)) and value is :text(text) {
         if not options.has(text) { flaws.push(:unknown_option(text)) }
       }
