@@ -15,9 +15,6 @@ The spec is silent on these, so each has been decided for now.
   submitted. If removal has to erase personal data, this has to change.
 - **Should `next` lead to an answer that has an error?** It only leads to blanks. So a form can have
   no next question and still not be complete, and the service has to show `errors`.
-- **May a condition be one that can never hold?** It may. A confirmation that isn't given is blank,
-  so "equals no" is never true of it, and a question that's required on that never is. The
-  definition's check could refuse that, as it does an unknown option.
 
 ## Rules that must always hold
 1. An answer that's hidden never affects a total, another question, a stamp or what I submit.
@@ -39,6 +36,8 @@ The spec is silent on these, so each has been decided for now.
 - A choice needs an option that isn't blank.
 - Every comparison with a hidden or blank part is false, even `differs`. Use `none_of` for the
   opposite. A visible repeat with no items compares as 0.
+- A condition that can never hold is accepted, unless it compares a choice with an unknown option
+  or asks whether a confirmation is no.
 - A total of nothing is 0. One that doesn't fit in 64 bits is an error, and has no value.
 - A required repeat needs one item. Any other limit on their number is written as a check.
 - An optional question isn't asked next once anything is stored for it. That includes blank text,

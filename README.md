@@ -99,6 +99,12 @@ is `{"fails_when": CONDITION, "message": "…"}`.
 The relations are `equals`, `differs`, `below`, `at_most`, `above` and `at_least`. A part can only
 mention earlier parts, and a check can also mention its own. A repeat counts as its number of items.
 
+A confirmation is yes or blank, and never no. So a `compare` of one with `equals` no or `differs`
+yes is refused as `Unsuitable`. To say that `declaration` isn't confirmed, write this, which also
+holds while it's hidden or undone:
+
+    {"none_of": [{"compare": ["declaration", "equals", {"yes_no": true}]}]}
+
 A total may not reach a part by two routes, directly or through other totals, as it would by naming
 both a subtotal and a cost inside it. That's refused as `CountedTwice`, which names such a part. One
 route may still be taken once for each item, as when each item's subtotal adds the same fee.

@@ -288,6 +288,11 @@ fn Builder.check_condition(self, condition: Condition, repeats: List<Text>) fail
       if @kind_in_reach(name, repeats) is :choice(options) and value is :text(option) {
         if not options.has(option) { fail :unknown_option(option) }
       }
+
+      // A confirmation is yes or blank, so this could never hold.
+      if @kind_in_reach(name, repeats) is :confirmation(_) and asks_for_no(relation, value) {
+        fail :unsuitable(name)
+      }
     }
     :compare_answers(left, relation, right) => {
       if not can_compare(@sort_of(left, repeats), relation, @sort_of(right, repeats)) {
@@ -340,4 +345,10 @@ table sort_of_value(value: Value) -> Sort? {
 
 fn can_compare(left: Sort, relation: Relation, right: Sort) -> Bool {
   left == right and (relation is :equals | :differs or left is :number | :date)
+}
+
+table asks_for_no(relation: Relation, value: Value) -> Bool {
+  :equals  | :yes_no(false) => true
+  :differs | :yes_no(true)  => true
+  _        | _              => false
 }

@@ -235,6 +235,11 @@ fn Maker.conditions(edit self, repeats: List<Text>) -> List<Condition> {
 
 fn Maker.comparison(edit self, name: Str, kind: Kind) -> Condition {
   sort = sort_of(kind) else return :always
+  if kind is :confirmation(_) {
+    relation = @relation(sort)
+    return :compare(name, relation, :yes_no(relation is :equals))
+  }
+
   value = if kind is :choice(options) {
     Value.text(one_of(edit @rng, options))
   } else {
