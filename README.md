@@ -145,7 +145,7 @@ defined in rules/, and `stet prove --list-claims` lists the claims.
   answers, and an id that this state and the drafts that led to it have never given out.
 - **Totals.** A total is the exact sum of the visible amounts that it names and that are within
   their limits. If that doesn't fit in 64 bits, it has an error and no value, and a total that
-  names it leaves it out.
+  names it leaves it out. No total in a form that's accepted reaches a part by two routes.
 - **Confirmations.** `confirm` stores a copy of every visible value that the confirmation covers,
   and of nothing else. It then stands exactly while those values match the copy. Otherwise it's
   blank and undone, and `undone_by` has just the addresses that differ.

@@ -10,7 +10,7 @@ import ./rules/checked {
   are_checked, are_in_order, has_inner_parts, has_sound_checks, is_checked, is_sound,
   mentions_earlier_parts,
 }
-import ./rules/routes { counts_nothing_twice }
+import ./rules/routes { added_by, counts_nothing_twice, position_of, routes, routes_from }
 
 // A definition that has been checked.
 pub type Form { top: List<Text>, nodes: Nodes }
@@ -190,6 +190,7 @@ fn Builder.add(edit self, part: Part, repeats: List<Text>) fails BadDefinition {
     prove has_inner_parts(@finished, whole)
     prove has_sound_checks(@finished, part, repeats, whole.position)
     prove is_checked(@finished, whole)
+    still_counts_nothing_twice(start.finished, inside, @finished, whole)
   }
 }
 
@@ -198,6 +199,8 @@ fn Builder.check_part(self, part: Part, repeats: List<Text>) fails Flaw {
   claim if succeeds {
     not @seen.has(part.name) and mentions_earlier_parts(@finished, part, repeats, @seen.size)
   }
+
+  claim if succeeds { adds_each_once(@finished, part) }
 
   if @seen.has(part.name) { fail :duplicate_name }
   if not is_answerable(part.kind) { fail :unanswerable }
@@ -222,8 +225,20 @@ fn Builder.check_part(self, part: Part, repeats: List<Text>) fails Flaw {
 
 // Returns a part that a total of these names would reach by two routes, if there's one.
 fn reached_twice(nodes: Nodes, names: [Text]) -> Text? {
+  proved require are_checked(nodes)
+  claim match result {
+    some(part) => routes_from(nodes, names, part) > 1
+    none => every part: Text { routes_from(nodes, names, part) <= 1 }
+  }
+
   var reached = Set<Text>(), pending = copy names
   while pending.pop() is some(name) {
+    invariant every part: Text {
+      routes_from(nodes, names, part)
+        == routes_from(nodes, pending, part) + if reached.has(part) { 1 } else { 0 }
+    }
+
+    proof routes_go_on(nodes, name)
     if reached.has(name) { return name }
     if nodes.get(name) is some(node) and node.part.kind is :total(inner) { pending.extend(inner) }
     reached.add(name)

@@ -4,6 +4,7 @@ part of form
 
 spec fn Builder.is_valid(self) -> Bool {
   are_checked(@finished)
+    and counts_nothing_twice(@finished)
     and every name, node in @finished { @seen.has(name) and node.position < node.end <= @seen.size }
 }
 
@@ -73,5 +74,87 @@ proof fn all_stay_checked(before: Nodes, after: Nodes) {
   require keeps(before, after), are_checked(before)
   claim every _, node in before { is_checked(after, node) } by {
     stays_checked(before, after, node)
+  }
+}
+
+spec fn adds_each_once(nodes: Nodes, total: Part) -> Bool {
+  opaque
+
+  :total(names) = total.kind else return true
+  every name in names { nodes.has(name) }
+    and every part: Text { routes_from(nodes, names, part) <= 1 }
+}
+
+proof fn routes_go_on(nodes: Nodes, start: Text) {
+  require are_checked(nodes)
+  claim every part: Text {
+    routes(nodes, start, part)
+      == routes_from(nodes, added_by(nodes, start), part) + if start == part { 1 } else { 0 }
+  }
+
+  prove every name in added_by(nodes, start) {
+    position_of(nodes, name) < position_of(nodes, start)
+  }
+}
+
+proof fn routes_stay(before: Nodes, after: Nodes, start: Text, part: Text) {
+  require keeps(before, after), are_checked(before), are_checked(after), before.has(start)
+  decreases position_of(before, start)
+  claim routes(after, start, part) == routes(before, start, part)
+
+  names = added_by(before, start)
+  prove every name in names {
+    before.has(name) and position_of(before, name) < position_of(before, start)
+  }
+
+  prove every name in names { routes(after, name, part) == routes(before, name, part) } by {
+    routes_stay(before, after, name, part)
+  }
+
+  prove routes_from(after, names, part) == routes_from(before, names, part)
+  routes_go_on(before, start)
+  routes_go_on(after, start)
+}
+
+// The node was checked against `start`, and `before` has the parts inside it too.
+proof fn still_counts_nothing_twice(start: Nodes, before: Nodes, after: Nodes, node: Node) {
+  require are_checked(start), are_checked(before), are_checked(after)
+  require keeps(start, after), keeps(before, after), has_part(after, node)
+  require every name, _ in after { before.has(name) or name == node.part.name }
+  require counts_nothing_twice(before), adds_each_once(start, node.part)
+  claim counts_nothing_twice(after)
+
+  unfold counts_nothing_twice(before)
+  unfold adds_each_once(start, node.part)
+  prove every name, _ in before {
+    every part: Text { routes(after, name, part) <= 1 }
+  } by {
+    routes_stay(before, after, name, part)
+  }
+
+  names = added_by(after, node.part.name)
+  prove every part: Text { routes(after, node.part.name, part) <= 1 } by {
+    prove every name in names { routes(after, name, part) == routes(start, name, part) } by {
+      routes_stay(start, after, name, part)
+    }
+
+    prove routes_from(after, names, part) == routes_from(start, names, part)
+    routes_go_on(after, node.part.name)
+    prove every name in names { routes(after, name, node.part.name) == 0 } by {
+      routes_lead_back(after, name, node.part.name)
+    }
+  }
+}
+
+proof fn routes_lead_back(nodes: Nodes, start: Text, part: Text) {
+  decreases position_of(nodes, start)
+  claim if position_of(nodes, start) < position_of(nodes, part) { routes(nodes, start, part) == 0 }
+
+  prove every name in added_by(nodes, start) {
+    if position_of(nodes, name) < position_of(nodes, start) < position_of(nodes, part) {
+      routes(nodes, name, part) == 0
+    }
+  } by {
+    routes_lead_back(nodes, name, part)
   }
 }
