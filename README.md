@@ -152,6 +152,9 @@ defined in rules/, and `stet prove --list-claims` lists the claims.
 - **Stamps.** Just the visible confirmations have stamps. Two stamps, from any two states of any two
   forms, are the same exactly when they're for the same address and cover the same values, or
   SHA-256 collides.
+- **Checks.** A field has a check's error exactly when that check is tried and its condition holds.
+  Checks are tried on each visible value that's within its limits, and are told apart by their
+  messages. Nothing is submitted while a visible value fails one.
 - **The view.** `errors` has just the fields' problems, each at its field's address, and `undone`
   has just the undone confirmations. `next` is the first blank question, confirmation or repeat in
   `fields` that's required, undone or has nothing stored for it.
@@ -175,9 +178,9 @@ kind of part, and their definitions change between drafts. That, and examples, a
 - Which text counts as blank, and which kinds of part count as questions. The claims use the code's
   own `is_blank` and `role` for those.
 - The order of the fields, which `next` goes by.
-- The definition's own `checks`, which error a broken limit gets, and that a good form has no other
-  errors. So it's only tested that a failed check, such as a policy's limit, stops a submission, and
+- Which error a broken limit gets, and that a good form has no other errors. So it's only tested
   that a form which is filled in properly can be submitted.
+- That a field has one error for each check that it fails, in the order of its `checks`.
 - The reason that's given for a refusal.
 - That a confirmation stands as soon as it's given.
 - That removing an item leaves the errors of the repeat's other items as they were.

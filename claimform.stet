@@ -10,8 +10,10 @@ import ./form { Form }
 import ./proofs/confirming { are_nested, items_are_listed }
 import ./rules/applies { are_those_that_apply, has_a_place, is_called_for, is_demanded, shows }
 import ./rules/checked { is_checked, sort_held, sort_named }
+import ./rules/conditions { is_met }
 import ./rules/covered { is_copy, stands_rightly }
-import ./rules/reach { is_address, repeats_of }
+import ./rules/errors { reports_its_checks }
+import ./rules/reach { is_address, place_of, repeats_of }
 import ./rules/totals { adds_up }
 import ./scope { Scope }
 import ./stamp {
@@ -231,6 +233,9 @@ export fn FormState.view(self) -> View {
     stands_rightly(@form.outline(), result.fields, field, @answers.get(field.address))
   }
 
+  // A field has a check's error just if that check is tried and its condition is met.
+  claim every field in result.fields { reports_its_checks(@form.outline(), result.fields, field) }
+
   // A form with a visible required blank is never complete.
   claim every field in result.fields {
     if field.is_required and field.is_blank() { not result.is_complete }
@@ -271,6 +276,15 @@ export fn FormState.submission(self) -> List<Entry> fails Incomplete {
     }
   }
 
+  // Nothing is submitted while a visible value fails a check.
+  claim every field in seen {
+    if succeeds and field.value is not none {
+      every check in nodes[field.address.name].part.checks {
+        not is_met(nodes, seen, check.fails_when, place_of(nodes, field.address))
+      }
+    }
+  }
+
   // Nobody is taken to have confirmed anything but what's being submitted.
   claim if succeeds {
     every entry in result {
@@ -283,6 +297,16 @@ export fn FormState.submission(self) -> List<Entry> fails Incomplete {
 
   current = @view()
   if not current.is_complete { fail Incomplete { errors: current.errors } }
+  prove every field in current.fields {
+    every check in nodes[field.address.name].part.checks {
+      field.value is none
+        or not is_met(nodes, current.fields, check.fails_when, place_of(nodes, field.address))
+    }
+  } by {
+    unfold reports_its_checks(nodes, current.fields, field)
+    prove not field.problems.has(:failed_check(check.message))
+  }
+
   entries_of(current.fields)
 }
 

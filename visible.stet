@@ -3,14 +3,16 @@
 
 import ./answer { Address, ItemId, Snapshot, Value, are_distinct }
 import ./definition { Check, Condition, Part, Relation }
-import ./field { Field }
+import ./field { Field, Problem }
 import ./form { Nodes }
 import ./proofs/adding { one_more_address, sum_at }
+import ./proofs/checking { is_met_alike }
 import ./proofs/confirming { are_nested, items_are_listed }
 import ./rules/applies { has_each_once }
 import ./rules/checked { are_comparable, sort_held, sort_named }
 import ./rules/conditions { field_named, is_meant, is_met, is_related, value_named }
 import ./rules/covered { covers, includes, shown_value }
+import ./rules/errors { fails_with }
 import ./rules/reach { Place, counted_value, fits_its_part, place_of }
 import ./rules/totals { sum_of, sum_of_part }
 import ./scope { Scope }
@@ -54,10 +56,31 @@ pub fn Visible.check_last(edit self, checks: [Check], scope: Scope) {
 
   claim counted_value(@fields[before.size - 1]) == counted_value(before[before.size - 1])
 
+  spec nodes = scope.form.outline()
+  claim every message: Text {
+    @fields[before.size - 1].problems.has(:failed_check(message))
+      == (before[before.size - 1].problems.has(:failed_check(message))
+        or (counted_value(before[before.size - 1]) is not none
+          and fails_with(nodes, @fields, checks, scope.place(), message)))
+  }
+
   last = @fields.size - 1
   if @fields[last].usable_value() is none { return }
-  for check in checks {
-    if @holds(check.fails_when, scope) { @fields[last].problems.push(:failed_check(check.message)) }
+  failed = checks.filter(check => @holds(check.fails_when, scope))
+  errors = failed.map(check => Problem.failed_check(check.message))
+  prove every check in failed { errors.has(:failed_check(check.message)) }
+  prove every message: Text {
+    errors.has(:failed_check(message)) == fails_with(nodes, before, checks, scope.place(), message)
+  }
+
+  @fields[last].problems.append(errors)
+
+  // The new errors change nothing that a condition reads.
+  prove every check in checks {
+    is_met(nodes, @fields, check.fails_when, scope.place())
+      == is_met(nodes, before, check.fails_when, scope.place())
+  } by {
+    is_met_alike(nodes, @fields, before, check.fails_when, scope.place())
   }
 }
 

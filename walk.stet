@@ -8,6 +8,7 @@ import ./draft { lists_each_item_once }
 import ./field { Field, is_within_limits, misfit }
 import ./form { Form }
 import ./proofs/adding { total_ignores }
+import ./proofs/checking { checks_ignore }
 import ./proofs/confirming { are_nested, standing_ignores }
 import ./proofs/order {
   adding_stays_on_track, are_inside, comes_after, dropping_stays_on_track,
@@ -16,6 +17,7 @@ import ./proofs/order {
 import ./rules/applies { are_those_that_apply, is_called_for, is_demanded, is_directly_in }
 import ./rules/checked { is_checked }
 import ./rules/covered { is_copy, stands_rightly }
+import ./rules/errors { reports_its_checks }
 import ./rules/reach { counted_value, fits_its_part, is_address, place_of }
 import ./rules/totals { adds_up }
 import ./scope { Scope, suits_own_conditions }
@@ -36,6 +38,7 @@ pub fn find_visible(form: Form, answers: Answers) -> Visible {
   }
 
   claim every field in result.fields { adds_up(form.outline(), result.fields, field) }
+  claim every field in result.fields { reports_its_checks(form.outline(), result.fields, field) }
   claim is_outcome(form, answers, result.fields)
   claim every field in result.fields { is_faithful(field, form, answers.get(field.address)) }
 
@@ -49,6 +52,10 @@ pub fn find_visible(form: Form, answers: Answers) -> Visible {
 
     invariant every field in walk.visible.fields {
       stands_rightly(form.outline(), walk.visible.fields, field, answers.get(field.address))
+    }
+
+    invariant every field in walk.visible.fields {
+      reports_its_checks(form.outline(), walk.visible.fields, field)
     }
 
     spec before = walk.visible.fields
@@ -68,6 +75,11 @@ pub fn find_visible(form: Form, answers: Answers) -> Visible {
       stands_rightly(form.outline(), before + [added], field, answers.get(field.address))
     } by {
       standing_ignores(form.outline(), before, added, field, answers.get(field.address))
+    }
+
+    // Nor is it one that an earlier check reads.
+    prove every field in before { reports_its_checks(form.outline(), before + [added], field) } by {
+      checks_ignore(form.outline(), before, added, field)
     }
   }
 
@@ -127,6 +139,14 @@ fn Walk.visit(take self, answer: Answer?) -> Walk {
       )
   }
 
+  claim if (old self).next is not none {
+    reports_its_checks(
+      result.form.outline(),
+      result.visible.fields,
+      result.visible.fields[before.size],
+    )
+  }
+
   address = @next else return self
   form = @form
   part = form.part(address.name)
@@ -144,6 +164,7 @@ fn Walk.visit(take self, answer: Answer?) -> Walk {
   // What was worked out from the fields before this one is still right now that it's there too.
   spec added = @visible.fields[before.size]
   prove @visible.fields == before + [added]
+  prove reports_its_checks(form.outline(), @visible.fields, added)
   proof standing_ignores(form.outline(), before, added, added, answer)
   proof total_ignores(form.outline(), before, added, added)
   proof adding_stays_on_track(form, before, rest, added, added_inside)
@@ -231,6 +252,7 @@ fn field_for(
   claim result.is_required == is_demanded(nodes, visible.fields, address)
   claim result.address == address and suits(result, part, answer)
   claim stands_rightly(nodes, visible.fields, result, answer)
+  claim every problem in result.problems { problem is not :failed_check(_) }
 
   var field = Field {
     address,

@@ -212,7 +212,7 @@ proof fn conditions_ignore(nodes: Nodes, fields: [Field], added: Field, reader: 
   condition_ignores(nodes, fields, added, node.part.required_when, place, node.position)
 }
 
-proof fn condition_ignores(
+pub proof fn condition_ignores(
   nodes: Nodes,
   fields: [Field],
   added: Field,

@@ -6,6 +6,7 @@ import /answer { ItemId }
 import /claimform { FormState }
 import /definition { Part }
 import /form { Form }
+import /view { Incomplete }
 import ./helpers { at, confirm, errors, field_at, submitted, value_at }
 
 const demo_json: Str = embed "../hosts/rust/home_claim.json"
@@ -65,4 +66,17 @@ test "a description that can't be seen is blank" {
   state.answer(what, :text(text))
   confirm(edit state, at("declaration"))
   expect submitted(state).has((what, :text(text)))
+}
+
+test "a claim can be submitted up to the policy's limit, and not above it" {
+  var state = fire_claim()
+  state.answer(at("receipt", [tv]), :text("r"))
+  state.answer(at("cost", [tv]), :number(5_000_000))
+  confirm(edit state, at("declaration"))
+  expect submitted(state).has((at("claimed"), :number(5_000_000)))
+
+  state.answer(at("cost", [tv]), :number(5_000_001))
+  confirm(edit state, at("declaration"))
+  expect errors(state) == [(at("claimed"), :failed_check("is more than the policy covers"))]
+  expect state.submission() fails Incomplete { .. }
 }
