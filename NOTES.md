@@ -1,20 +1,7 @@
 # Notes
 
 ## Open questions
-The spec is silent on these, so each has been decided for now.
-
-- **Does a confirmation come back if the change that undid it is taken back?** It does. It stands
-  exactly while the answers that it covers are the ones that were confirmed, so what's submitted
-  is always what the person agreed to. If any touch should need a new tick, this has to change.
-- **Is an optional question ever "the next unanswered question"?** It is, until it has been
-  answered or skipped. So a form can be complete and still have a next question.
-- **May a hidden question be edited?** No. The edit is refused, since it most likely comes from a
-  page that's out of date.
-- **Should removing an item erase it from a confirmation's copy?** It doesn't, so the item's values
-  stay in the draft until that confirmation is given again or withdrawn. They're never shown or
-  submitted. If removal has to erase personal data, this has to change.
-- **Should `next` lead to an answer that has an error?** It only leads to blanks. So a form can have
-  no next question and still not be complete, and the service has to show `errors`.
+None.
 
 ## Rules that must always hold
 1. An answer that's hidden never affects a total, another question, a stamp or what I submit.
@@ -25,6 +12,7 @@ The spec is silent on these, so each has been decided for now.
 5. I'm never taken to have confirmed answers other than the ones that my page showed.
 6. A saved draft brings back my form just as it was, hidden answers included.
 7. No total counts an amount of mine by two routes.
+8. I can't submit while a check fails on a part that I can see.
 
 ## Other rules
 - No and zero are answers.
@@ -40,18 +28,23 @@ The spec is silent on these, so each has been decided for now.
   or asks whether a confirmation is no.
 - A total of nothing is 0. One that doesn't fit in 64 bits is an error, and has no value.
 - A required repeat needs one item. Any other limit on their number is written as a check.
-- An optional question isn't asked next once anything is stored for it. That includes blank text,
-  a repeat whose last item was removed, and what it held when it was a part of another kind.
+- A hidden question can't be edited.
+- An optional question is next until it's answered or skipped, so a complete form can still have a
+  next question. Anything that's stored for it counts, including blank text, a repeat whose last
+  item was removed, and what it held when it was a part of another kind.
+- `next` leads only to blanks, so a form can have errors and no next question.
 - Skipping erases an answer, or withdraws a confirmation. A repeat that has items can't be skipped.
 - Hiding or showing an answer that a confirmation covers undoes it, since what would be submitted
   has changed. Showing a blank question doesn't.
 - Another confirmation's stamp, another item's, and text that's no stamp are refused as out of date.
   Any other reason to refuse comes first.
+- A confirmation comes back when the change that undid it is taken back, and so does its stamp.
 - An undone confirmation is blank. It's asked next even if it's optional, but only a required one
   stops submission.
 - A submission has the totals, the standing confirmations and each repeat's list of items, as well
   as the answers.
-- Removing an item can't be undone.
+- Removing an item can't be undone. Its values stay in a confirmation's copy until that's given
+  again or withdrawn, and are never shown or submitted.
 - A draft can be resumed under a changed definition, and is matched to it by name. An answer whose
   question has gone stays hidden, and one of the wrong kind is an error or a blank. The library
   doesn't see wording, so rename a confirmation to have everyone give it again.
