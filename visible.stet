@@ -68,7 +68,6 @@ pub fn Visible.check_last(edit self, checks: [Check], scope: Scope) {
   if @fields[last].usable_value() is none { return }
   failed = checks.filter(check => @holds(check.fails_when, scope))
   errors = failed.map(check => Problem.failed_check(check.message))
-  prove every check in failed { errors.has(:failed_check(check.message)) }
   prove every message: Text {
     errors.has(:failed_check(message)) == fails_with(nodes, before, checks, scope.place(), message)
   }

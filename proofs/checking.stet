@@ -16,7 +16,6 @@ pub proof fn checks_ignore(nodes: Nodes, fields: [Field], added: Field, field: F
 
   node = nodes[field.address.name]
   place = place_of(nodes, field.address)
-  unfold is_checked(nodes, node)
   prove every check in node.part.checks {
     is_met(nodes, fields + [added], check.fails_when, place)
       == is_met(nodes, fields, check.fails_when, place)
@@ -59,7 +58,6 @@ pub proof fn is_met_alike(
       }
     }
     :any_item(name, inner) => {
-      is_named_alike(nodes, a, b, name, place)
       if field_named(nodes, a, name, place) is some(repeat) {
         prove every item in repeat.items() {
           is_met(nodes, a, inner, place.with_item(name, item))

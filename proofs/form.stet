@@ -91,10 +91,6 @@ proof fn routes_go_on(nodes: Nodes, start: Text) {
     routes(nodes, start, part)
       == routes_from(nodes, added_by(nodes, start), part) + if start == part { 1 } else { 0 }
   }
-
-  prove every name in added_by(nodes, start) {
-    position_of(nodes, name) < position_of(nodes, start)
-  }
 }
 
 proof fn routes_stay(before: Nodes, after: Nodes, start: Text, part: Text) {
@@ -124,14 +120,14 @@ proof fn still_counts_nothing_twice(start: Nodes, before: Nodes, after: Nodes, n
   require counts_nothing_twice(before), adds_each_once(start, node.part)
   claim counts_nothing_twice(after)
 
-  unfold counts_nothing_twice(before)
-  unfold adds_each_once(start, node.part)
+  // The earlier parts keep the routes that they had.
   prove every name, _ in before {
     every part: Text { routes(after, name, part) <= 1 }
   } by {
     routes_stay(before, after, name, part)
   }
 
+  // The new one has the routes that were checked, and none of those leads back to it.
   names = added_by(after, node.part.name)
   prove every part: Text { routes(after, node.part.name, part) <= 1 } by {
     prove every name in names { routes(after, name, part) == routes(start, name, part) } by {

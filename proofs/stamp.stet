@@ -49,18 +49,4 @@ proof fn has_one_order(a: Snapshot, b: Snapshot) {
 
 proof fn can_be_sorted(values: [(Address, Value)]) {
   claim is_strict_weak_order(values, (a, b) => a.0 < b.0)
-
-  prove every a in values {
-    every b in values {
-      every c in values { not (a.0 < c.0) or a.0 < b.0 or b.0 < c.0 }
-    }
-  } by {
-    addresses_are_ordered(a.0, b.0, c.0)
-  }
-}
-
-proof fn addresses_are_ordered(a: Address, b: Address, c: Address) {
-  claim not (a < c) or a < b or b < c
-
-  prove not (a.items < c.items) or a.items < b.items or b.items < c.items
 }
