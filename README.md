@@ -73,6 +73,11 @@ items, 4 ms with 1,000 and 0.8 s with 100,000. It's slower if each item of one r
 `any_item`, a total or a confirmation over another, since that's worked out again for each item.
 With an `any_item`, a view took 2 ms with 100 items in each, 0.1 s with 1,000 and 2 s with 4,000.
 
+A stamp and a confirmation take about half as long again as an edit and a view. Each stamp is a call
+of its own, so getting one for every item took 20 ms with 100 items and 2 s with 1,000. Checking a
+definition follows all of each total's routes, so a chain of totals that each add the one before
+took 0.1 s with 1,000 totals and 15 s with 10,000.
+
 ## Defining a form
 A definition is a list of parts, in the order that they're asked. Each has a `name` that no other
 part has, and a `kind`. It may have a `shown_when`, a `required_when`, and `checks`, each of which
