@@ -4,34 +4,40 @@
 None.
 
 ## Rules that must always hold
-1. An answer that's hidden never affects a total, another question, a stamp or what I submit.
+1. An answer that's hidden never affects a total, a formula, another question, a stamp or what I
+   submit.
 2. When a question comes back, my answer to it is just as I left it.
 3. Removing an item never moves answers or errors onto another item, now or when I add one later.
 4. My form is never complete, and can't be submitted, while a required question that I can see is
    blank.
 5. I'm never taken to have confirmed answers other than the ones that my page showed.
 6. A saved draft brings back my form just as it was, hidden answers included.
-7. No total counts an amount of mine by two routes.
+7. No total counts an amount of mine by two routes. A formula is an amount of its own.
 8. I can't submit while a check fails on a part that I can see.
+9. An amount that's worked out for me is just what its formula gives, from values that I can see. If
+   it can't be worked out, I can't submit.
+10. Nothing that I enter can set or change a fact.
 
 ## Other rules
 - No and zero are answers.
 - An answer outside its limits is kept and shown with an error, which stops submission even if the
-  question is optional. Conditions and totals treat it as blank.
-- An answer that only fails one of the definition's `checks` still counts in conditions and totals.
-  Checks aren't tried on a blank question or confirmation, but are on a repeat with no items.
+  question is optional. Conditions, totals and formulas treat it as blank.
+- A value that only fails one of the definition's `checks` still counts in conditions, totals and
+  formulas. Checks aren't tried on a part with no value, but are on a repeat with no items.
 - A repeat's checks can mention the repeat, but not the parts inside it. A section has no checks.
 - A choice needs an option that isn't blank.
 - Every comparison with a hidden or blank part is false, even `differs`. Use `none_of` for the
-  opposite. A visible repeat with no items compares as 0.
+  opposite. A visible repeat with no items is 0, to a comparison and to a formula.
 - A condition that can never hold is accepted, unless it compares a choice with an unknown option
   or asks whether a confirmation is no.
 - A total of nothing is 0. One that doesn't fit in 64 bits is an error, and has no value.
+- A total leaves out a formula or a fact that has no value. That part's own error stops submission.
+- A formula that needs another formula names that one, and not what that one needs.
 - A required repeat needs one item. Any other limit on their number is written as a check.
 - A hidden question can't be edited.
 - An optional question is next until it's answered or skipped, so a complete form can still have a
   next question. Anything that's stored for it counts, including blank text, a repeat whose last
-  item was removed, and what it held when it was a part of another kind.
+  item was removed, and what the person gave it when it was a part of another kind.
 - `next` leads only to blanks, so a form can have errors and no next question.
 - Skipping erases an answer, or withdraws a confirmation. A repeat that has items can't be skipped.
 - Hiding or showing an answer that a confirmation covers undoes it, since what would be submitted
@@ -41,17 +47,21 @@ None.
 - A confirmation comes back when the change that undid it is taken back, and so does its stamp.
 - An undone confirmation is blank. It's asked next even if it's optional, but only a required one
   stops submission.
-- A submission has the totals, the standing confirmations and each repeat's list of items, as well
-  as the answers.
+- A submission has the facts, the totals, the formulas, the standing confirmations and each repeat's
+  list of items, as well as the answers.
 - Removing an item can't be undone. Its values stay in a confirmation's copy until that's given
   again or withdrawn, and are never shown or submitted.
 - A draft can be resumed under a changed definition, and is matched to it by name. An answer whose
   question has gone stays hidden, and one of the wrong kind is an error or a blank. The library
   doesn't see wording, so rename a confirmation to have everyone give it again.
+- A draft keeps facts apart from answers. If a question becomes a fact or the reverse, neither value
+  is read as the other or saved over it, so each comes back if the definition does.
+- A fact has to be shown by `"always"` itself, and not by another condition that always holds. Its
+  `required_when` may be `"never"`, which is the same as leaving it out.
 - A confirmation in a saved draft stands if the values that it covers now are the ones that were
   confirmed. So it's undone if its copy has text that now counts as blank.
 - Item ids are new within one line of drafts. Going back to an older draft gives out the later ids
   again.
-- The demo's declaration covers every part before it.
+- The demo's declaration covers every part before it but `today`.
 - The demo saves through a symbolic link, and keeps the draft's permissions. It doesn't keep the
   file's owner, group or hard links.
