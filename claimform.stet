@@ -2,8 +2,8 @@
 
 part proofs/claimform
 
-import ./answer { Address, Answers, ItemId, Snapshot, Value, are_distinct, items_in }
-import ./definition { Role }
+import ./answer { Address, Answers, Facts, ItemId, Snapshot, Value, are_distinct, items_in }
+import ./definition { Role, sort_of_value }
 import ./draft { Draft, Unreadable, ids_are_below, lists_each_item_once }
 import ./field { Field, is_within_limits, misfit }
 import ./form { Form }
@@ -22,10 +22,12 @@ import ./stamp {
 }
 import ./view { Entry, Incomplete, View, entries_of, view_of }
 import ./visible { Visible }
-import ./walk { agree_on, find_visible, is_faithful, is_outcome, only_visible_answers_matter }
+import ./walk {
+  agree_on, agree_on_facts, find_visible, is_faithful, is_outcome, only_visible_answers_matter,
+}
 
-// One person's answers to a form.
-pub type FormState { form: Form, answers: Answers, next_item: Int }
+// One person's answers to a form, and the facts that the service has given for it.
+pub type FormState { form: Form, answers: Answers, facts: Facts, next_item: Int }
   claim ids_are_below(@answers, @next_item)
   claim lists_each_item_once(@answers)
 
@@ -60,11 +62,11 @@ Refusal is Shown {
   }
 }
 
-// Starts a form with no answers.
+// Starts a form with no answers and no facts.
 export fn FormState.new(form: Form) -> FormState {
-  claim identical(result.form, form) and result.answers.is_empty()
+  claim identical(result.form, form) and result.answers.is_empty() and result.facts.is_empty()
 
-  FormState { form, answers: Map(), next_item: 1 }
+  FormState { form, answers: Map(), facts: Map(), next_item: 1 }
 }
 
 // Carries on from a saved draft. The form may have changed since it was saved: an answer that no
@@ -73,8 +75,8 @@ export fn FormState.resume(form: Form, saved: Str) -> FormState fails Unreadable
   claim never panics
   claim if succeeds { identical(result.form, form) }
 
-  Draft { answers, next_item } = Draft.from_json(saved)
-  FormState { form, answers, next_item }
+  Draft { answers, next_item, facts } = Draft.from_json(saved)
+  FormState { form, answers, facts, next_item }
 }
 
 // Returns JSON for `resume`. It has the hidden answers too, so it's not for submitting.
@@ -84,9 +86,18 @@ export fn FormState.draft(self) -> Text {
   // Every draft is accepted, and brings back all that was stored.
   spec resumed = FormState.resume(@form, result)
   claim resumed succeeds
-  claim resumed.answers == @answers and resumed.next_item == @next_item
+  claim resumed.answers == @answers and resumed.facts == @facts and resumed.next_item == @next_item
 
-  Draft { answers: @answers, next_item: @next_item }.to_json()
+  Draft { answers: @answers, next_item: @next_item, facts: @facts }.to_json()
+}
+
+// Gives a fact, in place of any value that it had. This edit is the service's own, so never pass on
+// a person's request to it.
+export fn FormState.give_fact(edit self, address: Address, value: Value) fails Refusal {
+  _ = @shown_field(address)
+  :fact(sort) = @form.part(address.name).kind else fail Refusal.wrong_kind
+  if sort_of_value(value) != sort { fail Refusal.wrong_kind }
+  @facts[address.name] = value
 }
 
 // Answers a question. A value that breaks the question's limits is kept, and shown as an error.
@@ -213,13 +224,13 @@ export fn FormState.remove_item(edit self, repeat: Address, item: ItemId) fails 
 // Returns what applies, what's wrong and what to ask next.
 export fn FormState.view(self) -> View {
   claim never panics except ["deep recursion", Visible.total]
-  claim is_outcome(@form, @answers, result.fields)
+  claim is_outcome(@form, @answers, @facts, result.fields)
   claim result.fields == @visible().fields
   claim result == view_of(result.fields)
   claim every field in result.fields { is_faithful(field, @form, @answers.get(field.address)) }
 
   // A part is shown just if its group is shown and its `shown_when` is met, and it's required just
-  // if its `required_when` is.
+  // if it's a fact or its `required_when` is met.
   claim are_those_that_apply(@form, result.fields)
   claim every field in result.fields {
     field.is_required == is_demanded(@form.outline(), result.fields, field.address)
@@ -316,11 +327,13 @@ pub proof fn hidden_answers_change_nothing(a: FormState, b: FormState) {
   require identical(a.form, b.form)
 
   claim if a.view() returns seen and b.view() returns other {
-    if agree_on(seen.fields, a.answers, b.answers) { seen == other }
+    if a.stores_the_same_for(seen.fields, b) { seen == other }
   }
 
   if a.view() returns seen and b.view() returns other {
-    only_visible_answers_matter(a.form, a.answers, b.answers, seen.fields, other.fields)
+    only_visible_answers_matter(
+      a.form, a.answers, a.facts, b.answers, b.facts, seen.fields, other.fields,
+    )
   }
 }
 
@@ -332,7 +345,7 @@ pub proof fn hidden_answers_change_no_stamp(a: FormState, b: FormState, address:
       and b.view() returns _
       and a.stamp(address) returns stamp
       and b.stamp(address) returns other {
-    if agree_on(seen.fields, a.answers, b.answers) { stamp == other }
+    if a.stores_the_same_for(seen.fields, b) { stamp == other }
   }
 
   hidden_answers_change_nothing(a, b)
@@ -364,7 +377,7 @@ pub proof fn a_stamp_stands_for_its_page(
   }
 }
 
-fn FormState.visible(self) -> Visible { find_visible(@form, @answers) }
+fn FormState.visible(self) -> Visible { find_visible(@form, @answers, @facts) }
 
 fn FormState.items_of(self, repeat: Address) -> List<ItemId> { items_in(@answers.get(repeat)) }
 
@@ -425,6 +438,10 @@ spec fn FormState.is_of_its_sort(self, address: Address, value: Value) -> Bool {
 
 spec fn FormState.is_same_at(self, address: Address, before: FormState) -> Bool {
   identical(@answers.get(address), before.answers.get(address))
+}
+
+spec fn FormState.stores_the_same_for(self, fields: [Field], other: FormState) -> Bool {
+  agree_on(fields, @answers, other.answers) and agree_on_facts(fields, @facts, other.facts)
 }
 
 // What every edit promises: its part was visible, the form is the same, and no id is freed.

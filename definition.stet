@@ -3,8 +3,8 @@
 import json { Json }
 import ./answer { Value }
 
-// A question, a confirmation, a total, or a group of other parts. No other part of the form may
-// have the same name.
+// A question, a confirmation, a fact, a total, or a group of other parts. No other part of the form
+// may have the same name.
 pub data Part {
   name: Text,
   kind: Kind,
@@ -40,6 +40,20 @@ pub type Kind =
   // Parts that are asked again for each item. It's blank if it has no items, and a condition
   // compares the number that it has.
   | repeat(List<Part>)
+  // A value that the service gives, and the person can't edit. It's always shown and required, so
+  // it has to be at the top level, with no `shown_when` or `required_when`.
+  | fact(Sort)
+
+// The sort of value that a fact takes, or that a condition finds in a part.
+pub type Sort = text | number | yes_no | date
+
+pub table sort_of_value(value: Value) -> Sort? {
+  :text(_)   => :text
+  :number(_) => :number
+  :yes_no(_) => :yes_no
+  :date(_)   => :date
+  :items(_)  => none
+}
 
 // The length counts Unicode code points.
 pub data TextLimits { max_length: Size? = none }
@@ -72,11 +86,12 @@ pub fn Kind.inner_parts(self) -> [Part] {
   match self {
     :section(parts) | :repeat(parts) => parts
     :text(_) | :number(_) | :yes_no | :date | :choice(_) | :confirmation(_) | :total(_) => []
+    :fact(_) => []
   }
 }
 
 // What a person does with a part.
-pub type Role = question | confirmation | total | section | repeat
+pub type Role = question | confirmation | total | section | repeat | fact
 
 pub fn Kind.role(self) -> Role {
   match self {
@@ -85,11 +100,13 @@ pub fn Kind.role(self) -> Role {
     :total(_) => :total
     :section(_) => :section
     :repeat(_) => :repeat
+    :fact(_) => :fact
   }
 }
 
-// Returns true if the person fills it in, so that it can be required, skipped or asked next.
+// Returns true if the person fills it in, so that it can be skipped, be asked next or have a
+// `required_when`.
 pub table Role.is_asked(self) -> Bool {
   :question or :confirmation or :repeat => true
-  :total or :section                    => false
+  :total or :section or :fact           => false
 }

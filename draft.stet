@@ -1,11 +1,15 @@
 // The saved form of a FormState.
 
 import json { Json }
-import ./answer { Answers, ItemId, are_distinct, items_in }
+import ./answer { Answers, Facts, ItemId, are_distinct, items_in }
 
-pub data Draft { answers: Answers, next_item: Int }
+pub data Draft { answers: Answers, next_item: Int, facts: Facts = Map() }
 
-Draft is Json { is_saved = true }
+// A draft with no facts is written as it was before there were any.
+Draft is Json {
+  is_saved = true
+  omits_defaults = true
+}
 
 // Says why some text can't be read.
 pub data Unreadable { reason: Text }

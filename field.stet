@@ -99,6 +99,6 @@ pub spec fn is_within_limits(kind: Kind, value: Value) -> Bool {
     :choice(options) => value is :text(text) and options.has(text)
     :yes_no => value is :yes_no(_)
     :date => value is :date(_)
-    :confirmation(_) | :total(_) | :section(_) | :repeat(_) => true
+    :confirmation(_) | :total(_) | :section(_) | :repeat(_) | :fact(_) => true
   }
 }

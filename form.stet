@@ -4,7 +4,7 @@ part proofs/form
 
 import json
 import ./answer { Value, are_distinct }
-import ./definition { Condition, Kind, Part, Relation }
+import ./definition { Condition, Kind, Part, Relation, Sort, sort_of_value }
 import ./draft { Unreadable }
 import ./rules/checked {
   are_checked, are_in_order, has_inner_parts, has_sound_checks, is_checked, is_sound,
@@ -177,6 +177,10 @@ fn Builder.add(edit self, part: Part, repeats: List<Text>) fails BadDefinition {
 
     invariant are_in_order(@finished, parts[..at].map(done => done.name))
 
+    if inner.kind is :fact(_) {
+      fail BadDefinition { part: inner.name, flaw: :unsuitable(inner.name) }
+    }
+
     @add(inner, inner_repeats)
   }
 
@@ -204,6 +208,11 @@ fn Builder.check_part(self, part: Part, repeats: List<Text>) fails Flaw {
 
   if @seen.has(part.name) { fail :duplicate_name }
   if not is_answerable(part.kind) { fail :unanswerable }
+  if part.kind is :fact(_)
+      and (part.shown_when is not :always or part.required_when is not :never) {
+    fail :unsuitable(part.name)
+  }
+
   if part.required_when is not :never and not part.kind.role().is_asked() {
     fail :cannot_be_required
   }
@@ -282,7 +291,7 @@ fn is_answerable(kind: Kind) -> Bool {
     :text(limits) => limits.max_length != 0
     :number(limits) => (limits.min else Int.min_value()) <= (limits.max else Int.max_value())
     :choice(options) => options.any(option => not Value.text(option).is_blank())
-    :yes_no | :date | :confirmation(_) | :total(_) | :section(_) | :repeat(_) => true
+    :yes_no | :date | :confirmation(_) | :total(_) | :section(_) | :repeat(_) | :fact(_) => true
   }
 }
 
@@ -337,25 +346,15 @@ fn Builder.kind_in_reach(self, name: Str, repeats: [Text]) -> read Kind fails Fl
   node.part.kind
 }
 
-// The sort of value that a condition finds in a part.
-pub type Sort = text | number | yes_no | date
-
 fn Builder.sort_of(self, name: Str, repeats: [Text]) -> Sort fails Flaw {
   match @kind_in_reach(name, repeats) {
     :text(_) | :choice(_) => :text
     :number(_) | :total(_) | :repeat(_) => :number
     :yes_no | :confirmation(_) => :yes_no
     :date => :date
+    :fact(sort) => sort
     :section(_) => fail :unsuitable(name)
   }
-}
-
-table sort_of_value(value: Value) -> Sort? {
-  :text(_)   => :text
-  :number(_) => :number
-  :yes_no(_) => :yes_no
-  :date(_)   => :date
-  :items(_)  => none
 }
 
 fn can_compare(left: Sort, relation: Relation, right: Sort) -> Bool {

@@ -2,8 +2,8 @@
 
 part proofs/walk
 
-import ./answer { Address, Answer, Answers, are_distinct, changes, items_in }
-import ./definition { Part }
+import ./answer { Address, Answer, Answers, Facts, Value, are_distinct, changes, items_in }
+import ./definition { Part, sort_of_value }
 import ./draft { lists_each_item_once }
 import ./field { Field, is_within_limits, misfit }
 import ./form { Form }
@@ -24,7 +24,7 @@ import ./scope { Scope, suits_own_conditions }
 import ./visible { Visible }
 
 // Returns the fields that apply, in the order that they're asked.
-pub fn find_visible(form: Form, answers: Answers) -> Visible {
+pub fn find_visible(form: Form, answers: Answers, facts: Facts) -> Visible {
   proved require lists_each_item_once(answers)
   claim never panics except ["deep recursion", Visible.total]
   claim result.fits(form.outline()) and are_nested(form, result.fields)
@@ -39,13 +39,13 @@ pub fn find_visible(form: Form, answers: Answers) -> Visible {
 
   claim every field in result.fields { adds_up(form.outline(), result.fields, field) }
   claim every field in result.fields { reports_its_checks(form.outline(), result.fields, field) }
-  claim is_outcome(form, answers, result.fields)
+  claim is_outcome(form, answers, facts, result.fields)
   claim every field in result.fields { is_faithful(field, form, answers.get(field.address)) }
 
   var walk = Walk.start(form)
   while walk.next is some(address) {
     invariant identical(walk.form, form)
-    invariant identical(walked(form, answers, walk.visible.fields.size), some(walk))
+    invariant identical(walked(form, answers, facts, walk.visible.fields.size), some(walk))
     invariant every field in walk.visible.fields {
       is_faithful(field, form, answers.get(field.address))
     }
@@ -65,8 +65,8 @@ pub fn find_visible(form: Form, answers: Answers) -> Visible {
         and is_address(form.outline(), field.address)
     }
 
-    // This is the only place where a stored answer is read, and `next` is never a hidden part.
-    walk = walk.visit(answers.get(address))
+    // This is the only place where what's stored is read, and `next` is never a hidden part.
+    walk = walk.visit(answers.get(address), facts.get(address.name))
 
     // The new field isn't one that an earlier confirmation covers.
     spec added = walk.visible.fields[before.size]
@@ -121,7 +121,7 @@ fn Walk.start(form: Form) -> Walk {
 }
 
 // Adds the field for the next part, given what's stored for it.
-fn Walk.visit(take self, answer: Answer?) -> Walk {
+fn Walk.visit(take self, answer: Answer?, fact: Value?) -> Walk {
   from self
   proved require are_distinct(items_in(answer))
   spec before = (old self).visible.fields
@@ -152,7 +152,7 @@ fn Walk.visit(take self, answer: Answer?) -> Walk {
   part = form.part(address.name)
   scope = Scope.at(form, address)
   proof suits_own_conditions(scope, form.outline()[address.name])
-  field = field_for(part, address, answer, @visible, scope)
+  field = field_for(part, address, answer, fact, @visible, scope)
   inside = addresses_inside(part, field, proof_only(form)).reversed()
   spec rest = @pending
   spec added_inside = inside
@@ -239,6 +239,7 @@ fn field_for(
   part: Part,
   address: Address,
   answer: Answer?,
+  fact: Value?,
   visible: Visible,
   scope: Scope,
 ) -> Field {
@@ -257,7 +258,7 @@ fn field_for(
   var field = Field {
     address,
     role: part.kind.role(),
-    is_required: visible.holds(part.required_when, scope),
+    is_required: part.kind is :fact(_) or visible.holds(part.required_when, scope),
     value: none,
     is_touched: answer is not none,
     undone_by: [],
@@ -286,6 +287,11 @@ fn field_for(
     }
     :repeat(_) => field.value = :items(items_in(answer))
     :section(_) => {}
+    :fact(sort) => if fact is some(value)
+        and sort_of_value(value) == sort
+        and not value.is_blank() {
+      field.value = value
+    }
   }
 
   if field.is_required and field.is_blank() { field.problems.push(:missing) }
@@ -310,7 +316,7 @@ pub spec fn suits(field: Field, part: Part, answer: Answer?) -> Bool {
       }
       :confirmation => field.value is none or answer is some(:confirmed(_))
       :repeat => field.value is some(:items(items)) and items == items_in(answer)
-      :total | :section => true
+      :total | :section | :fact => true
     }
 }
 
@@ -321,11 +327,11 @@ spec fn counts_if_within_limits(field: Field, part: Part) -> Bool {
 }
 
 // Returns true if this is what a whole walk finds.
-pub spec fn is_outcome(form: Form, answers: Answers, fields: [Field]) -> Bool {
+pub spec fn is_outcome(form: Form, answers: Answers, facts: Facts, fields: [Field]) -> Bool {
   opaque
 
   lists_each_item_once(answers)
-    and walked(form, answers, fields.size) is some(walk)
+    and walked(form, answers, facts, fields.size) is some(walk)
     and walk.next is none
     and walk.visible.fields == fields
 }
@@ -333,4 +339,8 @@ pub spec fn is_outcome(form: Form, answers: Answers, fields: [Field]) -> Bool {
 // Returns true if the same is stored for each of these fields.
 pub spec fn agree_on(fields: [Field], a: Answers, b: Answers) -> Bool {
   every field in fields { identical(a.get(field.address), b.get(field.address)) }
+}
+
+pub spec fn agree_on_facts(fields: [Field], a: Facts, b: Facts) -> Bool {
+  every field in fields { a.get(field.address.name) == b.get(field.address.name) }
 }

@@ -45,8 +45,9 @@ pub spec fn is_called_for(nodes: Nodes, fields: [Field], address: Address) -> Bo
     and is_met(nodes, fields, node.part.shown_when, place_of(nodes, address))
 }
 
-// Returns true if the part's `required_when` is met.
+// Returns true if the part is a fact, or its `required_when` is met.
 pub spec fn is_demanded(nodes: Nodes, fields: [Field], address: Address) -> Bool {
   nodes.get(address.name) is some(node)
-    and is_met(nodes, fields, node.part.required_when, place_of(nodes, address))
+    and (node.part.kind is :fact(_)
+      or is_met(nodes, fields, node.part.required_when, place_of(nodes, address)))
 }

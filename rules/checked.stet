@@ -1,8 +1,8 @@
 // What the check of a definition makes sure of, in the words that claims use.
 
 import /answer { Value, are_distinct }
-import /definition { Condition, Kind, Part, Relation }
-import /form { Node, Nodes, Sort }
+import /definition { Condition, Kind, Part, Relation, Sort }
+import /form { Node, Nodes }
 
 pub spec fn are_checked(nodes: Nodes) -> Bool {
   every name, node in nodes { node.part.name == name and is_checked(nodes, node) }
@@ -121,6 +121,7 @@ pub spec fn sort_in(kind: Kind) -> Sort? {
     :number(_) | :total(_) | :repeat(_) => :number
     :yes_no | :confirmation(_) => :yes_no
     :date => :date
+    :fact(sort) => sort
     :section(_) => none
   }
 }

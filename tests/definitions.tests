@@ -2,11 +2,11 @@
 
 import random
 import /answer { Value }
-import /definition { Condition, Kind, Part, Relation }
+import /definition { Condition, Kind, Part, Relation, Sort }
 import /form { BadDefinition, Flaw, Form }
 import ./helpers { amount, optional }
 import ./model { is_unseen }
-import ./random_forms { Recipe, Sort, random_form, sort_of }
+import ./random_forms { Recipe, random_form, sort_of }
 import ./sessions { expect_agreement, run_session }
 
 // A part, the repeats that it's in, and the position of the first part that isn't inside it.

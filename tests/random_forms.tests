@@ -4,7 +4,7 @@ import random
 import time
 import /answer { Address, ItemId, Value }
 import /claimform { FormState }
-import /definition { Check, Condition, Kind, NumberLimits, Part, Relation, TextLimits }
+import /definition { Check, Condition, Kind, NumberLimits, Part, Relation, Sort, TextLimits }
 
 // Each list has its common values first, and then its odd ones.
 const texts: List<Text> = [
@@ -197,13 +197,12 @@ fn Maker.counted_in(self, name: Text) -> List<Text> {
 }
 
 // Two parts can be compared if they're of the same sort. A section is of none.
-pub type Sort = text | number | yes_no | date
-
 pub table sort_of(kind: Kind) -> Sort? {
   :text(_) or :choice(_)                => :text
   :number(_) or :total(_) or :repeat(_) => :number
   :yes_no or :confirmation(_)           => :yes_no
   :date                                 => :date
+  :fact(sort)                           => sort
   :section(_)                           => none
 }
 
