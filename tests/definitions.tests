@@ -52,6 +52,12 @@ fn flaws_at(lines: [Line], at: Int) -> List<Flaw> {
     flaws.push(:cannot_be_required)
   }
 
+  is_inside_another = lines[..at].any(line => line.end > at)
+  if part.kind is :fact(_)
+      and (is_inside_another or part.shown_when != :always or part.required_when != :never) {
+    flaws.push(:unsuitable(part.name))
+  }
+
   if part.kind is :section(_) and part.checks != [] { flaws.push(:unsuitable(part.name)) }
   if part.kind is :total(names) | :confirmation(names) {
     for name in names {

@@ -2,12 +2,17 @@
 
 import /answer { Address, ItemId, Value }
 import /claimform { Refusal }
-import /definition { Condition, Kind, Part, Relation, Role }
+import /definition { Condition, Kind, Part, Relation, Role, Sort }
 import /field { Problem }
 import ./random_forms { Edit }
 
 // It keeps every edit that it has accepted, and works everything out from those.
-pub type Model { pub parts: List<Part>, history: List<Accepted> = [], items_added: Int = 0 }
+pub type Model {
+  pub parts: List<Part>,
+  history: List<Accepted> = [],
+  facts_given: List<(Text, Value)> = [],
+  items_added: Int = 0,
+}
 
 type Accepted { address: Address, what: What }
 
@@ -44,12 +49,16 @@ pub fn Model.apply(edit self, change: Edit) -> Refusal? {
   what: What = match (change.action, row.part.kind) {
     (:answer(value), kind) if takes(kind, value) => :answered(value)
     (:skip, :repeat(_)) if not @items(address).is_empty() => return :has_items
-    (:skip, kind) if kind is not (:total(_) | :section(_)) => :skipped
+    (:skip, kind) if is_filled_in(kind) => :skipped
     (:confirm, :confirmation(names)) => :confirmed(covered(rows, names, row.within))
     (:confirm_without_stamp, :confirmation(_)) => return :out_of_date
     (:add_item, :repeat(_)) => :added(ItemId(@items_added + 1))
     (:remove_item(item), :repeat(_)) if @items(address).has(item) => :removed(item)
     (:remove_item(_), :repeat(_)) => return :unknown_item
+    (:give_fact(value), :fact(sort)) if is_of(sort, value) => {
+      @facts_given.push((address.name, value))
+      return none
+    }
     else => return :wrong_kind
   }
 
@@ -92,7 +101,18 @@ pub table role_of(kind: Kind) -> Role {
   :total(_)        => :total
   :section(_)      => :section
   :repeat(_)       => :repeat
+  :fact(_)         => :fact
   _                => :question
+}
+
+fn is_filled_in(kind: Kind) -> Bool { kind is not (:total(_) | :section(_) | :fact(_)) }
+
+table is_of(sort: Sort, value: Value) -> Bool {
+  :yes_no | :yes_no(_) => true
+  :number | :number(_) => true
+  :text   | :text(_)   => true
+  :date   | :date(_)   => true
+  _       | _          => false
 }
 
 table takes(kind: Kind, value: Value) -> Bool {
@@ -177,6 +197,10 @@ fn Model.filled(self, take row: Row, rows: [Row]) -> Row {
       if not row.is_undone { row.value = :yes_no(true) }
     }
     (:confirmation(_) | :section(_), _) => {}
+    (:fact(sort), _) => if @facts_given.last_where(given => given.0 == row.part.name)
+        is some((_, value)) {
+      if is_of(sort, value) and not (value is :text(text) and is_unseen(text)) { row.value = value }
+    }
     (_, some(:answered(value))) if not (value is :text(text) and is_unseen(text)) => {
       row.value = value
       row.problems = broken_limits(row.part.kind, value)
@@ -193,11 +217,10 @@ fn Model.filled(self, take row: Row, rows: [Row]) -> Row {
   row.is_touched = last is not none
 
   is_blank = row.value is none or row.value == :items([])
-  row.is_required = holds(rows, row.part.required_when, row.within)
+  row.is_required = row.part.kind is :fact(_) or holds(rows, row.part.required_when, row.within)
   if is_blank and row.is_required { row.problems.push(:missing) }
-  row.is_waiting = is_blank
-    and row.part.kind is not (:section(_) | :total(_))
-    and (row.is_required or row.is_undone or last is none)
+  row.is_waiting =
+    is_blank and is_filled_in(row.part.kind) and (row.is_required or row.is_undone or last is none)
 
   row
 }

@@ -48,7 +48,7 @@ pub data Recipe {
 
 pub fn random_form(recipe: Recipe) -> List<Part> {
   var maker = Maker { recipe, rng: random.new(recipe.seed), earlier: [], names_used: 0 }
-  maker.parts(8, [], 0)
+  maker.parts(9, [], 0)
 }
 
 // Redraws a part, or takes back the last change.
@@ -76,7 +76,7 @@ fn Maker.part(edit self, repeats: List<Text>, depth: Int) -> Part {
   @names_used += 1
 
   // This is drawn first, so that a change to the earlier parts seldom changes this one's kind.
-  roll = @rng.below(if depth < 3 { 13 } else { 10 })
+  roll = @rng.below(if depth == 0 { 15 } else if depth < 3 { 13 } else { 10 })
   shown_when: Condition = if @rng.below(2) == 0 { :always } else { @condition(repeats) }
   required_when: Condition = if @rng.below(4) == 0 { @condition(repeats) } else { :never }
   earlier_count = @earlier.size
@@ -86,8 +86,9 @@ fn Maker.part(edit self, repeats: List<Text>, depth: Int) -> Part {
   inside = @earlier.split_off(earlier_count)
   @earlier.push(Earlier { name, kind, repeats })
 
-  var part = Part { name, kind, shown_when }
-  if kind is not (:total(_) | :section(_)) { part.required_when = required_when }
+  var part = Part { name, kind }
+  if kind is not :fact(_) { part.shown_when = shown_when }
+  if kind is not (:total(_) | :section(_) | :fact(_)) { part.required_when = required_when }
   while kind is not :section(_) and @rng.below(6) == 0 {
     part.checks.push(Check { fails_when: @check_of(part, repeats), message: "{part.checks.size}" })
   }
@@ -99,13 +100,14 @@ fn Maker.part(edit self, repeats: List<Text>, depth: Int) -> Part {
 
 // Changes one thing about a part, in a way that may or may not be allowed.
 fn Maker.make_a_slip(edit self, edit part: Part) {
-  match @rng.below(12) {
+  match @rng.below(13) {
     0 => part.name = @any_name()
     1..=3 => part.shown_when = @any_condition()
     4 | 5 => part.required_when = @any_condition()
     6..=8 => part.checks.push(Check { fails_when: @any_condition(), message: "slip" })
     9 => part.kind = :total([@any_name(), @any_name()])
     10 => part.kind = :confirmation([@any_name()])
+    11 => part.kind = :fact(any_sort(edit @rng))
     else => part.kind = match @rng.below(3) {
       0 => :text(TextLimits { max_length: @rng.below(2) })
       1 => :number(NumberLimits { min: @rng.below(2), max: @rng.below(2) })
@@ -135,9 +137,9 @@ fn Maker.any_condition(edit self) -> Condition {
   }
 }
 
-fn any_value(edit rng: random.Rng) -> Value {
-  random_value(edit rng, Sort.all[rng.below(Sort.all.size)])
-}
+fn any_sort(edit rng: random.Rng) -> Sort { Sort.all[rng.below(Sort.all.size)] }
+
+fn any_value(edit rng: random.Rng) -> Value { random_value(edit rng, any_sort(edit rng)) }
 
 // A check is usually about its own part, but it can be about any earlier one.
 fn Maker.check_of(edit self, part: Part, repeats: List<Text>) -> Condition {
@@ -154,7 +156,8 @@ fn Maker.kind(edit self, roll: Int, name: Str, repeats: List<Text>, depth: Int) 
     7 | 8 => :confirmation(@some_names(copy @earlier))
     9 => :total(@some_amounts())
     10 => :section(@parts(2, repeats, depth + 1))
-    else => :repeat(@parts(3, copy repeats + ["{name}"], depth + 1))
+    11 | 12 => :repeat(@parts(3, copy repeats + ["{name}"], depth + 1))
+    else => :fact(one_of<Sort>(edit @rng, [:number, :date, :text, :yes_no]))
   }
 }
 
@@ -271,6 +274,7 @@ pub type Action =
   | confirm_without_stamp
   | add_item
   | remove_item(ItemId)
+  | give_fact(Value)
 
 // Returns an edit that usually suits a part of this kind. `items` has the ids worth removing.
 pub fn random_action(edit rng: random.Rng, kind: Kind, items: [ItemId]) -> Action {
@@ -283,6 +287,8 @@ pub fn random_action(edit rng: random.Rng, kind: Kind, items: [ItemId]) -> Actio
     :remove_item(ItemId(1)),
     :answer(any_value(edit rng)),
     :answer(:items(copy items)),
+    :give_fact(any_value(edit rng)),
+    :give_fact(:items(copy items)),
   ]
   if rng.below(5) == 0 { return odd[rng.below(odd.size)] }
   match kind {
@@ -290,6 +296,7 @@ pub fn random_action(edit rng: random.Rng, kind: Kind, items: [ItemId]) -> Actio
       :remove_item(items[rng.below(items.size)])
     :repeat(_) => :add_item
     :confirmation(_) | :total(_) | :section(_) => :confirm
+    :fact(sort) => :give_fact(random_value(edit rng, sort))
     else => :answer(random_value(edit rng, sort_of(kind) else panic("a question has a sort")))
   }
 }
@@ -302,5 +309,6 @@ pub fn apply(edit state: FormState, change: Edit) {
     :confirm_without_stamp => state.confirm(change.address, "")
     :add_item => _ = state.add_item(change.address)
     :remove_item(item) => state.remove_item(change.address, item)
+    :give_fact(value) => state.give_fact(change.address, value)
   }
 }

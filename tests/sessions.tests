@@ -100,7 +100,20 @@ test "erasing the hidden answers from a draft changes nothing that's shown" (see
     view = state.view()
     var draft = Draft.from_json(state.draft())
     draft.answers.retain((address, _) => view.fields.any(field => field.address == address))
+    draft.facts.retain((name, _) => view.fields.any(field => field.address.name == name))
     expect FormState.resume(form, draft.to_json()).view() == view
+  })
+}
+
+test "no edit but `give_fact` changes a fact, and that changes no answer" (seed: u64) {
+  run_session(Recipe { seed }, (_, _, before, change, after) => {
+    was = Draft.from_json(before.draft())
+    now = Draft.from_json(after.draft())
+    if change.action is :give_fact(_) {
+      expect now.answers == was.answers
+    } else {
+      expect now.facts == was.facts
+    }
   })
 }
 
