@@ -3,8 +3,8 @@
 import json { Json }
 import ./answer { Value }
 
-// A question, a confirmation, a fact, a total, or a group of other parts. No other part of the form
-// may have the same name.
+// A question, a confirmation, a fact, a total, a formula, or a group of other parts. No other part
+// of the form may have the same name.
 pub data Part {
   name: Text,
   kind: Kind,
@@ -31,9 +31,10 @@ pub type Kind =
   // The person's word that these earlier parts, and all that's inside them, are right. It reaches
   // into repeats as a total does. Its value is yes while they're as they were when it was given.
   | confirmation(List<Text>)
-  // The sum of these earlier numbers and totals. It takes in every item of a repeat that it's
-  // outside, and only its own item of one that it's inside. A repeat adds its number of items.
-  // It may not reach a part by two routes, as it would by naming a subtotal and a number in it.
+  // The sum of these earlier numbers, totals and formulas. It takes in every item of a repeat that
+  // it's outside, and only its own item of one that it's inside. A repeat adds its number of items.
+  // It may not reach a part by two routes, as it would by naming a subtotal and a number in it. A
+  // route ends at a formula.
   | total(List<Text>)
   // Parts that are shown or hidden together.
   | section(List<Part>)
@@ -43,6 +44,8 @@ pub type Kind =
   // A value that the service gives, and the person can't edit. It's always shown and required, so
   // it has to be at the top level, with no `shown_when` or `required_when`.
   | fact(Sort)
+  // A whole number that's worked out, for each item if it's inside a repeat.
+  | formula(Expression)
 
 // The sort of value that a fact takes, or that a condition finds in a part.
 pub type Sort = text | number | yes_no | date
@@ -79,6 +82,27 @@ pub type Condition =
 // The last four are only for numbers and dates.
 pub type Relation = equals | differs | below | at_most | above | at_least
 
+// An amount that's worked out from earlier parts, which it names as a condition does. Work goes
+// from left to right, innermost first, and stops at the first step that fails.
+pub type Expression =
+  | number(Int)
+  // A number question or fact, a total, a formula, or a repeat's number of items.
+  | part(Text)
+  | plus(Expression, Expression)
+  | minus(Expression, Expression)
+  | times(Expression, Expression)
+  | least(Expression, Expression)
+  | greatest(Expression, Expression)
+  // To the nearest whole number, with halves away from zero.
+  | divide(Expression, Expression)
+  // The first if the condition holds, and else the second. The other isn't worked out.
+  | if_else(Condition, Expression, Expression)
+  // Days or completed years from the first date to the second, negative if that's earlier.
+  | days(Text, Text)
+  | years(Text, Text)
+
+pub Expression is Json { if_else as "if" }
+
 // Returns the parts that are directly inside a part of this kind.
 pub fn Kind.inner_parts(self) -> [Part] {
   claim if self is :section(inner) | :repeat(inner) { result == inner } else { result.is_empty() }
@@ -86,12 +110,12 @@ pub fn Kind.inner_parts(self) -> [Part] {
   match self {
     :section(parts) | :repeat(parts) => parts
     :text(_) | :number(_) | :yes_no | :date | :choice(_) | :confirmation(_) | :total(_) => []
-    :fact(_) => []
+    :fact(_) | :formula(_) => []
   }
 }
 
 // What a person does with a part.
-pub type Role = question | confirmation | total | section | repeat | fact
+pub type Role = question | confirmation | total | section | repeat | fact | formula
 
 pub fn Kind.role(self) -> Role {
   match self {
@@ -101,12 +125,13 @@ pub fn Kind.role(self) -> Role {
     :section(_) => :section
     :repeat(_) => :repeat
     :fact(_) => :fact
+    :formula(_) => :formula
   }
 }
 
 // Returns true if the person fills it in, so that it can be skipped, be asked next or have a
 // `required_when`.
 pub table Role.is_asked(self) -> Bool {
-  :question or :confirmation or :repeat => true
-  :total or :section or :fact           => false
+  :question or :confirmation or :repeat   => true
+  :total or :section or :fact or :formula => false
 }

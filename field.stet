@@ -32,15 +32,20 @@ pub type Problem =
   | not_an_option
   // The answer is of another kind than the question takes.
   | wrong_kind
-  // A total doesn't fit in 64 bits, so it has no value.
+  // A total, or a step of a formula, doesn't fit in 64 bits. So it has no value.
   | overflow
   // Holds the message of one of the part's checks.
   | failed_check(Text)
+  // A formula has no value because this part has none, or has one that's outside its limits.
+  | needs(Text)
+  // A formula has no value because one of its steps divides by zero.
+  | divided_by_zero
 
 table Problem.is_misfit(self) -> Bool {
   :too_small(_) or :too_large(_) or :too_long(_) => true
   :not_an_option or :wrong_kind                  => true
   :missing or :overflow or :failed_check(_)      => false
+  :needs(_) or :divided_by_zero                  => false
 }
 
 pub fn Field.is_blank(self) -> Bool {
@@ -99,6 +104,6 @@ pub spec fn is_within_limits(kind: Kind, value: Value) -> Bool {
     :choice(options) => value is :text(text) and options.has(text)
     :yes_no => value is :yes_no(_)
     :date => value is :date(_)
-    :confirmation(_) | :total(_) | :section(_) | :repeat(_) | :fact(_) => true
+    :confirmation(_) | :total(_) | :section(_) | :repeat(_) | :fact(_) | :formula(_) => true
   }
 }

@@ -4,7 +4,7 @@ part proofs/form
 
 import json
 import ./answer { Value, are_distinct }
-import ./definition { Condition, Kind, Part, Relation, Sort, sort_of_value }
+import ./definition { Condition, Expression, Kind, Part, Relation, Sort, sort_of_value }
 import ./draft { Unreadable }
 import ./rules/checked {
   are_checked, are_in_order, has_inner_parts, has_sound_checks, is_checked, is_sound,
@@ -223,6 +223,7 @@ fn Builder.check_part(self, part: Part, repeats: List<Text>) fails Flaw {
     for name in names { _ = @earlier(name) }
   }
 
+  if part.kind is :formula(expression) { @check_expression(expression, repeats) }
   if part.kind is :total(names) {
     for name in names {
       if @sort_of(name, @earlier(name).repeats) is not :number { fail :unsuitable(name) }
@@ -291,7 +292,8 @@ fn is_answerable(kind: Kind) -> Bool {
     :text(limits) => limits.max_length != 0
     :number(limits) => (limits.min else Int.min_value()) <= (limits.max else Int.max_value())
     :choice(options) => options.any(option => not Value.text(option).is_blank())
-    :yes_no | :date | :confirmation(_) | :total(_) | :section(_) | :repeat(_) | :fact(_) => true
+    :yes_no | :date | :confirmation(_) | :total(_) | :section(_) | :repeat(_) => true
+    :fact(_) | :formula(_) => true
   }
 }
 
@@ -336,6 +338,30 @@ fn Builder.check_condition(self, condition: Condition, repeats: List<Text>) fail
   }
 }
 
+fn Builder.check_expression(self, expression: Expression, repeats: List<Text>) fails Flaw {
+  match expression {
+    :number(_) => {}
+    :part(name) => @check_sort(name, :number, repeats)
+    :plus(a, b) | :minus(a, b) | :times(a, b) | :least(a, b) | :greatest(a, b) | :divide(a, b) => {
+      @check_expression(a, repeats)
+      @check_expression(b, repeats)
+    }
+    :if_else(condition, a, b) => {
+      @check_condition(condition, repeats)
+      @check_expression(a, repeats)
+      @check_expression(b, repeats)
+    }
+    :days(from, to) | :years(from, to) => {
+      @check_sort(from, :date, repeats)
+      @check_sort(to, :date, repeats)
+    }
+  }
+}
+
+fn Builder.check_sort(self, name: Str, sort: Sort, repeats: [Text]) fails Flaw {
+  if @sort_of(name, repeats) != sort { fail :unsuitable(name) }
+}
+
 fn Builder.earlier(self, name: Str) -> read Node fails Flaw {
   @finished.get(name) else fail :not_earlier(name)
 }
@@ -349,7 +375,7 @@ fn Builder.kind_in_reach(self, name: Str, repeats: [Text]) -> read Kind fails Fl
 fn Builder.sort_of(self, name: Str, repeats: [Text]) -> Sort fails Flaw {
   match @kind_in_reach(name, repeats) {
     :text(_) | :choice(_) => :text
-    :number(_) | :total(_) | :repeat(_) => :number
+    :number(_) | :total(_) | :formula(_) | :repeat(_) => :number
     :yes_no | :confirmation(_) => :yes_no
     :date => :date
     :fact(sort) => sort

@@ -1,8 +1,10 @@
 // The fields that have been found to apply so far, and the questions that a form asks of them.
 // This module never sees the stored answers, so nothing that's hidden can reach it.
 
+import time
 import ./answer { Address, ItemId, Snapshot, Value, are_distinct }
-import ./definition { Check, Condition, Part, Relation }
+import ./arithmetic { divide, years_between }
+import ./definition { Check, Condition, Expression, Part, Relation }
 import ./field { Field, Problem }
 import ./form { Nodes }
 import ./proofs/adding { one_more_address, sum_at }
@@ -147,6 +149,36 @@ pub fn Visible.total(self, names: [Text], scope: Scope) -> Int? {
   }
 
   Int.of(sum)
+}
+
+// Returns what the expression comes to, or fails with the problem of its first step that fails.
+pub fn Visible.work_out(self, expression: Expression, scope: Scope) -> Int fails Problem {
+  match expression {
+    :number(number) => number
+    :part(name) => rank(@needed(name, scope))
+    :plus(a, b) => @work_out(a, scope).checked_add(@work_out(b, scope)) else fail :overflow
+    :minus(a, b) => @work_out(a, scope).checked_sub(@work_out(b, scope)) else fail :overflow
+    :times(a, b) => @work_out(a, scope).checked_mul(@work_out(b, scope)) else fail :overflow
+    :least(a, b) => min(@work_out(a, scope), @work_out(b, scope))
+    :greatest(a, b) => max(@work_out(a, scope), @work_out(b, scope))
+    :divide(a, b) => divide(@work_out(a, scope), @work_out(b, scope))
+    :if_else(condition, a, b) => {
+      if @holds(condition, scope) { @work_out(a, scope) } else { @work_out(b, scope) }
+    }
+    :days(from, to) => time.days_between(@needed_date(from, scope), @needed_date(to, scope))
+    :years(from, to) => years_between(@needed_date(from, scope), @needed_date(to, scope))
+  }
+}
+
+fn Visible.needed(self, name: Str, scope: Scope) -> read Value fails Problem {
+  from self
+
+  @value(name, scope) else fail :needs(name)
+}
+
+fn Visible.needed_date(self, name: Str, scope: Scope) -> time.Date fails Problem {
+  :date(date) = @needed(name, scope) else panic("a checked form only counts time between dates")
+  date
 }
 
 // Returns the values of the named parts, and of all that's inside them.

@@ -285,6 +285,11 @@ fn field_for(
       some(sum) => field.value = :number(sum)
       none => field.problems.push(:overflow)
     }
+    :formula(expression) => {
+      field.value = :number(visible.work_out(expression, scope))
+    } catch problem {
+      field.problems.push(problem)
+    }
     :repeat(_) => field.value = :items(items_in(answer))
     :section(_) => {}
     :fact(sort) => if fact is some(value)
@@ -316,7 +321,7 @@ pub spec fn suits(field: Field, part: Part, answer: Answer?) -> Bool {
       }
       :confirmation => field.value is none or answer is some(:confirmed(_))
       :repeat => field.value is some(:items(items)) and items == items_in(answer)
-      :total | :section | :fact => true
+      :total | :section | :fact | :formula => true
     }
 }
 

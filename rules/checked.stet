@@ -118,7 +118,7 @@ pub spec fn sort_named(nodes: Nodes, name: Text) -> Sort? {
 pub spec fn sort_in(kind: Kind) -> Sort? {
   match kind {
     :text(_) | :choice(_) => :text
-    :number(_) | :total(_) | :repeat(_) => :number
+    :number(_) | :total(_) | :formula(_) | :repeat(_) => :number
     :yes_no | :confirmation(_) => :yes_no
     :date => :date
     :fact(sort) => sort

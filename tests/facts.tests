@@ -1,14 +1,13 @@
-import time
 import /answer { ItemId, Value }
 import /claimform { FormState }
 import /definition { Check, Part, Sort }
 import /form { BadDefinition, Form }
 import ./helpers {
-  amount, at, confirm, errors, field_at, is_shown, only_if, optional, required, start, submitted,
-  value_at,
+  amount, at, confirm, date, errors, field_at, is_shown, only_if, optional, required, start,
+  submitted, value_at,
 }
 
-const day: Value = :date(time.Date { year: 2027, month: 1, day: 6 })
+const day = date("2027-01-06")
 
 fn excess_as(sort: Sort) -> Form { Form([optional("excess", :fact(sort))]) }
 

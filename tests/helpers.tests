@@ -1,5 +1,6 @@
 // Short ways to write a form and to read its state.
 
+import time
 import /answer { Address, ItemId, Value }
 import /claimform { FormState }
 import /definition { Condition, Kind, NumberLimits, Part, TextLimits }
@@ -16,6 +17,8 @@ pub fn required(name: Str, kind: Kind) -> Part { Part { name, kind, required_whe
 pub fn only_if(condition: Condition, part: Part) -> Part { Part { ..part, shown_when: condition } }
 
 pub fn is_yes(name: Str) -> Condition { :compare(name, :equals, :yes_no(true)) }
+
+pub fn date(text: Str) -> Value { :date(time.Date.parse(text) else panic("it's no date")) }
 
 pub fn start(parts: [Part]) -> FormState { FormState(Form(parts)) }
 

@@ -201,12 +201,12 @@ fn Maker.counted_in(self, name: Text) -> List<Text> {
 
 // Two parts can be compared if they're of the same sort. A section is of none.
 pub table sort_of(kind: Kind) -> Sort? {
-  :text(_) or :choice(_)                => :text
-  :number(_) or :total(_) or :repeat(_) => :number
-  :yes_no or :confirmation(_)           => :yes_no
-  :date                                 => :date
-  :fact(sort)                           => sort
-  :section(_)                           => none
+  :text(_) or :choice(_)      => :text
+  :number(_) or :total(_) or :formula(_) or :repeat(_) => :number
+  :yes_no or :confirmation(_) => :yes_no
+  :date                       => :date
+  :fact(sort)                 => sort
+  :section(_)                 => none
 }
 
 fn Maker.condition(edit self, repeats: List<Text>) -> Condition {

@@ -68,5 +68,7 @@ fn problem(problem: &Problem) -> String {
         Problem::WrongKind => "has to be answered again".to_string(),
         Problem::Overflow => "is too large to add up".to_string(),
         Problem::FailedCheck(message) => message.clone(),
+        Problem::Needs(name) => format!("needs {name}"),
+        Problem::DividedByZero => "divides by zero".to_string(),
     }
 }
