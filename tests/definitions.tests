@@ -2,7 +2,7 @@
 
 import random
 import /answer { Value }
-import /definition { Condition, Kind, Part, Relation, Sort }
+import /definition { Condition, Expression, Kind, Part, Relation, Sort }
 import /form { BadDefinition, Flaw, Form }
 import ./helpers { amount, optional }
 import ./model { is_unseen }
@@ -48,7 +48,7 @@ fn flaws_at(lines: [Line], at: Int) -> List<Flaw> {
 
   if lines[..at].any(line => line.part.name == part.name) { flaws.push(:duplicate_name) }
   if allows_no_answer(part.kind) { flaws.push(:unanswerable) }
-  if part.kind is :section(_) | :total(_) and part.required_when != :never {
+  if part.kind is :section(_) | :total(_) | :formula(_) and part.required_when != :never {
     flaws.push(:cannot_be_required)
   }
 
@@ -66,6 +66,10 @@ fn flaws_at(lines: [Line], at: Int) -> List<Flaw> {
         flaws.push(:unsuitable(name))
       }
     }
+  }
+
+  if part.kind is :formula(expression) {
+    flaws.append(flaws_in_formula(expression, earlier, repeats))
   }
 
   if part.kind is :total(names) {
@@ -135,6 +139,25 @@ fn flaws_in(condition: Condition, earlier: [Line], repeats: List<Text>) -> List<
   }
 
   flaws
+}
+
+fn flaws_in_formula(expression: Expression, earlier: [Line], repeats: List<Text>) -> List<Flaw> {
+  match expression {
+    :number(_) => []
+    :part(name) => flaws_in_use(name, :number, earlier, repeats)
+    :days(from, to) | :years(from, to) =>
+      [from, to].flat_map(name => flaws_in_use(name, :date, earlier, repeats))
+    :if_else(condition, a, b) =>
+      flaws_in(condition, earlier, repeats) + flaws_in_formula(:plus(a, b), earlier, repeats)
+    :plus(a, b) | :minus(a, b) | :times(a, b) | :least(a, b) | :greatest(a, b) | :divide(a, b) => {
+      flaws_in_formula(a, earlier, repeats) + flaws_in_formula(b, earlier, repeats)
+    }
+  }
+}
+
+fn flaws_in_use(name: Text, sort: Sort, earlier: [Line], repeats: [Text]) -> List<Flaw> {
+  flaws = flaws_in_mention(name, earlier, repeats)
+  if flaws.is_empty() and sort_named(name, earlier) != sort { [:unsuitable(name)] } else { flaws }
 }
 
 fn flaws_in_mention(name: Text, earlier: [Line], repeats: [Text]) -> List<Flaw> {

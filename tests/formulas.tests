@@ -1,4 +1,6 @@
+import time
 import /answer { Value }
+import /arithmetic { divide, years_between }
 import /claimform { FormState }
 import /definition { Check, Expression, Part }
 import /field { Problem }
@@ -8,6 +10,7 @@ import ./helpers {
   amount, at, date, errors, field_at, is_shown, is_yes, only_if, optional, required, start,
   submitted, value_at,
 }
+import ./model { anniversaries, nearest }
 
 const largest: Expression = :number(Int.max_value())
 const smallest: Expression = :number(Int.min_value())
@@ -49,6 +52,18 @@ test "a quotient is the nearest whole number, with halves away from zero" {
   expect outcome(:divide(:number(a), :number(b))) == (:number(quotient), [])
 }
 
+test "a quotient agrees with the model" (dividend: Int, divisor: Int) {
+  a = each(dividend, Int.min_value())
+  b = each(divisor, -1)
+  if b == 0 {
+    expect divide(a, b) fails :divided_by_zero
+  } else if Int.of(nearest(a, b)) is some(quotient) {
+    expect divide(a, b) == quotient
+  } else {
+    expect divide(a, b) fails :overflow
+  }
+}
+
 test "the first step that fails is the formula's one error" {
   (expression, problem): (Expression, Problem) = each(
     (one_over_zero, :divided_by_zero),
@@ -87,6 +102,14 @@ test "the anniversary of 29 February is 1 March in other years" {
   state.answer(at("from"), date(from))
   state.answer(at("to"), date(to))
   expect value_at(state, at("f")) == :number(expected)
+}
+
+test "completed years agree with the model, for each day around a leap year" {
+  days =
+    time.Date { year: 2023, month: 2, day: 27 }.through(time.Date { year: 2025, month: 3, day: 2 })
+  for from in days {
+    for to in days { expect years_between(from, to) == anniversaries(from, to) }
+  }
 }
 
 // Returns a form in which 40 was paid for hire. `f` is twice that.

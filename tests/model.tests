@@ -1,8 +1,9 @@
 // A slow, plain form, written from the rules. It shares the library's types and none of its code.
 
+import time
 import /answer { Address, ItemId, Value }
 import /claimform { Refusal }
-import /definition { Condition, Kind, Part, Relation, Role, Sort }
+import /definition { Condition, Expression, Kind, Part, Relation, Role, Sort }
 import /field { Problem }
 import ./random_forms { Edit }
 
@@ -102,10 +103,13 @@ pub table role_of(kind: Kind) -> Role {
   :section(_)      => :section
   :repeat(_)       => :repeat
   :fact(_)         => :fact
+  :formula(_)      => :formula
   _                => :question
 }
 
-fn is_filled_in(kind: Kind) -> Bool { kind is not (:total(_) | :section(_) | :fact(_)) }
+fn is_filled_in(kind: Kind) -> Bool {
+  kind is not (:total(_) | :section(_) | :fact(_) | :formula(_))
+}
 
 table is_of(sort: Sort, value: Value) -> Bool {
   :yes_no | :yes_no(_) => true
@@ -186,6 +190,11 @@ fn Model.filled(self, take row: Row, rows: [Row]) -> Row {
       } else {
         row.problems = [:overflow]
       }
+    }
+    (:formula(expression), _) => {
+      row.value = :number(worked_out(rows, expression, row.within))
+    } catch problem {
+      row.problems = [problem]
     }
     (:confirmation(names), some(:confirmed(then))) => {
       now = covered(rows, names, row.within)
@@ -322,4 +331,53 @@ fn compares(left: Value?, relation: Relation, right: Value?) -> Bool {
     :above => difference > 0
     :at_least => difference >= 0
   }
+}
+
+fn worked_out(rows: [Row], expression: Expression, within: List<(Text, ItemId)>) -> Int
+    fails Problem {
+  exact: i128 = match expression {
+    :number(given) => given
+    :part(name) => number(value_of(rows, name, within) else fail :needs(name))
+    :if_else(condition, a, b) =>
+      worked_out(rows, if holds(rows, condition, within) { a } else { b }, within)
+    :days(from, to) | :years(from, to) => {
+      some(:date(start)) = value_of(rows, from, within) else fail :needs(from)
+      some(:date(end)) = value_of(rows, to, within) else fail :needs(to)
+      if expression is :days(_, _) {
+        Int(end.day_number()) - start.day_number()
+      } else {
+        anniversaries(start, end)
+      }
+    }
+    :plus(a, b) | :minus(a, b) | :times(a, b) | :least(a, b) | :greatest(a, b) | :divide(a, b) => {
+      left = i128(worked_out(rows, a, within))
+      right = i128(worked_out(rows, b, within))
+      match expression {
+        :plus(_, _) => left + right
+        :minus(_, _) => left - right
+        :times(_, _) => left * right
+        :least(_, _) => if left < right { left } else { right }
+        :greatest(_, _) => if left > right { left } else { right }
+        else => if right == 0 { fail :divided_by_zero } else { nearest(left, right) }
+      }
+    }
+  }
+
+  Int.of(exact) else fail :overflow
+}
+
+// Tries the whole numbers around the quotient. Of two that are as near, it takes the larger in
+// size.
+pub fn nearest(a: i128, b: i128) -> i128 {
+  around = [a / b - 1, a / b, a / b + 1]
+  around.min_by(each => (distance(each * b, a), -distance(each, 0))) else panic("there are three")
+}
+
+fn distance(a: i128, b: i128) -> i128 { max(a - b, b - a) }
+
+pub fn anniversaries(from: time.Date, to: time.Date) -> Int {
+  if to < from { return -anniversaries(to, from) }
+  year = to.year
+  latest = time.Date.of(year, from.month, from.day) else time.Date { year, month: 3, day: 1 }
+  Int(year) - from.year - if latest <= to { 0 } else { 1 }
 }

@@ -4,7 +4,9 @@ import random
 import time
 import /answer { Address, ItemId, Value }
 import /claimform { FormState }
-import /definition { Check, Condition, Kind, NumberLimits, Part, Relation, Sort, TextLimits }
+import /definition {
+  Check, Condition, Expression, Kind, NumberLimits, Part, Relation, Sort, TextLimits,
+}
 
 // Each list has its common values first, and then its odd ones.
 const texts: List<Text> = [
@@ -48,7 +50,7 @@ pub data Recipe {
 
 pub fn random_form(recipe: Recipe) -> List<Part> {
   var maker = Maker { recipe, rng: random.new(recipe.seed), earlier: [], names_used: 0 }
-  maker.parts(9, [], 0)
+  maker.parts(10, [], 0)
 }
 
 // Redraws a part, or takes back the last change.
@@ -76,7 +78,7 @@ fn Maker.part(edit self, repeats: List<Text>, depth: Int) -> Part {
   @names_used += 1
 
   // This is drawn first, so that a change to the earlier parts seldom changes this one's kind.
-  roll = @rng.below(if depth == 0 { 15 } else if depth < 3 { 13 } else { 10 })
+  roll = @rng.below(if depth == 0 { 17 } else if depth < 3 { 15 } else { 12 })
   shown_when: Condition = if @rng.below(2) == 0 { :always } else { @condition(repeats) }
   required_when: Condition = if @rng.below(4) == 0 { @condition(repeats) } else { :never }
   earlier_count = @earlier.size
@@ -88,7 +90,10 @@ fn Maker.part(edit self, repeats: List<Text>, depth: Int) -> Part {
 
   var part = Part { name, kind }
   if kind is not :fact(_) { part.shown_when = shown_when }
-  if kind is not (:total(_) | :section(_) | :fact(_)) { part.required_when = required_when }
+  if kind is not (:total(_) | :section(_) | :fact(_) | :formula(_)) {
+    part.required_when = required_when
+  }
+
   while kind is not :section(_) and @rng.below(6) == 0 {
     part.checks.push(Check { fails_when: @check_of(part, repeats), message: "{part.checks.size}" })
   }
@@ -100,7 +105,7 @@ fn Maker.part(edit self, repeats: List<Text>, depth: Int) -> Part {
 
 // Changes one thing about a part, in a way that may or may not be allowed.
 fn Maker.make_a_slip(edit self, edit part: Part) {
-  match @rng.below(13) {
+  match @rng.below(16) {
     0 => part.name = @any_name()
     1..=3 => part.shown_when = @any_condition()
     4 | 5 => part.required_when = @any_condition()
@@ -108,6 +113,7 @@ fn Maker.make_a_slip(edit self, edit part: Part) {
     9 => part.kind = :total([@any_name(), @any_name()])
     10 => part.kind = :confirmation([@any_name()])
     11 => part.kind = :fact(any_sort(edit @rng))
+    12..=14 => part.kind = :formula(@any_expression())
     else => part.kind = match @rng.below(3) {
       0 => :text(TextLimits { max_length: @rng.below(2) })
       1 => :number(NumberLimits { min: @rng.below(2), max: @rng.below(2) })
@@ -137,6 +143,21 @@ fn Maker.any_condition(edit self) -> Condition {
   }
 }
 
+fn Maker.any_expression(edit self) -> Expression {
+  match @rng.below(8) {
+    0 => :number(1)
+    1 => :days(@any_name(), @any_name())
+    2 => :years(@any_name(), @any_name())
+    3 => :if_else(
+      if @rng.below(2) == 0 { :always } else { @any_condition() },
+      @any_expression(),
+      @any_expression(),
+    )
+    4 => @step(@any_expression(), @any_expression())
+    else => :part(@any_name())
+  }
+}
+
 fn any_sort(edit rng: random.Rng) -> Sort { Sort.all[rng.below(Sort.all.size)] }
 
 fn any_value(edit rng: random.Rng) -> Value { random_value(edit rng, any_sort(edit rng)) }
@@ -155,8 +176,9 @@ fn Maker.kind(edit self, roll: Int, name: Str, repeats: List<Text>, depth: Int) 
     6 => :date
     7 | 8 => :confirmation(@some_names(copy @earlier))
     9 => :total(@some_amounts())
-    10 => :section(@parts(2, repeats, depth + 1))
-    11 | 12 => :repeat(@parts(3, copy repeats + ["{name}"], depth + 1))
+    10 | 11 => :formula(@expression(repeats, 2))
+    12 => :section(@parts(2, repeats, depth + 1))
+    13 | 14 => :repeat(@parts(3, copy repeats + ["{name}"], depth + 1))
     else => :fact(one_of<Sort>(edit @rng, [:number, :date, :text, :yes_no]))
   }
 }
@@ -209,8 +231,43 @@ pub table sort_of(kind: Kind) -> Sort? {
   :section(_)                 => none
 }
 
+fn Maker.in_reach(self, repeats: [Text]) -> List<Earlier> {
+  @earlier.filter(part => part.repeats.all(repeat => repeats.has(repeat)))
+}
+
+fn Maker.expression(edit self, repeats: List<Text>, depth: Int) -> Expression {
+  amounts = @in_reach(repeats).filter(part => sort_of(part.kind) == :number)
+  days = @in_reach(repeats).filter(part => sort_of(part.kind) == :date)
+  match @rng.below(if depth > 0 { 12 } else { 6 }) {
+    0..=2 if not amounts.is_empty() => :part(one_of(edit @rng, amounts).name)
+    3 | 4 if not days.is_empty() => {
+      from = one_of(edit @rng, days).name
+      to = one_of(edit @rng, days.reversed()).name
+      if @rng.below(2) == 0 { :days(from, to) } else { :years(from, to) }
+    }
+    0..=5 => :number(one_of(edit @rng, numbers))
+    6 => :if_else(
+      @condition(repeats),
+      @expression(repeats, depth - 1),
+      @expression(repeats, depth - 1),
+    )
+    else => @step(@expression(repeats, depth - 1), @expression(repeats, depth - 1))
+  }
+}
+
+fn Maker.step(edit self, a: Expression, b: Expression) -> Expression {
+  match @rng.below(6) {
+    0 => :plus(a, b)
+    1 => :minus(a, b)
+    2 => :times(a, b)
+    3 => :least(a, b)
+    4 => :greatest(a, b)
+    else => :divide(a, b)
+  }
+}
+
 fn Maker.condition(edit self, repeats: List<Text>) -> Condition {
-  in_reach = @earlier.filter(part => part.repeats.all(repeat => repeats.has(repeat)))
+  in_reach = @in_reach(repeats)
   part = @rng.choice(in_reach) else return :always
   sort = sort_of(part.kind) else return :always
   match @rng.below(12) {
@@ -295,7 +352,7 @@ pub fn random_action(edit rng: random.Rng, kind: Kind, items: [ItemId]) -> Actio
     :repeat(_) if not items.is_empty() and rng.below(3) == 0 =>
       :remove_item(items[rng.below(items.size)])
     :repeat(_) => :add_item
-    :confirmation(_) | :total(_) | :section(_) => :confirm
+    :confirmation(_) | :total(_) | :section(_) | :formula(_) => :confirm
     :fact(sort) => :give_fact(random_value(edit rng, sort))
     else => :answer(random_value(edit rng, sort_of(kind) else panic("a question has a sort")))
   }
