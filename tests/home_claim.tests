@@ -7,7 +7,7 @@ import /claimform { FormState }
 import /definition { Part }
 import /form { Form }
 import /view { Incomplete }
-import ./helpers { at, confirm, errors, field_at, submitted, value_at }
+import ./helpers { at, confirm, date, errors, field_at, submitted, value_at }
 
 const demo_json: Str = embed "../hosts/rust/home_claim.json"
 const tv = ItemId(1)
@@ -15,6 +15,9 @@ const tv = ItemId(1)
 // Returns a claim that only needs its declaration.
 fn fire_claim() -> FormState {
   var state = FormState(Form.from_json(demo_json))
+  state.give_fact(at("today"), date("2027-01-06"))
+  state.give_fact(at("excess"), :number(25000))
+  state.give_fact(at("limit"), :number(5_000_000))
   state.answer(at("happened_on"), :date(time.Date { year: 2027, month: 1, day: 2 }))
   state.answer(at("cause"), :text("fire"))
   expect state.add_item(at("goods")) == tv
@@ -49,10 +52,11 @@ test "a change to the cause or the date undoes the declaration" {
   expect field_at(state, at("declaration")).undone_by == [at("happened_on")]
 }
 
-test "the declaration comes last, and covers every part before it" {
+test "the declaration comes last, and covers every part before it but `today`" {
   var parts = json.decode_strict<List<Part>>(demo_json)
   declaration = parts.pop()
-  expect declaration?.kind == :confirmation(parts.map(part => part.name))
+  expect declaration?.kind
+    == :confirmation(parts.map(part => part.name).filter(name => name != "today"))
 }
 
 test "a description that can't be seen is blank" {
@@ -79,4 +83,11 @@ test "a claim can be submitted up to the policy's limit, and not above it" {
   confirm(edit state, at("declaration"))
   expect errors(state) == [(at("claimed"), :failed_check("is more than the policy covers"))]
   expect state.submission() fails Incomplete { .. }
+}
+
+test "what's payable is the claim less the excess, and is never below 0" {
+  (cost, payable) = each((25001, 1), (25000, 0), (1, 0))
+  var state = fire_claim()
+  state.answer(at("cost", [tv]), :number(cost))
+  expect value_at(state, at("payable")) == :number(payable)
 }

@@ -1,5 +1,16 @@
 [
-  {"name": "happened_on", "kind": "date", "required_when": "always"},
+  {"name": "today", "kind": {"fact": "date"}},
+  {"name": "excess", "kind": {"fact": "number"}},
+  {"name": "limit", "kind": {"fact": "number"}},
+  {
+    "name": "happened_on",
+    "kind": "date",
+    "required_when": "always",
+    "checks": [{
+      "fails_when": {"compare_answers": ["happened_on", "above", "today"]},
+      "message": "is in the future"
+    }]
+  },
   {"name": "cause", "kind": {"choice": ["fire", "flood", "theft"]}, "required_when": "always"},
   {
     "name": "theft",
@@ -26,13 +37,22 @@
     "name": "claimed",
     "kind": {"total": ["new_locks", "cost"]},
     "checks": [{
-      "fails_when": {"compare": ["claimed", "above", {"number": 5000000}]},
+      "fails_when": {"compare_answers": ["claimed", "above", "limit"]},
       "message": "is more than the policy covers"
     }]
   },
   {
+    "name": "payable",
+    "kind": {"formula": {"greatest": [
+      {"minus": [{"part": "claimed"}, {"part": "excess"}]},
+      {"number": 0}
+    ]}}
+  },
+  {
     "name": "declaration",
-    "kind": {"confirmation": ["happened_on", "cause", "theft", "goods", "claimed"]},
+    "kind": {"confirmation": [
+      "excess", "limit", "happened_on", "cause", "theft", "goods", "claimed", "payable"
+    ]},
     "required_when": "always"
   }
 ]

@@ -16,8 +16,9 @@ const USAGE: &str = "usage: claim DRAFT COMMAND
   show | submit
   text ADDRESS TEXT | number ADDRESS N | date ADDRESS YYYY-MM-DD | yes ADDRESS | no ADDRESS
   skip ADDRESS | confirm ADDRESS STAMP | add ADDRESS | remove ADDRESS ITEM
+  give number FACT N | give date FACT YYYY-MM-DD
 An address is a name and the ids of the items that it's in, such as cause or cost/2.
-The page gives each confirmation's stamp.";
+The page gives each confirmation's stamp. Only the service may give a fact.";
 
 fn main() -> ExitCode {
     let Err(error) = run_and_print() else {
@@ -68,22 +69,31 @@ fn show(state: &FormState) -> Result<String> {
 }
 
 fn apply(state: &mut FormState, edit: &[&str]) -> Result<()> {
+    if let ["give", sort, fact, rest @ ..] = edit {
+        return Ok(state.give_fact(&parse_address(fact)?, &parse_value(sort, rest)?)?);
+    }
     let [verb, address, rest @ ..] = edit else {
         return Err(USAGE.into());
     };
     let at = parse_address(address)?;
     match (*verb, rest) {
-        ("text", [text]) => state.answer(&at, &Value::Text(text.to_string()))?,
-        ("number", [number]) => state.answer(&at, &Value::Number(number.parse()?))?,
-        ("date", [date]) => state.answer(&at, &Value::Date(parse_date(date)?))?,
-        ("yes" | "no", []) => state.answer(&at, &Value::YesNo(*verb == "yes"))?,
         ("skip", []) => state.skip(&at)?,
         ("confirm", [stamp]) => state.confirm(&at, stamp)?,
         ("add", []) => _ = state.add_item(&at)?,
         ("remove", [item]) => state.remove_item(&at, ItemId(item.parse()?))?,
-        _ => return Err(USAGE.into()),
+        _ => state.answer(&at, &parse_value(verb, rest)?)?,
     }
     Ok(())
+}
+
+fn parse_value(sort: &str, words: &[&str]) -> Result<Value> {
+    match (sort, words) {
+        ("text", [text]) => Ok(Value::Text(text.to_string())),
+        ("number", [number]) => Ok(Value::Number(number.parse()?)),
+        ("date", [date]) => Ok(Value::Date(parse_date(date)?)),
+        ("yes" | "no", []) => Ok(Value::YesNo(sort == "yes")),
+        _ => Err(USAGE.into()),
+    }
 }
 
 fn submit(state: &FormState) -> Result<String> {

@@ -15,11 +15,18 @@ struct Claim {
 }
 
 impl Claim {
+    fn blank(name: &str) -> Claim {
+        let file = format!("{name}-{}.json", std::process::id());
+        Claim { draft: PathBuf::from(env!("CARGO_TARGET_TMPDIR")).join(file) }
+    }
+
     /// Starts a theft claim for a bike (item 1) and a lamp (item 2), which is ready to submit.
     fn complete(name: &str) -> Claim {
-        let file = format!("{name}-{}.json", std::process::id());
-        let claim = Claim { draft: PathBuf::from(env!("CARGO_TARGET_TMPDIR")).join(file) };
+        let claim = Claim::blank(name);
         for command in [
+            "give date today 2027-01-06",
+            "give number excess 25000",
+            "give number limit 5000000",
             "date happened_on 2027-01-02",
             "text cause theft",
             "text police_reference CR-17",
@@ -86,14 +93,15 @@ fn hidden_answers_stay_out_of_the_submission_and_come_back() {
     assert!(as_theft.contains("claimed = 40500\n"));
 
     let page = claim.run("text cause fire").unwrap();
-    let changes = "cause, claimed, police_reference, new_locks";
+    let changes = "cause, claimed, payable, police_reference, new_locks";
     assert!(page.contains(&format!("declaration = _  (is required)  (undone by {changes})\n")));
     claim.declare();
     assert_eq!(
         claim.run("submit").unwrap(),
-        "happened_on = 2027-01-02\ncause = \"fire\"\ngoods = [1, 2]\n\
+        "today = 2027-01-06\nexcess = 25000\nlimit = 5000000\n\
+         happened_on = 2027-01-02\ncause = \"fire\"\ngoods = [1, 2]\n\
          what/1 = \"bike\"\ncost/1 = 30000\nwhat/2 = \"lamp\"\ncost/2 = 2500\n\
-         claimed = 32500\ndeclaration = yes\n"
+         claimed = 32500\npayable = 7500\ndeclaration = yes\n"
     );
 
     claim.run("text cause theft").unwrap();
@@ -126,6 +134,52 @@ fn a_tick_at_the_same_time_as_a_change_never_confirms_that_change() {
         });
         let refusal = claim.run("submit").unwrap_err();
         assert_eq!(refusal, "the form has 1 error\ndeclaration is required\n");
+    }
+}
+
+#[test]
+fn the_policy_decides_what_is_payable_and_what_can_be_submitted() {
+    let claim = Claim::blank("policy");
+    assert!(claim.run("show").unwrap().contains("payable = _  (needs excess)\n"));
+    for command in [
+        "give date today 2027-01-06",
+        "give number excess 25000",
+        "give number limit 40000",
+        "date happened_on 2027-01-07",
+        "text cause fire",
+        "add goods",
+        "text what/1 tv",
+        "number cost/1 45000",
+    ] {
+        claim.run(command).unwrap();
+    }
+    claim.declare();
+    assert!(claim.run("show").unwrap().contains("payable = 20000\n"));
+    assert_eq!(
+        claim.run("submit").unwrap_err(),
+        "the form has 2 errors\nhappened_on is in the future\n\
+         claimed is more than the policy covers\n"
+    );
+
+    assert!(claim.run("give date today 2027-01-07").unwrap().contains("declaration = yes\n"));
+    let refusal = claim.run("submit").unwrap_err();
+    assert_eq!(refusal, "the form has 1 error\nclaimed is more than the policy covers\n");
+
+    let page = claim.run("give number limit 45000").unwrap();
+    assert!(page.contains("declaration = _  (is required)  (undone by limit)\n"));
+    assert_eq!(claim.run("submit").unwrap_err(), "the form has 1 error\ndeclaration is required\n");
+    claim.declare();
+    assert!(claim.run("submit").unwrap().ends_with("payable = 20000\ndeclaration = yes\n"));
+}
+
+#[test]
+fn only_give_sets_a_fact_and_it_sets_nothing_else() {
+    let claim = Claim::complete("facts");
+    let before = fs::read(&claim.draft).unwrap();
+    for command in ["number excess 0", "skip excess", "give yes excess", "give number cost/1 1"] {
+        let refusal = claim.run(command).unwrap_err();
+        assert_eq!(refusal, "that part doesn't take that kind of edit or value\n");
+        assert_eq!(fs::read(&claim.draft).unwrap(), before);
     }
 }
 
@@ -180,6 +234,8 @@ fn edits_of_every_kind_come_to_the_same_at_once_as_in_turn() {
         "number cost/2 2600",
         "text receipt/2 R-4",
         "skip declaration",
+        "give number excess 100",
+        "give number limit 9000",
         "show",
     ];
     let in_turn = Claim::complete("in-turn");
@@ -226,7 +282,7 @@ fn a_date_is_taken_just_if_its_whole_year_comes_first() {
             for pieces in [[year, month, day], [day, month, year], [month, day, year]] {
                 let date = pieces.join("-");
                 let page = claim.run(&format!("date happened_on {date}")).ok();
-                let shown = page.as_ref().and_then(|page| page.lines().next());
+                let shown = page.as_ref().and_then(|page| page.lines().nth(3));
                 let meant = (pieces[0] == "2027").then_some("happened_on = 2027-01-02");
                 assert_eq!(shown, meant, "{date}");
             }

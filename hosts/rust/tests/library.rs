@@ -62,6 +62,7 @@ fn a_claim_can_have_a_hundred_thousand_items() {
     let form = Form::from_json(include_str!("../home_claim.json")).unwrap();
     for count in [100, 1_000, 100_000] {
         let mut state = FormState::resume(&form, &draft_with_items(count)).unwrap();
+        state.give_fact(&at("excess", &[]), &Value::Number(100)).unwrap();
         let start = Instant::now();
         let stamp = state.stamp(&at("declaration", &[])).unwrap();
         state.confirm(&at("declaration", &[]), &stamp).unwrap();
@@ -74,6 +75,8 @@ fn a_claim_can_have_a_hundred_thousand_items() {
 
         let claimed = view.fields.iter().find(|field| field.address.name == "claimed").unwrap();
         assert_eq!(claimed.value, Some(Value::Number(5 * (count - 1))));
+        let payable = view.fields.iter().find(|field| field.address.name == "payable").unwrap();
+        assert_eq!(payable.value, Some(Value::Number(5 * (count - 1) - 100)));
         assert_eq!(view.undone, [at("declaration", &[])]);
         let resumed = FormState::resume(&form, &state.draft().unwrap()).unwrap();
         assert!(resumed.view().unwrap() == view);
