@@ -13,6 +13,7 @@ import ./rules/checked { is_checked, sort_held, sort_named }
 import ./rules/conditions { is_met }
 import ./rules/covered { is_copy, stands_rightly }
 import ./rules/errors { reports_its_checks }
+import ./rules/formulas { outcome_of, works_out }
 import ./rules/reach { is_address, place_of, repeats_of }
 import ./rules/totals { adds_up }
 import ./scope { Scope }
@@ -239,6 +240,9 @@ export fn FormState.view(self) -> View {
   // A total is the sum of the visible amounts that it names.
   claim every field in result.fields { adds_up(@form.outline(), result.fields, field) }
 
+  // A formula is what its expression gives from the visible values, or has its first failure.
+  claim every field in result.fields { works_out(@form.outline(), result.fields, field) }
+
   // A confirmation stands just while what it covers is as it was confirmed.
   claim every field in result.fields {
     stands_rightly(@form.outline(), result.fields, field, @answers.get(field.address))
@@ -293,6 +297,14 @@ export fn FormState.submission(self) -> List<Entry> fails Incomplete {
       every check in nodes[field.address.name].part.checks {
         not is_met(nodes, seen, check.fails_when, place_of(nodes, field.address))
       }
+    }
+  }
+
+  // Nothing is submitted unless each visible formula can be worked out, and has just that amount.
+  claim every field in seen {
+    if succeeds and nodes[field.address.name].part.kind is :formula(expression) {
+      field.value is some(:number(amount))
+        and outcome_of(nodes, seen, expression, place_of(nodes, field.address)) == :amount(amount)
     }
   }
 

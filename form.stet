@@ -8,7 +8,7 @@ import ./definition { Condition, Expression, Kind, Part, Relation, Sort, sort_of
 import ./draft { Unreadable }
 import ./rules/checked {
   are_checked, are_in_order, has_inner_parts, has_sound_checks, is_checked, is_sound,
-  mentions_earlier_parts,
+  is_sound_expression, mentions_earlier_parts,
 }
 import ./rules/routes { added_by, counts_nothing_twice, position_of, routes, routes_from }
 
@@ -339,6 +339,12 @@ fn Builder.check_condition(self, condition: Condition, repeats: List<Text>) fail
 }
 
 fn Builder.check_expression(self, expression: Expression, repeats: List<Text>) fails Flaw {
+  claim every limit: Int {
+    if succeeds and every _, node in @finished { node.position < limit } {
+      is_sound_expression(@finished, expression, repeats, limit)
+    }
+  }
+
   match expression {
     :number(_) => {}
     :part(name) => @check_sort(name, :number, repeats)

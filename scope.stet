@@ -1,9 +1,9 @@
 // Works out which item's answer a name stands for.
 
 import ./answer { Address, ItemId, are_distinct }
-import ./definition { Condition }
+import ./definition { Condition, Expression }
 import ./form { Form, Node }
-import ./rules/checked { is_checked, is_sound }
+import ./rules/checked { is_checked, is_sound, is_sound_expression }
 import ./rules/conditions { is_meant }
 import ./rules/reach { Place, is_address, place_of, repeats_of }
 
@@ -79,12 +79,19 @@ pub spec fn Scope.suits(self, condition: Condition) -> Bool {
   }
 }
 
+pub spec fn Scope.suits_expression(self, expression: Expression) -> Bool {
+  any limit: Limit {
+    is_sound_expression(@form.outline(), expression, @place().repeats, limit.position)
+  }
+}
+
 // Stands for a point in the form, with no bound on its position.
 pub spec data Limit { position: Int }
 
-// A part's own conditions suit its scope.
+// A part's own conditions suit its scope, and so does its formula.
 pub proof fn suits_own_conditions(scope: Scope, node: Node) {
   require is_checked(scope.form.outline(), node), scope.place().repeats == node.repeats
   claim scope.suits(node.part.shown_when) and scope.suits(node.part.required_when)
   claim every check in node.part.checks { scope.suits(check.fails_when) }
+  claim if node.part.kind is :formula(expression) { scope.suits_expression(expression) }
 }

@@ -15,6 +15,7 @@ import ./rules/checked { are_comparable, sort_held, sort_named }
 import ./rules/conditions { field_named, is_meant, is_met, is_related, value_named }
 import ./rules/covered { covers, includes, shown_value }
 import ./rules/errors { fails_with }
+import ./rules/formulas { outcome_of }
 import ./rules/reach { Place, counted_value, fits_its_part, place_of }
 import ./rules/totals { sum_of, sum_of_part }
 import ./scope { Scope }
@@ -57,6 +58,7 @@ pub fn Visible.check_last(edit self, checks: [Check], scope: Scope) {
   }
 
   claim counted_value(@fields[before.size - 1]) == counted_value(before[before.size - 1])
+  claim if before[before.size - 1].value is none { @fields == before }
 
   spec nodes = scope.form.outline()
   claim every message: Text {
@@ -153,6 +155,13 @@ pub fn Visible.total(self, names: [Text], scope: Scope) -> Int? {
 
 // Returns what the expression comes to, or fails with the problem of its first step that fails.
 pub fn Visible.work_out(self, expression: Expression, scope: Scope) -> Int fails Problem {
+  proved require @fits(scope.form.outline()), scope.suits_expression(expression)
+  spec outcome = outcome_of(scope.form.outline(), @fields, expression, scope.place())
+  claim if succeeds { outcome == :amount(result) }
+  claim if fails Problem(problem) { outcome == :failure(problem) }
+  claim if fails Problem(problem) { problem is :needs(_) | :overflow | :divided_by_zero }
+  claim never panics except ["deep recursion"]
+
   match expression {
     :number(number) => number
     :part(name) => rank(@needed(name, scope))
@@ -172,11 +181,16 @@ pub fn Visible.work_out(self, expression: Expression, scope: Scope) -> Int fails
 
 fn Visible.needed(self, name: Str, scope: Scope) -> read Value fails Problem {
   from self
+  proved require @fits(scope.form.outline()), scope.reaches(name)
 
   @value(name, scope) else fail :needs(name)
 }
 
 fn Visible.needed_date(self, name: Str, scope: Scope) -> time.Date fails Problem {
+  proved require @fits(scope.form.outline()), scope.reaches(name)
+  proved require sort_named(scope.form.outline(), name) == :date
+  claim never panics
+
   :date(date) = @needed(name, scope) else panic("a checked form only counts time between dates")
   date
 }

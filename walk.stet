@@ -14,10 +14,12 @@ import ./proofs/order {
   adding_stays_on_track, are_inside, comes_after, dropping_stays_on_track,
   ends_with_those_that_apply, is_beyond, is_on_track, items_are_apart, starts_on_track,
 }
+import ./proofs/working_out { formula_ignores }
 import ./rules/applies { are_those_that_apply, is_called_for, is_demanded, is_directly_in }
 import ./rules/checked { is_checked }
 import ./rules/covered { is_copy, stands_rightly }
 import ./rules/errors { reports_its_checks }
+import ./rules/formulas { works_out }
 import ./rules/reach { counted_value, fits_its_part, is_address, place_of }
 import ./rules/totals { adds_up }
 import ./scope { Scope, suits_own_conditions }
@@ -38,6 +40,7 @@ pub fn find_visible(form: Form, answers: Answers, facts: Facts) -> Visible {
   }
 
   claim every field in result.fields { adds_up(form.outline(), result.fields, field) }
+  claim every field in result.fields { works_out(form.outline(), result.fields, field) }
   claim every field in result.fields { reports_its_checks(form.outline(), result.fields, field) }
   claim is_outcome(form, answers, facts, result.fields)
   claim every field in result.fields { is_faithful(field, form, answers.get(field.address)) }
@@ -56,6 +59,10 @@ pub fn find_visible(form: Form, answers: Answers, facts: Facts) -> Visible {
 
     invariant every field in walk.visible.fields {
       reports_its_checks(form.outline(), walk.visible.fields, field)
+    }
+
+    invariant every field in walk.visible.fields {
+      works_out(form.outline(), walk.visible.fields, field)
     }
 
     spec before = walk.visible.fields
@@ -77,9 +84,13 @@ pub fn find_visible(form: Form, answers: Answers, facts: Facts) -> Visible {
       standing_ignores(form.outline(), before, added, field, answers.get(field.address))
     }
 
-    // Nor is it one that an earlier check reads.
+    // Nor is it one that an earlier check or formula reads.
     prove every field in before { reports_its_checks(form.outline(), before + [added], field) } by {
       checks_ignore(form.outline(), before, added, field)
+    }
+
+    prove every field in before { works_out(form.outline(), before + [added], field) } by {
+      formula_ignores(form.outline(), before, added, field)
     }
   }
 
@@ -147,6 +158,10 @@ fn Walk.visit(take self, answer: Answer?, fact: Value?) -> Walk {
     )
   }
 
+  claim if (old self).next is not none {
+    works_out(result.form.outline(), result.visible.fields, result.visible.fields[before.size])
+  }
+
   address = @next else return self
   form = @form
   part = form.part(address.name)
@@ -167,6 +182,7 @@ fn Walk.visit(take self, answer: Answer?, fact: Value?) -> Walk {
   prove reports_its_checks(form.outline(), @visible.fields, added)
   proof standing_ignores(form.outline(), before, added, added, answer)
   proof total_ignores(form.outline(), before, added, added)
+  proof formula_ignores(form.outline(), before, added, added)
   proof adding_stays_on_track(form, before, rest, added, added_inside)
 
   @next = pop_shown(edit @pending, form, @visible)
@@ -250,11 +266,13 @@ fn field_for(
   proved require nodes[address.name].part == part, scope.place() == place_of(nodes, address)
   proved require are_distinct(items_in(answer))
   claim fits_its_part(nodes, result) and adds_up(nodes, visible.fields, result)
+  claim works_out(nodes, visible.fields, result)
   claim result.is_required == is_demanded(nodes, visible.fields, address)
   claim result.address == address and suits(result, part, answer)
   claim stands_rightly(nodes, visible.fields, result, answer)
   claim every problem in result.problems { problem is not :failed_check(_) }
 
+  proof suits_own_conditions(scope, nodes[address.name])
   var field = Field {
     address,
     role: part.kind.role(),

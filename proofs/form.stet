@@ -45,6 +45,30 @@ proof fn stays_sound(
   }
 }
 
+proof fn expression_stays_sound(
+  before: Nodes,
+  after: Nodes,
+  expression: Expression,
+  repeats: [Text],
+  limit: Int,
+) {
+  require keeps_parts(before, after), is_sound_expression(before, expression, repeats, limit)
+  claim is_sound_expression(after, expression, repeats, limit)
+
+  match expression {
+    :number(_) | :part(_) | :days(_, _) | :years(_, _) => {}
+    :plus(a, b) | :minus(a, b) | :times(a, b) | :least(a, b) | :greatest(a, b) | :divide(a, b) => {
+      expression_stays_sound(before, after, a, repeats, limit)
+      expression_stays_sound(before, after, b, repeats, limit)
+    }
+    :if_else(condition, a, b) => {
+      stays_sound(before, after, condition, repeats, limit)
+      expression_stays_sound(before, after, a, repeats, limit)
+      expression_stays_sound(before, after, b, repeats, limit)
+    }
+  }
+}
+
 proof fn mentions_stay(before: Nodes, after: Nodes, part: Part, repeats: [Text], position: Int) {
   require keeps(before, after),
     are_checked(before),
@@ -52,6 +76,9 @@ proof fn mentions_stay(before: Nodes, after: Nodes, part: Part, repeats: [Text],
   claim mentions_earlier_parts(after, part, repeats, position)
 
   stays_sound(before, after, part.shown_when, repeats, position)
+  if part.kind is :formula(expression) {
+    expression_stays_sound(before, after, expression, repeats, position)
+  }
 }
 
 proof fn checks_stay(before: Nodes, after: Nodes, part: Part, repeats: [Text], position: Int) {

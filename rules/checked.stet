@@ -1,7 +1,7 @@
 // What the check of a definition makes sure of, in the words that claims use.
 
 import /answer { Value, are_distinct }
-import /definition { Condition, Kind, Part, Relation, Sort }
+import /definition { Condition, Expression, Kind, Part, Relation, Sort }
 import /form { Node, Nodes }
 
 pub spec fn are_checked(nodes: Nodes) -> Bool {
@@ -54,7 +54,7 @@ pub spec fn mentions_earlier_parts(
 ) -> Bool {
   is_sound(nodes, part.shown_when, repeats, position)
     and is_sound(nodes, part.required_when, repeats, position)
-    and (part.required_when is :never or part.kind is not (:total(_) | :section(_)))
+    and (part.required_when is :never or part.kind is not (:total(_) | :section(_) | :formula(_)))
     and match part.kind {
       :confirmation(names) => every name in names {
         nodes.get(name) is some(node) and node.end <= position
@@ -64,6 +64,7 @@ pub spec fn mentions_earlier_parts(
           and node.position < position
           and sort_in(node.part.kind) == :number
       }
+      :formula(expression) => is_sound_expression(nodes, expression, repeats, position)
       else => true
     }
 }
@@ -95,6 +96,35 @@ pub spec fn is_sound(nodes: Nodes, condition: Condition, repeats: [Text], limit:
       is_in_reach(nodes, name, repeats, limit)
         and not repeats.has(name)
         and is_sound(nodes, inner, repeats + [name], limit)
+    }
+  }
+}
+
+// Returns true if the expression counts with numbers and dates, and names parts as a sound
+// condition does, in both branches of an `if_else`.
+pub spec fn is_sound_expression(
+  nodes: Nodes,
+  expression: Expression,
+  repeats: [Text],
+  limit: Int,
+) -> Bool {
+  match expression {
+    :number(_) => true
+    :part(name) => is_in_reach(nodes, name, repeats, limit) and sort_named(nodes, name) == :number
+    :plus(a, b) | :minus(a, b) | :times(a, b) | :least(a, b) | :greatest(a, b) | :divide(a, b) => {
+      is_sound_expression(nodes, a, repeats, limit)
+        and is_sound_expression(nodes, b, repeats, limit)
+    }
+    :if_else(condition, a, b) => {
+      is_sound(nodes, condition, repeats, limit)
+        and is_sound_expression(nodes, a, repeats, limit)
+        and is_sound_expression(nodes, b, repeats, limit)
+    }
+    :days(from, to) | :years(from, to) => {
+      is_in_reach(nodes, from, repeats, limit)
+        and is_in_reach(nodes, to, repeats, limit)
+        and sort_named(nodes, from) == :date
+        and sort_named(nodes, to) == :date
     }
   }
 }
