@@ -13,6 +13,7 @@ import ./rules/checked { is_checked, sort_held, sort_named }
 import ./rules/conditions { is_met }
 import ./rules/covered { is_copy, stands_rightly }
 import ./rules/errors { reports_its_checks }
+import ./rules/facts { is_as_given }
 import ./rules/formulas { outcome_of, works_out }
 import ./rules/reach { is_address, place_of, repeats_of }
 import ./rules/totals { adds_up }
@@ -31,6 +32,8 @@ import ./walk {
 pub type FormState { form: Form, answers: Answers, facts: Facts, next_item: Int }
   claim ids_are_below(@answers, @next_item)
   claim lists_each_item_once(@answers)
+  // Nothing that the person enters sets or changes a fact.
+  claim every method except [give_fact] { identical(@facts, old @facts) }
 
 // Says why an edit was refused. A refused edit changes nothing.
 pub type Refusal =
@@ -95,6 +98,17 @@ export fn FormState.draft(self) -> Text {
 // Gives a fact, in place of any value that it had. This edit is the service's own, so never pass on
 // a person's request to it.
 export fn FormState.give_fact(edit self, address: Address, value: Value) fails Refusal {
+  claim never panics except ["deep recursion", Visible.total]
+  claim identical(self, FormState { ..old self, facts: @facts })
+  claim if fails { identical(self, old self) } else { @facts.get(address.name) == value }
+  claim every other: Text {
+    other == address.name or @facts.get(other) == (old @facts).get(other)
+  }
+
+  claim if (old self).visible() returns seen {
+    succeeds == (is_shown_as(seen.fields, address, :fact) and @is_of_its_sort(address, value))
+  }
+
   _ = @shown_field(address)
   :fact(sort) = @form.part(address.name).kind else fail Refusal.wrong_kind
   if sort_of_value(value) != sort { fail Refusal.wrong_kind }
@@ -237,6 +251,11 @@ export fn FormState.view(self) -> View {
     field.is_required == is_demanded(@form.outline(), result.fields, field.address)
   }
 
+  // A fact is what the service gave, whatever the answers are.
+  claim every field in result.fields {
+    is_as_given(@form.outline(), field, @facts.get(field.address.name))
+  }
+
   // A total is the sum of the visible amounts that it names.
   claim every field in result.fields { adds_up(@form.outline(), result.fields, field) }
 
@@ -296,6 +315,15 @@ export fn FormState.submission(self) -> List<Entry> fails Incomplete {
     if succeeds and field.value is not none {
       every check in nodes[field.address.name].part.checks {
         not is_met(nodes, seen, check.fails_when, place_of(nodes, field.address))
+      }
+    }
+  }
+
+  // A fact that's submitted is the one that the service gave.
+  claim if succeeds {
+    every entry in result {
+      if nodes[entry.address.name].part.kind is :fact(_) {
+        @facts.get(entry.address.name) == entry.value
       }
     }
   }

@@ -19,6 +19,7 @@ import ./rules/applies { are_those_that_apply, is_called_for, is_demanded, is_di
 import ./rules/checked { is_checked }
 import ./rules/covered { is_copy, stands_rightly }
 import ./rules/errors { reports_its_checks }
+import ./rules/facts { is_as_given }
 import ./rules/formulas { works_out }
 import ./rules/reach { counted_value, fits_its_part, is_address, place_of }
 import ./rules/totals { adds_up }
@@ -37,6 +38,10 @@ pub fn find_visible(form: Form, answers: Answers, facts: Facts) -> Visible {
 
   claim every field in result.fields {
     stands_rightly(form.outline(), result.fields, field, answers.get(field.address))
+  }
+
+  claim every field in result.fields {
+    is_as_given(form.outline(), field, facts.get(field.address.name))
   }
 
   claim every field in result.fields { adds_up(form.outline(), result.fields, field) }
@@ -63,6 +68,10 @@ pub fn find_visible(form: Form, answers: Answers, facts: Facts) -> Visible {
 
     invariant every field in walk.visible.fields {
       works_out(form.outline(), walk.visible.fields, field)
+    }
+
+    invariant every field in walk.visible.fields {
+      is_as_given(form.outline(), field, facts.get(field.address.name))
     }
 
     spec before = walk.visible.fields
@@ -160,6 +169,7 @@ fn Walk.visit(take self, answer: Answer?, fact: Value?) -> Walk {
 
   claim if (old self).next is not none {
     works_out(result.form.outline(), result.visible.fields, result.visible.fields[before.size])
+      and is_as_given(result.form.outline(), result.visible.fields[before.size], fact)
   }
 
   address = @next else return self
@@ -266,7 +276,7 @@ fn field_for(
   proved require nodes[address.name].part == part, scope.place() == place_of(nodes, address)
   proved require are_distinct(items_in(answer))
   claim fits_its_part(nodes, result) and adds_up(nodes, visible.fields, result)
-  claim works_out(nodes, visible.fields, result)
+  claim works_out(nodes, visible.fields, result) and is_as_given(nodes, result, fact)
   claim result.is_required == is_demanded(nodes, visible.fields, address)
   claim result.address == address and suits(result, part, answer)
   claim stands_rightly(nodes, visible.fields, result, answer)

@@ -29,6 +29,7 @@ pub spec fn has_inner_parts(nodes: Nodes, node: Node) -> Bool {
   are_in_order(nodes, parts.map(part => part.name)) and every part in parts {
     nodes.get(part.name) is some(inner)
       and inner.part == part
+      and part.kind is not :fact(_)
       and inner.repeats == repeats_inside(node)
       and node.position < inner.position
       and inner.end <= node.end
@@ -65,6 +66,7 @@ pub spec fn mentions_earlier_parts(
           and sort_in(node.part.kind) == :number
       }
       :formula(expression) => is_sound_expression(nodes, expression, repeats, position)
+      :fact(_) => part.shown_when is :always and part.required_when is :never
       else => true
     }
 }
