@@ -45,3 +45,8 @@ test "a definition that's nested without end is refused" {
   text = `[{"name": "q", "kind": "date", "shown_when": ` + `{"all_of": [`.repeat(100_000)
   expect Form.from_json(text) fails Unreadable { .. }
 }
+
+test "a formula that's nested without end is refused" {
+  text = `[{"name": "f", "kind": {"formula": ` + `{"plus": [`.repeat(100_000)
+  expect Form.from_json(text) fails Unreadable { .. }
+}

@@ -82,3 +82,26 @@ fn a_claim_can_have_a_hundred_thousand_items() {
         assert!(resumed.view().unwrap() == view);
     }
 }
+
+#[test]
+fn a_formula_is_worked_out_for_each_of_a_hundred_thousand_items() {
+    let form = Form::from_json(
+        r#"[
+          {"name": "percent", "kind": {"fact": "number"}},
+          {"name": "goods", "kind": {"repeat": [
+            {"name": "cost", "kind": {"number": {}}},
+            {"name": "worth", "kind": {"formula": {"divide": [
+              {"times": [{"part": "cost"}, {"part": "percent"}]},
+              {"number": 100}
+            ]}}}
+          ]}},
+          {"name": "total", "kind": {"total": ["worth"]}}
+        ]"#,
+    )
+    .unwrap();
+    let mut state = FormState::resume(&form, &draft_with_items(100_000)).unwrap();
+    state.give_fact(&at("percent", &[]), &Value::Number(50)).unwrap();
+
+    // Each item's 2.5 is rounded before it's added.
+    assert_eq!(total(&state), Value::Number(300_000));
+}
