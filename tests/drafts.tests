@@ -42,6 +42,10 @@ const saved = `{"answers":[[{"name":"when","items":[]},{"given":{"date":"2027-01
 expect filled_in().draft() == saved
 expect FormState.resume(Form(parts()), saved).view() == filled_in().view()
 
+// A page that was drawn by an earlier version of the library can still be sent back.
+expect FormState.resume(Form(parts()), saved).stamp(at("signed"))
+  == "da77e16c1cf836355c5be27f72f2c3e6954fc2207d23dacc338ad8ec67201fc3"
+
 test "a draft keeps hidden answers" {
   var state = filled_in()
   state.answer(at("damaged"), :yes_no(false))
