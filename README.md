@@ -1,9 +1,10 @@
 # claimform
 
 The live answers to a form with conditional and repeating sections, as a library for Rust. Your
-service keeps the pages and the drafts, and passes on the form's definition and each edit. The
-library says which questions apply, which are required, which confirmations have been undone, what
-to ask next and what to submit. It remembers hidden answers, and keeps them out of all that.
+service keeps the pages and the drafts, and passes on the form's definition, its own facts and each
+edit. The library says which questions apply, which are required, what the amounts come to, which
+confirmations have been undone, what to ask next and what to submit. It remembers hidden answers,
+and keeps them out of all that.
 
 ## Using it
 Build the crate, and add `stet_claimform = { path = "dist/rust" }` to your dependencies:
@@ -51,6 +52,7 @@ fn main() -> Result<(), Box<dyn std::error::Error>> {
 | `Form::from_json`, `Form::new` | Checks a definition, given as JSON or as `Part` values |
 | `FormState::new`, `resume`, `draft` | Starts, restores and saves one person's answers |
 | `answer`, `skip`, `confirm`, `add_item`, `remove_item` | Makes an edit, or returns a `Refusal` |
+| `give_fact` | Gives or replaces a fact, or returns a `Refusal` |
 | `stamp` | Returns the text that `confirm` needs for a visible confirmation, or a `Refusal` |
 | `view` | Returns the visible `fields`, the `errors`, the `undone` confirmations, the `next` question and `is_complete` |
 | `submission` | Returns the visible values in order, or the errors if the form isn't complete |
@@ -58,6 +60,10 @@ fn main() -> Result<(), Box<dyn std::error::Error>> {
 An `Address` is a part's name and the ids of the items that it's in. Put those ids in your pages,
 and not positions. Lock a draft from when you load it until you've saved it, as the demo does.
 Otherwise two requests can give out the same item id, and one's edit is saved over the other's.
+
+Call `give_fact` only with your service's own values, and never with one from a person's request. A
+draft holds the facts, so keep it where the person can't change it. The library has no clock, so
+give a fact such as today's date again whenever you resume a draft.
 
 When you draw a confirmation, get its `stamp` from the same state as the view, and put it in the
 page. Give `confirm` the stamp that the page sends back, and never a fresh one. If the values that
@@ -72,6 +78,7 @@ Each call goes over the whole form. An edit and a view of the demo's claim took 
 items, 4 ms with 1,000 and 0.8 s with 100,000. It's slower if each item of one repeat has an
 `any_item`, a total or a confirmation over another, since that's worked out again for each item.
 With an `any_item`, a view took 2 ms with 100 items in each, 0.1 s with 1,000 and 2 s with 4,000.
+With a formula in each item, giving a fact and a view took 8 ms with 1,000 and 0.7 s with 100,000.
 
 A stamp and a confirmation take about half as long again as an edit and a view. Each stamp is a call
 of its own, so getting one for every item took 20 ms with 100 items and 2 s with 1,000. Checking a
@@ -91,6 +98,8 @@ is `{"fails_when": CONDITION, "message": "…"}`.
 | `{"repeat": [PARTS]}` | Parts that are asked for each item. Repeats can be nested |
 | `{"total": [NAMES]}` | A sum over every item, or over its own if it's inside the repeat |
 | `{"confirmation": [NAMES]}` | The person's word that those parts, and all inside them, are right |
+| `{"fact": SORT}` | A `"number"`, `"date"`, `"text"` or `"yes_no"` that your service gives |
+| `{"formula": EXPRESSION}` | A whole number that's worked out, for each item if it's in a repeat |
 
 | Condition | When it holds |
 |-|-|
@@ -110,14 +119,47 @@ holds while it's hidden or undone:
 
     {"none_of": [{"compare": ["declaration", "equals", {"yes_no": true}]}]}
 
-A total may not reach a part by two routes, directly or through other totals, as it would by naming
-both a subtotal and a cost inside it. That's refused as `CountedTwice`, which names such a part. One
-route may still be taken once for each item, as when each item's subtotal adds the same fee.
+A total can name numbers, number facts, totals, formulas and repeats, and leaves out any that has no
+value. It may not reach a part by two routes, directly or through other totals, as it would by
+naming both a subtotal and a cost inside it. That's refused as `CountedTwice`, which names such a
+part. One route may still be taken once for each item, as when each item's subtotal adds the same
+fee. A route ends at a formula, which is an amount of its own. So a total may name a cost and the
+tax on it, and isn't refused even if the formula only repeats that cost.
 
 Text is blank when each of its characters is whitespace, a control character (Unicode category Cc)
 or a Default_Ignorable_Code_Point, such as a zero-width space. That goes for a choice's options too.
 Other text is kept exactly as given. Other characters count as answers even if they look empty, as
 the blank Braille pattern (U+2800) does.
+
+### Facts and formulas
+A fact has to be at the top level, always shown and with no `required_when`, or it's refused as
+`Unsuitable`. It's always required, so it's `Missing` while it's not given, is blank text or was
+saved as another sort. Any edit of it but `give_fact` is refused as `WrongKind`.
+
+A formula can't be edited or required. Neither kind is ever `next`. Both can have checks and be
+named by conditions and confirmations, and both are submitted.
+
+| Expression | Value |
+|-|-|
+| `{"number": 5}` | That number |
+| `{"part": NAME}` | A number question or fact, a total, a formula, or a repeat's number of items |
+| `{"plus": [A, B]}`, and `minus`, `times`, `least`, `greatest` | Of two expressions |
+| `{"divide": [A, B]}` | A over B, to the nearest whole number, with halves away from zero |
+| `{"if": [CONDITION, A, B]}` | A if the condition holds, else B. The other isn't worked out |
+| `{"days": [FROM, TO]}`, and `years` | Days or completed years between two named dates |
+
+The anniversary of 29 February is 1 March in other years. If TO is earlier, the dates are swapped
+and the result is negated. Names are checked as a condition's are, in both branches of an `if`.
+
+Work goes from left to right, innermost first. At the first step that fails, the formula has no
+value and one error, which stops submission:
+- `Needs`, which names a part that's hidden, blank, outside its limits or otherwise without a value
+- `Overflow`, if the step's result doesn't fit in 64 bits
+- `DividedByZero`
+
+So if a part may be hidden or left blank, say what to use in its place:
+
+    {"if": [{"is_answered": "hire"}, {"part": "hire"}, {"number": 0}]}
 
 ## The demo
 hosts/rust is a small caller that fills in the home insurance claim in home_claim.json. Each run
@@ -125,22 +167,29 @@ makes one edit, and keeps the draft in a file. Run it with no arguments to list 
 needs Unix and Rust 1.89, since it locks the draft's folder so that runs take turns.
 
     cargo build --manifest-path hosts/rust/Cargo.toml
+    hosts/rust/target/debug/claim draft.json give date today 2027-01-06
+    hosts/rust/target/debug/claim draft.json give number excess 25000
+    hosts/rust/target/debug/claim draft.json give number limit 500000
     hosts/rust/target/debug/claim draft.json text cause theft
     hosts/rust/target/debug/claim draft.json add goods
     hosts/rust/target/debug/claim draft.json number cost/1 60000
     hosts/rust/target/debug/claim draft.json show
     hosts/rust/target/debug/claim draft.json confirm declaration STAMP
 
-The page that it prints has a line `Stamp: ADDRESS STAMP` for each confirmation.
+The page that it prints has a line `Stamp: ADDRESS STAMP` for each confirmation. `give` stands in
+for the service, and gives the facts. `payable` is `claimed` less `excess`, and at least 0. A claim
+can't be submitted if its loss is after `today`, or if `claimed` is above `limit`.
 
 ## What's proved
 For every form and every state, in each call that returns. The words that the claims use are
 defined in rules/, and `stet prove --list-claims` lists the claims.
 - **What applies.** A part is in the view, once, exactly when its `shown_when` holds and it's at the
   top of the form, in a visible section or in an item of a visible repeat. It's required exactly
-  when its `required_when` holds. Conditions go by the visible values that are within their limits.
-- **Hidden answers affect nothing.** Two states that store the same for the visible fields have the
-  same view, totals and errors included, the same stamps and the same submission.
+  when it's a fact or its `required_when` holds. Conditions go by the visible values that are within
+  their limits.
+- **Hidden answers affect nothing.** Two states that store the same answers and facts for the
+  visible fields have the same view, with its totals, formulas and errors, the same stamps and the
+  same submission.
 - **Edits.** An edit is accepted exactly when it suits a visible part, unless the item ids have run
   out, or `confirm` is given any text but what `stamp` now returns. It stores what it was given, and
   changes nothing that's stored for another part, except that removing an item erases what's in that
@@ -148,6 +197,13 @@ defined in rules/, and `stet prove --list-claims` lists the claims.
   shows just what's stored for it, or a blank if that's blank. So a hidden answer comes back intact.
 - **Items.** Removing an item leaves every other answer at its own address. A new item has no
   answers, and an id that this state and the drafts that led to it have never given out.
+- **Facts.** No edit but `give_fact` sets or changes a fact, and that changes no answer. A fact
+  shows just the value that was last given for it, or a blank if that's missing, blank or of another
+  sort. No answer affects that value, and it's the one that's submitted.
+- **Formulas.** A formula is just what its expression gives in exact arithmetic, from the visible
+  values that are within their limits. If a step fails, it has no value, and its one error is that
+  of the first such step. Nothing is submitted while a visible formula can't be worked out. The
+  claims count days by the day numbers of Stet's own calendar.
 - **Totals.** A total is the exact sum of the visible amounts that it names and that are within
   their limits. If that doesn't fit in 64 bits, it has an error and no value, and a total that
   names it leaves it out. No total in a form that's accepted reaches a part by two routes.
@@ -167,9 +223,12 @@ defined in rules/, and `stet prove --list-claims` lists the claims.
   required field is blank or a visible answer is outside its limits. It can be submitted exactly
   when it's complete. The submission has each visible value once, in the order of `fields`, and
   nothing else. One that's refused has the view's errors.
-- **Drafts.** Every draft that the library writes is accepted, and has the answers that were stored.
+- **Drafts.** Every draft that the library writes is accepted, and has the answers and facts that
+  were stored.
 - **Definitions.** A form that's accepted has the parts that it was given. Their conditions compare
   like with like, and only mention parts that are in reach and begin earlier, or a check's own.
+  A formula only names earlier parts that are in reach, and only counts with numbers and dates. A
+  fact is inside no other part, and is always shown.
 - **Panics.** No edit, stamp, view or submission panics, and nor does reading a definition or
   reading or writing a draft. There are two exceptions: running out of stack on a deeply nested
   definition, and the function that adds up a total. That adds in 128 bits, which it would take 2^64
@@ -190,6 +249,8 @@ kind of part, and their definitions change between drafts. That, and examples, a
 - That a confirmation stands as soon as it's given.
 - That removing an item leaves the errors of the repeat's other items as they were.
 - That a resumed draft has the same view, and what it shows under a changed definition.
+- That a draft from before there were facts is still read and written as it was, and has the same
+  stamps.
 
 Random definitions with slips in them are compared with a plain list of flaws. That tests that a
 good definition is accepted, that each kind of flaw is refused, and which one is reported. Reading
