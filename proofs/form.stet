@@ -157,10 +157,12 @@ proof fn still_counts_nothing_twice(start: Nodes, before: Nodes, after: Nodes, n
   // The new one has the routes that were checked, and none of those leads back to it.
   names = added_by(after, node.part.name)
   prove every part: Text { routes(after, node.part.name, part) <= 1 } by {
+    // What it names has the same routes as when it was checked.
     prove every name in names { routes(after, name, part) == routes(start, name, part) } by {
       routes_stay(start, after, name, part)
     }
 
+    // So they add up to the same.
     prove routes_from(after, names, part) == routes_from(start, names, part)
     routes_go_on(after, node.part.name)
     prove every name in names { routes(after, name, node.part.name) == 0 } by {

@@ -186,6 +186,8 @@ proof fn stays_decided(
   claim is_demanded(nodes, fields + [added], address) == is_demanded(nodes, fields, address)
 
   conditions_ignore(nodes, fields, added, address)
+
+  // The parts that join the queue come after this one, as their group did.
   prove every inner in inside { comes_after(nodes, inner, address) } by {
     takes_after_its_group(nodes, inner, added, address)
   }

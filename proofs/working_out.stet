@@ -16,7 +16,6 @@ pub proof fn formula_ignores(nodes: Nodes, fields: [Field], added: Field, field:
 
   node = nodes[field.address.name]
   if node.part.kind is :formula(expression) {
-    unfold is_checked(nodes, node)
     expression_ignores(
       nodes,
       fields,
