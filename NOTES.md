@@ -1,7 +1,10 @@
 # Notes
 
 ## Open questions
-None.
+- Should a copy of an item keep the original's confirmations? The ticket says that a copy starts as
+  the person sees the original, but no page has shown them the copy, so rule 5 wins and they're
+  asked again. That goes even for one that covers nothing in its item, since a tick for one item is
+  never taken for another.
 
 ## Rules that must always hold
 1. An answer that's hidden never affects a total, a formula, another question, a stamp or what I
@@ -17,6 +20,9 @@ None.
 9. An amount that's worked out for me is just what its formula gives, from values that I can see. If
    it can't be worked out, I can't submit.
 10. Nothing that I enter can set or change a fact.
+11. A copy starts with the answers that I can see in its original.
+12. Making, changing or removing a copy never changes my answers in the original, nor the other way
+    round.
 
 ## Other rules
 - No and zero are answers.
@@ -51,6 +57,13 @@ None.
   list of items, as well as the answers.
 - Removing an item can't be undone. Its values stay in a confirmation's copy until that's given
   again or withdrawn, and are never shown or submitted.
+- A confirmation that was given in an item, whether it stands or is undone, is still to be asked in
+  a copy. An answer that's only shown once it's given is copied, and is hidden until then.
+- In a copy, an item and all that's inside it take their ids before the next item does. The items of
+  a hidden repeat aren't copied, and take no ids.
+- A blank that's no longer asked is skipped in a copy, whatever the original has stored for it.
+- A question that used to be a repeat, and shows its old list of items as an error, is still to be
+  asked in a copy. Two items can't share that list, by rules 6 and 12.
 - A draft can be resumed under a changed definition, and is matched to it by name. An answer whose
   question has gone stays hidden, and one of the wrong kind is an error or a blank. The library
   doesn't see wording, so rename a confirmation to have everyone give it again.
