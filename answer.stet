@@ -22,7 +22,7 @@ pub type Value =
   | number(Int)
   | yes_no(Bool)
   | date(time.Date)
-  // A repeat's items, in the order that they were added.
+  // A repeat's items, in the order that they're shown.
   | items(List<ItemId>)
 
 pub Value is Json

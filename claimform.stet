@@ -3,6 +3,7 @@
 part proofs/claimform
 
 import ./answer { Address, Answers, Facts, ItemId, Snapshot, Value, are_distinct, items_in }
+import ./copying { copy_answers, fields_in, items_as_shown, numbered }
 import ./definition { Role, sort_of_value }
 import ./draft { Draft, Unreadable, ids_are_below, lists_each_item_once }
 import ./field { Field, is_within_limits, misfit }
@@ -47,7 +48,7 @@ pub type Refusal =
   | unknown_item
   // A repeat can only be skipped while it has no items.
   | has_items
-  // Every item id has been used, which takes a draft that was edited by hand.
+  // Too few item ids are left, which takes a draft that was edited by hand.
   | no_ids_left
   // The stamp isn't the one that the confirmation has now, so the page has to be drawn again.
   | out_of_date
@@ -203,6 +204,26 @@ export fn FormState.add_item(edit self, repeat: Address) -> ItemId fails Refusal
   @next_item = @next_item.checked_add(1) else fail Refusal.no_ids_left
   @answers[repeat] = :given(:items(@items_of(repeat) + [item]))
   item
+}
+
+// Puts a copy of an item straight after it, with the answers and items that are visible in it. Its
+// confirmations have to be given again.
+export fn FormState.copy_item(edit self, repeat: Address, item: ItemId) -> ItemId fails Refusal {
+  if @shown_field(repeat).role is not :repeat { fail Refusal.wrong_kind }
+  var items = @items_of(repeat)
+  at = items.find(item) else fail Refusal.unknown_item
+
+  original = repeat.items + [item]
+  fields = fields_in(@visible().fields, original)
+  inner = items_as_shown(fields, original)
+  first = @next_item
+  @next_item = first.checked_add(1 + inner.size) else fail Refusal.no_ids_left
+
+  added = ItemId(first)
+  copy_answers(edit @answers, fields, repeat.items + [added], numbered(inner, first + 1))
+  items.insert(at + 1, added)
+  @answers[repeat] = :given(:items(items))
+  added
 }
 
 // Removes an item for good, with all the answers and items in it, even hidden ones.

@@ -43,6 +43,7 @@ const settlement_json = `
 
 const first = ItemId(1)
 const second = ItemId(2)
+const third = ItemId(3)
 
 fn settlement() -> Form { Form.from_json(settlement_json) }
 
@@ -132,4 +133,34 @@ test "an item that can't be worked out has an error, and is left out of the tota
   state.remove_item(at("goods"), first)
   expect value_at(state, at("worth", [second])) == :number(150000)
   expect errors(state) == [(at("ok"), :missing)]
+}
+
+test "a copy is worked out and counted like any other item" {
+  var state = confirmed()
+  expect state.copy_item(at("goods"), first) == third
+  expect value_at(state, at("goods")) == :items([first, third, second])
+  expect value_at(state, at("quantity", [third])) == :number(3)
+  expect value_at(state, at("price", [third])) == :number(3335)
+  expect value_at(state, at("bought_on", [third])) == date("2024-01-02")
+  expect value_at(state, at("worth", [third])) == :number(7004)
+  expect value_at(state, at("claimed")) == :number(164008)
+  expect value_at(state, at("payable")) == :number(139008)
+  expect state.view().undone == [at("ok")]
+}
+
+test "a copy changes by itself, and outlasts its original" {
+  var state = confirmed()
+  _ = state.copy_item(at("goods"), first)
+  state.answer(at("quantity", [third]), :number(1))
+  expect value_at(state, at("worth", [third])) == :number(2335)
+  expect value_at(state, at("worth", [first])) == :number(7004)
+  expect value_at(state, at("claimed")) == :number(159339)
+
+  state.remove_item(at("goods"), first)
+  state = FormState.resume(settlement(), state.draft())
+  expect value_at(state, at("goods")) == :items([third, second])
+  expect value_at(state, at("price", [third])) == :number(3335)
+  expect value_at(state, at("claimed")) == :number(152335)
+  expect state.copy_item(at("goods"), first) fails :unknown_item
+  expect state.add_item(at("goods")) == ItemId(4)
 }
