@@ -22,6 +22,7 @@ type What =
   | skipped
   | confirmed(List<(Address, Value)>)
   | added(ItemId)
+  | copied(ItemId, ItemId)
   | removed(ItemId)
 
 // A visible part. `groups` has the sections and repeats around it, and `within` its items.
@@ -55,7 +56,10 @@ pub fn Model.apply(edit self, change: Edit) -> Refusal? {
     (:confirm_without_stamp, :confirmation(_)) => return :out_of_date
     (:add_item, :repeat(_)) => :added(ItemId(@items_added + 1))
     (:remove_item(item), :repeat(_)) if @items(address).has(item) => :removed(item)
-    (:remove_item(_), :repeat(_)) => return :unknown_item
+    (:copy_item(item), :repeat(inner)) if @items(address).has(item) => {
+      :copied(item, @copy_item(rows, inner, copy address.items + [item], address.items))
+    }
+    (:remove_item(_) | :copy_item(_), :repeat(_)) => return :unknown_item
     (:give_fact(value), :fact(sort)) if is_of(sort, value) => {
       @facts_given.push((address.name, value))
       return none
@@ -66,6 +70,48 @@ pub fn Model.apply(edit self, change: Edit) -> Refusal? {
   if what is :added(_) { @items_added += 1 }
   @history.push(Accepted { address, what })
   none
+}
+
+// Fills in a new item inside `outer` as the person would, reading from the item at `from`.
+fn Model.copy_item(
+  edit self,
+  rows: [Row],
+  parts: [Part],
+  from: List<ItemId>,
+  outer: List<ItemId>,
+) -> ItemId {
+  @items_added += 1
+  item = ItemId(@items_added)
+  @copy_parts(rows, parts, from, copy outer + [item])
+  item
+}
+
+fn Model.copy_parts(edit self, rows: [Row], parts: [Part], from: List<ItemId>, to: List<ItemId>) {
+  for part in parts {
+    original = Address { name: part.name, items: from }
+    row = rows.first_where(row => row.address == original) else continue
+    address = Address { name: part.name, items: to }
+    match (part.kind, row.value) {
+      (:section(inner), _) => @copy_parts(rows, inner, from, to)
+      (:repeat(inner), some(:items(items))) if not items.is_empty() => for item in items {
+        added = @copy_item(rows, inner, copy from + [item], to)
+        @history.push(Accepted { address, what: :added(added) })
+      }
+      (kind, some(value)) if takes(kind, value) or has_changed_kind(row) => {
+        @history.push(Accepted { address, what: :answered(value) })
+      }
+      (kind, none | some(:items([]))) if is_filled_in(kind) => if row.is_touched
+          and not row.is_undone {
+        @history.push(Accepted { address, what: :skipped })
+      }
+      else => {}
+    }
+  }
+}
+
+// Returns true if it shows the answer to a question of another kind.
+fn has_changed_kind(row: Row) -> Bool {
+  row.problems.has(:wrong_kind) and row.value is not some(:items(_))
 }
 
 fn Model.why_not_shown(self, address: Address) -> Refusal {
@@ -132,6 +178,9 @@ pub fn Model.items(self, address: Address) -> List<ItemId> {
   for accepted in @history.filter(accepted => accepted.address == address) {
     match accepted.what {
       :added(item) => items.push(item)
+      :copied(original, item) => {
+        items = items.flat_map(other => if other == original { [other, item] } else { [other] })
+      }
       :removed(item) => items.retain(other => other != item)
       // The part was of another kind then, and this took the place of its items.
       :answered(_) | :skipped | :confirmed(_) => items.clear()

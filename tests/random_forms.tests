@@ -330,10 +330,11 @@ pub type Action =
   | confirm
   | confirm_without_stamp
   | add_item
+  | copy_item(ItemId)
   | remove_item(ItemId)
   | give_fact(Value)
 
-// Returns an edit that usually suits a part of this kind. `items` has the ids worth removing.
+// Returns an edit that usually suits a part of this kind. `items` has the ids worth using.
 pub fn random_action(edit rng: random.Rng, kind: Kind, items: [ItemId]) -> Action {
   odd: List<Action> = [
     :skip,
@@ -341,6 +342,7 @@ pub fn random_action(edit rng: random.Rng, kind: Kind, items: [ItemId]) -> Actio
     :confirm,
     :confirm_without_stamp,
     :add_item,
+    :copy_item(ItemId(1)),
     :remove_item(ItemId(1)),
     :answer(any_value(edit rng)),
     :answer(:items(copy items)),
@@ -351,6 +353,8 @@ pub fn random_action(edit rng: random.Rng, kind: Kind, items: [ItemId]) -> Actio
   match kind {
     :repeat(_) if not items.is_empty() and rng.below(3) == 0 =>
       :remove_item(items[rng.below(items.size)])
+    :repeat(_) if not items.is_empty() and rng.below(3) == 0 =>
+      :copy_item(items[rng.below(items.size)])
     :repeat(_) => :add_item
     :confirmation(_) | :total(_) | :section(_) | :formula(_) => :confirm
     :fact(sort) => :give_fact(random_value(edit rng, sort))
@@ -365,6 +369,7 @@ pub fn apply(edit state: FormState, change: Edit) {
     :confirm => state.confirm(change.address, state.stamp(change.address))
     :confirm_without_stamp => state.confirm(change.address, "")
     :add_item => _ = state.add_item(change.address)
+    :copy_item(item) => _ = state.copy_item(change.address, item)
     :remove_item(item) => state.remove_item(change.address, item)
     :give_fact(value) => state.give_fact(change.address, value)
   }

@@ -6,6 +6,7 @@ import /answer { Address, ItemId }
 import /claimform { FormState, Refusal }
 import /definition { Kind }
 import /draft { Draft }
+import /field { Field }
 import /form { Form }
 import /view { Incomplete }
 import ./model { Model, role_of }
@@ -121,11 +122,41 @@ test "removing an item changes nothing in the repeat's other items" (seed: u64) 
   run_session(Recipe { seed }, (_, model, before, change, after) => {
     if change.action is :remove_item(_) {
       for item in model.items(change.address) {
-        expect after.view().fields.filter(field => field.address.items.has(item))
-          == before.view().fields.filter(field => field.address.items.has(item))
+        expect fields_in(after, item) == fields_in(before, item)
       }
     }
   })
+}
+
+// A session seldom copies a full item by chance, so this copies every item now and then.
+test "a copy of any item agrees with the model, and can be taken back" (seed: u64) {
+  var step = 0
+  run_session(Recipe { seed }, (form, model, _, _, state) => {
+    step += 1
+    if step % 20 != 0 { return }
+    for field in state.view().fields {
+      for item in field.items() { try_copying(form, model, state, field.address, item) }
+    }
+  })
+}
+
+fn try_copying(form: Form, take model: Model, before: FormState, repeat: Address, item: ItemId) {
+  var state = copy before
+  twin = state.copy_item(repeat, item)
+  expect model.apply(Edit { address: repeat, action: :copy_item(item) }) is none
+  expect_agreement(state, model)
+  expect fields_in(state, item) == fields_in(before, item)
+
+  var alone = FormState.resume(form, state.draft())
+  alone.remove_item(repeat, item)
+  expect fields_in(alone, twin) == fields_in(state, twin)
+
+  state.remove_item(repeat, twin)
+  expect Draft.from_json(state.draft()).answers == Draft.from_json(before.draft()).answers
+}
+
+fn fields_in(state: FormState, item: ItemId) -> List<Field> {
+  state.view().fields.filter(field => field.address.items.has(item))
 }
 
 test "a draft brings back the same state" (seed: u64) {
