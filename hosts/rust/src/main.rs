@@ -15,7 +15,7 @@ const DEFINITION: &str = include_str!("../home_claim.json");
 const USAGE: &str = "usage: claim DRAFT COMMAND
   show | submit
   text ADDRESS TEXT | number ADDRESS N | date ADDRESS YYYY-MM-DD | yes ADDRESS | no ADDRESS
-  skip ADDRESS | confirm ADDRESS STAMP | add ADDRESS | remove ADDRESS ITEM
+  skip ADDRESS | confirm ADDRESS STAMP | add ADDRESS | copy ADDRESS ITEM | remove ADDRESS ITEM
   give number FACT N | give date FACT YYYY-MM-DD
 An address is a name and the ids of the items that it's in, such as cause or cost/2.
 The page gives each confirmation's stamp. Only the service may give a fact.";
@@ -80,6 +80,7 @@ fn apply(state: &mut FormState, edit: &[&str]) -> Result<()> {
         ("skip", []) => state.skip(&at)?,
         ("confirm", [stamp]) => state.confirm(&at, stamp)?,
         ("add", []) => _ = state.add_item(&at)?,
+        ("copy", [item]) => _ = state.copy_item(&at, ItemId(item.parse()?))?,
         ("remove", [item]) => state.remove_item(&at, ItemId(item.parse()?))?,
         _ => state.answer(&at, &parse_value(verb, rest)?)?,
     }

@@ -196,6 +196,36 @@ fn an_error_stays_with_its_item() {
 }
 
 #[test]
+fn a_copy_counts_towards_the_claim_and_its_limit() {
+    let claim = Claim::blank("copy");
+    for command in [
+        "give date today 2027-01-06",
+        "give number excess 25000",
+        "give number limit 100000",
+        "date happened_on 2027-01-02",
+        "text cause fire",
+        "add goods",
+        "text what/1 chair",
+        "number cost/1 40000",
+    ] {
+        claim.run(command).unwrap();
+    }
+    let page = claim.run("copy goods 1").unwrap();
+    assert!(page.contains("goods = [1, 2]\n") && page.contains("what/2 = \"chair\"\n"));
+    assert!(page.contains("claimed = 80000\npayable = 55000\n"));
+    assert!(page.ends_with("Next: receipt/1\n"));
+
+    let page = claim.run("copy goods 1").unwrap();
+    assert!(page.contains("goods = [1, 3, 2]\n"));
+    assert!(page.contains("claimed = 120000  (is more than the policy covers)\n"));
+
+    let before = fs::read(&claim.draft).unwrap();
+    assert_eq!(claim.run("copy goods 9").unwrap_err(), "there's no such item\n");
+    assert!(claim.run("copy goods").unwrap_err().starts_with("usage: "));
+    assert_eq!(fs::read(&claim.draft).unwrap(), before);
+}
+
+#[test]
 fn a_refused_edit_leaves_the_draft_alone() {
     let claim = Claim::complete("refused");
     let before = fs::read(&claim.draft).unwrap();
@@ -220,6 +250,15 @@ fn items_that_are_added_at_once_are_all_kept() {
     let page = claim.run("show").unwrap();
     let ids: Vec<i64> = (1..=22).collect();
     assert!(page.contains(&format!("goods = {ids:?}\n")), "{page}");
+}
+
+#[test]
+fn copies_that_are_made_at_once_are_all_kept() {
+    let claim = Claim::complete("copies");
+    claim.run_at_once(&["copy goods 1"; 5]);
+    let page = claim.run("show").unwrap();
+    assert!(page.contains("goods = [1, 7, 6, 5, 4, 3, 2]\n"), "{page}");
+    assert!(page.contains("claimed = 190500\n"), "{page}");
 }
 
 /// These edits don't depend on each other, so every order of them has the same outcome.

@@ -105,3 +105,30 @@ fn a_formula_is_worked_out_for_each_of_a_hundred_thousand_items() {
     // Each item's 2.5 is rounded before it's added.
     assert_eq!(total(&state), Value::Number(300_000));
 }
+
+#[test]
+fn an_item_with_a_hundred_thousand_inside_it_can_be_copied() {
+    let form = Form::from_json(
+        r#"[
+          {"name": "rooms", "kind": {"repeat": [
+            {"name": "goods", "kind": {"repeat": [{"name": "cost", "kind": {"number": {}}}]}}
+          ]}},
+          {"name": "total", "kind": {"total": ["cost"]}}
+        ]"#,
+    )
+    .unwrap();
+
+    // This puts the goods in a room, whose id is 0.
+    let draft = draft_with_items(100_000).replace(r#"","items":["#, r#"","items":[0,"#).replace(
+        r#"{"name":"goods"}"#,
+        r#"{"name":"rooms"},{"given":{"items":[0]}}],[{"name":"goods","items":[0]}"#,
+    );
+    let mut state = FormState::resume(&form, &draft).unwrap();
+    let start = Instant::now();
+    assert_eq!(state.copy_item(&at("rooms", &[]), ItemId(0)).unwrap(), ItemId(100_001));
+    println!("100000 items: a copy of their room takes {:?}", start.elapsed());
+
+    let mut resumed = FormState::resume(&form, &state.draft().unwrap()).unwrap();
+    assert_eq!(total(&resumed), Value::Number(1_000_000));
+    assert_eq!(resumed.add_item(&at("rooms", &[])).unwrap(), ItemId(200_002));
+}
