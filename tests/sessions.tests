@@ -9,6 +9,7 @@ import /draft { Draft }
 import /field { Field }
 import /form { Form }
 import /view { Incomplete }
+import ./helpers { amount, at, optional, start }
 import ./model { Model, role_of }
 import ./random_forms { Edit, Recipe, apply, random_action, random_form }
 
@@ -138,6 +139,25 @@ test "a copy of any item agrees with the model, and can be taken back" (seed: u6
       for item in field.items() { try_copying(form, model, state, field.address, item) }
     }
   })
+}
+
+// Random forms seldom nest deeply enough for the order of a copy's ids to matter.
+test "copies of deeply nested items agree with the model" (seed: u64) {
+  bits = optional("bits", :repeat([optional("screws", :repeat([])), optional("cost", amount)]))
+  goods = optional("goods", :repeat([bits, optional("labels", :repeat([]))]))
+  var model = Model([optional("rooms", :repeat([goods, optional("doors", :repeat([]))]))])
+  var state = start(model.parts), rng = random.new(seed)
+  for _ in 0..25 {
+    places = model.places()
+    (address, kind) = places[rng.below(places.size)]
+    change = Edit { address, action: if kind is :repeat(_) { :add_item } else { :skip } }
+    apply(edit state, change)
+    expect model.apply(change) is none
+  }
+
+  for room in model.items(at("rooms")) {
+    try_copying(Form(model.parts), model, state, at("rooms"), room)
+  }
 }
 
 fn try_copying(form: Form, take model: Model, before: FormState, repeat: Address, item: ItemId) {
