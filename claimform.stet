@@ -3,15 +3,17 @@
 part proofs/claimform
 
 import ./answer { Address, Answers, Facts, ItemId, Snapshot, Value, are_distinct, items_in }
-import ./copying { copy_answers, fields_in, items_as_shown, numbered }
+import ./copying { NewIds, copy_answers, fields_in, items_as_shown, numbered }
 import ./definition { Role, sort_of_value }
 import ./draft { Draft, Unreadable, ids_are_below, lists_each_item_once }
 import ./field { Field, is_within_limits, misfit }
 import ./form { Form }
 import ./proofs/confirming { are_nested, items_are_listed }
+import ./proofs/renumbering { copies_stay_apart, copy_has_its_own_items, item_is_whole }
 import ./rules/applies { are_those_that_apply, has_a_place, is_called_for, is_demanded, shows }
 import ./rules/checked { is_checked, sort_held, sort_named }
 import ./rules/conditions { is_met }
+import ./rules/copied { are_new, count_inside, is_in, starts_as_shown }
 import ./rules/covered { is_copy, stands_rightly }
 import ./rules/errors { reports_its_checks }
 import ./rules/facts { is_as_given }
@@ -209,20 +211,101 @@ export fn FormState.add_item(edit self, repeat: Address) -> ItemId fails Refusal
 // Puts a copy of an item straight after it, with the answers and items that are visible in it. Its
 // confirmations have to be given again.
 export fn FormState.copy_item(edit self, repeat: Address, item: ItemId) -> ItemId fails Refusal {
+  spec from = repeat.items + [item]
+  claim never panics except ["deep recursion", Visible.total]
+  claim if fails { identical(self, old self) } else { @follows_edit_of(repeat, old self) }
+  claim if (old self).visible() returns seen {
+    succeeds
+      == (is_shown_as(seen.fields, repeat, :repeat)
+        and (old self).items_of(repeat).has(item)
+        and old @next_item + 1 + count_inside(seen.fields, from) <= Int.max_value())
+  }
+
+  // It comes straight after the original, and takes just the ids that it needs.
+  spec listed = (old self).items_of(repeat)
+  claim if succeeds {
+    listed.find(item) is some(at)
+      and @items_of(repeat) == listed[..at + 1] + [result] + listed[at + 1..]
+  }
+
+  claim if succeeds {
+    Int(result) == old @next_item
+      and @next_item == old @next_item + 1 + count_inside((old self).visible().fields, from)
+  }
+
+  // It has what's shown in the original, and nothing else, with new ids for the items inside it.
+  claim if succeeds {
+    any ids: NewIds {
+      are_new(ids, Int(result) + 1, @next_item)
+        and starts_as_shown(
+          @answers,
+          repeat.items + [result],
+          (old self).visible().fields,
+          from,
+          ids,
+        )
+    }
+  }
+
+  // No answer is changed or lost, and nothing is added outside the copy.
+  claim if succeeds {
+    every address: Address {
+      address == repeat
+        or @is_same_at(address, old self)
+        or (is_in(address, repeat.items + [result]) and not (old @answers).has(address))
+    }
+  }
+
+  // No answer is in both items, so removing one erases nothing of the other's.
+  claim if succeeds {
+    every address, _ in @answers { not (address.items.has(item) and address.items.has(result)) }
+  }
+
+  // The same goes for the items inside them, since just the copy's answers are in new items.
+  claim if succeeds {
+    every address, _ in @answers {
+      every depth, id in address.items {
+        (Int(id) >= old @next_item)
+          == (is_in(address, repeat.items + [result]) and depth >= repeat.items.size)
+      }
+    }
+  }
+
+  // Nobody is taken to have confirmed anything by copying.
+  claim every address, answer in @answers {
+    answer is not :confirmed(_) or @is_same_at(address, old self)
+  }
+
   if @shown_field(repeat).role is not :repeat { fail Refusal.wrong_kind }
   var items = @items_of(repeat)
   at = items.find(item) else fail Refusal.unknown_item
+  proof is_not_inside_itself(self, repeat, item)
 
   original = repeat.items + [item]
-  fields = fields_in(@visible().fields, original)
+  visible = @visible()
+  fields = fields_in(visible.fields, original)
+  proof item_is_whole(@form, visible.fields, original, fields)
   inner = items_as_shown(fields, original)
+  prove inner.size == count_inside(visible.fields, from)
   first = @next_item
   @next_item = first.checked_add(1 + inner.size) else fail Refusal.no_ids_left
 
   added = ItemId(first)
-  copy_answers(edit @answers, fields, repeat.items + [added], numbered(inner, first + 1))
+  to = repeat.items + [added]
+  ids = numbered(inner, first + 1)
+  spec before = @answers
+  proof copies_stay_apart(fields, original, to, ids, first + 1, @next_item)
+  copy_answers(edit @answers, fields, to, ids)
+  proof copy_has_its_own_items(before, @answers, fields, to, ids, first, @next_item)
+  prove every address, _ in @answers {
+    every depth, id in address.items {
+      (Int(id) >= first) == (is_in(address, to) and depth >= repeat.items.size)
+    }
+  }
+
   items.insert(at + 1, added)
   @answers[repeat] = :given(:items(items))
+  prove starts_as_shown(@answers, to, visible.fields, from, ids)
   added
 }
 

@@ -38,3 +38,12 @@ proof fn shown_item_exists(state: FormState, fields: [Field], field: Field, dept
 
   items_are_listed(state.form, fields, field, depth)
 }
+
+// Each item around a visible repeat is listed by another repeat, and no item is listed twice.
+proof fn is_not_inside_itself(state: FormState, repeat: Address, item: ItemId) {
+  claim if state.visible() returns seen and shows(seen.fields, repeat) {
+    not (items_in(state.answers.get(repeat)).has(item) and repeat.items.has(item))
+  }
+
+  shown_items_exist(state, repeat)
+}
