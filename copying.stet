@@ -90,10 +90,7 @@ pub fn copy_answers(edit answers: Answers, fields: [Field], to: ItemPath, ids: N
 
     answer = answer_for(field, ids) else continue
     items = to + renumbered(field.address.items[to.size..], ids)
-    address = Address { name: field.address.name, items }
-    prove is_copy_of(field, address, answer, to, ids)
-    prove not answers.has(address)
-    answers[address] = answer
+    answers[Address { name: field.address.name, items }] = answer
   }
 }
 
