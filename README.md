@@ -52,6 +52,7 @@ fn main() -> Result<(), Box<dyn std::error::Error>> {
 | `Form::from_json`, `Form::new` | Checks a definition, given as JSON or as `Part` values |
 | `FormState::new`, `resume`, `draft` | Starts, restores and saves one person's answers |
 | `answer`, `skip`, `confirm`, `add_item`, `remove_item` | Makes an edit, or returns a `Refusal` |
+| `copy_item` | Puts a copy of an item straight after it and returns its id, or returns a `Refusal` |
 | `give_fact` | Gives or replaces a fact, or returns a `Refusal` |
 | `stamp` | Returns the text that `confirm` needs for a visible confirmation, or a `Refusal` |
 | `view` | Returns the visible `fields`, the `errors`, the `undone` confirmations, the `next` question and `is_complete` |
@@ -60,6 +61,11 @@ fn main() -> Result<(), Box<dyn std::error::Error>> {
 An `Address` is a part's name and the ids of the items that it's in. Put those ids in your pages,
 and not positions. Lock a draft from when you load it until you've saved it, as the demo does.
 Otherwise two requests can give out the same item id, and one's edit is saved over the other's.
+
+A copy starts with the answers, skips and items that are visible in its original, and nothing that's
+hidden. Its confirmations have to be given again, since no page has shown it yet. It takes the next
+id, and the items inside it take theirs from the top of the page down. It's refused as removing the
+item would be, or as `NoIdsLeft` if there are too few ids for them all.
 
 Call `give_fact` only with your service's own values, and never with one from a person's request. A
 draft holds the facts, so keep it where the person can't change it. The library has no clock, so
@@ -79,6 +85,7 @@ items, 4 ms with 1,000 and 0.8 s with 100,000. It's slower if each item of one r
 `any_item`, a total or a confirmation over another, since that's worked out again for each item.
 With an `any_item`, a view took 2 ms with 100 items in each, 0.1 s with 1,000 and 2 s with 4,000.
 With a formula in each item, giving a fact and a view took 8 ms with 1,000 and 0.7 s with 100,000.
+Copying an item that had 100,000 inside it took 0.2 s.
 
 A stamp and a confirmation take about half as long again as an edit and a view. Each stamp is a call
 of its own, so getting one for every item took 20 ms with 100 items and 2 s with 1,000. Checking a
@@ -173,6 +180,7 @@ needs Unix and Rust 1.89, since it locks the draft's folder so that runs take tu
     hosts/rust/target/debug/claim draft.json text cause theft
     hosts/rust/target/debug/claim draft.json add goods
     hosts/rust/target/debug/claim draft.json number cost/1 60000
+    hosts/rust/target/debug/claim draft.json copy goods 1
     hosts/rust/target/debug/claim draft.json show
     hosts/rust/target/debug/claim draft.json confirm declaration STAMP
 
@@ -190,13 +198,20 @@ defined in rules/, and `stet prove --list-claims` lists the claims.
 - **Hidden answers affect nothing.** Two states that store the same answers and facts for the
   visible fields have the same view, with its totals, formulas and errors, the same stamps and the
   same submission.
-- **Edits.** An edit is accepted exactly when it suits a visible part, unless the item ids have run
-  out, or `confirm` is given any text but what `stamp` now returns. It stores what it was given, and
-  changes nothing that's stored for another part, except that removing an item erases what's in that
-  item (but not a confirmation's copy of it). A refused edit changes nothing. A visible question
-  shows just what's stored for it, or a blank if that's blank. So a hidden answer comes back intact.
-- **Items.** Removing an item leaves every other answer at its own address. A new item has no
-  answers, and an id that this state and the drafts that led to it have never given out.
+- **Edits.** An edit is accepted exactly when it suits a visible part, unless too few item ids are
+  left, or `confirm` is given any text but what `stamp` now returns. It stores what it was given,
+  and changes nothing that's stored for another part, except that copying an item fills in the copy,
+  and removing one erases what's in it (but not a confirmation's copy of that). A refused edit
+  changes nothing. A visible question shows just what's stored for it, or a blank if that's blank.
+  So a hidden answer comes back intact.
+- **Items.** Removing an item leaves every other answer at its own address. A new item has an id
+  that this state and the drafts that led to it have never given out. One that's added has no
+  answers.
+- **Copies.** A copy comes straight after its original, and takes just one new id for itself and one
+  for each visible item inside it. What's stored in it is just the original's visible answers, skips
+  and items, in their order, and never a confirmation that was given or the list of items that a
+  question had as a repeat. Making it changes no other answer. No answer is in both items, or in
+  items inside both, so changing or removing one leaves the other's as they were.
 - **Facts.** No edit but `give_fact` sets or changes a fact, and that changes no answer. A fact
   shows just the value that was last given for it, or a blank if that's missing, blank or of another
   sort. No answer affects that value, and it's the one that's submitted.
@@ -248,6 +263,8 @@ kind of part, and their definitions change between drafts. That, and examples, a
 - The reason that's given for a refusal.
 - That a confirmation stands as soon as it's given.
 - That removing an item leaves the errors of the repeat's other items as they were.
+- The order in which the items inside a copy take their ids, and which of a copy's answers are then
+  shown.
 - That a resumed draft has the same view, and what it shows under a changed definition.
 - That a draft from before there were facts is still read and written as it was, and has the same
   stamps.
