@@ -210,8 +210,8 @@ defined in rules/, and `stet prove --list-claims` lists the claims.
 - **Copies.** A copy comes straight after its original, and takes just one new id for itself and one
   for each visible item inside it. What's stored in it is just the original's visible answers, skips
   and items, in their order, and never a confirmation that was given or the list of items that a
-  question had as a repeat. Making it changes no other answer. No answer is in both items, or in
-  items inside both, so changing or removing one leaves the other's as they were.
+  question had as a repeat. Making it changes no other answer. No answer is in both items, so
+  changing or removing one leaves the other's answers as they were.
 - **Facts.** No edit but `give_fact` sets or changes a fact, and that changes no answer. A fact
   shows just the value that was last given for it, or a blank if that's missing, blank or of another
   sort. No answer affects that value, and it's the one that's submitted.
