@@ -195,23 +195,24 @@ defined in rules/, and `stet prove --list-claims` lists the claims.
   top of the form, in a visible section or in an item of a visible repeat. It's required exactly
   when it's a fact or its `required_when` holds. Conditions go by the visible values that are within
   their limits.
-- **Hidden answers affect nothing.** Two states that store the same answers and facts for the
-  visible fields have the same view, with its totals, formulas and errors, the same stamps and the
-  same submission.
-- **Edits.** An edit is accepted exactly when it suits a visible part, unless too few item ids are
-  left, or `confirm` is given any text but what `stamp` now returns. It stores what it was given,
-  and changes nothing that's stored for another part, except that copying an item fills in the copy,
-  and removing one erases what's in it (but not a confirmation's copy of that). A refused edit
-  changes nothing. A visible question shows just what's stored for it, or a blank if that's blank.
-  So a hidden answer comes back intact.
-- **Items.** Removing an item leaves every other answer at its own address. A new item has an id
+- **Hidden answers affect nothing.** If two states of a form store the same for their visible
+  fields, they have the same view, totals, formulas, errors, stamps and submission.
+- **Edits.** An edit is accepted exactly when it suits a visible part, any new items can be given
+  ids, and, for `confirm`, the stamp is the current one. A refused edit changes nothing. An accepted
+  one stores what it was given. Apart from copying or removing an item, it changes nothing that's
+  stored for another part. A visible question shows just what's stored for it, or a blank if that's
+  blank. So a hidden answer comes back intact.
+- **Items.** Removing an item erases its answers, and leaves every other answer at its own address.
+  It doesn't erase them from the record of a confirmation outside the item. A new item has an id
   that this state and the drafts that led to it have never given out. One that's added has no
   answers.
 - **Copies.** A copy comes straight after its original, and takes just one new id for itself and one
-  for each visible item inside it. What's stored in it is just the original's visible answers, skips
-  and items, in their order, and never a confirmation that was given or the list of items that a
-  question had as a repeat. Making it changes no other answer. No answer is in both items, so
-  changing or removing one leaves the other's answers as they were.
+  for each visible item inside it. It stores just the original's visible answers, skips and items,
+  with the items in their order. It leaves out confirmations that were given, and the old items of a
+  question that used to be a repeat. Making it changes no other stored answer, and nor does changing
+  or removing either item change the other's. All this is about what's stored, and not what's shown:
+  an answer that's only shown after a confirmation is hidden in the copy, and out of its totals,
+  until the copy is confirmed.
 - **Facts.** No edit but `give_fact` sets or changes a fact, and that changes no answer. A fact
   shows just the value that was last given for it, or a blank if that's missing, blank or of another
   sort. No answer affects that value, and it's the one that's submitted.
@@ -221,10 +222,11 @@ defined in rules/, and `stet prove --list-claims` lists the claims.
   claims count days by the day numbers of Stet's own calendar.
 - **Totals.** A total is the exact sum of the visible amounts that it names and that are within
   their limits. If that doesn't fit in 64 bits, it has an error and no value, and a total that
-  names it leaves it out. No total in a form that's accepted reaches a part by two routes.
-- **Confirmations.** `confirm` stores a copy of every visible value that the confirmation covers,
-  and of nothing else. It then stands exactly while those values match the copy. Otherwise it's
-  blank and undone, and `undone_by` has just the addresses that differ.
+  names it leaves it out. No total reaches a part by two routes, directly or through other totals.
+  An amount can still be added twice through a formula, or once for each item that adds it.
+- **Confirmations.** `confirm` stores a record of every visible value that the confirmation covers,
+  and of nothing else. The confirmation then stands exactly while those values match the record.
+  Otherwise it's blank and undone, and `undone_by` has just the addresses that differ.
 - **Stamps.** Just the visible confirmations have stamps. Two stamps, from any two states of any two
   forms, are the same exactly when they're for the same address and cover the same values, or
   SHA-256 collides.
@@ -238,12 +240,12 @@ defined in rules/, and `stet prove --list-claims` lists the claims.
   required field is blank or a visible answer is outside its limits. It can be submitted exactly
   when it's complete. The submission has each visible value once, in the order of `fields`, and
   nothing else. One that's refused has the view's errors.
-- **Drafts.** Every draft that the library writes is accepted, and has the answers and facts that
-  were stored.
-- **Definitions.** A form that's accepted has the parts that it was given. Their conditions compare
-  like with like, and only mention parts that are in reach and begin earlier, or a check's own.
-  A formula only names earlier parts that are in reach, and only counts with numbers and dates. A
-  fact is inside no other part, and is always shown.
+- **Drafts.** Every draft that the library writes can be resumed under the same definition, and
+  brings back the answers and facts that were stored.
+- **Definitions.** A form that `Form::new` accepts has the parts that it was given. Conditions and
+  formulas only name earlier parts, or a check's own part, and only where it's clear which item is
+  meant. Conditions compare like with like, and formulas only count with numbers and dates. A fact
+  is inside no other part, and is always shown.
 - **Panics.** No edit, stamp, view or submission panics, and nor does reading a definition or
   reading or writing a draft. There are two exceptions: running out of stack on a deeply nested
   definition, and the function that adds up a total. That adds in 128 bits, which it would take 2^64
@@ -265,7 +267,8 @@ kind of part, and their definitions change between drafts. That, and examples, a
 - That removing an item leaves the errors of the repeat's other items as they were.
 - The order in which the items inside a copy take their ids, and which of a copy's answers are then
   shown.
-- That a resumed draft has the same view, and what it shows under a changed definition.
+- That a resumed draft has the same view. Under a changed definition, that it can be resumed, that
+  it keeps its answers, and what it shows.
 - That a draft from before there were facts is still read and written as it was, and has the same
   stamps.
 
