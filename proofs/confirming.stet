@@ -5,7 +5,7 @@ import /field { Field }
 import /form { Form, Nodes }
 import /rules/applies { has_a_place, has_each_once, is_directly_in }
 import /rules/checked { are_checked, is_checked }
-import /rules/covered { includes, stands_rightly }
+import /rules/covered { leads_back, stands_rightly, steps_from, takes_in }
 import /rules/reach { is_address, repeats_of }
 import ./order { comes_after }
 
@@ -54,23 +54,33 @@ pub proof fn standing_ignores(
   node = nodes[field.address.name]
   if node.part.kind is :confirmation(names) {
     prove every name in names {
-      not includes(nodes[name].part, added.address.name)
+      not takes_in(nodes, name, added.address.name)
         or nodes[added.address.name].position < node.position
     } by {
-      ends_after_its_parts(nodes, name, added.address.name)
+      ends_after_all_it_takes_in(nodes, name, added.address.name)
     }
   }
 }
 
-proof fn ends_after_its_parts(nodes: Nodes, group: Text, name: Text) {
-  require are_checked(nodes), nodes.has(group)
-  decreases max(nodes[group].end - nodes[group].position, 0)
-  claim if includes(nodes[group].part, name) {
-    nodes.get(name) is some(node) and node.position < nodes[group].end
+proof fn ends_after_all_it_takes_in(nodes: Nodes, start: Text, part: Text) {
+  require are_checked(nodes), nodes.has(start)
+  decreases (nodes[start].end, max(nodes[start].end - nodes[start].position, 0))
+  claim if takes_in(nodes, start, part) {
+    nodes.get(part) is some(node) and node.position < nodes[start].end
   }
 
-  if nodes[group].part.kind.inner_parts().first_where(inner => includes(inner, name))
-      is some(inner) {
-    ends_after_its_parts(nodes, inner.name, name)
+  steps_lead_back(nodes, start)
+  if steps_from(nodes, start).first_where(next => takes_in(nodes, next, part)) is some(next) {
+    ends_after_all_it_takes_in(nodes, next, part)
   }
+}
+
+// So `takes_in` leaves out no step of a checked form.
+pub proof fn steps_lead_back(nodes: Nodes, start: Text) {
+  require are_checked(nodes), nodes.has(start)
+  claim every next in steps_from(nodes, start) {
+    nodes.has(next) and leads_back(nodes, start, next)
+  }
+
+  unfold is_checked(nodes, nodes[start])
 }

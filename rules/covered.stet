@@ -5,6 +5,7 @@ import /definition { Part }
 import /field { Field }
 import /form { Nodes }
 import ./reach { Place, place_of }
+import ./routes { position_of }
 
 // Returns true if the snapshot has each value that the confirmation covers, and nothing else.
 pub spec fn is_copy(
@@ -50,12 +51,42 @@ pub spec fn covered_value(
   }
 }
 
-// Returns true if the address is that of a named part or of one inside it, and isn't in another
-// item than the place.
+// Returns true if the address is that of a part which one of the names takes in, and isn't in
+// another item than the place.
 pub spec fn covers(nodes: Nodes, names: [Text], place: Place, address: Address) -> Bool {
-  place.agrees_with(place_of(nodes, address)) and any name in names {
-    nodes.get(name) is some(node) and includes(node.part, address.name)
+  place.agrees_with(place_of(nodes, address))
+    and any name in names { takes_in(nodes, name, address.name) }
+}
+
+// Returns true if to cover `start` is to cover `part`, at any remove. In a checked form each step
+// leads back, so that test ends the recursion and leaves nothing out.
+pub spec fn takes_in(nodes: Nodes, start: Text, part: Text) -> Bool {
+  decreases (end_of(nodes, start), max(end_of(nodes, start) - position_of(nodes, start), 0))
+
+  start == part or any next in steps_from(nodes, start) {
+    leads_back(nodes, start, next) and takes_in(nodes, next, part)
   }
+}
+
+// Returns the parts that are directly inside a group, or that a confirmation names.
+pub spec fn steps_from(nodes: Nodes, name: Text) -> [Text] {
+  node = nodes.get(name) else return []
+  match node.part.kind {
+    :section(parts) | :repeat(parts) => parts.map(part => part.name)
+    :confirmation(names) => names
+    else => []
+  }
+}
+
+// Returns true if the part `to` ends before `from` does, or is the last thing inside it.
+pub spec fn leads_back(nodes: Nodes, from: Text, to: Text) -> Bool {
+  end_of(nodes, to) < end_of(nodes, from)
+    or (end_of(nodes, to) == end_of(nodes, from)
+      and position_of(nodes, from) < position_of(nodes, to) < end_of(nodes, to))
+}
+
+pub spec fn end_of(nodes: Nodes, name: Text) -> Size {
+  if nodes.get(name) is some(node) { node.end } else { 0 }
 }
 
 pub spec fn includes(part: Part, name: Text) -> Bool {

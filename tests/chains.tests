@@ -3,10 +3,13 @@
 import /answer { Address }
 import /claimform { FormState }
 import /definition { Part }
+import /draft { Draft }
 import /form { Form }
 import ./helpers {
   amount, any_text, at, confirm, errors, field_at, optional, required, start, value_at,
 }
+import ./random_forms { Recipe }
+import ./sessions { run_session }
 
 fn undone_by(state: FormState, name: Str) -> List<Address> { field_at(state, at(name)).undone_by }
 
@@ -67,6 +70,23 @@ test "a confirmation covers what those inside a repeat cover, at any remove" {
 
   confirm(edit state, at("listed"))
   expect undone_by(state, "final") == [at("who")]
+}
+
+// This doesn't ask what the definition names, but only what each confirmation has recorded.
+test "a confirmation that stands on another's yes was given for all that's behind it" (seed: u64) {
+  run_session(Recipe { seed }, (_, _, _, _, state) => {
+    answers = Draft.from_json(state.draft()).answers
+    standing = state.view().fields.filter_map(field => {
+      some(:confirmed(record)) = answers.get(field.address) else return none
+      if field.is_blank() { none } else { (field.address, record) }
+    })
+
+    for (_, outer) in standing {
+      for (address, inner) in standing {
+        if outer.has(address) { expect inner.all((part, value) => outer.get(part) == value) }
+      }
+    }
+  })
 }
 
 // These drafts and stamps are from before a confirmation covered anything through another.

@@ -52,7 +52,7 @@ pub fn Model.apply(edit self, change: Edit) -> Refusal? {
     (:answer(value), kind) if takes(kind, value) => :answered(value)
     (:skip, :repeat(_)) if not @items(address).is_empty() => return :has_items
     (:skip, kind) if is_filled_in(kind) => :skipped
-    (:confirm, :confirmation(names)) => :confirmed(covered(rows, names, row.within))
+    (:confirm, :confirmation(names)) => :confirmed(@covered(rows, names, row.within))
     (:confirm_without_stamp, :confirmation(_)) => return :out_of_date
     (:add_item, :repeat(_)) => :added(ItemId(@items_added + 1))
     (:remove_item(item), :repeat(_)) if @items(address).has(item) => :removed(item)
@@ -246,7 +246,7 @@ fn Model.filled(self, take row: Row, rows: [Row]) -> Row {
       row.problems = [problem]
     }
     (:confirmation(names), some(:confirmed(then))) => {
-      now = covered(rows, names, row.within)
+      now = @covered(rows, names, row.within)
       row.is_undone = not are_the_same(then, now)
       for entry in then + now {
         if then.has(entry) != now.has(entry) { row.undone_by.push_unique(entry.0) }
@@ -323,11 +323,30 @@ fn agrees(row: Row, within: [(Text, ItemId)]) -> Bool {
   row.within.all(theirs => within.all(ours => ours.0 != theirs.0 or ours.1 == theirs.1))
 }
 
-pub fn covered(rows: [Row], names: [Text], within: [(Text, ItemId)]) -> List<(Address, Value)> {
+pub fn Model.covered(
+  self,
+  rows: [Row],
+  named: [Text],
+  within: [(Text, ItemId)],
+) -> List<(Address, Value)> {
+  var names = copy named
+  name_what_others_cover(@parts, false, edit names)
   rows.filter_map(row => {
     is_named = names.has(row.part.name) or row.groups.any(group => names.has(group))
     if is_named and agrees(row, within) { (row.address, try row.value) } else { none }
   })
+}
+
+// A confirmation only names earlier parts, so one pass from the bottom up finds every remove.
+fn name_what_others_cover(parts: [Part], are_covered: Bool, edit names: List<Text>) {
+  for part in reverse parts {
+    is_covered = are_covered or names.has(part.name)
+    match part.kind {
+      :section(inner) | :repeat(inner) => name_what_others_cover(inner, is_covered, edit names)
+      :confirmation(others) if is_covered => names.extend(others)
+      else => {}
+    }
+  }
 }
 
 pub fn are_the_same(then: [(Address, Value)], now: [(Address, Value)]) -> Bool {

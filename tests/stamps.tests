@@ -4,7 +4,7 @@ import /answer { Address, Value }
 import /claimform { FormState }
 import /form { Form }
 import ./helpers { amount, any_text, at, is_yes, only_if, optional, start, value_at }
-import ./model { are_the_same, covered }
+import ./model { are_the_same }
 import ./random_forms { Recipe }
 import ./sessions { run_session }
 
@@ -17,7 +17,7 @@ test "a tick from any earlier page is accepted just if that page showed the same
     rows = model.rows()
     for row in rows {
       :confirmation(names) = row.part.kind else continue
-      shown = covered(rows, names, row.within)
+      shown = model.covered(rows, names, row.within)
       pages.push_unique(Page { stamp: state.stamp(row.address), confirmation: row.address, shown })
       for page in pages {
         var ticked = copy state
