@@ -13,7 +13,8 @@
 3. Removing an item never moves answers or errors onto another item, now or when I add one later.
 4. My form is never complete, and can't be submitted, while a required question that I can see is
    blank.
-5. I'm never taken to have confirmed answers other than the ones that my page showed.
+5. A confirmation stands only for the values that my page showed when I gave it, including those
+   that it covers through another.
 6. A saved draft brings back my form just as it was, hidden answers included.
 7. No total counts an amount of mine by two routes. A formula is an amount of its own.
 8. I can't submit while a check fails on a part that I can see.
@@ -72,7 +73,8 @@
 - A fact has to be shown by `"always"` itself, and not by another condition that always holds. Its
   `required_when` may be `"never"`, which is the same as leaving it out.
 - A confirmation in a saved draft stands if the values that it covers now are the ones that were
-  confirmed. So it's undone if its copy has text that now counts as blank.
+  confirmed. So it's undone if its copy has text that now counts as blank, or lacks a value that it
+  covers through another confirmation.
 - Item ids are new within one line of drafts. Going back to an older draft gives out the later ids
   again.
 - The demo's declaration covers every part before it but `today`.

@@ -120,6 +120,10 @@ is `{"fails_when": CONDITION, "message": "…"}`.
 The relations are `equals`, `differs`, `below`, `at_most`, `above` and `at_least`. A part can only
 mention earlier parts, and a check can also mention its own. A repeat counts as its number of items.
 
+A confirmation that covers another, by name or inside a section or repeat, also covers all that the
+other covers, at any remove, as if it had named those parts itself. That goes by the definition, so
+it holds even while the other is hidden or hasn't been given.
+
 A confirmation is yes or blank, and never no. So a `compare` of one with `equals` no or `differs`
 yes is refused as `Unsuitable`. To say that `declaration` isn't confirmed, write this, which also
 holds while it's hidden or undone:
@@ -225,8 +229,9 @@ defined in rules/, and `stet prove --list-claims` lists the claims.
   names it leaves it out. No total reaches a part by two routes, directly or through other totals.
   An amount can still be added twice through a formula, or once for each item that adds it.
 - **Confirmations.** `confirm` stores a record of every visible value that the confirmation covers,
-  and of nothing else. The confirmation then stands exactly while those values match the record.
-  Otherwise it's blank and undone, and `undone_by` has just the addresses that differ.
+  directly or through other confirmations, and of nothing else. The confirmation then stands exactly
+  while those values match the record. Otherwise it's blank and undone, and `undone_by` has just the
+  addresses that differ.
 - **Stamps.** Just the visible confirmations have stamps. Two stamps, from any two states of any two
   forms, are the same exactly when they're for the same address and cover the same values, or
   SHA-256 collides.
@@ -264,13 +269,15 @@ kind of part, and their definitions change between drafts. That, and examples, a
 - That a field has one error for each check that it fails, in the order of its `checks`.
 - The reason that's given for a refusal.
 - That a confirmation stands as soon as it's given.
+- That a confirmation which covers another in some item records all that the other records there.
+  The claims say which parts it covers, and that it keeps to its own items.
 - That removing an item leaves the errors of the repeat's other items as they were.
 - The order in which the items inside a copy take their ids, and which of a copy's answers are then
   shown.
 - That a resumed draft has the same view. Under a changed definition, that it can be resumed, that
   it keeps its answers, and what it shows.
-- That a draft from before there were facts is still read and written as it was, and has the same
-  stamps.
+- That a draft from before there were facts is still read and written as it was. That an old draft's
+  confirmation still stands and has the same stamp, unless it now covers more values.
 
 Random definitions with slips in them are compared with a plain list of flaws. That tests that a
 good definition is accepted, that each kind of flaw is refused, and which one is reported. Reading

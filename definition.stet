@@ -28,8 +28,9 @@ pub type Kind =
   | date
   // Text that has to be one of these options.
   | choice(List<Text>)
-  // The person's word that these earlier parts, and all that's inside them, are right. It reaches
-  // into repeats as a total does. Its value is yes while they're as they were when it was given.
+  // The person's word that these earlier parts are right, with all that's inside them and all that
+  // any confirmation among those covers. It reaches into repeats as a total does. Its value is yes
+  // while they're as they were when it was given.
   | confirmation(List<Text>)
   // The sum of these earlier numbers, totals and formulas. It takes in every item of a repeat that
   // it's outside, and only its own item of one that it's inside. A repeat adds its number of items.

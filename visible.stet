@@ -4,7 +4,8 @@
 import time
 import ./answer { Address, ItemId, Snapshot, Value, are_distinct }
 import ./arithmetic { divide, years_between }
-import ./definition { Check, Condition, Expression, Part, Relation }
+import ./covering { parts_covered }
+import ./definition { Check, Condition, Expression, Relation }
 import ./field { Field, Problem }
 import ./form { Nodes }
 import ./proofs/adding { one_more_address, sum_at }
@@ -13,7 +14,7 @@ import ./proofs/confirming { are_nested, items_are_listed }
 import ./rules/applies { has_each_once }
 import ./rules/checked { are_comparable, sort_held, sort_named }
 import ./rules/conditions { field_named, is_meant, is_met, is_related, value_named }
-import ./rules/covered { covers, includes, shown_value }
+import ./rules/covered { covers, shown_value }
 import ./rules/errors { fails_with }
 import ./rules/formulas { outcome_of }
 import ./rules/reach { Place, counted_value, fits_its_part, place_of }
@@ -195,11 +196,11 @@ fn Visible.needed_date(self, name: Str, scope: Scope) -> time.Date fails Problem
   date
 }
 
-// Returns the values of the named parts, and of all that's inside them.
+// Returns the values that a confirmation of the named parts covers.
 pub fn Visible.snapshot(self, names: [Text], scope: Scope) -> Snapshot {
   spec nodes = scope.form.outline()
   proved require are_nested(scope.form, @fields), every name in names { nodes.has(name) }
-  claim never panics except ["deep recursion"]
+  claim never panics
   claim every address: Address {
     result.get(address)
       == if covers(nodes, names, scope.place(), address) {
@@ -210,37 +211,30 @@ pub fn Visible.snapshot(self, names: [Text], scope: Scope) -> Snapshot {
   }
 
   var snapshot = Snapshot()
-  for at, name in names {
+  parts = parts_covered(scope.form, names)
+  for at, part in parts {
     invariant every address: Address {
-      snapshot.get(address)
-        == if covers(nodes, names[..at], scope.place(), address) {
-          shown_value(@fields, address)
-        } else {
-          none
-        }
+      is_done =
+        parts[..at].has(address.name) and scope.place().agrees_with(place_of(nodes, address))
+      snapshot.get(address) == if is_done { shown_value(@fields, address) } else { none }
     }
 
-    @add_values(scope.form.part(name), scope, edit snapshot)
+    @add_values(part, scope, edit snapshot)
   }
 
   snapshot
 }
 
-fn Visible.add_values(self, part: Part, scope: Scope, edit snapshot: Snapshot) {
+fn Visible.add_values(self, name: Str, scope: Scope, edit snapshot: Snapshot) {
   spec before = old snapshot
-  proved require are_nested(scope.form, @fields)
-  proved require scope.form.outline().get(part.name) is some(node) and node.part == part
-  claim never panics except ["deep recursion"]
+  proved require are_nested(scope.form, @fields), scope.form.outline().has(name)
+  claim never panics
   claim every address: Address {
     snapshot.get(address)
-      == if includes(part, address.name) {
-        @value_or(before, address, scope)
-      } else {
-        before.get(address)
-      }
+      == if address.name == name { @value_or(before, address, scope) } else { before.get(address) }
   }
 
-  addresses = @addresses_of(part.name, scope)
+  addresses = @addresses_of(name, scope)
   for at, address in addresses {
     invariant every other: Address {
       snapshot.get(other)
@@ -252,21 +246,6 @@ fn Visible.add_values(self, part: Part, scope: Scope, edit snapshot: Snapshot) {
     }
 
     if @get(address) is some(field) and field.value is some(value) { snapshot[address] = value }
-  }
-
-  parts = part.kind.inner_parts()
-  for at, inner in parts {
-    invariant every address: Address {
-      snapshot.get(address)
-        == if address.name == part.name
-            or any done in parts[..at] { includes(done, address.name) } {
-              @value_or(before, address, scope)
-            } else {
-              before.get(address)
-            }
-    }
-
-    @add_values(inner, scope, edit snapshot)
   }
 }
 

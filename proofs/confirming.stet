@@ -5,8 +5,9 @@ import /field { Field }
 import /form { Form, Nodes }
 import /rules/applies { has_a_place, has_each_once, is_directly_in }
 import /rules/checked { are_checked, is_checked }
-import /rules/covered { leads_back, stands_rightly, steps_from, takes_in }
+import /rules/covered { end_of, leads_back, stands_rightly, steps_from, takes_in }
 import /rules/reach { is_address, repeats_of }
+import /rules/routes { position_of }
 import ./order { comes_after }
 
 // Returns true if each field is there once, and so is the group that it's directly in.
@@ -83,4 +84,20 @@ pub proof fn steps_lead_back(nodes: Nodes, start: Text) {
   }
 
   unfold is_checked(nodes, nodes[start])
+}
+
+// A set that has every step from its parts has all that they take in.
+pub proof fn nothing_is_left_out(nodes: Nodes, found: Set<Text>, start: Text, part: Text) {
+  require found.has(start),
+    every name in found {
+      every next in steps_from(nodes, name) { found.has(next) }
+    }
+
+  decreases (end_of(nodes, start), max(end_of(nodes, start) - position_of(nodes, start), 0))
+  claim if takes_in(nodes, start, part) { found.has(part) }
+
+  onward = steps_from(nodes, start).filter(next => leads_back(nodes, start, next))
+  if onward.first_where(next => takes_in(nodes, next, part)) is some(next) {
+    nothing_is_left_out(nodes, found, next, part)
+  }
 }

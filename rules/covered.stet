@@ -1,7 +1,6 @@
 // What a confirmation covers, and when it stands, in the words that claims use.
 
 import /answer { Address, Answer, Snapshot, Value }
-import /definition { Part }
 import /field { Field }
 import /form { Nodes }
 import ./reach { Place, place_of }
@@ -87,13 +86,6 @@ pub spec fn leads_back(nodes: Nodes, from: Text, to: Text) -> Bool {
 
 pub spec fn end_of(nodes: Nodes, name: Text) -> Size {
   if nodes.get(name) is some(node) { node.end } else { 0 }
-}
-
-pub spec fn includes(part: Part, name: Text) -> Bool {
-  part.name == name or match part.kind {
-    :section(parts) | :repeat(parts) => any inner in parts { includes(inner, name) }
-    else => false
-  }
 }
 
 pub spec fn shown_value(fields: [Field], address: Address) -> Value? {

@@ -6,7 +6,7 @@ import /definition { Part }
 import /draft { Draft }
 import /form { Form }
 import ./helpers {
-  amount, any_text, at, confirm, errors, field_at, optional, required, start, value_at,
+  amount, any_text, at, confirm, errors, field_at, only_if, optional, required, start, value_at,
 }
 import ./random_forms { Recipe }
 import ./sessions { run_session }
@@ -72,13 +72,44 @@ test "a confirmation covers what those inside a repeat cover, at any remove" {
   expect undone_by(state, "final") == [at("who")]
 }
 
+test "a confirmation covers what another does even if that's hidden, or is in no item" {
+  inner = optional("ok", :confirmation(["cost"]))
+  var state = start([
+    optional("cost", amount),
+    optional("group", :section([
+      each(only_if(:never, inner), optional("goods", :repeat([inner]))),
+    ])),
+    optional("final", :confirmation(["group"])),
+  ])
+
+  confirm(edit state, at("final"))
+  state.answer(at("cost"), :number(900))
+  expect undone_by(state, "final") == [at("cost")]
+}
+
+test "a long chain is followed to its end, however many routes there are" {
+  var parts: List<Part> = [optional("c0", amount), optional("c1", :confirmation(["c0"]))]
+  for n in 2..=2000 {
+    parts.push(optional("c{n}", :confirmation(["c{n - 1}", "c{n - 2}"])))
+  }
+
+  var state = start(parts)
+  confirm(edit state, at("c2000"))
+  state.answer(at("c0"), :number(900))
+  expect undone_by(state, "c2000") == [at("c0")]
+}
+
 // This doesn't ask what the definition names, but only what each confirmation has recorded.
 test "a confirmation that stands on another's yes was given for all that's behind it" (seed: u64) {
   run_session(Recipe { seed }, (_, _, _, _, state) => {
     answers = Draft.from_json(state.draft()).answers
     standing = state.view().fields.filter_map(field => {
       some(:confirmed(record)) = answers.get(field.address) else return none
-      if field.is_blank() { none } else { (field.address, record) }
+      if field.role is :confirmation and not field.is_blank() {
+        (field.address, record)
+      } else {
+        none
+      }
     })
 
     for (_, outer) in standing {
