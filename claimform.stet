@@ -379,6 +379,9 @@ export fn FormState.view(self) -> View {
     if field.is_required and field.is_blank() { not result.is_complete }
   }
 
+  // Nor is one with a visible confirmation that's undone.
+  claim if result.is_complete { result.undone.is_empty() }
+
   view_of(@visible().into_fields())
 }
 
@@ -447,6 +450,15 @@ export fn FormState.submission(self) -> List<Entry> fails Incomplete {
         @answers.get(entry.address) is some(:confirmed(stored))
           and is_copy(stored, nodes, seen, entry.address)
       }
+    }
+  }
+
+  // Nothing is submitted while a visible confirmation was last given for other values.
+  claim every field in seen {
+    if succeeds
+        and nodes[field.address.name].part.kind is :confirmation(_)
+        and @answers.get(field.address) is some(:confirmed(stored)) {
+      is_copy(stored, nodes, seen, field.address)
     }
   }
 

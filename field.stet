@@ -40,12 +40,14 @@ pub type Problem =
   | needs(Text)
   // A formula has no value because one of its steps divides by zero.
   | divided_by_zero
+  // An optional confirmation was given, and no longer stands. A required one is `missing` instead.
+  | undone
 
 table Problem.is_misfit(self) -> Bool {
   :too_small(_) or :too_large(_) or :too_long(_) => true
   :not_an_option or :wrong_kind                  => true
   :missing or :overflow or :failed_check(_)      => false
-  :needs(_) or :divided_by_zero                  => false
+  :needs(_) or :divided_by_zero or :undone       => false
 }
 
 pub fn Field.is_blank(self) -> Bool {

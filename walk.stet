@@ -341,6 +341,7 @@ pub spec fn suits(field: Field, part: Part, answer: Answer?) -> Bool {
     and (field.is_required or part.required_when is not :always)
     and field.is_touched == (answer is not none)
     and field.problems.has(:missing) == (field.is_required and field.is_blank())
+    and field.problems.has(:undone) == (not field.is_required and field.undone_by.size > 0)
     and counts_if_within_limits(field, part)
     and match field.role {
       :question => match answer {

@@ -277,6 +277,7 @@ fn Model.filled(self, take row: Row, rows: [Row]) -> Row {
   is_blank = row.value is none or row.value == :items([])
   row.is_required = row.part.kind is :fact(_) or holds(rows, row.part.required_when, row.within)
   if is_blank and row.is_required { row.problems.push(:missing) }
+  if row.is_undone and not row.is_required { row.problems.push(:undone) }
   row.is_waiting =
     is_blank and is_filled_in(row.part.kind) and (row.is_required or row.is_undone or last is none)
 

@@ -31,7 +31,7 @@ fn corrected_claim() -> FormState {
 test "a claim that has lost an amount to a correction waits for the person" {
   state = corrected_claim()
   expect value_at(state, at("all")) == :number(0) and state.view().next == at("mine", [chair])
-  expect errors(state).map(((address, _)) => address) == [at("mine", [chair])]
+  expect errors(state) == [(at("mine", [chair]), :undone)]
   expect state.submission() fails Incomplete { .. }
 }
 

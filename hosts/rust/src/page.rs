@@ -70,5 +70,6 @@ fn problem(problem: &Problem) -> String {
         Problem::FailedCheck(message) => message.clone(),
         Problem::Needs(name) => format!("needs {name}"),
         Problem::DividedByZero => "divides by zero".to_string(),
+        Problem::Undone => "has to be confirmed again, or skipped".to_string(),
     }
 }
