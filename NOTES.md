@@ -24,6 +24,7 @@
 11. A copy starts with the answers that I can see in its original.
 12. Making, changing or removing a copy never changes my answers in the original, nor the other way
     round.
+13. I can't submit while a confirmation that I can see is undone.
 
 ## Other rules
 - No and zero are answers.
@@ -52,8 +53,7 @@
 - Another confirmation's stamp, another item's, and text that's no stamp are refused as out of date.
   Any other reason to refuse comes first.
 - A confirmation comes back when the change that undid it is taken back, and so does its stamp.
-- An undone confirmation is blank. It's asked next even if it's optional, but only a required one
-  stops submission.
+- An undone confirmation is blank. It's asked next even if it's optional.
 - A submission has the facts, the totals, the formulas, the standing confirmations and each repeat's
   list of items, as well as the answers.
 - Removing an item can't be undone. Its values stay in a confirmation's copy until that's given

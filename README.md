@@ -124,6 +124,12 @@ A confirmation that covers another, by name or inside a section or repeat, also 
 other covers, at any remove, as if it had named those parts itself. That goes by the definition, so
 it holds even while the other is hidden or hasn't been given.
 
+A visible confirmation that's undone stops submission. Its error is `Missing` if it's required. If
+it's optional, the error is `Undone`, until it's given again, skipped or hidden, or the change is
+taken back. An optional one that's never been given has no such error, and that goes for one in a
+copy. So **require any confirmation that an amount depends on**, or the form can be submitted
+without that amount.
+
 A confirmation is yes or blank, and never no. So a `compare` of one with `equals` no or `differs`
 yes is refused as `Unsuitable`. To say that `declaration` isn't confirmed, write this, which also
 holds while it's hidden or undone:
@@ -231,7 +237,7 @@ defined in rules/, and `stet prove --list-claims` lists the claims.
 - **Confirmations.** `confirm` stores a record of every visible value that the confirmation covers,
   directly or through other confirmations, and of nothing else. The confirmation then stands exactly
   while those values match the record. Otherwise it's blank and undone, and `undone_by` has just the
-  addresses that differ.
+  addresses that differ. Just the optional confirmations that are undone have the error `Undone`.
 - **Stamps.** Just the visible confirmations have stamps. Two stamps, from any two states of any two
   forms, are the same exactly when they're for the same address and cover the same values, or
   SHA-256 collides.
@@ -242,9 +248,9 @@ defined in rules/, and `stet prove --list-claims` lists the claims.
   has just the undone confirmations. `next` is the first blank question, confirmation or repeat in
   `fields` that's required, undone or has nothing stored for it.
 - **Submitting.** A form is complete exactly when it has no errors, and never while a visible
-  required field is blank or a visible answer is outside its limits. It can be submitted exactly
-  when it's complete. The submission has each visible value once, in the order of `fields`, and
-  nothing else. One that's refused has the view's errors.
+  required field is blank, a visible confirmation is undone or a visible answer is outside its
+  limits. It can be submitted exactly when it's complete. The submission has each visible value
+  once, in the order of `fields`, and nothing else. One that's refused has the view's errors.
 - **Drafts.** Every draft that the library writes can be resumed under the same definition, and
   brings back the answers and facts that were stored.
 - **Definitions.** A form that `Form::new` accepts has the parts that it was given. Conditions and

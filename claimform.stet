@@ -380,7 +380,9 @@ export fn FormState.view(self) -> View {
   }
 
   // Nor is one with a visible confirmation that's undone.
-  claim if result.is_complete { result.undone.is_empty() }
+  claim every field in result.fields {
+    if field.is_undone() { not result.is_complete }
+  }
 
   view_of(@visible().into_fields())
 }

@@ -307,6 +307,7 @@ fn field_for(
         field.value = :yes_no(true)
       } else {
         field.undone_by = changes(confirmed, current)
+        if not field.is_required { field.problems.push(:undone) }
       }
     }
     :total(names) => match visible.total(names, scope) {
@@ -342,6 +343,7 @@ pub spec fn suits(field: Field, part: Part, answer: Answer?) -> Bool {
     and field.is_touched == (answer is not none)
     and field.problems.has(:missing) == (field.is_required and field.is_blank())
     and field.problems.has(:undone) == (not field.is_required and field.undone_by.size > 0)
+    and (field.undone_by.size == 0 or field.value is none)
     and counts_if_within_limits(field, part)
     and match field.role {
       :question => match answer {

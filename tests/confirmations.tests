@@ -42,11 +42,14 @@ test "a change undoes the confirmations that cover it, and no others" {
   state.answer(at("cost", [lamp]), :number(25))
   expect state.view().undone == [at("checked", [lamp]), at("signed")]
   expect field_at(state, at("signed")).undone_by == [at("cost", [lamp]), at("checked", [lamp])]
-  expect errors(state) == [(at("signed"), :missing)]
+  expect errors(state) == [(at("checked", [lamp]), :undone), (at("signed"), :missing)]
   expect state.view().next == at("checked", [lamp])
 
   confirm(edit state, at("signed"))
   expect state.view().undone == [at("checked", [lamp])]
+  expect errors(state) == [(at("checked", [lamp]), :undone)]
+
+  state.skip(at("checked", [lamp]))
   expect not submitted(state).any(((address, _)) => address == at("checked", [lamp]))
 }
 

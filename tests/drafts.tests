@@ -121,7 +121,11 @@ test "a saved confirmation that now covers more stands just if that adds no valu
   var wider = parts()
   wider[wider.size - 1].kind = :confirmation([added, "goods"])
   state = FormState.resume(Form(wider), saved)
-  expect submitted(state).has((at("signed"), :yes_no(true))) == stands
+  if stands {
+    expect submitted(state).has((at("signed"), :yes_no(true)))
+  } else {
+    expect value_at(state, at("signed")) is none and errors(state) == [(at("signed"), :undone)]
+  }
 }
 
 test "a confirmation is undone if its saved copy has text that's now blank" {

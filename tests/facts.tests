@@ -80,7 +80,7 @@ test "a fact can have checks, and be named by a condition, a total and a confirm
   expect value_at(state, at("total")) == :number(9) and is_shown(state, at("paid"))
 
   state.give_fact(at("fee"), :number(10))
-  expect errors(state) == [(at("fee"), :failed_check("is high"))]
+  expect errors(state) == [(at("fee"), :failed_check("is high")), (at("ok"), :undone)]
   expect field_at(state, at("ok")).undone_by == [at("fee")]
 }
 

@@ -52,3 +52,25 @@ test "the person can give up the amount by skipping the confirmation" {
   state.skip(at("mine", [chair]))
   expect state.view().is_complete and value_at(state, at("all")) == :number(0)
 }
+
+test "a copy's confirmation has never been given, so it has no error" {
+  var state = corrected_claim()
+  _ = state.copy_item(at("goods"), chair)
+  expect errors(state) == [(at("mine", [chair]), :undone)]
+}
+
+test "an undone confirmation has its error just while it's shown" {
+  var state = start([
+    optional("account", any_text),
+    optional("by_bank", :yes_no),
+    only_if(is_yes("by_bank"), optional("checked", :confirmation(["account"]))),
+  ])
+
+  state.answer(at("by_bank"), :yes_no(true))
+  confirm(edit state, at("checked"))
+  state.answer(at("account"), :text("1234"))
+  for is_shown in [false, true] {
+    state.answer(at("by_bank"), :yes_no(is_shown))
+    expect errors(state) == if is_shown { [(at("checked"), :undone)] } else { [] }
+  }
+}
