@@ -15,7 +15,7 @@ import ./rules/checked { is_checked, sort_held, sort_named }
 import ./rules/conditions { is_met }
 import ./rules/copied { are_new, count_inside, is_in, starts_as_shown }
 import ./rules/covered { is_copy, stands_rightly }
-import ./rules/errors { reports_its_checks }
+import ./rules/errors { is_tried, reports_its_checks }
 import ./rules/facts { is_as_given }
 import ./rules/formulas { outcome_of, works_out }
 import ./rules/reach { is_address, place_of, repeats_of }
@@ -419,10 +419,11 @@ export fn FormState.submission(self) -> List<Entry> fails Incomplete {
     }
   }
 
-  // Nothing is submitted while a visible value fails a check.
+  // Nothing is submitted while a visible value fails a check, or a blank fails one that asks about
+  // its being answered.
   claim every field in seen {
-    if succeeds and field.value is not none {
-      every check in nodes[field.address.name].part.checks {
+    every check in nodes[field.address.name].part.checks {
+      if succeeds and (field.value is not none or is_tried(check, field)) {
         not is_met(nodes, seen, check.fails_when, place_of(nodes, field.address))
       }
     }
@@ -468,7 +469,7 @@ export fn FormState.submission(self) -> List<Entry> fails Incomplete {
   if not current.is_complete { fail Incomplete { errors: current.errors } }
   prove every field in current.fields {
     every check in nodes[field.address.name].part.checks {
-      field.value is none
+      (field.value is none and not is_tried(check, field))
         or not is_met(nodes, current.fields, check.fails_when, place_of(nodes, field.address))
     }
   } by {

@@ -65,8 +65,7 @@ pub fn Visible.check_last(edit self, checks: [Check], scope: Scope) {
   claim every message: Text {
     @fields[before.size - 1].problems.has(:failed_check(message))
       == (before[before.size - 1].problems.has(:failed_check(message))
-        or (counted_value(before[before.size - 1]) is not none
-          and fails_with(nodes, @fields, checks, scope.place(), message)))
+        or fails_with(nodes, @fields, before[before.size - 1], checks, scope.place(), message))
   }
 
   last = @fields.size - 1
@@ -74,7 +73,8 @@ pub fn Visible.check_last(edit self, checks: [Check], scope: Scope) {
   failed = checks.filter(check => @holds(check.fails_when, scope))
   errors = failed.map(check => Problem.failed_check(check.message))
   prove every message: Text {
-    errors.has(:failed_check(message)) == fails_with(nodes, before, checks, scope.place(), message)
+    errors.has(:failed_check(message))
+      == fails_with(nodes, before, before[last], checks, scope.place(), message)
   }
 
   @fields[last].problems.append(errors)

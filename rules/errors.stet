@@ -1,6 +1,6 @@
 // Which of a definition's checks a field fails, in the words that claims use.
 
-import /definition { Check }
+import /definition { Check, Condition }
 import /field { Field }
 import /form { Nodes }
 import ./conditions { is_met }
@@ -12,21 +12,42 @@ pub spec fn reports_its_checks(nodes: Nodes, fields: [Field], field: Field) -> B
 
   node = nodes.get(field.address.name) else return false
   place = place_of(nodes, field.address)
-  are_tried = counted_value(field) is not none
   every message: Text {
     field.problems.has(:failed_check(message))
-      == (are_tried and fails_with(nodes, fields, node.part.checks, place, message))
+      == fails_with(nodes, fields, field, node.part.checks, place, message)
   }
 }
 
 pub spec fn fails_with(
   nodes: Nodes,
   fields: [Field],
+  field: Field,
   checks: [Check],
   place: Place,
   message: Text,
 ) -> Bool {
   any check in checks {
-    check.message == message and is_met(nodes, fields, check.fails_when, place)
+    check.message == message
+      and is_tried(check, field)
+      and is_met(nodes, fields, check.fails_when, place)
+  }
+}
+
+// A check is tried on a value that's within its limits. It's also tried on a blank question or
+// confirmation, if it asks whether that's answered.
+pub spec fn is_tried(check: Check, field: Field) -> Bool {
+  counted_value(field) is not none
+    or (field.value is none
+      and field.role is :question | :confirmation
+      and has_is_answered(check.fails_when, field.address.name))
+}
+
+pub spec fn has_is_answered(condition: Condition, name: Text) -> Bool {
+  condition == :is_answered(name) or match condition {
+    :all_of(conditions) | :any_of(conditions) | :none_of(conditions) => {
+      any inner in conditions { has_is_answered(inner, name) }
+    }
+    :any_item(_, inner) => has_is_answered(inner, name)
+    else => false
   }
 }

@@ -208,8 +208,11 @@ fn Model.add_rows(
     address = Address { name: part.name, items: within.map(pair => pair.1) }
     rows.push(@filled(Row { part, address, groups, within }, rows))
 
+    is_blank = rows[rows.size - 1].value is none and role_of(part.kind) is :question | :confirmation
     for check in part.checks {
-      if value_of(rows, part.name, within) is not none and holds(rows, check.fails_when, within) {
+      is_tried = value_of(rows, part.name, within) is not none
+        or (is_blank and pieces_of(check.fails_when).has(:is_answered(part.name)))
+      if is_tried and holds(rows, check.fails_when, within) {
         rows[rows.size - 1].problems.push(:failed_check(check.message))
       }
     }
@@ -385,6 +388,14 @@ fn holds(rows: [Row], condition: Condition, within: List<(Text, ItemId)>) -> Boo
       some(:items(items)) = value_of(rows, name, within) else return false
       items.any(item => holds(rows, inner, copy within + [(name, item)]))
     }
+  }
+}
+
+fn pieces_of(condition: Condition) -> List<Condition> {
+  match condition {
+    :all_of(list) | :any_of(list) | :none_of(list) => list.flat_map(pieces_of)
+    :any_item(_, inner) => pieces_of(inner)
+    else => [condition]
   }
 }
 

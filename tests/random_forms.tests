@@ -164,7 +164,26 @@ fn any_value(edit rng: random.Rng) -> Value { random_value(edit rng, any_sort(ed
 
 // A check is usually about its own part, but it can be about any earlier one.
 fn Maker.check_of(edit self, part: Part, repeats: List<Text>) -> Condition {
-  if @rng.below(2) == 0 { @comparison(part.name, part.kind) } else { @condition(repeats) }
+  match @rng.below(3) {
+    0 => @comparison(part.name, part.kind)
+    1 => @asking_if_answered(part.name, repeats)
+    else => @condition(repeats)
+  }
+}
+
+// Returns a condition that asks, at some depth, whether the part is answered.
+fn Maker.asking_if_answered(edit self, name: Text, repeats: List<Text>) -> Condition {
+  others = @in_reach(repeats).filter(part => part.kind is :repeat(_) and not repeats.has(part.name))
+  match @rng.below(8) {
+    0 => :all_of(@conditions(repeats) + [@asking_if_answered(name, repeats)])
+    1 => :any_of([@asking_if_answered(name, repeats)] + @conditions(repeats))
+    2..=4 => :none_of([@asking_if_answered(name, repeats)])
+    5 if not others.is_empty() => {
+      repeat = one_of(edit @rng, others).name
+      :any_item(repeat, @asking_if_answered(name, copy repeats + [repeat]))
+    }
+    else => :is_answered(name)
+  }
 }
 
 fn Maker.kind(edit self, roll: Int, name: Str, repeats: List<Text>, depth: Int) -> Kind {
