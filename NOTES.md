@@ -17,7 +17,8 @@
    that it covers through another.
 6. A saved draft brings back my form just as it was, hidden answers included.
 7. No total counts an amount of mine by two routes. A formula is an amount of its own.
-8. I can't submit while a check fails on a part that I can see.
+8. I can't submit while a check fails on a part that I can see. A blank only fails a check that asks
+   whether it's answered.
 9. An amount that's worked out for me is just what its formula gives, from values that I can see. If
    it can't be worked out, I can't submit.
 10. Nothing that I enter can set or change a fact.
@@ -31,7 +32,8 @@
 - An answer outside its limits is kept and shown with an error, which stops submission even if the
   question is optional. Conditions, totals and formulas treat it as blank.
 - A value that only fails one of the definition's `checks` still counts in conditions, totals and
-  formulas. Checks aren't tried on a part with no value, but are on a repeat with no items.
+  formulas. Checks are tried on a repeat with no items, but not on a fact, total or formula that has
+  no value.
 - A repeat's checks can mention the repeat, but not the parts inside it. A section has no checks.
 - A choice needs an option that isn't blank.
 - Every comparison with a hidden or blank part is false, even `differs`. Use `none_of` for the
@@ -46,7 +48,8 @@
 - An optional question is next until it's answered or skipped, so a complete form can still have a
   next question. Anything that's stored for it counts, including blank text, a repeat whose last
   item was removed, and what the person gave it when it was a part of another kind.
-- `next` leads only to blanks, so a form can have errors and no next question.
+- `next` leads only to blanks, so a form can have errors and no next question. It passes over an
+  optional blank that was skipped, even if that fails a check.
 - Skipping erases an answer, or withdraws a confirmation. A repeat that has items can't be skipped.
 - Hiding or showing an answer that a confirmation covers undoes it, since what would be submitted
   has changed. Showing a blank question doesn't.

@@ -148,6 +148,21 @@ or a Default_Ignorable_Code_Point, such as a zero-width space. That goes for a c
 Other text is kept exactly as given. Other characters count as answers even if they look empty, as
 the blank Braille pattern (U+2800) does.
 
+### Checks and blanks
+A check is tried while its part has a value within its limits. One whose condition has an
+`is_answered` of its own part, anywhere, is also tried while that part is a blank question or
+confirmation, and its error comes after any other that the blank has. So this works on `email`:
+
+    {"fails_when": {"none_of": [{"is_answered": "phone"}, {"is_answered": "email"}]},
+     "message": "give a phone or an email"}
+
+Take care that leaving a question blank doesn't get round a check:
+- **Any other check is skipped while its part is blank.**
+- **A comparison with a blank is false.** A check that fails when `cost` is above an optional
+  `valued` passes if `valued` is skipped.
+- **A check on facts alone belongs on a fact.** On a question, a deadline would be lost whenever
+  that question was blank or hidden.
+
 ### Facts and formulas
 A fact has to be at the top level, always shown and with no `required_when`, or it's refused as
 `Unsuitable`. It's always required, so it's `Missing` while it's not given, is blank text or was
@@ -242,8 +257,9 @@ defined in rules/, and `stet prove --list-claims` lists the claims.
   forms, are the same exactly when they're for the same address and cover the same values, or
   SHA-256 collides.
 - **Checks.** A field has a check's error exactly when that check is tried and its condition holds.
-  Checks are tried on each visible value that's within its limits, and are told apart by their
-  messages. Nothing is submitted while a visible value fails one.
+  Checks are tried on each visible value that's within its limits, and those that ask whether their
+  own part is answered are also tried on a visible blank question or confirmation. They're told
+  apart by their messages. Nothing is submitted while a check that's tried fails.
 - **The view.** `errors` has just the fields' problems, each at its field's address, and `undone`
   has just the undone confirmations. `next` is the first blank question, confirmation or repeat in
   `fields` that's required, undone or has nothing stored for it.
@@ -272,7 +288,8 @@ kind of part, and their definitions change between drafts. That, and examples, a
 - The order of the fields, which `next` goes by.
 - Which error a broken limit gets, and that a good form has no other errors. So it's only tested
   that a form which is filled in properly can be submitted.
-- That a field has one error for each check that it fails, in the order of its `checks`.
+- That a field has one error for each check that it fails, in the order of its `checks` and after
+  its other errors.
 - The reason that's given for a refusal.
 - That a confirmation stands as soon as it's given.
 - That a confirmation which covers another in some item records all that the other records there.

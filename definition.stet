@@ -2,6 +2,7 @@
 
 import json { Json }
 import ./answer { Value }
+import ./rules/errors { has_is_answered }
 
 // A question, a confirmation, a fact, a total, a formula, or a group of other parts. No other part
 // of the form may have the same name.
@@ -16,8 +17,9 @@ pub data Part {
 
 pub Part is Json
 
-// A rule of the caller's own. It's only tried on a part that has a value within its limits, and
-// its condition may name that part as well as earlier ones.
+// A rule of the caller's own, whose condition may name its own part as well as earlier ones. It's
+// tried while that part has a value within its limits. If it asks anywhere whether the part is
+// answered, it's also tried on a blank question or confirmation.
 pub data Check { fails_when: Condition, message: Text }
 
 pub type Kind =
@@ -79,6 +81,21 @@ pub type Condition =
   | none_of(List<Condition>)
   // Holds if the condition does for some item of this repeat, whose parts it may then name.
   | any_item(Text, Condition)
+
+// Returns true if any piece of the condition asks whether the named part is answered.
+internal fn Condition.asks_if_answered(self, name: Str) -> Bool {
+  claim result == has_is_answered(self, name)
+  claim never panics except ["deep recursion"]
+
+  match self {
+    :is_answered(asked) => asked == name
+    :all_of(conditions) | :any_of(conditions) | :none_of(conditions) => {
+      conditions.any(inner => inner.asks_if_answered(name))
+    }
+    :any_item(_, inner) => inner.asks_if_answered(name)
+    :always | :never | :compare(_, _, _) | :compare_answers(_, _, _) => false
+  }
+}
 
 // The last four are only for numbers and dates.
 pub type Relation = equals | differs | below | at_most | above | at_least

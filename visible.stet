@@ -59,7 +59,10 @@ pub fn Visible.check_last(edit self, checks: [Check], scope: Scope) {
   }
 
   claim counted_value(@fields[before.size - 1]) == counted_value(before[before.size - 1])
-  claim if before[before.size - 1].value is none { @fields == before }
+  claim if before[before.size - 1].value is none
+      and before[before.size - 1].role is not (:question | :confirmation) {
+    @fields == before
+  }
 
   spec nodes = scope.form.outline()
   claim every message: Text {
@@ -69,8 +72,8 @@ pub fn Visible.check_last(edit self, checks: [Check], scope: Scope) {
   }
 
   last = @fields.size - 1
-  if @fields[last].usable_value() is none { return }
-  failed = checks.filter(check => @holds(check.fails_when, scope))
+  failed =
+    checks.filter(check => @fields[last].is_held_to(check) and @holds(check.fails_when, scope))
   errors = failed.map(check => Problem.failed_check(check.message))
   prove every message: Text {
     errors.has(:failed_check(message))

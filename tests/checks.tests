@@ -1,7 +1,7 @@
 // A definition's own checks, on parts that are blank.
 
-import /definition { Check, Condition, Part, TextLimits }
-import ./helpers { any_text, at, errors, optional, start }
+import /definition { Check, Condition, Kind, Part, TextLimits }
+import ./helpers { amount, any_text, at, confirm, errors, only_if, optional, required, start }
 
 fn checked(part: Part, fails_when: Condition, message: Str) -> Part {
   Part { ..part, checks: part.checks + [Check { fails_when, message }] }
@@ -27,4 +27,52 @@ test "a check can ask for a phone or an email" {
   expect state.view().is_complete
   state.answer(at("fax"), :text("1"))
   expect errors(state) == [(at("fax"), :failed_check("isn't needed"))]
+}
+
+fn is_blank(name: Str) -> Condition { :none_of([:is_answered(name)]) }
+
+test "a check is tried on a blank wherever its condition asks about it" {
+  condition: Condition = each(
+    is_blank("note"),
+    :all_of([:always, :any_of([:never, is_blank("note")])]),
+    :any_item("goods", is_blank("note")),
+    :any_of([:always, :is_answered("note")]),
+  )
+
+  var state =
+    start([optional("goods", :repeat([])), checked(optional("note", any_text), condition, "no")])
+  _ = state.add_item(at("goods"))
+  state.answer(at("note"), :text(" "))
+  expect errors(state) == [(at("note"), :failed_check("no"))]
+}
+
+test "a blank's other checks are still skipped" {
+  other: Condition =
+    each(:always, is_blank("phone"), :none_of([:compare("cost", :above, :number(0))]))
+
+  cost = checked(checked(optional("cost", amount), other, "other"), is_blank("cost"), "own")
+  expect errors(start([optional("phone", any_text), cost])) == [(at("cost"), :failed_check("own"))]
+}
+
+test "a check's error comes after any other that the blank has" {
+  ok = each(optional("ok", :confirmation(["cost"])), required("ok", :confirmation(["cost"])))
+  var state = start([optional("cost", amount), checked(ok, is_blank("ok"), "no")])
+  confirm(edit state, at("ok"))
+  expect errors(state) == []
+
+  state.answer(at("cost"), :number(1))
+  expect errors(state) == [
+    (at("ok"), if ok.required_when is :always { :missing } else { :undone }),
+    (at("ok"), :failed_check("no")),
+  ]
+}
+
+test "no check is tried on a hidden question, or on a fact or a formula that has no value" {
+  state = start([
+    checked(only_if(:never, optional("note", any_text)), is_blank("note"), "no"),
+    checked(optional("fee", :fact(:number)), is_blank("fee"), "no"),
+    checked(optional("due", :formula(:part("fee"))), is_blank("due"), "no"),
+  ])
+
+  expect errors(state) == [(at("fee"), :missing), (at("due"), :needs("fee"))]
 }
