@@ -96,3 +96,23 @@ fn a_save_that_has_no_room_changes_nothing() {
     assert_eq!(folder.run(DRAFT, "show"), page);
     assert_eq!(folder.listing(), before);
 }
+
+#[test]
+fn a_link_at_the_name_of_the_unfinished_copy_is_not_written_through() {
+    for ln in ["ln -s", "ln"] {
+        let folder = Folder::new("planted");
+        let other = folder.0.join("other.txt");
+        folder.run("d.json", "add goods");
+        fs::write(&other, "precious\n").unwrap();
+        fs::set_permissions(&other, Permissions::from_mode(0o600)).unwrap();
+
+        let script = format!(r#"{ln} other.txt d.json.$$.new; exec "$0" d.json add goods"#);
+        let mut shell = Command::new("sh");
+        let output = shell.current_dir(&folder.0).args(["-c", &script, CLAIM]).output().unwrap();
+        assert_eq!(fs::read_to_string(&other).unwrap(), "precious\n", "{ln}");
+        assert_eq!(fs::metadata(&other).unwrap().permissions().mode() & 0o777, 0o600, "{ln}");
+        assert!(fs::symlink_metadata(folder.0.join("d.json")).unwrap().is_file(), "{ln}");
+        assert!(output.status.success(), "{output:?}");
+        assert!(folder.run("d.json", "show").contains("goods = [1, 2]\n"), "{ln}");
+    }
+}
