@@ -3,9 +3,10 @@
 use std::{
     collections::BTreeMap,
     fs::{self, Permissions},
+    io,
     os::unix::fs::{symlink, PermissionsExt},
     path::{Path, PathBuf},
-    process::Command,
+    process::{Command, Stdio},
     thread,
 };
 
@@ -14,6 +15,9 @@ const DRAFT: &str = "drafts/ann.json";
 
 /// The draft's own name, a link beside it, one in another folder, one to that, and a linked folder.
 const ROUTES: [&str; 5] = [DRAFT, "drafts/latest", "links/ann", "chain", "folder/ann.json"];
+
+/// Makes writing to a file fail in the rest of a shell script.
+const NO_ROOM: &str = r#"trap "" XFSZ; ulimit -f 0;"#;
 
 /// Has every route to the draft, which doesn't exist yet.
 struct Folder(PathBuf);
@@ -39,12 +43,19 @@ impl Folder {
         String::from_utf8(output.stdout).unwrap()
     }
 
-    /// Returns each name with its mode, which has its permissions and whether it's a link.
+    /// Returns each name with its mode, which has its permissions and whether it's a link. For all
+    /// but the draft, it also has where a link leads or what a file holds.
     fn listing(&self) -> BTreeMap<PathBuf, String> {
         let folders = [".", "drafts", "links"].map(|name| fs::read_dir(self.0.join(name)).unwrap());
         let entries = folders.into_iter().flatten().map(Result::unwrap);
-        let mode = |entry: &fs::DirEntry| entry.metadata().unwrap().permissions().mode();
-        entries.map(|entry| (entry.file_name().into(), format!("{:o}", mode(&entry)))).collect()
+        let describe = |entry: fs::DirEntry| {
+            let (path, metadata) = (entry.path(), entry.metadata().unwrap());
+            let is_other_file = metadata.is_file() && !path.ends_with(DRAFT);
+            let text = is_other_file.then(|| fs::read_to_string(&path).unwrap());
+            let (mode, target) = (metadata.permissions().mode(), fs::read_link(&path).ok());
+            (path, format!("{mode:o} {target:?} {text:?}"))
+        };
+        entries.map(describe).collect()
     }
 }
 
@@ -89,9 +100,9 @@ fn a_save_that_has_no_room_changes_nothing() {
     let page = folder.run(DRAFT, "add goods");
     let before = folder.listing();
 
-    let no_room = r#"trap "" XFSZ; ulimit -f 0; exec "$0" "$1" add goods"#;
+    let script = &format!(r#"{NO_ROOM} exec "$0" "$1" add goods"#);
     let mut shell = Command::new("sh");
-    let output = shell.current_dir(&folder.0).args(["-c", no_room, CLAIM, DRAFT]).output().unwrap();
+    let output = shell.current_dir(&folder.0).args(["-c", script, CLAIM, DRAFT]).output().unwrap();
     assert_eq!(output.status.code(), Some(1));
     assert_eq!(folder.run(DRAFT, "show"), page);
     assert_eq!(folder.listing(), before);
@@ -114,5 +125,47 @@ fn a_link_at_the_name_of_the_unfinished_copy_is_not_written_through() {
         assert!(fs::symlink_metadata(folder.0.join("d.json")).unwrap().is_file(), "{ln}");
         assert!(output.status.success(), "{output:?}");
         assert!(folder.run("d.json", "show").contains("goods = [1, 2]\n"), "{ln}");
+    }
+}
+
+/// Each puts something at a name in drafts/, where there's a private other.txt.
+const OBSTACLES: [fn(&Path) -> io::Result<()>; 7] = [
+    |name| symlink("other.txt", name),
+    |name| symlink("missing.txt", name),
+    |name| symlink("ann.json", name),
+    |name| symlink("../links", name),
+    |name| fs::hard_link(name.with_file_name("other.txt"), name),
+    |name| fs::write(name, "left by a run that was killed"),
+    |name| fs::create_dir(name),
+];
+
+#[test]
+fn whatever_is_in_its_way_a_save_changes_nothing_but_the_draft() {
+    for (kind, put_obstacle) in OBSTACLES.iter().enumerate() {
+        for (route, limit) in ROUTES.iter().flat_map(|route| [(route, ""), (route, NO_ROOM)]) {
+            let folder = Folder::new("obstacles");
+            let other = folder.0.join("drafts/other.txt");
+            folder.run(DRAFT, "add goods");
+            fs::write(&other, "precious").unwrap();
+            fs::set_permissions(&other, Permissions::from_mode(0o600)).unwrap();
+
+            // The run has its process id, and waits until its input is closed.
+            let script = format!(r#"read _; {limit} exec "$0" "$1" add goods"#);
+            let mut shell = Command::new("sh");
+            shell.current_dir(&folder.0).args(["-c", &script, CLAIM, route]);
+            shell.stdin(Stdio::piped()).stdout(Stdio::null()).stderr(Stdio::null());
+            let mut run = shell.spawn().unwrap();
+            for ending in ["new", "1.new", "2.new"] {
+                put_obstacle(&folder.0.join(format!("{DRAFT}.{}.{ending}", run.id()))).unwrap();
+            }
+
+            let before = folder.listing();
+            let code = run.wait().unwrap().code();
+            let case = format!("obstacle {kind}, by {route} {limit}");
+            assert_eq!(folder.listing(), before, "{case}");
+            let (wanted, goods) = if limit == NO_ROOM { (1, "[1]") } else { (0, "[1, 2]") };
+            assert_eq!(code, Some(wanted), "{case}");
+            assert!(folder.run(DRAFT, "show").contains(&format!("goods = {goods}\n")), "{case}");
+        }
     }
 }
