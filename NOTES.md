@@ -26,6 +26,7 @@
 12. Making, changing or removing a copy never changes my answers in the original, nor the other way
     round.
 13. I can't submit while a confirmation that I can see is undone.
+14. The demo changes no file of mine but the draft.
 
 ## Other rules
 - No and zero are answers.
@@ -83,3 +84,6 @@
 - The demo's declaration covers every part before it but `today`.
 - The demo saves through a symbolic link, and keeps the draft's permissions. It doesn't keep the
   file's owner, group or hard links.
+- The demo writes a save to a new file beside the draft, `DRAFT.PID.new`, and then renames it. If
+  that name is taken, it uses `DRAFT.PID.1.new`, and so on. It never removes one that an earlier run
+  left behind.

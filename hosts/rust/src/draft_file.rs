@@ -1,7 +1,7 @@
 //! Keeps a draft in a file.
 
 use std::{
-    fs::{self, File},
+    fs::{self, File, Permissions},
     io::{ErrorKind, Result, Write},
     os::unix::fs::{OpenOptionsExt, PermissionsExt},
     path::{self, Path, PathBuf},
@@ -31,27 +31,39 @@ impl DraftFile {
 
     /// Replaces the file in one step, so that a crash can't leave half a draft.
     pub fn save(&self, draft: &str) -> Result<()> {
-        let mut temporary = self.path.clone().into_os_string();
-        temporary.push(format!(".{}.new", std::process::id()));
-        self.write_copy(temporary.as_ref(), draft)
-            .and_then(|()| fs::rename(&temporary, &self.path))
-            .inspect_err(|_| _ = fs::remove_file(&temporary))
-    }
-
-    /// The copy has the draft's permissions from the start, so nobody can open it in between.
-    fn write_copy(&self, copy: &Path, draft: &str) -> Result<()> {
         let permissions = unless_missing(fs::metadata(&self.path))?.map(|old| old.permissions());
-        let mode = permissions.as_ref().map_or(0o666, PermissionsExt::mode);
-        let mut file =
-            File::options().write(true).create(true).truncate(true).mode(mode).open(copy)?;
 
-        // This puts back what the umask took off.
-        if let Some(permissions) = permissions {
-            file.set_permissions(permissions)?;
-        }
-        file.write_all(draft.as_bytes())?;
-        file.sync_all()
+        // The copy has the draft's permissions from the start, so nobody can open it in between.
+        let mode = permissions.as_ref().map_or(0o666, PermissionsExt::mode);
+        let (copy, file) = self.create_copy(mode)?;
+        fill(file, permissions, draft)
+            .and_then(|()| fs::rename(&copy, &self.path))
+            .inspect_err(|_| _ = fs::remove_file(&copy))
     }
+
+    /// Creates an empty file beside the draft, under a name that nothing else has. A name that's
+    /// taken is passed over, so that a copy left by a killed run can't stop later saves.
+    fn create_copy(&self, mode: u32) -> Result<(PathBuf, File)> {
+        let mut taken: u64 = 0;
+        loop {
+            let number = if taken == 0 { String::new() } else { format!(".{taken}") };
+            let mut name = self.path.clone().into_os_string();
+            name.push(format!(".{}{number}.new", std::process::id()));
+            match File::options().write(true).create_new(true).mode(mode).open(&name) {
+                Err(error) if error.kind() == ErrorKind::AlreadyExists => taken += 1,
+                opened => return Ok((name.into(), opened?)),
+            }
+        }
+    }
+}
+
+fn fill(mut file: File, permissions: Option<Permissions>, draft: &str) -> Result<()> {
+    // This puts back what the umask took off.
+    if let Some(permissions) = permissions {
+        file.set_permissions(permissions)?;
+    }
+    file.write_all(draft.as_bytes())?;
+    file.sync_all()
 }
 
 /// Returns where the file really is, or where it will be once it's saved.
