@@ -348,3 +348,18 @@ fn output_that_cannot_be_written_is_an_error() {
     let status = claim.program("submit").stdout(full_disk()).stderr(full_disk()).status().unwrap();
     assert_eq!(status.code(), Some(1));
 }
+
+#[test]
+fn text_is_printed_as_it_was_given_unless_it_could_fake_a_line() {
+    let claim = Claim::complete("scripts");
+    let as_given = ["เก้าอี้", "कुर्सी", "e\u{301}", "صندلی\u{200c}ها"].map(|text| (text, text));
+    let escaped = [("a\nb", r"a\nb"), ("a\u{202e}b", r"a\u{202e}b")];
+    for (given, printed) in as_given.into_iter().chain(escaped) {
+        let line = format!("\nwhat/1 = \"{printed}\"\n");
+        let page = claim.run(&format!("text what/1 {given}")).unwrap();
+        assert!(page.contains(&line), "{page}");
+        claim.declare();
+        let submission = claim.run("submit").unwrap();
+        assert!(submission.contains(&line), "{submission}");
+    }
+}
