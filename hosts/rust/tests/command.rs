@@ -363,3 +363,33 @@ fn text_is_printed_as_it_was_given_unless_it_could_fake_a_line() {
         assert!(submission.contains(&line), "{submission}");
     }
 }
+
+/// The text goes straight into the draft, since no argument could hold it.
+#[test]
+fn of_all_characters_just_those_that_could_fake_a_line_are_escaped() {
+    let claim = Claim::complete("characters");
+    let all: String = (char::MIN..=char::MAX).collect();
+    let json: String = all.encode_utf16().map(|unit| format!("\\u{unit:04x}")).collect();
+    let draft = fs::read_to_string(&claim.draft).unwrap();
+    fs::write(&claim.draft, draft.replace("bike", &json)).unwrap();
+
+    for command in ["show", "submit"] {
+        let output = claim.run(command).unwrap();
+        let (_, mut rest) = output.split_once("\nwhat/1 = \"").unwrap();
+        for letter in all.chars() {
+            let printed = match u32::from(letter) {
+                0x00 => r"\0".into(),
+                0x09 => r"\t".into(),
+                0x0a => r"\n".into(),
+                0x0d => r"\r".into(),
+                0x22 | 0x5c => format!("\\{letter}"),
+                code @ (..=0x1f | 0x7f..=0x9f | 0x2028..=0x202e | 0x2066..=0x2069) => {
+                    format!("\\u{{{code:x}}}")
+                }
+                _ => letter.to_string(),
+            };
+            rest = rest.strip_prefix(&printed).unwrap_or_else(|| panic!("{command}: {letter:?}"));
+        }
+        assert!(rest.starts_with("\"\ncost/1 = 30000\n"), "{command}");
+    }
+}
