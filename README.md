@@ -213,6 +213,9 @@ The page that it prints has a line `Stamp: ADDRESS STAMP` for each confirmation.
 for the service, and gives the facts. `payable` is `claimed` less `excess`, and at least 0. A claim
 can't be submitted if its loss is after `today`, or if `claimed` is above `limit`.
 
+Text is printed as it was given, in quotes. So that it can't fake a line, these alone are escaped:
+double quotes, backslashes, control characters, U+2028 to U+202E, and U+2066 to U+2069.
+
 ## What's proved
 For every form and every state, in each call that returns. The words that the claims use are
 defined in rules/, and `stet prove --list-claims` lists the claims.

@@ -50,12 +50,30 @@ fn address(address: &Address) -> String {
 
 fn value(value: &Value) -> String {
     match value {
-        Value::Text(text) => format!("{text:?}"),
+        Value::Text(text) => quoted(text),
         Value::Number(number) => number.to_string(),
         Value::YesNo(yes) => if *yes { "yes" } else { "no" }.to_string(),
         Value::Date(date) => date.to_string(),
         Value::Items(items) => format!("{:?}", items.iter().map(|item| item.0).collect::<Vec<_>>()),
     }
+}
+
+fn quoted(text: &str) -> String {
+    let mut quoted = String::from('"');
+    for letter in text.chars() {
+        if could_fake_a_line(letter) {
+            quoted.extend(letter.escape_debug());
+        } else {
+            quoted.push(letter);
+        }
+    }
+    quoted + "\""
+}
+
+/// The two ranges have the line and paragraph separators, and the controls that reorder text.
+fn could_fake_a_line(letter: char) -> bool {
+    letter.is_control()
+        || matches!(letter, '"' | '\\' | '\u{2028}'..='\u{202e}' | '\u{2066}'..='\u{2069}')
 }
 
 fn problem(problem: &Problem) -> String {
