@@ -1,10 +1,7 @@
 # Notes
 
 ## Open questions
-- Should a copy of an item keep the original's confirmations? The ticket says that a copy starts as
-  the person sees the original, but no page has shown them the copy, so rule 5 wins and they're
-  asked again. That goes even for one that covers nothing in its item, since a tick for one item is
-  never taken for another.
+None.
 
 ## Rules that must always hold
 1. An answer that's hidden never affects a total, a formula, another question, a stamp or what I
@@ -63,7 +60,8 @@
 - Removing an item can't be undone. Its values stay in a confirmation's copy until that's given
   again or withdrawn, and are never shown or submitted.
 - A confirmation that was given in an item, whether it stands or is undone, is still to be asked in
-  a copy. An answer that's only shown once it's given is copied, and is hidden until then.
+  a copy, even if it covers nothing in its item. An answer that's only shown once it's given is
+  copied, and is hidden until then.
 - In a copy, an item and all that's inside it take their ids before the next item does. The items of
   a hidden repeat aren't copied, and take no ids.
 - A blank that's no longer asked is skipped in a copy, whatever the original has stored for it.
