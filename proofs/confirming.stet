@@ -70,7 +70,6 @@ proof fn ends_after_all_it_takes_in(nodes: Nodes, start: Text, part: Text) {
     nodes.get(part) is some(node) and node.position < nodes[start].end
   }
 
-  steps_lead_back(nodes, start)
   if steps_from(nodes, start).first_where(next => takes_in(nodes, next, part)) is some(next) {
     ends_after_all_it_takes_in(nodes, next, part)
   }
@@ -82,8 +81,6 @@ pub proof fn steps_lead_back(nodes: Nodes, start: Text) {
   claim every next in steps_from(nodes, start) {
     nodes.has(next) and leads_back(nodes, start, next)
   }
-
-  unfold is_checked(nodes, nodes[start])
 }
 
 // A set that has every step from its parts has all that they take in.

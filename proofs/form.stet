@@ -159,6 +159,7 @@ proof fn still_counts_nothing_twice(start: Nodes, before: Nodes, after: Nodes, n
   prove every part: Text { routes(after, node.part.name, part) <= 1 } by {
     // What it names has the same routes as when it was checked.
     prove every name in names { routes(after, name, part) == routes(start, name, part) } by {
+      // Adding parts changes no route of an earlier one.
       routes_stay(start, after, name, part)
     }
 

@@ -189,6 +189,7 @@ proof fn stays_decided(
 
   // The parts that join the queue come after this one, as their group did.
   prove every inner in inside { comes_after(nodes, inner, address) } by {
+    // Each is between its group's ends, and in the same items.
     takes_after_its_group(nodes, inner, added, address)
   }
 }
