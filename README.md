@@ -90,7 +90,8 @@ Copying an item that had 100,000 inside it took 0.2 s.
 A stamp and a confirmation take about half as long again as an edit and a view. Each stamp is a call
 of its own, so getting one for every item took 20 ms with 100 items and 2 s with 1,000. Checking a
 definition follows all of each total's routes, so a chain of totals that each add the one before
-took 0.1 s with 1,000 totals and 15 s with 10,000.
+took 0.1 s with 1,000 totals and 15 s with 10,000. In a chain of confirmations, each covers all
+those before it, so a view with all of them given took 1 ms with 100 and 80 ms with 1,000.
 
 ## Defining a form
 A definition is a list of parts, in the order that they're asked. Each has a `name` that no other
@@ -295,8 +296,8 @@ kind of part, and their definitions change between drafts. That, and examples, a
   its other errors.
 - The reason that's given for a refusal.
 - That a confirmation stands as soon as it's given.
-- That a confirmation which covers another in some item records all that the other records there.
-  The claims say which parts it covers, and that it keeps to its own items.
+- That a confirmation's record has all that's in the record of a standing one that it covers. The
+  claims say which parts each covers and in which items, but don't compare the two.
 - That removing an item leaves the errors of the repeat's other items as they were.
 - The order in which the items inside a copy take their ids, and which of a copy's answers are then
   shown.
