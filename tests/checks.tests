@@ -31,6 +31,16 @@ test "a check can ask for a phone or an email" {
 
 fn is_blank(name: Str) -> Condition { :none_of([:is_answered(name)]) }
 
+test "a blank that fails a check is next until it's skipped, and its error stays" {
+  var state = start([checked(optional("email", any_text), is_blank("email"), "give an email")])
+  expect errors(state) == [(at("email"), :failed_check("give an email"))]
+  expect state.view().next == at("email")
+
+  state.skip(at("email"))
+  expect errors(state) == [(at("email"), :failed_check("give an email"))]
+  expect not state.view().is_complete and state.view().next is none
+}
+
 test "a check is tried on a blank wherever its condition asks about it" {
   condition: Condition = each(
     is_blank("note"),

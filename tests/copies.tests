@@ -149,6 +149,26 @@ test "a copy has what's skipped and what's outside its limits, but not what's hi
   expect state.copy_item(at("goods"), lamp) fails :hidden
 }
 
+test "blank text and a repeat that was emptied are skipped in a copy" {
+  var state = start([
+    optional("rooms", :repeat([
+      optional("note", any_text),
+      optional("goods", :repeat([])),
+      optional("size", amount),
+    ])),
+  ])
+
+  expect state.add_item(at("rooms")) == ItemId(1)
+  state.answer(at_ids("note", [1]), :text(" "))
+  expect state.add_item(at_ids("goods", [1])) == ItemId(2)
+  state.remove_item(at_ids("goods", [1]), ItemId(2))
+  expect state.copy_item(at("rooms"), ItemId(1)) == ItemId(3)
+  expect state.view().next == at_ids("size", [1])
+
+  state.skip(at_ids("size", [1]))
+  expect state.view().next == at_ids("size", [3])
+}
+
 test "a copy's confirmation is still to be asked, unless the original's was skipped" {
   var state = start([
     optional("goods", :repeat([

@@ -93,6 +93,23 @@ test "an answer to a question whose kind has changed is an error, or else is bla
   ]
 }
 
+test "a question that becomes a repeat has no items, and has its answer again if it changes back" {
+  as_number = Form([optional("goods", amount), optional("all", :total(["goods"]))])
+  as_repeat = Form([
+    optional("goods", :repeat([required("cost", amount)])),
+    optional("all", :total(["cost"])),
+  ])
+
+  var state = FormState(as_number)
+  state.answer(at("goods"), :number(900))
+  state = FormState.resume(as_repeat, state.draft())
+  expect value_at(state, at("goods")) == :items([]) and value_at(state, at("all")) == :number(0)
+  expect state.view().is_complete and state.view().next is none
+
+  state = FormState.resume(as_number, state.draft())
+  expect value_at(state, at("goods")) == :number(900) and value_at(state, at("all")) == :number(900)
+}
+
 test "a damaged draft is refused" {
   damaged: Text = each(
     "",

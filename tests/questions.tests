@@ -78,6 +78,16 @@ test "an answer outside its limits is kept, and is an error even if the question
   expect state.view().is_complete
 }
 
+test "a text's length is its number of code points" {
+  var state = start([optional("name", :text(TextLimits { max_length: 3 }))])
+  state.answer(at("name"), :text("\u{e9}\u{e9}\u{e9}"))
+  expect state.view().is_complete
+
+  state.answer(at("name"), :text("e\u{301}e\u{301}"))
+  expect value_at(state, at("name")) == :text("e\u{301}e\u{301}")
+  expect errors(state) == [(at("name"), :too_long(3))]
+}
+
 test "an edit that fits no question is refused" {
   var state = start([optional("cost", amount)])
   before = state.view()

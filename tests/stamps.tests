@@ -3,7 +3,9 @@
 import /answer { Address, Value }
 import /claimform { FormState }
 import /form { Form }
-import ./helpers { amount, any_text, at, is_yes, only_if, optional, start, value_at }
+import ./helpers {
+  amount, any_text, at, errors, is_yes, only_if, optional, required, start, value_at,
+}
 import ./model { are_the_same }
 import ./random_forms { Recipe }
 import ./sessions { run_session }
@@ -49,6 +51,19 @@ test "a stamp doesn't depend on a hidden answer, or on one that isn't covered" {
   state.answer(at("note"), :text("hi"))
   expect state.stamp(at("ok")) == stamp
   expect state.confirm(at("ok"), stamp) succeeds
+}
+
+test "a withdrawn confirmation is given again by its old stamp" {
+  var state = start([required("cost", amount), required("ok", :confirmation(["cost"]))])
+  state.answer(at("cost"), :number(5))
+  kept = state.stamp(at("ok"))
+  state.confirm(at("ok"), kept)
+  state.skip(at("ok"))
+  expect errors(state) == [(at("ok"), :missing)]
+  expect state.view().next == at("ok") and state.view().undone == []
+
+  state.confirm(at("ok"), kept)
+  expect state.view().is_complete
 }
 
 test "a stamp is for one item, and outlasts the removal of another" {

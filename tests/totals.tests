@@ -119,6 +119,24 @@ test "a total that's too large is an error, unless later amounts bring it back" 
   expect value_at(state, at("total")) == :number(Int.max_value())
 }
 
+test "a total that's too large is left out of another total, and is needed by a formula" {
+  names: List<Text> = ["a", "b", "c"]
+  var state = start(
+    names.map(name => optional(name, :number(NumberLimits {}))) + [
+      optional("t", :total(["a", "b"])),
+      optional("u", :total(["t", "c"])),
+      optional("f", :formula(:part("t"))),
+    ]
+  )
+
+  state.answer(at("a"), :number(9223372036854775807))
+  state.answer(at("b"), :number(1))
+  state.answer(at("c"), :number(5))
+  expect value_at(state, at("t")) is none and value_at(state, at("f")) is none
+  expect value_at(state, at("u")) == :number(5)
+  expect errors(state) == [(at("t"), :overflow), (at("f"), :needs("t"))]
+}
+
 fn checked(part: Part, fails_when: Condition) -> Part {
   Part { ..part, checks: [Check { fails_when, message: "too much" }] }
 }

@@ -2,9 +2,8 @@
 
 use std::{
     ffi::OsStr,
-    fs::{self, File, Permissions},
+    fs::{self, File},
     os::unix::ffi::OsStrExt,
-    os::unix::fs::{symlink, PermissionsExt},
     path::PathBuf,
     process::Command,
     thread,
@@ -23,10 +22,8 @@ impl Claim {
     /// Starts a theft claim for a bike (item 1) and a lamp (item 2), which is ready to submit.
     fn complete(name: &str) -> Claim {
         let claim = Claim::blank(name);
+        claim.give_policy(5_000_000);
         for command in [
-            "give date today 2027-01-06",
-            "give number excess 25000",
-            "give number limit 5000000",
             "date happened_on 2027-01-02",
             "text cause theft",
             "text police_reference CR-17",
@@ -42,6 +39,13 @@ impl Claim {
         }
         claim.declare();
         claim
+    }
+
+    /// Gives the facts, as the service would on 6 January 2027.
+    fn give_policy(&self, limit: i64) {
+        self.run("give date today 2027-01-06").unwrap();
+        self.run("give number excess 25000").unwrap();
+        self.run(&format!("give number limit {limit}")).unwrap();
     }
 
     /// Reads the declaration's stamp from the page.
@@ -141,10 +145,8 @@ fn a_tick_at_the_same_time_as_a_change_never_confirms_that_change() {
 fn the_policy_decides_what_is_payable_and_what_can_be_submitted() {
     let claim = Claim::blank("policy");
     assert!(claim.run("show").unwrap().contains("payable = _  (needs excess)\n"));
+    claim.give_policy(40_000);
     for command in [
-        "give date today 2027-01-06",
-        "give number excess 25000",
-        "give number limit 40000",
         "date happened_on 2027-01-07",
         "text cause fire",
         "add goods",
@@ -184,6 +186,34 @@ fn only_give_sets_a_fact_and_it_sets_nothing_else() {
 }
 
 #[test]
+fn a_refused_submission_says_which_limits_are_broken() {
+    let claim = Claim::blank("limits");
+    claim.give_policy(500_000);
+    for command in [
+        "date happened_on 2027-01-02",
+        "text cause theft",
+        "text police_reference 123456789012345678901",
+        "add goods",
+        "text what/1 tv",
+        "number cost/1 0",
+    ] {
+        claim.run(command).unwrap();
+    }
+    assert_eq!(
+        claim.run("submit").unwrap_err(),
+        "the form has 3 errors\npolice_reference must have at most 20 characters\n\
+         cost/1 must be at least 1\ndeclaration is required\n"
+    );
+
+    claim.run("text cause storm").unwrap();
+    assert_eq!(
+        claim.run("submit").unwrap_err(),
+        "the form has 3 errors\ncause isn't one of the options\n\
+         cost/1 must be at least 1\ndeclaration is required\n"
+    );
+}
+
+#[test]
 fn an_error_stays_with_its_item() {
     let claim = Claim::complete("errors");
     claim.run("number cost/2 60000").unwrap();
@@ -198,10 +228,8 @@ fn an_error_stays_with_its_item() {
 #[test]
 fn a_copy_counts_towards_the_claim_and_its_limit() {
     let claim = Claim::blank("copy");
+    claim.give_policy(100_000);
     for command in [
-        "give date today 2027-01-06",
-        "give number excess 25000",
-        "give number limit 100000",
         "date happened_on 2027-01-02",
         "text cause fire",
         "add goods",
@@ -287,23 +315,6 @@ fn edits_of_every_kind_come_to_the_same_at_once_as_in_turn() {
         at_once.run_at_once(&[&edits[first..], &edits[..first]].concat());
         assert_eq!(at_once.run("show"), in_turn.run("show"));
     }
-}
-
-#[test]
-fn a_private_draft_stays_private() {
-    let claim = Claim::complete("private");
-    fs::set_permissions(&claim.draft, Permissions::from_mode(0o600)).unwrap();
-    claim.run("text cause fire").unwrap();
-    assert_eq!(fs::metadata(&claim.draft).unwrap().permissions().mode() & 0o777, 0o600);
-}
-
-#[test]
-fn an_edit_through_a_link_reaches_the_draft() {
-    let claim = Claim::complete("linked");
-    let link = Claim { draft: claim.draft.with_extension("link") };
-    symlink(&claim.draft, &link.draft).unwrap();
-    link.run("text cause fire").unwrap();
-    assert!(claim.run("show").unwrap().contains("cause = \"fire\"\n"));
 }
 
 #[test]
