@@ -1,10 +1,49 @@
-// A definition's own checks, on parts that are blank.
+// A definition's own checks.
 
-import /definition { Check, Condition, Kind, Part, TextLimits }
-import ./helpers { amount, any_text, at, confirm, errors, only_if, optional, required, start }
+import /definition { Condition, TextLimits }
+import /form { BadDefinition, Form }
+import ./helpers {
+  amount, any_text, at, checked, confirm, errors, only_if, optional, required, start,
+}
 
-fn checked(part: Part, fails_when: Condition, message: Str) -> Part {
-  Part { ..part, checks: part.checks + [Check { fails_when, message }] }
+test "a check's error belongs to its own item, and the amount still counts" {
+  total = optional("total", :total(["repair"]))
+  var state = start([
+    optional("goods", :repeat([
+      optional("price", amount),
+      checked(optional("repair", amount), :compare_answers("repair", :above, "price"), "too much"),
+    ])),
+    checked(total, :compare("total", :above, :number(100)), "too much"),
+  ])
+
+  car = state.add_item(at("goods"))
+  bike = state.add_item(at("goods"))
+  state.answer(at("repair", [car]), :number(80))
+  state.answer(at("repair", [bike]), :number(30))
+  state.answer(at("price", [bike]), :number(29))
+  expect errors(state)
+    == [(at("repair", [bike]), :failed_check("too much")), (at("total"), :failed_check("too much"))]
+}
+
+test "a check isn't tried on a blank, or on an answer outside its limits" {
+  var state = start([checked(optional("cost", amount), :always, "too much")])
+  expect errors(state) == []
+  state.answer(at("cost"), :number(-1))
+  expect errors(state) == [(at("cost"), :too_small(0))]
+}
+
+test "a check can limit a repeat's number of items" {
+  goods = optional("goods", :repeat([]))
+  var state = start([checked(goods, :compare("goods", :above, :number(1)), "too much")])
+  _ = state.add_item(at("goods"))
+  expect state.view().is_complete
+  _ = state.add_item(at("goods"))
+  expect errors(state) == [(at("goods"), :failed_check("too much"))]
+}
+
+expect Form([checked(optional("s", :section([])), :always, "no")]) fails BadDefinition {
+  flaw: :unsuitable("s"),
+  ..,
 }
 
 test "a check can ask for a phone or an email" {

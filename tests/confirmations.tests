@@ -1,10 +1,10 @@
 import /answer { ItemId }
 import /claimform { FormState }
-import /definition { Check, Condition, Part, Relation }
+import /definition { Condition, Part, Relation }
 import /form { BadDefinition, Form }
 import ./helpers {
-  amount, any_text, at, confirm, errors, field_at, is_yes, only_if, optional, required, start,
-  submitted,
+  amount, any_text, at, checked, confirm, errors, field_at, is_yes, only_if, optional, required,
+  start, submitted,
 }
 
 // Returns a complete form and its two items, with everything confirmed.
@@ -152,7 +152,7 @@ test "a comparison with a confirmation is accepted, anywhere, just if it can hol
   why = each(
     Part { name: "why", kind: any_text, shown_when: condition },
     Part { name: "why", kind: any_text, required_when: condition },
-    Part { name: "why", kind: any_text, checks: [Check { fails_when: condition, message: "no" }] },
+    checked(optional("why", any_text), condition, "no"),
   )
 
   parts = [optional("goods", :repeat([]))] + after_a_confirmation(why)

@@ -1,10 +1,10 @@
 import /answer { ItemId, Value }
 import /claimform { FormState }
-import /definition { Check, Part, Sort }
+import /definition { Sort }
 import /form { BadDefinition, Form }
 import ./helpers {
-  amount, at, confirm, date, errors, field_at, is_shown, only_if, optional, required, start,
-  submitted, value_at,
+  amount, at, checked, confirm, date, errors, field_at, is_shown, only_if, optional, required,
+  start, submitted, value_at,
 }
 
 const day = date("2027-01-06")
@@ -66,9 +66,8 @@ test "only a fact can be given, and the other refusals come first" {
 }
 
 test "a fact can have checks, and be named by a condition, a total and a confirmation" {
-  check = Check { fails_when: :compare("fee", :above, :number(9)), message: "is high" }
   var state = start([
-    Part { name: "fee", kind: :fact(:number), checks: [check] },
+    checked(optional("fee", :fact(:number)), :compare("fee", :above, :number(9)), "is high"),
     only_if(:is_answered("fee"), optional("paid", :yes_no)),
     optional("total", :total(["fee"])),
     optional("ok", :confirmation(["fee"])),

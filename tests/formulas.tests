@@ -2,12 +2,12 @@ import time
 import /answer { Value }
 import /arithmetic { divide, years_between }
 import /claimform { FormState }
-import /definition { Check, Expression, Part }
+import /definition { Expression, Part }
 import /field { Problem }
 import /form { BadDefinition, Flaw, Form }
 import /view { Incomplete }
 import ./helpers {
-  amount, at, date, errors, field_at, is_shown, is_yes, only_if, optional, required, start,
+  amount, at, checked, date, errors, field_at, is_shown, is_yes, only_if, optional, required, start,
   submitted, value_at,
 }
 import ./model { anniversaries, nearest }
@@ -162,10 +162,9 @@ test "a repeat with no items is 0, and a hidden one is needed" {
 }
 
 test "a formula's checks are tried once it has a value, which later parts can then use" {
-  check = Check { fails_when: :always, message: "no" }
   var state = start([
     optional("x", amount),
-    Part { name: "f", kind: :formula(:part("x")), checks: [check] },
+    checked(formula("f", :part("x")), :always, "no"),
     formula("g", :part("f")),
     only_if(:compare("f", :above, :number(1)), optional("why", :yes_no)),
   ])

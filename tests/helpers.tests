@@ -3,7 +3,7 @@
 import time
 import /answer { Address, ItemId, Value }
 import /claimform { FormState }
-import /definition { Condition, Kind, NumberLimits, Part, TextLimits }
+import /definition { Check, Condition, Kind, NumberLimits, Part, TextLimits }
 import /field { Field, Problem }
 import /form { Form }
 
@@ -15,6 +15,10 @@ pub fn optional(name: Str, kind: Kind) -> Part { Part { name, kind } }
 pub fn required(name: Str, kind: Kind) -> Part { Part { name, kind, required_when: :always } }
 
 pub fn only_if(condition: Condition, part: Part) -> Part { Part { ..part, shown_when: condition } }
+
+pub fn checked(part: Part, fails_when: Condition, message: Str) -> Part {
+  Part { ..part, checks: part.checks + [Check { fails_when, message }] }
+}
 
 pub fn is_yes(name: Str) -> Condition { :compare(name, :equals, :yes_no(true)) }
 

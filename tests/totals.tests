@@ -1,5 +1,5 @@
 import /claimform { FormState }
-import /definition { Check, Condition, NumberLimits, Part }
+import /definition { NumberLimits, Part }
 import /form { BadDefinition, Form }
 import ./helpers {
   amount, any_text, at, errors, is_shown, is_yes, only_if, optional, start, submitted, value_at,
@@ -137,44 +137,6 @@ test "a total that's too large is left out of another total, and is needed by a 
   expect errors(state) == [(at("t"), :overflow), (at("f"), :needs("t"))]
 }
 
-fn checked(part: Part, fails_when: Condition) -> Part {
-  Part { ..part, checks: [Check { fails_when, message: "too much" }] }
-}
-
-test "a check's error belongs to its own item, and the amount still counts" {
-  var state = start([
-    optional("goods", :repeat([
-      optional("price", amount),
-      checked(optional("repair", amount), :compare_answers("repair", :above, "price")),
-    ])),
-    checked(optional("total", :total(["repair"])), :compare("total", :above, :number(100))),
-  ])
-
-  car = state.add_item(at("goods"))
-  bike = state.add_item(at("goods"))
-  state.answer(at("repair", [car]), :number(80))
-  state.answer(at("repair", [bike]), :number(30))
-  state.answer(at("price", [bike]), :number(29))
-  expect errors(state)
-    == [(at("repair", [bike]), :failed_check("too much")), (at("total"), :failed_check("too much"))]
-}
-
-test "a check isn't tried on a blank, or on an answer outside its limits" {
-  var state = start([checked(optional("cost", amount), :always)])
-  expect errors(state) == []
-  state.answer(at("cost"), :number(-1))
-  expect errors(state) == [(at("cost"), :too_small(0))]
-}
-
-test "a check can limit a repeat's number of items" {
-  var state =
-    start([checked(optional("goods", :repeat([])), :compare("goods", :above, :number(1)))])
-  _ = state.add_item(at("goods"))
-  expect state.view().is_complete
-  _ = state.add_item(at("goods"))
-  expect errors(state) == [(at("goods"), :failed_check("too much"))]
-}
-
 test "a total takes only earlier numbers" {
   note = optional("note", any_text)
   expect Form([note, optional("t", :total(["note"]))]) fails BadDefinition {
@@ -188,9 +150,4 @@ test "a total takes only earlier numbers" {
 test "an item can't depend on the repeat that it's in" {
   goods = optional("goods", :repeat([optional("count", :total(["goods"]))]))
   expect Form([goods]) fails BadDefinition { part: "count", flaw: :not_earlier("goods") }
-}
-
-expect Form([checked(optional("s", :section([])), :always)]) fails BadDefinition {
-  flaw: :unsuitable("s"),
-  ..,
 }
