@@ -1,10 +1,9 @@
-import time
 import /claimform { FormState }
 import /definition { Condition, Part, Relation }
 import /form { BadDefinition, Form }
 import ./helpers {
-  amount, any_text, at, errors, is_shown, is_yes, only_if, optional, required, start, submitted,
-  value_at,
+  amount, any_text, at, date, errors, is_shown, is_yes, only_if, optional, required, start,
+  submitted, value_at,
 }
 
 // The officer is asked for if the theft was reported, which is asked only of a theft.
@@ -98,9 +97,9 @@ test "two dates can be compared" {
     only_if(:compare_answers("bought", :below, "insured"), optional("valued", :yes_no)),
   ])
 
-  state.answer(at("bought"), :date(time.Date { year: 2025, month: 12, day: 31 }))
+  state.answer(at("bought"), date("2025-12-31"))
   expect not is_shown(state, at("valued"))
-  state.answer(at("insured"), :date(time.Date { year: 2026, month: 1, day: 1 }))
+  state.answer(at("insured"), date("2026-01-01"))
   expect is_shown(state, at("valued"))
 }
 

@@ -1,12 +1,11 @@
-import time
 import /answer { ItemId }
 import /claimform { FormState }
 import /definition { Part }
 import /draft { Unreadable }
 import /form { Form }
 import ./helpers {
-  amount, any_text, at, confirm, errors, is_yes, only_if, optional, required, start, submitted,
-  value_at,
+  amount, any_text, at, confirm, date, errors, is_yes, only_if, optional, required, start,
+  submitted, value_at,
 }
 
 fn parts() -> List<Part> {
@@ -21,7 +20,7 @@ fn parts() -> List<Part> {
 
 fn filled_in() -> FormState {
   var state = start(parts())
-  state.answer(at("when"), :date(time.Date { year: 2027, month: 1, day: 2 }))
+  state.answer(at("when"), date("2027-01-02"))
   state.skip(at("phone"))
   state.answer(at("damaged"), :yes_no(true))
   sofa = state.add_item(at("goods"))

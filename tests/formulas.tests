@@ -1,4 +1,3 @@
-import time
 import /answer { Value }
 import /arithmetic { divide, years_between }
 import /claimform { FormState }
@@ -7,8 +6,8 @@ import /field { Problem }
 import /form { BadDefinition, Flaw, Form }
 import /view { Incomplete }
 import ./helpers {
-  amount, at, checked, date, errors, field_at, is_shown, is_yes, only_if, optional, required, start,
-  submitted, value_at,
+  amount, at, checked, date, errors, field_at, is_shown, is_yes, only_if, optional, parse_date,
+  required, start, submitted, value_at,
 }
 import ./model { anniversaries, nearest }
 
@@ -105,8 +104,7 @@ test "the anniversary of 29 February is 1 March in other years" {
 }
 
 test "completed years agree with the model, for each day around a leap year" {
-  days =
-    time.Date { year: 2023, month: 2, day: 27 }.through(time.Date { year: 2025, month: 3, day: 2 })
+  days = parse_date("2023-02-27").through(parse_date("2025-03-02"))
   for from in days {
     for to in days { expect years_between(from, to) == anniversaries(from, to) }
   }

@@ -22,7 +22,9 @@ pub fn checked(part: Part, fails_when: Condition, message: Str) -> Part {
 
 pub fn is_yes(name: Str) -> Condition { :compare(name, :equals, :yes_no(true)) }
 
-pub fn date(text: Str) -> Value { :date(time.Date.parse(text) else panic("it's no date")) }
+pub fn date(text: Str) -> Value { :date(parse_date(text)) }
+
+pub fn parse_date(text: Str) -> time.Date { time.Date.parse(text) else panic("it's no date") }
 
 pub fn start(parts: [Part]) -> FormState { FormState(Form(parts)) }
 

@@ -1,7 +1,6 @@
 // Fills in the demo's form.
 
 import json
-import time
 import /answer { ItemId }
 import /claimform { FormState }
 import /definition { Part }
@@ -18,7 +17,7 @@ fn fire_claim() -> FormState {
   state.give_fact(at("today"), date("2027-01-06"))
   state.give_fact(at("excess"), :number(25000))
   state.give_fact(at("limit"), :number(5_000_000))
-  state.answer(at("happened_on"), :date(time.Date { year: 2027, month: 1, day: 2 }))
+  state.answer(at("happened_on"), date("2027-01-02"))
   state.answer(at("cause"), :text("fire"))
   expect state.add_item(at("goods")) == tv
   state.answer(at("what", [tv]), :text("tv"))
@@ -48,7 +47,7 @@ test "a change to the cause or the date undoes the declaration" {
   expect not state.view().is_complete
 
   state.answer(at("cause"), :text("fire"))
-  state.answer(at("happened_on"), :date(time.Date { year: 2026, month: 1, day: 2 }))
+  state.answer(at("happened_on"), date("2026-01-02"))
   expect field_at(state, at("declaration")).undone_by == [at("happened_on")]
 }
 

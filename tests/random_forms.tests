@@ -1,12 +1,12 @@
 // Makes up forms and edits to them. Values are few, so that conditions often hold.
 
 import random
-import time
 import /answer { Address, ItemId, Value }
 import /claimform { FormState }
 import /definition {
   Check, Condition, Expression, Kind, NumberLimits, Part, Relation, Sort, TextLimits,
 }
+import ./helpers { date }
 
 // Each list has its common values first, and then its odd ones.
 const texts: List<Text> = [
@@ -25,13 +25,13 @@ const texts: List<Text> = [
 
 const numbers: List<Int> = [0, 1, 2, 3, 4, -1, -2, Int.max_value(), Int.min_value()]
 
-const dates: List<time.Date> = [
-  time.Date { year: 2026, month: 12, day: 31 },
-  time.Date { year: 2027, month: 1, day: 2 },
-  time.Date { year: 2027, month: 2, day: 1 },
-  time.Date { year: 1969, month: 12, day: 31 },
-  time.Date { year: 9999, month: 12, day: 31 },
-  time.Date { year: 0, month: 1, day: 1 },
+const dates: List<Value> = [
+  date("2026-12-31"),
+  date("2027-01-02"),
+  date("2027-02-01"),
+  date("1969-12-31"),
+  date("9999-12-31"),
+  date("0000-01-01"),
 ]
 
 // Returns one of the values, and more often an early one.
@@ -337,7 +337,7 @@ fn random_value(edit rng: random.Rng, sort: Sort) -> Value {
     :text => :text(one_of(edit rng, texts))
     :number => :number(one_of(edit rng, numbers))
     :yes_no => :yes_no(rng.below(4) > 0)
-    :date => :date(one_of(edit rng, dates))
+    :date => one_of(edit rng, dates)
   }
 }
 
