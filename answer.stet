@@ -3,6 +3,7 @@
 import json { Json }
 import time
 import unicode
+import ./rules/checked { sort_held }
 
 // Stands for one item of a repeat for as long as the item exists. It isn't a position, and no other
 // item of the same FormState is ever given it.
@@ -33,6 +34,19 @@ pub fn Value.is_blank(self) -> Bool {
     :text(text) => unicode.trim_where(text, is_invisible).is_empty()
     :items(items) => items.is_empty()
     :number(_) | :yes_no(_) | :date(_) => false
+  }
+}
+
+// Returns what a total, a formula or a comparison counts it as. For a repeat, that's how many items
+// it has.
+internal fn Value.as_number(self) -> Int {
+  proved require sort_held(self) is :number
+  claim never panics
+
+  match self {
+    :number(number) => number
+    :items(items) => items.size
+    :text(_) | :yes_no(_) | :date(_) => panic("a checked form only counts numbers and items")
   }
 }
 

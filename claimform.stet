@@ -25,6 +25,7 @@ import ./stamp {
   is_collision, is_readable, same_values_have_one_stamp, stamp_of, stamped_text,
   stamps_tell_pages_apart,
 }
+import ./total { add_up }
 import ./view { Entry, Incomplete, View, entries_of, view_of }
 import ./visible { Visible }
 import ./walk {
@@ -101,7 +102,7 @@ export fn FormState.draft(self) -> Text {
 // Gives a fact, in place of any value that it had. This edit is the service's own, so never pass on
 // a person's request to it.
 export fn FormState.give_fact(edit self, address: Address, value: Value) fails Refusal {
-  claim never panics except ["deep recursion", Visible.total]
+  claim never panics except ["deep recursion", add_up]
   claim identical(self, FormState { ..old self, facts: @facts })
   claim if fails { identical(self, old self) } else { @facts.get(address.name) == value }
   claim every other: Text {
@@ -120,7 +121,7 @@ export fn FormState.give_fact(edit self, address: Address, value: Value) fails R
 
 // Answers a question. A value that breaks the question's limits is kept, and shown as an error.
 export fn FormState.answer(edit self, address: Address, value: Value) fails Refusal {
-  claim never panics except ["deep recursion", Visible.total]
+  claim never panics except ["deep recursion", add_up]
   claim if fails { identical(self, old self) } else { @differs_only_at(address, old self) }
   claim if succeeds { @answers.get(address) == :given(value) }
   claim if (old self).visible() returns seen {
@@ -138,7 +139,7 @@ export fn FormState.answer(edit self, address: Address, value: Value) fails Refu
 
 // Returns a visible confirmation's stamp, to put in the page that shows what it covers.
 export fn FormState.stamp(self, address: Address) -> Text fails Refusal {
-  claim never panics except ["deep recursion", Visible.total]
+  claim never panics except ["deep recursion", add_up]
   claim if @visible() returns seen { succeeds == is_shown_as(seen.fields, address, :confirmation) }
 
   stamp_of(address, @covered_by(address))
@@ -146,7 +147,7 @@ export fn FormState.stamp(self, address: Address) -> Text fails Refusal {
 
 // Gives a confirmation, if the values that it covers are the same as when the stamp was got.
 export fn FormState.confirm(edit self, address: Address, stamp: Str) fails Refusal {
-  claim never panics except ["deep recursion", Visible.total]
+  claim never panics except ["deep recursion", add_up]
   claim if fails { identical(self, old self) } else { @differs_only_at(address, old self) }
   claim if (old self).visible() returns seen {
     succeeds
@@ -167,7 +168,7 @@ export fn FormState.confirm(edit self, address: Address, stamp: Str) fails Refus
 // Leaves a question or an empty repeat blank, and erases any answer that it had. It also withdraws
 // a confirmation.
 export fn FormState.skip(edit self, address: Address) fails Refusal {
-  claim never panics except ["deep recursion", Visible.total]
+  claim never panics except ["deep recursion", add_up]
   claim if fails { identical(self, old self) } else { @differs_only_at(address, old self) }
   claim if succeeds { @answers.get(address) == :skipped }
   claim if (old self).visible() returns seen {
@@ -185,7 +186,7 @@ export fn FormState.skip(edit self, address: Address) fails Refusal {
 
 // Adds a blank item to the end of a repeat.
 export fn FormState.add_item(edit self, repeat: Address) -> ItemId fails Refusal {
-  claim never panics except ["deep recursion", Visible.total]
+  claim never panics except ["deep recursion", add_up]
   claim if fails { identical(self, old self) } else { @differs_only_at(repeat, old self) }
   claim if succeeds { @items_of(repeat) == (old self).items_of(repeat) + [result] }
   claim if (old self).visible() returns seen {
@@ -212,7 +213,7 @@ export fn FormState.add_item(edit self, repeat: Address) -> ItemId fails Refusal
 // confirmations have to be given again.
 export fn FormState.copy_item(edit self, repeat: Address, item: ItemId) -> ItemId fails Refusal {
   spec from = repeat.items + [item]
-  claim never panics except ["deep recursion", Visible.total]
+  claim never panics except ["deep recursion", add_up]
   claim if fails { identical(self, old self) } else { @follows_edit_of(repeat, old self) }
   claim if (old self).visible() returns seen {
     succeeds
@@ -311,7 +312,7 @@ export fn FormState.copy_item(edit self, repeat: Address, item: ItemId) -> ItemI
 
 // Removes an item for good, with all the answers and items in it, even hidden ones.
 export fn FormState.remove_item(edit self, repeat: Address, item: ItemId) fails Refusal {
-  claim never panics except ["deep recursion", Visible.total]
+  claim never panics except ["deep recursion", add_up]
   claim if fails { identical(self, old self) } else { @follows_edit_of(repeat, old self) }
   claim if succeeds {
     @items_of(repeat) == (old self).items_of(repeat).filter(other => other != item)
@@ -342,7 +343,7 @@ export fn FormState.remove_item(edit self, repeat: Address, item: ItemId) fails 
 
 // Returns what applies, what's wrong and what to ask next.
 export fn FormState.view(self) -> View {
-  claim never panics except ["deep recursion", Visible.total]
+  claim never panics except ["deep recursion", add_up]
   claim is_outcome(@form, @answers, @facts, result.fields)
   claim result.fields == @visible().fields
   claim result == view_of(result.fields)
@@ -390,7 +391,7 @@ export fn FormState.view(self) -> View {
 // Returns the values that apply, in the order that they're asked. It leaves out blank questions and
 // confirmations, but has a repeat's list of items even if that's empty.
 export fn FormState.submission(self) -> List<Entry> fails Incomplete {
-  claim never panics except ["deep recursion", Visible.total]
+  claim never panics except ["deep recursion", add_up]
   claim fails == not @view().is_complete
   claim if succeeds { result == entries_of(@view().fields) }
   claim if fails Incomplete(refusal) { refusal.errors == @view().errors }

@@ -1,24 +1,19 @@
 // The fields that have been found to apply so far, and the questions that a form asks of them.
 // This module never sees the stored answers, so nothing that's hidden can reach it.
 
-import time
 import ./answer { Address, ItemId, Snapshot, Value, are_distinct }
-import ./arithmetic { divide, years_between }
 import ./covering { parts_covered }
-import ./definition { Check, Condition, Expression, Relation }
+import ./definition { Check, Condition, Relation }
 import ./field { Field, Problem }
 import ./form { Nodes }
-import ./proofs/adding { one_more_address, sum_at }
 import ./proofs/checking { is_met_alike }
 import ./proofs/confirming { are_nested, items_are_listed }
 import ./rules/applies { has_each_once }
-import ./rules/checked { are_comparable, sort_held, sort_named }
+import ./rules/checked { are_comparable, sort_held }
 import ./rules/conditions { field_named, is_meant, is_met, is_related, value_named }
 import ./rules/covered { covers, shown_value }
 import ./rules/errors { fails_with }
-import ./rules/formulas { outcome_of }
 import ./rules/reach { Place, counted_value, fits_its_part, place_of }
-import ./rules/totals { sum_of, sum_of_part }
 import ./scope { Scope }
 
 pub type Visible { pub readonly fields: List<Field>, positions: Map<Address, Size> }
@@ -120,85 +115,6 @@ pub fn Visible.holds(self, condition: Condition, scope: Scope) -> Bool {
   }
 }
 
-// Returns the sum of the named parts, or none if it doesn't fit in an Int.
-pub fn Visible.total(self, names: [Text], scope: Scope) -> Int? {
-  proved require @fits(scope.form.outline()), are_nested(scope.form, @fields)
-  proved require every name in names { sort_named(scope.form.outline(), name) == :number }
-  claim never panics except [Visible.total]
-  spec nodes = scope.form.outline()
-  spec exact = sum_of(nodes, @fields, names, scope.place())
-  claim if result is some(total) {
-    total == exact
-  } else {
-    not Int.min_value() <= exact <= Int.max_value()
-  }
-
-  var sum: i128 = 0
-  for names_done, name in names {
-    invariant sum == sum_of(nodes, @fields, names[..names_done], scope.place())
-
-    spec before = sum
-    addresses = @addresses_of(name, scope)
-    for at, address in addresses {
-      invariant sum == before + sum_at(@fields, addresses[..at])
-
-      proof one_more_address(@fields, addresses[..at], address)
-      prove addresses[..at + 1] == addresses[..at] + [address]
-      if @value_at(address) is some(value) { sum += rank(value) }
-    }
-
-    prove every field in @fields {
-      addresses.has(field.address) == is_meant(nodes, field.address, name, scope.place())
-    }
-
-    prove sum_at(@fields, addresses) == sum_of_part(nodes, @fields, name, scope.place())
-  }
-
-  Int.of(sum)
-}
-
-// Returns what the expression comes to, or fails with the problem of its first step that fails.
-pub fn Visible.work_out(self, expression: Expression, scope: Scope) -> Int fails Problem {
-  proved require @fits(scope.form.outline()), scope.suits_expression(expression)
-  spec outcome = outcome_of(scope.form.outline(), @fields, expression, scope.place())
-  claim if succeeds { outcome == :amount(result) }
-  claim if fails Problem(problem) { outcome == :failure(problem) }
-  claim if fails Problem(problem) { problem is :needs(_) | :overflow | :divided_by_zero }
-  claim never panics except ["deep recursion"]
-
-  match expression {
-    :number(number) => number
-    :part(name) => rank(@needed(name, scope))
-    :plus(a, b) => @work_out(a, scope).checked_add(@work_out(b, scope)) else fail :overflow
-    :minus(a, b) => @work_out(a, scope).checked_sub(@work_out(b, scope)) else fail :overflow
-    :times(a, b) => @work_out(a, scope).checked_mul(@work_out(b, scope)) else fail :overflow
-    :least(a, b) => min(@work_out(a, scope), @work_out(b, scope))
-    :greatest(a, b) => max(@work_out(a, scope), @work_out(b, scope))
-    :divide(a, b) => divide(@work_out(a, scope), @work_out(b, scope))
-    :if_else(condition, a, b) => {
-      if @holds(condition, scope) { @work_out(a, scope) } else { @work_out(b, scope) }
-    }
-    :days(from, to) => time.days_between(@needed_date(from, scope), @needed_date(to, scope))
-    :years(from, to) => years_between(@needed_date(from, scope), @needed_date(to, scope))
-  }
-}
-
-fn Visible.needed(self, name: Str, scope: Scope) -> read Value fails Problem {
-  from self
-  proved require @fits(scope.form.outline()), scope.reaches(name)
-
-  @value(name, scope) else fail :needs(name)
-}
-
-fn Visible.needed_date(self, name: Str, scope: Scope) -> time.Date fails Problem {
-  proved require @fits(scope.form.outline()), scope.reaches(name)
-  proved require sort_named(scope.form.outline(), name) == :date
-  claim never panics
-
-  :date(date) = @needed(name, scope) else panic("a checked form only counts time between dates")
-  date
-}
-
 // Returns the values that a confirmation of the named parts covers.
 pub fn Visible.snapshot(self, names: [Text], scope: Scope) -> Snapshot {
   spec nodes = scope.form.outline()
@@ -264,7 +180,7 @@ spec fn Visible.value_or(self, snapshot: Snapshot, address: Address, scope: Scop
 }
 
 // Returns the part's address in each visible item, except that it keeps to the scope's own items.
-fn Visible.addresses_of(self, name: Str, scope: Scope) -> List<Address> {
+pub fn Visible.addresses_of(self, name: Str, scope: Scope) -> List<Address> {
   spec nodes = scope.form.outline()
   proved require nodes.has(name), are_nested(scope.form, @fields)
   claim if @fits(nodes) { are_distinct(result) }
@@ -355,13 +271,13 @@ fn Visible.get(self, address: Address) -> read Field? {
   @fields[try @positions.get(address)]
 }
 
-fn Visible.value_at(self, address: Address) -> read Value? {
+pub fn Visible.value_at(self, address: Address) -> read Value? {
   from self
 
   (try @get(address)).usable_value()
 }
 
-fn Visible.value(self, name: Str, scope: Scope) -> read Value? {
+pub fn Visible.value(self, name: Str, scope: Scope) -> read Value? {
   from self
   proved require @fits(scope.form.outline()), scope.reaches(name)
   claim result == value_named(scope.form.outline(), @fields, name, scope.place())
@@ -395,17 +311,13 @@ fn relates(left: Value, relation: Relation, right: Value) -> Bool {
 fn is_same(left: Value, right: Value) -> Bool {
   proved require sort_held(left) == sort_held(right)
 
-  if left is :number(_) | :items(_) { rank(left) == rank(right) } else { left == right }
+  if left is :number(_) | :items(_) { left.as_number() == right.as_number() } else { left == right }
 }
 
+// Returns a number that puts values of one sort in order.
 fn rank(value: Value) -> Int {
   proved require sort_held(value) is :number | :date
   claim never panics
 
-  match value {
-    :number(number) => number
-    :items(items) => items.size
-    :date(date) => date.day_number()
-    :text(_) | :yes_no(_) => panic("a checked form only orders numbers and dates")
-  }
+  if value is :date(date) { date.day_number() } else { value.as_number() }
 }

@@ -7,6 +7,7 @@ import ./definition { Part, sort_of_value }
 import ./draft { lists_each_item_once }
 import ./field { Field, is_within_limits, misfit }
 import ./form { Form }
+import ./formula { work_out }
 import ./proofs/adding { total_ignores }
 import ./proofs/checking { checks_ignore }
 import ./proofs/confirming { are_nested, standing_ignores }
@@ -24,12 +25,13 @@ import ./rules/formulas { works_out }
 import ./rules/reach { counted_value, fits_its_part, is_address, place_of }
 import ./rules/totals { adds_up }
 import ./scope { Scope, suits_own_conditions }
+import ./total { add_up }
 import ./visible { Visible }
 
 // Returns the fields that apply, in the order that they're asked.
 pub fn find_visible(form: Form, answers: Answers, facts: Facts) -> Visible {
   proved require lists_each_item_once(answers)
-  claim never panics except ["deep recursion", Visible.total]
+  claim never panics except ["deep recursion", add_up]
   claim result.fits(form.outline()) and are_nested(form, result.fields)
   claim are_those_that_apply(form, result.fields)
   claim every field in result.fields {
@@ -310,12 +312,12 @@ fn field_for(
         if not field.is_required { field.problems.push(:undone) }
       }
     }
-    :total(names) => match visible.total(names, scope) {
+    :total(names) => match add_up(visible, names, scope) {
       some(sum) => field.value = :number(sum)
       none => field.problems.push(:overflow)
     }
     :formula(expression) => {
-      field.value = :number(visible.work_out(expression, scope))
+      field.value = :number(work_out(visible, expression, scope))
     } catch problem {
       field.problems.push(problem)
     }
