@@ -1,9 +1,8 @@
 // One part of a form, as the person sees it.
 
 import ./answer { Address, ItemId, Value }
-import ./definition { Check, Kind, Role }
+import ./definition { Kind, Role }
 import ./rules/checked { sort_held, sort_in }
-import ./rules/errors { is_tried }
 import ./rules/reach { counted_value }
 
 // A part of the form that applies.
@@ -71,14 +70,6 @@ pub fn Field.usable_value(self) -> read Value? {
 
   if @problems.any(problem => problem.is_misfit()) { return none }
   try @value
-}
-
-// Returns true if this check of the field's part is to be tried.
-internal fn Field.is_held_to(self, check: Check) -> Bool {
-  claim result == is_tried(check, self)
-
-  if @value is not none { return @usable_value() is not none }
-  @role is :question | :confirmation and check.fails_when.asks_if_answered(@address.name)
 }
 
 // Returns why a question of this kind can't accept the value, or none if it can.

@@ -3,6 +3,7 @@
 import time
 import ./answer { Value }
 import ./arithmetic { divide, years_between }
+import ./condition { holds }
 import ./definition { Expression }
 import ./field { Problem }
 import ./rules/checked { sort_named }
@@ -32,7 +33,7 @@ pub fn work_out(visible: Visible, expression: Expression, scope: Scope) -> Int f
     :greatest(a, b) => max(work_out(visible, a, scope), work_out(visible, b, scope))
     :divide(a, b) => divide(work_out(visible, a, scope), work_out(visible, b, scope))
     :if_else(condition, a, b) => {
-      if visible.holds(condition, scope) {
+      if holds(visible, condition, scope) {
         work_out(visible, a, scope)
       } else {
         work_out(visible, b, scope)

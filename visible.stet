@@ -3,17 +3,13 @@
 
 import ./answer { Address, ItemId, Snapshot, Value, are_distinct }
 import ./covering { parts_covered }
-import ./definition { Check, Condition, Relation }
 import ./field { Field, Problem }
 import ./form { Nodes }
-import ./proofs/checking { is_met_alike }
 import ./proofs/confirming { are_nested, items_are_listed }
 import ./rules/applies { has_each_once }
-import ./rules/checked { are_comparable, sort_held }
-import ./rules/conditions { field_named, is_meant, is_met, is_related, value_named }
+import ./rules/conditions { field_named, is_meant, value_named }
 import ./rules/covered { covers, shown_value }
-import ./rules/errors { fails_with }
-import ./rules/reach { Place, counted_value, fits_its_part, place_of }
+import ./rules/reach { Place, fits_its_part, place_of }
 import ./scope { Scope }
 
 pub type Visible { pub readonly fields: List<Field>, positions: Map<Address, Size> }
@@ -34,86 +30,13 @@ pub fn Visible.add(edit self, take field: Field) {
   @fields.push(field)
 }
 
-// Tries the newest field's checks. They may mention it, so it has to be added first.
-pub fn Visible.check_last(edit self, checks: [Check], scope: Scope) {
+pub fn Visible.add_problems_to_last(edit self, take problems: List<Problem>) {
   require not @fields.is_empty()
-  proved require @fits(scope.form.outline())
-  proved require every check in checks { scope.suits(check.fails_when) }
-  claim @fits(scope.form.outline())
-  spec before = old @fields
-  claim @fields.size == before.size and @fields[..before.size - 1] == before[..before.size - 1]
-  claim @fields[before.size - 1]
-    == Field { ..before[before.size - 1], problems: @fields[before.size - 1].problems }
 
-  claim every problem in before[before.size - 1].problems {
-    @fields[before.size - 1].problems.has(problem)
-  }
-
-  claim every problem in @fields[before.size - 1].problems {
-    problem is :failed_check(_) or before[before.size - 1].problems.has(problem)
-  }
-
-  claim counted_value(@fields[before.size - 1]) == counted_value(before[before.size - 1])
-  claim if before[before.size - 1].value is none
-      and before[before.size - 1].role is not (:question | :confirmation) {
-    @fields == before
-  }
-
-  spec nodes = scope.form.outline()
-  claim every message: Text {
-    @fields[before.size - 1].problems.has(:failed_check(message))
-      == (before[before.size - 1].problems.has(:failed_check(message))
-        or fails_with(nodes, @fields, before[before.size - 1], checks, scope.place(), message))
-  }
-
-  last = @fields.size - 1
-  failed =
-    checks.filter(check => @fields[last].is_held_to(check) and @holds(check.fails_when, scope))
-  errors = failed.map(check => Problem.failed_check(check.message))
-  prove every message: Text {
-    errors.has(:failed_check(message))
-      == fails_with(nodes, before, before[last], checks, scope.place(), message)
-  }
-
-  @fields[last].problems.append(errors)
-
-  // The new errors change nothing that a condition reads.
-  prove every check in checks {
-    is_met(nodes, @fields, check.fails_when, scope.place())
-      == is_met(nodes, before, check.fails_when, scope.place())
-  } by {
-    is_met_alike(nodes, @fields, before, check.fails_when, scope.place())
-  }
+  @fields[@fields.size - 1].problems.append(problems)
 }
 
 pub fn Visible.into_fields(take self) -> List<Field> { take @fields }
-
-pub fn Visible.holds(self, condition: Condition, scope: Scope) -> Bool {
-  proved require @fits(scope.form.outline()), scope.suits(condition)
-  claim result == is_met(scope.form.outline(), @fields, condition, scope.place())
-  claim never panics except ["deep recursion"]
-
-  match condition {
-    :always => true
-    :never => false
-    :is_answered(name) => @value(name, scope) is some(value) and not value.is_blank()
-    :compare(name, relation, right) => {
-      @value(name, scope) is some(left) and relates(left, relation, right)
-    }
-    :compare_answers(left_name, relation, right_name) => {
-      left = @value(left_name, scope) else return false
-      right = @value(right_name, scope) else return false
-      relates(left, relation, right)
-    }
-    :all_of(conditions) => conditions.all(inner => @holds(inner, scope))
-    :any_of(conditions) => conditions.any(inner => @holds(inner, scope))
-    :none_of(conditions) => not conditions.any(inner => @holds(inner, scope))
-    :any_item(name, inner) => {
-      repeat = @field(name, scope) else return false
-      repeat.items().any(item => @holds(inner, scope.with_item(name, item)))
-    }
-  }
-}
 
 // Returns the values that a confirmation of the named parts covers.
 pub fn Visible.snapshot(self, names: [Text], scope: Scope) -> Snapshot {
@@ -285,39 +208,10 @@ pub fn Visible.value(self, name: Str, scope: Scope) -> read Value? {
   (try @field(name, scope)).usable_value()
 }
 
-fn Visible.field(self, name: Str, scope: Scope) -> read Field? {
+pub fn Visible.field(self, name: Str, scope: Scope) -> read Field? {
   from self
   proved require @fits(scope.form.outline()), scope.reaches(name)
   claim result == field_named(scope.form.outline(), @fields, name, scope.place())
 
   @get(scope.address_of(name))
-}
-
-fn relates(left: Value, relation: Relation, right: Value) -> Bool {
-  proved require are_comparable(sort_held(left), relation, sort_held(right))
-  claim never panics
-  claim result == is_related(left, relation, right)
-
-  match relation {
-    :equals => is_same(left, right)
-    :differs => not is_same(left, right)
-    :below => rank(left) < rank(right)
-    :at_most => rank(left) <= rank(right)
-    :above => rank(left) > rank(right)
-    :at_least => rank(left) >= rank(right)
-  }
-}
-
-fn is_same(left: Value, right: Value) -> Bool {
-  proved require sort_held(left) == sort_held(right)
-
-  if left is :number(_) | :items(_) { left.as_number() == right.as_number() } else { left == right }
-}
-
-// Returns a number that puts values of one sort in order.
-fn rank(value: Value) -> Int {
-  proved require sort_held(value) is :number | :date
-  claim never panics
-
-  if value is :date(date) { date.day_number() } else { value.as_number() }
 }

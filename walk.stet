@@ -3,6 +3,8 @@
 part proofs/walk
 
 import ./answer { Address, Answer, Answers, Facts, Value, are_distinct, changes, items_in }
+import ./check { check_last }
+import ./condition { holds }
 import ./definition { Part, sort_of_value }
 import ./draft { lists_each_item_once }
 import ./field { Field, is_within_limits, misfit }
@@ -186,7 +188,7 @@ fn Walk.visit(take self, answer: Answer?, fact: Value?) -> Walk {
   prove are_inside(form.outline(), inside, field)
   @pending.append(inside)
   @visible.add(field)
-  @visible.check_last(part.checks, scope)
+  check_last(edit @visible, part.checks, scope)
 
   // What was worked out from the fields before this one is still right now that it's there too.
   spec added = @visible.fields[before.size]
@@ -256,7 +258,7 @@ fn pop_shown(edit pending: List<Address>, form: Form, visible: Visible) -> Addre
     prove is_on_track(form, visible.fields, pending + [address])
     scope = Scope.at(form, address)
     proof suits_own_conditions(scope, form.outline()[address.name])
-    if visible.holds(form.part(address.name).shown_when, scope) { return address }
+    if holds(visible, form.part(address.name).shown_when, scope) { return address }
     proof dropping_stays_on_track(form, visible.fields, pending, address)
   }
 
@@ -288,7 +290,7 @@ fn field_for(
   var field = Field {
     address,
     role: part.kind.role(),
-    is_required: part.kind is :fact(_) or visible.holds(part.required_when, scope),
+    is_required: part.kind is :fact(_) or holds(visible, part.required_when, scope),
     value: none,
     is_touched: answer is not none,
     undone_by: [],

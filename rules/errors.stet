@@ -33,6 +33,18 @@ pub spec fn fails_with(
   }
 }
 
+// Returns true if the field is as it was before its checks were tried, but for their errors. One
+// that has no value gets none, unless it's a question or a confirmation.
+pub spec fn only_gains_failed_checks(before: Field, after: Field) -> Bool {
+  after == Field { ..before, problems: after.problems }
+    and every problem in before.problems { after.problems.has(problem) }
+    and every problem in after.problems {
+      problem is :failed_check(_) or before.problems.has(problem)
+    }
+    and counted_value(after) == counted_value(before)
+    and (after == before or before.value is not none or before.role is :question | :confirmation)
+}
+
 // A check is tried on a value that's within its limits. It's also tried on a blank question or
 // confirmation, if it asks whether that's answered.
 pub spec fn is_tried(check: Check, field: Field) -> Bool {
