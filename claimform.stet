@@ -21,6 +21,7 @@ import ./rules/formulas { outcome_of, works_out }
 import ./rules/reach { is_address, place_of, repeats_of }
 import ./rules/totals { adds_up }
 import ./scope { Scope }
+import ./snapshot { take_snapshot }
 import ./stamp {
   is_collision, is_readable, same_values_have_one_stamp, stamp_of, stamped_text,
   stamps_tell_pages_apart,
@@ -550,7 +551,7 @@ fn FormState.covered_by(self, address: Address) -> Snapshot fails Refusal {
   :confirmation(names) = @form.part(address.name).kind else fail Refusal.wrong_kind
   proof unfold is_checked(@form.outline(), @form.outline()[address.name])
   prove every name in names { @form.outline().has(name) }
-  @visible().snapshot(names, Scope.at(@form, address))
+  take_snapshot(@visible(), names, Scope.at(@form, address))
 }
 
 fn FormState.shown_field(self, address: Address) -> Field fails Refusal {

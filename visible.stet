@@ -1,15 +1,14 @@
-// The fields that have been found to apply so far, and the questions that a form asks of them.
-// This module never sees the stored answers, so nothing that's hidden can reach it.
+// The fields that have been found to apply so far, and the ways to look them up. Conditions,
+// checks, totals, formulas and snapshots read these and never the stored answers, so nothing that's
+// hidden can reach them.
 
-import ./answer { Address, ItemId, Snapshot, Value, are_distinct }
-import ./covering { parts_covered }
+import ./answer { Address, ItemId, Value, are_distinct }
 import ./field { Field, Problem }
 import ./form { Nodes }
 import ./proofs/confirming { are_nested, items_are_listed }
 import ./rules/applies { has_each_once }
 import ./rules/conditions { field_named, is_meant, value_named }
-import ./rules/covered { covers, shown_value }
-import ./rules/reach { Place, fits_its_part, place_of }
+import ./rules/reach { Place, fits_its_part }
 import ./scope { Scope }
 
 pub type Visible { pub readonly fields: List<Field>, positions: Map<Address, Size> }
@@ -38,68 +37,34 @@ pub fn Visible.add_problems_to_last(edit self, take problems: List<Problem>) {
 
 pub fn Visible.into_fields(take self) -> List<Field> { take @fields }
 
-// Returns the values that a confirmation of the named parts covers.
-pub fn Visible.snapshot(self, names: [Text], scope: Scope) -> Snapshot {
-  spec nodes = scope.form.outline()
-  proved require are_nested(scope.form, @fields), every name in names { nodes.has(name) }
-  claim never panics
-  claim every address: Address {
-    result.get(address)
-      == if covers(nodes, names, scope.place(), address) {
-        shown_value(@fields, address)
-      } else {
-        none
-      }
-  }
+pub fn Visible.get(self, address: Address) -> read Field? {
+  from self
 
-  var snapshot = Snapshot()
-  parts = parts_covered(scope.form, names)
-  for at, part in parts {
-    invariant every address: Address {
-      is_done =
-        parts[..at].has(address.name) and scope.place().agrees_with(place_of(nodes, address))
-      snapshot.get(address) == if is_done { shown_value(@fields, address) } else { none }
-    }
-
-    @add_values(part, scope, edit snapshot)
-  }
-
-  snapshot
+  @fields[try @positions.get(address)]
 }
 
-fn Visible.add_values(self, name: Str, scope: Scope, edit snapshot: Snapshot) {
-  spec before = old snapshot
-  proved require are_nested(scope.form, @fields), scope.form.outline().has(name)
-  claim never panics
-  claim every address: Address {
-    snapshot.get(address)
-      == if address.name == name { @value_or(before, address, scope) } else { before.get(address) }
-  }
+// Returns the value that later parts go by.
+pub fn Visible.value_at(self, address: Address) -> read Value? {
+  from self
 
-  addresses = @addresses_of(name, scope)
-  for at, address in addresses {
-    invariant every other: Address {
-      snapshot.get(other)
-        == if addresses[..at].has(other) {
-          @value_or(before, other, scope)
-        } else {
-          before.get(other)
-        }
-    }
-
-    if @get(address) is some(field) and field.value is some(value) { snapshot[address] = value }
-  }
+  (try @get(address)).usable_value()
 }
 
-// Returns the value that's shown at the address, unless it's in another item than the scope's.
-// Failing that, it returns the snapshot's.
-spec fn Visible.value_or(self, snapshot: Snapshot, address: Address, scope: Scope) -> Value? {
-  is_in_scope = scope.place().agrees_with(place_of(scope.form.outline(), address))
-  if is_in_scope and shown_value(@fields, address) is some(value) {
-    value
-  } else {
-    snapshot.get(address)
-  }
+pub fn Visible.value(self, name: Str, scope: Scope) -> read Value? {
+  from self
+  proved require @fits(scope.form.outline()), scope.reaches(name)
+  claim result == value_named(scope.form.outline(), @fields, name, scope.place())
+
+  (try @field(name, scope)).usable_value()
+}
+
+// Returns the named part's field in the scope's own items, or none if that's hidden.
+pub fn Visible.field(self, name: Str, scope: Scope) -> read Field? {
+  from self
+  proved require @fits(scope.form.outline()), scope.reaches(name)
+  claim result == field_named(scope.form.outline(), @fields, name, scope.place())
+
+  @get(scope.address_of(name))
 }
 
 // Returns the part's address in each visible item, except that it keeps to the scope's own items.
@@ -186,32 +151,4 @@ spec fn Visible.are_paths_inside(
         every item in field.items() { longer.has(field.address.items + [item]) }
       }
     }
-}
-
-fn Visible.get(self, address: Address) -> read Field? {
-  from self
-
-  @fields[try @positions.get(address)]
-}
-
-pub fn Visible.value_at(self, address: Address) -> read Value? {
-  from self
-
-  (try @get(address)).usable_value()
-}
-
-pub fn Visible.value(self, name: Str, scope: Scope) -> read Value? {
-  from self
-  proved require @fits(scope.form.outline()), scope.reaches(name)
-  claim result == value_named(scope.form.outline(), @fields, name, scope.place())
-
-  (try @field(name, scope)).usable_value()
-}
-
-pub fn Visible.field(self, name: Str, scope: Scope) -> read Field? {
-  from self
-  proved require @fits(scope.form.outline()), scope.reaches(name)
-  claim result == field_named(scope.form.outline(), @fields, name, scope.place())
-
-  @get(scope.address_of(name))
 }

@@ -27,6 +27,7 @@ import ./rules/formulas { works_out }
 import ./rules/reach { counted_value, fits_its_part, is_address, place_of }
 import ./rules/totals { adds_up }
 import ./scope { Scope, suits_own_conditions }
+import ./snapshot { take_snapshot }
 import ./total { add_up }
 import ./visible { Visible }
 
@@ -304,7 +305,7 @@ fn field_for(
       if misfit(part.kind, value) is some(problem) { field.problems.push(problem) }
     }
     :confirmation(names) => if answer is some(:confirmed(confirmed)) {
-      current = visible.snapshot(names, scope)
+      current = take_snapshot(visible, names, scope)
       prove is_copy(current, nodes, visible.fields, address)
       prove (current == confirmed) == is_copy(confirmed, nodes, visible.fields, address)
       if current == confirmed {
