@@ -6,17 +6,21 @@ import ./answer { Address, Answers, Facts, ItemId, Snapshot, Value, are_distinct
 import ./copying { NewIds, copy_answers, fields_in, items_as_shown, numbered }
 import ./definition { Role, sort_of_value }
 import ./draft { Draft, Unreadable, ids_are_below, lists_each_item_once }
-import ./field { Field, is_within_limits, misfit }
+import ./field { Field, misfit }
 import ./form { Form }
 import ./proofs/confirming { are_nested, items_are_listed }
 import ./proofs/renumbering { copies_stay_apart, copy_has_its_own_items, item_is_whole }
+import ./rules/answers { has_its_role, shows_its_answer }
 import ./rules/applies { are_those_that_apply, has_a_place, is_called_for, is_demanded, shows }
 import ./rules/checked { is_checked, sort_held, sort_named }
 import ./rules/conditions { is_met }
 import ./rules/copied { are_new, count_inside, is_in, starts_as_shown }
 import ./rules/covered { is_copy, stands_rightly }
-import ./rules/errors { is_tried, reports_its_checks }
+import ./rules/errors {
+  counts_if_within_limits, is_tried, is_within_limits, reports_its_blank, reports_its_checks,
+}
 import ./rules/facts { is_as_given }
+import ./rules/fields { is_right }
 import ./rules/formulas { outcome_of, works_out }
 import ./rules/reach { is_address, place_of, repeats_of }
 import ./rules/totals { adds_up }
@@ -29,9 +33,7 @@ import ./stamp {
 import ./total { add_up }
 import ./view { Entry, Incomplete, View, entries_of, view_of }
 import ./visible { Visible }
-import ./walk {
-  agree_on, agree_on_facts, find_visible, is_faithful, is_outcome, only_visible_answers_matter,
-}
+import ./walk { agree_on, agree_on_facts, find_visible, is_outcome, only_visible_answers_matter }
 
 // One person's answers to a form, and the facts that the service has given for it.
 pub type FormState { form: Form, answers: Answers, facts: Facts, next_item: Int }
@@ -348,7 +350,16 @@ export fn FormState.view(self) -> View {
   claim is_outcome(@form, @answers, @facts, result.fields)
   claim result.fields == @visible().fields
   claim result == view_of(result.fields)
-  claim every field in result.fields { is_faithful(field, @form, @answers.get(field.address)) }
+
+  // A field has its part's role, and shows the answer that's stored for it.
+  claim every field in result.fields {
+    has_its_role(@form.outline(), field) and shows_its_answer(field, @answers.get(field.address))
+  }
+
+  // It has an error if it's missing, undone or outside its limits.
+  claim every field in result.fields {
+    reports_its_blank(field) and counts_if_within_limits(@form.outline(), field)
+  }
 
   // A part is shown just if its group is shown and its `shown_when` is met, and it's required just
   // if it's a fact or its `required_when` is met.
@@ -559,7 +570,13 @@ fn FormState.shown_field(self, address: Address) -> Field fails Refusal {
   claim if succeeds {
     @shows(address)
       and result.address == address
-      and is_faithful(result, @form, @answers.get(address))
+      and is_right(
+        @form.outline(),
+        @visible().fields,
+        result,
+        @answers.get(address),
+        @facts.get(address.name),
+      )
       and every item in address.items { Int(item) < @next_item }
   }
 

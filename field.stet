@@ -3,6 +3,7 @@
 import ./answer { Address, ItemId, Value }
 import ./definition { Kind, Role }
 import ./rules/checked { sort_held, sort_in }
+import ./rules/errors { is_within_limits }
 import ./rules/reach { counted_value }
 
 // A part of the form that applies.
@@ -93,19 +94,5 @@ pub fn misfit(kind: Kind, value: Value) -> Problem? {
     (:choice(options), :text(text)) => if options.has(text) { none } else { :not_an_option }
     (:yes_no, :yes_no(_)) | (:date, :date(_)) => none
     else => :wrong_kind
-  }
-}
-
-// Returns true if a question of this kind allows the value. Other parts have no limits.
-pub spec fn is_within_limits(kind: Kind, value: Value) -> Bool {
-  match kind {
-    :text(limits) =>
-      value is :text(text) and text.char_count() <= (limits.max_length else text.char_count())
-    :number(limits) =>
-      value is :number(number) and (limits.min else number) <= number <= (limits.max else number)
-    :choice(options) => value is :text(text) and options.has(text)
-    :yes_no => value is :yes_no(_)
-    :date => value is :date(_)
-    :confirmation(_) | :total(_) | :section(_) | :repeat(_) | :fact(_) | :formula(_) => true
   }
 }

@@ -7,25 +7,20 @@ import ./check { check_last }
 import ./condition { holds }
 import ./definition { Part, sort_of_value }
 import ./draft { lists_each_item_once }
-import ./field { Field, is_within_limits, misfit }
+import ./field { Field, misfit }
 import ./form { Form }
 import ./formula { work_out }
-import ./proofs/adding { total_ignores }
-import ./proofs/checking { checks_ignore }
-import ./proofs/confirming { are_nested, standing_ignores }
+import ./proofs/confirming { are_nested }
 import ./proofs/order {
-  adding_stays_on_track, are_inside, comes_after, dropping_stays_on_track,
-  ends_with_those_that_apply, is_beyond, is_on_track, items_are_apart, starts_on_track,
+  adding_stays_on_track, dropping_stays_on_track, ends_with_those_that_apply, is_beyond,
+  is_on_track, items_are_apart, starts_on_track,
 }
-import ./proofs/working_out { formula_ignores }
-import ./rules/applies { are_those_that_apply, is_called_for, is_demanded, is_directly_in }
+import ./proofs/staying_right { all_stay_right, is_right_once_added }
+import ./rules/applies { are_those_that_apply, is_called_for, is_directly_in }
 import ./rules/checked { is_checked }
-import ./rules/covered { is_copy, stands_rightly }
-import ./rules/errors { reports_its_checks }
-import ./rules/facts { is_as_given }
-import ./rules/formulas { works_out }
-import ./rules/reach { counted_value, fits_its_part, is_address, place_of }
-import ./rules/totals { adds_up }
+import ./rules/covered { is_copy }
+import ./rules/fields { are_right, is_right, is_right_but_for_checks }
+import ./rules/reach { fits_its_part, is_address, place_of }
 import ./scope { Scope, suits_own_conditions }
 import ./snapshot { take_snapshot }
 import ./total { add_up }
@@ -37,75 +32,21 @@ pub fn find_visible(form: Form, answers: Answers, facts: Facts) -> Visible {
   claim never panics except ["deep recursion", add_up]
   claim result.fits(form.outline()) and are_nested(form, result.fields)
   claim are_those_that_apply(form, result.fields)
-  claim every field in result.fields {
-    field.is_required == is_demanded(form.outline(), result.fields, field.address)
-  }
-
-  claim every field in result.fields {
-    stands_rightly(form.outline(), result.fields, field, answers.get(field.address))
-  }
-
-  claim every field in result.fields {
-    is_as_given(form.outline(), field, facts.get(field.address.name))
-  }
-
-  claim every field in result.fields { adds_up(form.outline(), result.fields, field) }
-  claim every field in result.fields { works_out(form.outline(), result.fields, field) }
-  claim every field in result.fields { reports_its_checks(form.outline(), result.fields, field) }
+  claim are_right(form.outline(), result.fields, answers, facts)
   claim is_outcome(form, answers, facts, result.fields)
-  claim every field in result.fields { is_faithful(field, form, answers.get(field.address)) }
 
   var walk = Walk.start(form)
   while walk.next is some(address) {
     invariant identical(walk.form, form)
     invariant identical(walked(form, answers, facts, walk.visible.fields.size), some(walk))
-    invariant every field in walk.visible.fields {
-      is_faithful(field, form, answers.get(field.address))
-    }
-
-    invariant every field in walk.visible.fields {
-      stands_rightly(form.outline(), walk.visible.fields, field, answers.get(field.address))
-    }
-
-    invariant every field in walk.visible.fields {
-      reports_its_checks(form.outline(), walk.visible.fields, field)
-    }
-
-    invariant every field in walk.visible.fields {
-      works_out(form.outline(), walk.visible.fields, field)
-    }
-
-    invariant every field in walk.visible.fields {
-      is_as_given(form.outline(), field, facts.get(field.address.name))
-    }
+    invariant are_right(form.outline(), walk.visible.fields, answers, facts)
 
     spec before = walk.visible.fields
-    proof unfold is_on_track(form, before, walk.pending + [address])
-    prove every field in before {
-      comes_after(form.outline(), address, field.address)
-        and is_address(form.outline(), field.address)
-    }
+    spec queue = walk.pending + [address]
 
     // This is the only place where what's stored is read, and `next` is never a hidden part.
     walk = walk.visit(answers.get(address), facts.get(address.name))
-
-    // The new field isn't one that an earlier confirmation covers.
-    spec added = walk.visible.fields[before.size]
-    prove walk.visible.fields == before + [added]
-    prove every field in before {
-      stands_rightly(form.outline(), before + [added], field, answers.get(field.address))
-    } by {
-      standing_ignores(form.outline(), before, added, field, answers.get(field.address))
-    }
-
-    // Nor is it one that an earlier check or formula reads.
-    prove every field in before { reports_its_checks(form.outline(), before + [added], field) } by {
-      checks_ignore(form.outline(), before, added, field)
-    }
-
-    prove every field in before { works_out(form.outline(), before + [added], field) } by {
-      formula_ignores(form.outline(), before, added, field)
-    }
+    proof all_stay_right(form, before, queue, walk.visible.fields, answers, facts)
   }
 
   proof ends_with_those_that_apply(form, walk.visible.fields)
@@ -121,7 +62,6 @@ type Walk {
   pending: List<Address>,
 }
   claim @visible.fits(@form.outline())
-  claim every field in @visible.fields { adds_up(@form.outline(), @visible.fields, field) }
   claim is_on_track(@form, @visible.fields, queue_of(@pending, @next))
   claim if @next is some(address) {
     is_called_for(@form.outline(), @visible.fields, address)
@@ -150,31 +90,13 @@ fn Walk.visit(take self, answer: Answer?, fact: Value?) -> Walk {
   from self
   proved require are_distinct(items_in(answer))
   spec before = (old self).visible.fields
+  spec after = result.visible.fields
   claim identical(result.form, (old self).form)
   claim if (old self).next is some(visited) {
-    result.visible.fields.size == before.size + 1
-      and result.visible.fields[..before.size] == before
-      and result.visible.fields[before.size].address == visited
-      and is_faithful(result.visible.fields[before.size], result.form, answer)
-      and stands_rightly(
-        result.form.outline(),
-        result.visible.fields,
-        result.visible.fields[before.size],
-        answer,
-      )
-  }
-
-  claim if (old self).next is not none {
-    reports_its_checks(
-      result.form.outline(),
-      result.visible.fields,
-      result.visible.fields[before.size],
-    )
-  }
-
-  claim if (old self).next is not none {
-    works_out(result.form.outline(), result.visible.fields, result.visible.fields[before.size])
-      and is_as_given(result.form.outline(), result.visible.fields[before.size], fact)
+    after.size == before.size + 1
+      and after[..before.size] == before
+      and after[before.size].address == visited
+      and is_right(result.form.outline(), after, after[before.size], answer, fact)
   }
 
   address = @next else return self
@@ -184,26 +106,23 @@ fn Walk.visit(take self, answer: Answer?, fact: Value?) -> Walk {
   proof suits_own_conditions(scope, form.outline()[address.name])
   field = field_for(part, address, answer, fact, @visible, scope)
   inside = addresses_inside(part, field, proof_only(form)).reversed()
-  spec rest = @pending
-  spec added_inside = inside
-  prove are_inside(form.outline(), inside, field)
+  spec (made, rest, added_inside) = (field, @pending, inside)
   @pending.append(inside)
   @visible.add(field)
   check_last(edit @visible, part.checks, scope)
 
-  // What was worked out from the fields before this one is still right now that it's there too.
-  spec added = @visible.fields[before.size]
-  prove @visible.fields == before + [added]
-  prove reports_its_checks(form.outline(), @visible.fields, added)
-  proof standing_ignores(form.outline(), before, added, added, answer)
-  proof total_ignores(form.outline(), before, added, added)
-  proof formula_ignores(form.outline(), before, added, added)
-  proof adding_stays_on_track(form, before, rest, added, added_inside)
+  proof {
+    added = @visible.fields[before.size]
+    prove @visible.fields == before + [added]
+    is_right_once_added(form.outline(), before, made, added, answer, fact)
+    adding_stays_on_track(form, before, rest, added, added_inside)
+  }
 
   @next = pop_shown(edit @pending, form, @visible)
   self
 }
 
+// Returns the parts that are directly inside a group, in each of its items if it's a repeat.
 fn addresses_inside(group: Part, field: Field, form: ProofOnly<Form>) -> List<Address> {
   spec nodes = form.outline()
   proved require is_address(nodes, field.address), nodes[field.address.name].part == group
@@ -266,6 +185,7 @@ fn pop_shown(edit pending: List<Address>, form: Form, visible: Visible) -> Addre
   none
 }
 
+// Works out a part's field from what's stored for it, and from the fields before it.
 fn field_for(
   part: Part,
   address: Address,
@@ -280,11 +200,8 @@ fn field_for(
     is_address(nodes, address)
   proved require nodes[address.name].part == part, scope.place() == place_of(nodes, address)
   proved require are_distinct(items_in(answer))
-  claim fits_its_part(nodes, result) and adds_up(nodes, visible.fields, result)
-  claim works_out(nodes, visible.fields, result) and is_as_given(nodes, result, fact)
-  claim result.is_required == is_demanded(nodes, visible.fields, address)
-  claim result.address == address and suits(result, part, answer)
-  claim stands_rightly(nodes, visible.fields, result, answer)
+  claim result.address == address and fits_its_part(nodes, result)
+  claim is_right_but_for_checks(nodes, visible.fields, result, answer, fact)
   claim every problem in result.problems { problem is not :failed_check(_) }
 
   proof suits_own_conditions(scope, nodes[address.name])
@@ -335,36 +252,6 @@ fn field_for(
 
   if field.is_required and field.is_blank() { field.problems.push(:missing) }
   field
-}
-
-// Returns true if the field tells the truth about its part, and about what's stored for it.
-pub spec fn is_faithful(field: Field, form: Form, answer: Answer?) -> Bool {
-  form.find(field.address.name) is some(part) and suits(field, part, answer)
-}
-
-pub spec fn suits(field: Field, part: Part, answer: Answer?) -> Bool {
-  field.role == part.kind.role()
-    and (field.is_required or part.required_when is not :always)
-    and field.is_touched == (answer is not none)
-    and field.problems.has(:missing) == (field.is_required and field.is_blank())
-    and field.problems.has(:undone) == (not field.is_required and field.undone_by.size > 0)
-    and (field.undone_by.size == 0 or field.value is none)
-    and counts_if_within_limits(field, part)
-    and match field.role {
-      :question => match answer {
-        some(:given(value)) if not value.is_blank() => field.value == value
-        else => field.value is none
-      }
-      :confirmation => field.value is none or answer is some(:confirmed(_))
-      :repeat => field.value is some(:items(items)) and items == items_in(answer)
-      :total | :section | :fact | :formula => true
-    }
-}
-
-// An answer that breaks its limits has an error that says so, and no other value has such an error.
-spec fn counts_if_within_limits(field: Field, part: Part) -> Bool {
-  value = field.value else return true
-  (counted_value(field) is not none) == is_within_limits(part.kind, value)
 }
 
 // Returns true if this is what a whole walk finds.

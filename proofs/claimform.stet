@@ -30,10 +30,7 @@ proof fn shown_items_exist(state: FormState, address: Address) {
 
 proof fn shown_item_exists(state: FormState, fields: [Field], field: Field, depth: Int) {
   require are_nested(state.form, fields), fields.has(field), 0 <= depth < field.address.items.size
-  require every each in fields {
-    is_faithful(each, state.form, state.answers.get(each.address))
-  }
-
+  require every each in fields { shows_its_answer(each, state.answers.get(each.address)) }
   claim state.has_item_at(field.address, depth)
 
   items_are_listed(state.form, fields, field, depth)

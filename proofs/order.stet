@@ -61,9 +61,7 @@ pub spec fn is_decided(nodes: Nodes, queue: [Address], address: Address) -> Bool
 }
 
 spec fn is_rightly_shown(form: Form, fields: [Field], field: Field) -> Bool {
-  has_a_place(form, fields, field.address)
-    and is_called_for(form.outline(), fields, field.address)
-    and field.is_required == is_demanded(form.outline(), fields, field.address)
+  has_a_place(form, fields, field.address) and is_called_for(form.outline(), fields, field.address)
 }
 
 spec fn leaves_nothing_out(form: Form, fields: [Field], queue: [Address]) -> Bool {
@@ -96,9 +94,6 @@ pub proof fn starts_on_track(form: Form, queue: [Address]) {
 pub proof fn ends_with_those_that_apply(form: Form, fields: [Field]) {
   require is_on_track(form, fields, [])
   claim are_those_that_apply(form, fields)
-  claim every field in fields {
-    field.is_required == is_demanded(form.outline(), fields, field.address)
-  }
 }
 
 pub proof fn dropping_stays_on_track(
@@ -129,7 +124,6 @@ pub proof fn adding_stays_on_track(
 ) {
   require is_on_track(form, fields, rest + [added.address])
   require is_called_for(form.outline(), fields, added.address)
-  require added.is_required == is_demanded(form.outline(), fields, added.address)
   require are_inside(form.outline(), inside, added)
   claim is_on_track(form, fields + [added], rest + inside)
 
@@ -156,7 +150,6 @@ pub proof fn adding_stays_on_track(
     if is_decided(nodes, before, address) {
       is_decided(nodes, after, address)
         and is_called_for(nodes, more, address) == is_called_for(nodes, fields, address)
-        and is_demanded(nodes, more, address) == is_demanded(nodes, fields, address)
         and address != at
     }
   } by {
@@ -183,7 +176,6 @@ proof fn stays_decided(
   require is_decided(nodes, rest + [added.address], address)
   claim is_decided(nodes, rest + inside, address) and address != added.address
   claim is_called_for(nodes, fields + [added], address) == is_called_for(nodes, fields, address)
-  claim is_demanded(nodes, fields + [added], address) == is_demanded(nodes, fields, address)
 
   conditions_ignore(nodes, fields, added, address)
 
@@ -203,7 +195,7 @@ proof fn takes_after_its_group(nodes: Nodes, inner: Address, group: Field, other
 }
 
 // A part's `shown_when` and `required_when` read neither that part nor one that comes after it.
-proof fn conditions_ignore(nodes: Nodes, fields: [Field], added: Field, reader: Address) {
+pub proof fn conditions_ignore(nodes: Nodes, fields: [Field], added: Field, reader: Address) {
   require are_checked(nodes), is_address(nodes, reader)
   require added.address == reader or comes_after(nodes, added.address, reader)
   claim is_called_for(nodes, fields + [added], reader) == is_called_for(nodes, fields, reader)

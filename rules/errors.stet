@@ -1,10 +1,41 @@
-// Which of a definition's checks a field fails, in the words that claims use.
+// Which errors a field has for being blank, for breaking its limits and for failing the
+// definition's checks, in the words that claims use.
 
-import /definition { Check, Condition }
+import /answer { Value }
+import /definition { Check, Condition, Kind }
 import /field { Field }
 import /form { Nodes }
 import ./conditions { is_met }
 import ./reach { Place, counted_value, place_of }
+
+// A blank is missing just if it's required. An undone confirmation is blank, and has an error of
+// its own just if it's optional.
+pub spec fn reports_its_blank(field: Field) -> Bool {
+  field.problems.has(:missing) == (field.is_required and field.is_blank())
+    and field.problems.has(:undone) == (not field.is_required and field.undone_by.size > 0)
+    and (field.undone_by.size == 0 or field.value is none)
+}
+
+// An answer that breaks its limits has an error that says so, and no other value has such an error.
+pub spec fn counts_if_within_limits(nodes: Nodes, field: Field) -> Bool {
+  node = nodes.get(field.address.name) else return false
+  value = field.value else return true
+  (counted_value(field) is not none) == is_within_limits(node.part.kind, value)
+}
+
+// Returns true if a question of this kind allows the value. Other parts have no limits.
+pub spec fn is_within_limits(kind: Kind, value: Value) -> Bool {
+  match kind {
+    :text(limits) =>
+      value is :text(text) and text.char_count() <= (limits.max_length else text.char_count())
+    :number(limits) =>
+      value is :number(number) and (limits.min else number) <= number <= (limits.max else number)
+    :choice(options) => value is :text(text) and options.has(text)
+    :yes_no => value is :yes_no(_)
+    :date => value is :date(_)
+    :confirmation(_) | :total(_) | :section(_) | :repeat(_) | :fact(_) | :formula(_) => true
+  }
+}
 
 // A field has a check's error exactly when that check is tried and its condition is met.
 pub spec fn reports_its_checks(nodes: Nodes, fields: [Field], field: Field) -> Bool {
