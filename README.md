@@ -232,7 +232,7 @@ defined in rules/, and `stet prove --list-claims` lists the claims.
   stored for another part. A visible question shows just what's stored for it, or a blank if that's
   blank. So a hidden answer comes back intact.
 - **Items.** Removing an item erases its answers, and leaves every other answer at its own address.
-  It doesn't erase them from the record of a confirmation outside the item. A new item has an id
+  It doesn't erase them from the snapshot of a confirmation outside the item. A new item has an id
   that this state and the drafts that led to it have never given out. One that's added has no
   answers.
 - **Copies.** A copy comes straight after its original, and takes just one new id for itself and one
@@ -253,9 +253,9 @@ defined in rules/, and `stet prove --list-claims` lists the claims.
   their limits. If that doesn't fit in 64 bits, it has an error and no value, and a total that
   names it leaves it out. No total reaches a part by two routes, directly or through other totals.
   An amount can still be added twice through a formula, or once for each item that adds it.
-- **Confirmations.** `confirm` stores a record of every visible value that the confirmation covers,
+- **Confirmations.** `confirm` stores a snapshot of every visible value that the confirmation covers,
   directly or through other confirmations, and of nothing else. The confirmation then stands exactly
-  while those values match the record. Otherwise it's blank and undone, and `undone_by` has just the
+  while those values match the snapshot. Otherwise it's blank and undone, and `undone_by` has just the
   addresses that differ. Just the optional confirmations that are undone have the error `Undone`.
 - **Stamps.** Just the visible confirmations have stamps. Two stamps, from any two states of any two
   forms, are the same exactly when they're for the same address and cover the same values, or
@@ -296,7 +296,7 @@ kind of part, and their definitions change between drafts. That, and examples, a
   its other errors.
 - The reason that's given for a refusal.
 - That a confirmation stands as soon as it's given.
-- That a confirmation's record has all that's in the record of a standing one that it covers. The
+- That a confirmation's snapshot has all that's in the snapshot of a standing one that it covers. The
   claims say which parts each covers and in which items, but don't compare the two.
 - That removing an item leaves the errors of the repeat's other items as they were.
 - The order in which the items inside a copy take their ids, and which of a copy's answers are then

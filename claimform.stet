@@ -15,7 +15,7 @@ import ./rules/applies { are_those_that_apply, has_a_place, is_called_for, is_de
 import ./rules/checked { is_checked, sort_held, sort_named }
 import ./rules/conditions { is_met }
 import ./rules/copied { are_new, count_inside, is_in, starts_as_shown }
-import ./rules/covered { is_copy, stands_rightly }
+import ./rules/covered { is_snapshot_of, stands_rightly }
 import ./rules/errors {
   counts_if_within_limits, is_tried, is_within_limits, reports_its_blank, reports_its_checks,
 }
@@ -33,7 +33,7 @@ import ./stamp {
 import ./total { add_up }
 import ./view { Entry, Incomplete, View, entries_of, view_of }
 import ./visible { Visible }
-import ./walk { agree_on, agree_on_facts, find_visible, is_outcome, only_visible_answers_matter }
+import ./walk { agree_on, agree_on_facts, find_visible, is_whole_walk, only_visible_answers_matter }
 
 // One person's answers to a form, and the facts that the service has given for it.
 pub type FormState { form: Form, answers: Answers, facts: Facts, next_item: Int }
@@ -145,7 +145,7 @@ export fn FormState.stamp(self, address: Address) -> Text fails Refusal {
   claim never panics except ["deep recursion", add_up]
   claim if @visible() returns seen { succeeds == is_shown_as(seen.fields, address, :confirmation) }
 
-  stamp_of(address, @covered_by(address))
+  stamp_of(address, @snapshot_for(address))
 }
 
 // Gives a confirmation, if the values that it covers are the same as when the stamp was got.
@@ -157,13 +157,13 @@ export fn FormState.confirm(edit self, address: Address, stamp: Str) fails Refus
       == (is_shown_as(seen.fields, address, :confirmation) and stamp == (old self).stamp(address))
   }
 
-  // It stores a copy of all that it covers, as the person saw it.
+  // It stores a snapshot of all that it covers, as the person saw it.
   claim if succeeds {
     @answers.get(address) is some(:confirmed(stored))
-      and is_copy(stored, @form.outline(), (old self).visible().fields, address)
+      and is_snapshot_of(stored, @form.outline(), (old self).visible().fields, address)
   }
 
-  snapshot = @covered_by(address)
+  snapshot = @snapshot_for(address)
   if stamp != stamp_of(address, snapshot) { fail Refusal.out_of_date }
   @answers[address] = :confirmed(snapshot)
 }
@@ -347,7 +347,7 @@ export fn FormState.remove_item(edit self, repeat: Address, item: ItemId) fails 
 // Returns what applies, what's wrong and what to ask next.
 export fn FormState.view(self) -> View {
   claim never panics except ["deep recursion", add_up]
-  claim is_outcome(@form, @answers, @facts, result.fields)
+  claim is_whole_walk(@form, @answers, @facts, result.fields)
   claim result.fields == @visible().fields
   claim result == view_of(result.fields)
 
@@ -463,8 +463,8 @@ export fn FormState.submission(self) -> List<Entry> fails Incomplete {
   claim if succeeds {
     every entry in result {
       if nodes[entry.address.name].part.kind is :confirmation(_) {
-        @answers.get(entry.address) is some(:confirmed(stored))
-          and is_copy(stored, nodes, seen, entry.address)
+        @answers.get(entry.address) is some(:confirmed(snapshot))
+          and is_snapshot_of(snapshot, nodes, seen, entry.address)
       }
     }
   }
@@ -473,8 +473,8 @@ export fn FormState.submission(self) -> List<Entry> fails Incomplete {
   claim every field in seen {
     if succeeds
         and nodes[field.address.name].part.kind is :confirmation(_)
-        and @answers.get(field.address) is some(:confirmed(stored)) {
-      is_copy(stored, nodes, seen, field.address)
+        and @answers.get(field.address) is some(:confirmed(snapshot)) {
+      is_snapshot_of(snapshot, nodes, seen, field.address)
     }
   }
 
@@ -521,7 +521,7 @@ pub proof fn hidden_answers_change_no_stamp(a: FormState, b: FormState, address:
   }
 
   hidden_answers_change_nothing(a, b)
-  if a.covered_by(address) returns ours and b.covered_by(address) returns theirs {
+  if a.snapshot_for(address) returns ours and b.snapshot_for(address) returns theirs {
     prove if a.visible().fields == b.visible().fields { ours == theirs }
     same_values_have_one_stamp(address, ours, theirs)
   }
@@ -536,15 +536,15 @@ pub proof fn a_stamp_stands_for_its_page(
   ticked: Address,
 ) {
   claim if page.stamp(shown) returns sent and now.stamp(ticked) returns wanted {
-    seen = page.covered_by(shown)
-    current = now.covered_by(ticked)
+    seen = page.snapshot_for(shown)
+    current = now.snapshot_for(ticked)
     is_readable(stamped_text(shown, seen))
       and (sent == wanted)
         == ((shown == ticked and seen == current)
           or is_collision(stamped_text(shown, seen), stamped_text(ticked, current)))
   }
 
-  if page.covered_by(shown) returns seen and now.covered_by(ticked) returns current {
+  if page.snapshot_for(shown) returns seen and now.snapshot_for(ticked) returns current {
     stamps_tell_pages_apart(shown, seen, ticked, current)
   }
 }
@@ -554,9 +554,11 @@ fn FormState.visible(self) -> Visible { find_visible(@form, @answers, @facts) }
 fn FormState.items_of(self, repeat: Address) -> List<ItemId> { items_in(@answers.get(repeat)) }
 
 // Returns the values that a visible confirmation covers.
-fn FormState.covered_by(self, address: Address) -> Snapshot fails Refusal {
+fn FormState.snapshot_for(self, address: Address) -> Snapshot fails Refusal {
   claim if @visible() returns seen { succeeds == is_shown_as(seen.fields, address, :confirmation) }
-  claim if succeeds { is_copy(result, @form.outline(), @visible().fields, address) }
+  claim if succeeds {
+    is_snapshot_of(result, @form.outline(), @visible().fields, address)
+  }
 
   _ = @shown_field(address)
   :confirmation(names) = @form.part(address.name).kind else fail Refusal.wrong_kind

@@ -18,7 +18,7 @@ import ./proofs/order {
 import ./proofs/staying_right { all_stay_right, is_right_once_added }
 import ./rules/applies { are_those_that_apply, is_called_for, is_directly_in }
 import ./rules/checked { is_checked }
-import ./rules/covered { is_copy }
+import ./rules/covered { is_snapshot_of }
 import ./rules/fields { are_right, is_right, is_right_but_for_checks }
 import ./rules/reach { fits_its_part, is_address, place_of }
 import ./scope { Scope, suits_own_conditions }
@@ -33,7 +33,7 @@ pub fn find_visible(form: Form, answers: Answers, facts: Facts) -> Visible {
   claim result.fits(form.outline()) and are_nested(form, result.fields)
   claim are_those_that_apply(form, result.fields)
   claim are_right(form.outline(), result.fields, answers, facts)
-  claim is_outcome(form, answers, facts, result.fields)
+  claim is_whole_walk(form, answers, facts, result.fields)
 
   var walk = Walk.start(form)
   while walk.next is some(address) {
@@ -223,8 +223,8 @@ fn field_for(
     }
     :confirmation(names) => if answer is some(:confirmed(confirmed)) {
       current = take_snapshot(visible, names, scope)
-      prove is_copy(current, nodes, visible.fields, address)
-      prove (current == confirmed) == is_copy(confirmed, nodes, visible.fields, address)
+      prove is_snapshot_of(current, nodes, visible.fields, address)
+      prove (current == confirmed) == is_snapshot_of(confirmed, nodes, visible.fields, address)
       if current == confirmed {
         field.value = :yes_no(true)
       } else {
@@ -255,7 +255,7 @@ fn field_for(
 }
 
 // Returns true if this is what a whole walk finds.
-pub spec fn is_outcome(form: Form, answers: Answers, facts: Facts, fields: [Field]) -> Bool {
+pub spec fn is_whole_walk(form: Form, answers: Answers, facts: Facts, fields: [Field]) -> Bool {
   opaque
 
   lists_each_item_once(answers)

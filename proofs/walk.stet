@@ -32,7 +32,7 @@ pub proof fn only_visible_answers_matter(
   of_a: [Field],
   of_b: [Field],
 ) {
-  require is_outcome(form, a, a_facts, of_a), is_outcome(form, b, b_facts, of_b)
+  require is_whole_walk(form, a, a_facts, of_a), is_whole_walk(form, b, b_facts, of_b)
   claim if agree_on(of_a, a, b) and agree_on_facts(of_a, a_facts, b_facts) { of_a == of_b }
 
   walks_agree(form, a, a_facts, b, b_facts, of_a.size)

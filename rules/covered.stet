@@ -7,7 +7,7 @@ import ./reach { Place, place_of }
 import ./routes { position_of }
 
 // Returns true if the snapshot has each value that the confirmation covers, and nothing else.
-pub spec fn is_copy(
+pub spec fn is_snapshot_of(
   snapshot: Snapshot,
   nodes: Nodes,
   fields: [Field],
@@ -18,14 +18,14 @@ pub spec fn is_copy(
   }
 }
 
-// A confirmation that was given stands if its copy is still right. Otherwise it's blank, and is
-// undone by just the addresses at which the copy is wrong. No other field is ever undone.
+// A confirmation that was given stands if its snapshot is still right. Otherwise it's blank, and
+// is undone by just the addresses at which the snapshot is wrong. No other field is ever undone.
 pub spec fn stands_rightly(nodes: Nodes, fields: [Field], field: Field, answer: Answer?) -> Bool {
   opaque
 
   if field.role is :confirmation and answer is some(:confirmed(snapshot)) {
-    is_right = is_copy(snapshot, nodes, fields, field.address)
-    (if is_right { field.value == :yes_no(true) } else { field.value is none })
+    stands = is_snapshot_of(snapshot, nodes, fields, field.address)
+    (if stands { field.value == :yes_no(true) } else { field.value is none })
       and every address: Address {
         field.undone_by.has(address)
           == (snapshot.get(address) != covered_value(nodes, fields, field.address, address))

@@ -99,14 +99,14 @@ test "a long chain is followed to its end, however many routes there are" {
   expect undone_by(state, "c2000") == [at("c0")]
 }
 
-// This doesn't ask what the definition names, but only what each confirmation has recorded.
+// This doesn't ask what the definition names, but only what each confirmation's snapshot has.
 test "a confirmation that stands on another's yes was given for all that's behind it" (seed: u64) {
   run_session(Recipe { seed }, (_, _, _, _, state) => {
     answers = Draft.from_json(state.draft()).answers
     standing = state.view().fields.filter_map(field => {
-      some(:confirmed(record)) = answers.get(field.address) else return none
+      some(:confirmed(snapshot)) = answers.get(field.address) else return none
       if field.role is :confirmation and not field.is_blank() {
-        (field.address, record)
+        (field.address, snapshot)
       } else {
         none
       }

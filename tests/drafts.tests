@@ -144,7 +144,7 @@ test "a saved confirmation that now covers more stands just if that adds no valu
   }
 }
 
-test "a confirmation is undone if its saved copy has text that's now blank" {
+test "a confirmation is undone if its saved snapshot has text that's now blank" {
   state = FormState.resume(Form(parts()), saved.replace("sofa", "\u{200b}"))
   expect value_at(state, at("what", [ItemId(1)])) is none and state.view().undone == [at("signed")]
 }

@@ -33,17 +33,17 @@ impl DraftFile {
     pub fn save(&self, draft: &str) -> Result<()> {
         let permissions = unless_missing(fs::metadata(&self.path))?.map(|old| old.permissions());
 
-        // The copy has the draft's permissions from the start, so nobody can open it in between.
+        // The new file has the draft's permissions from the start, so nobody can open it early.
         let mode = permissions.as_ref().map_or(0o666, PermissionsExt::mode);
-        let (copy, file) = self.create_copy(mode)?;
+        let (unfinished, file) = self.create_unfinished_save(mode)?;
         fill(file, permissions, draft)
-            .and_then(|()| fs::rename(&copy, &self.path))
-            .inspect_err(|_| _ = fs::remove_file(&copy))
+            .and_then(|()| fs::rename(&unfinished, &self.path))
+            .inspect_err(|_| _ = fs::remove_file(&unfinished))
     }
 
     /// Creates an empty file beside the draft, under a name that nothing else has. A name that's
-    /// taken is passed over, so that a copy left by a killed run can't stop later saves.
-    fn create_copy(&self, mode: u32) -> Result<(PathBuf, File)> {
+    /// taken is passed over, so that a killed run's unfinished save can't stop later ones.
+    fn create_unfinished_save(&self, mode: u32) -> Result<(PathBuf, File)> {
         let mut taken: u64 = 0;
         loop {
             let number = if taken == 0 { String::new() } else { format!(".{taken}") };

@@ -109,7 +109,7 @@ fn a_save_that_has_no_room_changes_nothing() {
 }
 
 #[test]
-fn a_link_at_the_name_of_the_unfinished_copy_is_not_written_through() {
+fn a_link_at_the_name_of_the_unfinished_save_is_not_written_through() {
     for ln in ["ln -s", "ln"] {
         let folder = Folder::new("planted");
         let other = folder.0.join("other.txt");
