@@ -81,9 +81,3 @@ pub type Answers = Map<Address, Answer>
 // What the service has said, by name. It's kept apart from the answers, so that neither can be read
 // as the other or take its place, even if a part changes its kind.
 pub type Facts = Map<Text, Value>
-
-pub spec fn are_distinct<T: Exact + Equal>(values: [T]) -> Bool {
-  every j in 0..values.size {
-    every i in 0..j { values[i] != values[j] }
-  }
-}

@@ -1,21 +1,24 @@
 // The live answers to a form with conditional and repeating sections.
 
-part proofs/claimform
+part rules/edits, proofs/claimform
 
-import ./answer { Address, Answers, Facts, ItemId, Snapshot, Value, are_distinct, items_in }
+import ./answer { Address, Answers, Facts, ItemId, Snapshot, Value, items_in }
 import ./copying { NewIds, copy_answers, fields_in, items_as_shown, numbered }
-import ./definition { Role, sort_of_value }
-import ./draft { Draft, Unreadable, ids_are_below, lists_each_item_once }
+import ./definition { sort_of_value }
+import ./draft { Draft, Unreadable }
 import ./field { Field, misfit }
 import ./form { Form }
-import ./proofs/confirming { are_nested, items_are_listed }
+import ./proofs/confirming { items_are_listed }
 import ./proofs/renumbering { copies_stay_apart, copy_has_its_own_items, item_is_whole }
-import ./rules/answers { has_its_role, shows_its_answer }
-import ./rules/applies { are_those_that_apply, has_a_place, is_called_for, is_demanded, shows }
+import ./rules/answers { agree_on, agree_on_facts, has_its_role, shows_its_answer }
+import ./rules/applies {
+  are_nested, are_those_that_apply, has_a_place, is_called_for, is_demanded, is_shown_as, shows,
+}
 import ./rules/checked { is_checked, sort_held, sort_named }
 import ./rules/conditions { is_met }
 import ./rules/copied { are_new, count_inside, is_in, starts_as_shown }
 import ./rules/covered { is_snapshot_of, stands_rightly }
+import ./rules/distinct { are_distinct, ids_are_below, lists_each_item_once }
 import ./rules/errors {
   counts_if_within_limits, is_tried, is_within_limits, reports_its_blank, reports_its_checks,
 }
@@ -33,7 +36,7 @@ import ./stamp {
 import ./total { add_up }
 import ./view { Entry, Incomplete, View, entries_of, view_of }
 import ./visible { Visible }
-import ./walk { agree_on, agree_on_facts, find_visible, is_whole_walk, only_visible_answers_matter }
+import ./walk { find_visible, is_whole_walk, only_visible_answers_matter }
 
 // One person's answers to a form, and the facts that the service has given for it.
 pub type FormState { form: Form, answers: Answers, facts: Facts, next_item: Int }
@@ -604,33 +607,4 @@ fn FormState.has_items_of(self, address: Address) -> Bool {
   }
 
   true
-}
-
-spec fn FormState.shows(self, address: Address) -> Bool { shows(@visible().fields, address) }
-
-spec fn is_shown_as(fields: [Field], address: Address, role: Role) -> Bool {
-  any field in fields { field.address == address and field.role == role }
-}
-
-spec fn FormState.is_of_its_sort(self, address: Address, value: Value) -> Bool {
-  value is not :items(_) and sort_named(@form.outline(), address.name) == sort_held(value)
-}
-
-spec fn FormState.is_same_at(self, address: Address, before: FormState) -> Bool {
-  identical(@answers.get(address), before.answers.get(address))
-}
-
-spec fn FormState.stores_the_same_for(self, fields: [Field], other: FormState) -> Bool {
-  agree_on(fields, @answers, other.answers) and agree_on_facts(fields, @facts, other.facts)
-}
-
-// What every edit promises: its part was visible, the form is the same, and no id is freed.
-spec fn FormState.follows_edit_of(self, address: Address, before: FormState) -> Bool {
-  before.shows(address) and identical(@form, before.form) and @next_item >= before.next_item
-}
-
-// Such an edit leaves every hidden answer as it was.
-spec fn FormState.differs_only_at(self, address: Address, before: FormState) -> Bool {
-  @follows_edit_of(address, before)
-    and every other: Address { other == address or @is_same_at(other, before) }
 }

@@ -1,7 +1,8 @@
 // The saved form of a FormState.
 
 import json { Json }
-import ./answer { Answers, Facts, ItemId, are_distinct, items_in }
+import ./answer { Answers, Facts, ItemId, items_in }
+import ./rules/distinct { are_distinct, ids_are_below, lists_each_item_once }
 
 pub data Draft { answers: Answers, next_item: Int, facts: Facts = Map() }
 
@@ -42,23 +43,6 @@ pub fn Draft.from_json(text: Str) -> Draft fails Unreadable {
   }
 
   draft
-}
-
-// Returns true if no item in these answers could be mistaken for one whose id is `limit` or more.
-pub spec fn ids_are_below(answers: Answers, limit: Int) -> Bool {
-  every address, answer in answers {
-    every item in address.items { Int(item) < limit }
-      and every item in items_in(answer) { Int(item) < limit }
-  }
-}
-
-// Returns true if no item is in two repeats, or twice in one.
-pub spec fn lists_each_item_once(answers: Answers) -> Bool {
-  every address, answer in answers {
-    are_distinct(items_in(answer)) and every other_address, other in answers {
-      other_address == address or every item in items_in(answer) { not items_in(other).has(item) }
-    }
-  }
 }
 
 fn uses_only_ids_below(answers: Answers, limit: Int) -> Bool {

@@ -3,13 +3,14 @@
 part proofs/form
 
 import json
-import ./answer { Value, are_distinct }
+import ./answer { Value }
 import ./definition { Condition, Expression, Kind, Part, Relation, Sort, sort_of_value }
 import ./draft { Unreadable }
 import ./rules/checked {
   are_checked, are_in_order, has_inner_parts, has_sound_checks, is_checked, is_sound,
   is_sound_expression, mentions_earlier_parts,
 }
+import ./rules/distinct { are_distinct }
 import ./rules/routes { added_by, counts_nothing_twice, position_of, routes, routes_from }
 
 // A definition that has been checked.

@@ -1,10 +1,11 @@
 // Works out which item's answer a name stands for.
 
-import ./answer { Address, ItemId, are_distinct }
+import ./answer { Address, ItemId }
 import ./definition { Condition, Expression }
 import ./form { Form, Node }
 import ./rules/checked { is_checked, is_sound, is_sound_expression }
 import ./rules/conditions { is_meant }
+import ./rules/distinct { are_distinct }
 import ./rules/reach { Place, is_address, place_of, repeats_of }
 
 // One item for each of some repeats.

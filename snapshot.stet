@@ -2,7 +2,7 @@
 
 import ./answer { Address, Snapshot, Value }
 import ./covering { parts_covered }
-import ./proofs/confirming { are_nested }
+import ./rules/applies { are_nested }
 import ./rules/covered { covers, shown_value }
 import ./rules/reach { place_of }
 import ./scope { Scope }

@@ -1,6 +1,6 @@
 // A short text that stands for what a page showed of one confirmation.
 
-part proofs/stamp
+part rules/stamps, proofs/stamp
 
 import codec
 import json { Json }
@@ -31,9 +31,4 @@ fn in_order(snapshot: Snapshot) -> List<(Address, Value)> {
   proof can_be_sorted(values)
   values.sort_with((a, b) => a.0 < b.0)
   values
-}
-
-// This is what a stamp takes on trust never to happen.
-pub spec fn is_collision(a: Text, b: Text) -> Bool {
-  a != b and sha256.sha256(a) == sha256.sha256(b)
 }

@@ -1,7 +1,7 @@
 // Adds up a total from the visible fields.
 
 import ./proofs/adding { one_more_address, sum_at }
-import ./proofs/confirming { are_nested }
+import ./rules/applies { are_nested }
 import ./rules/checked { sort_named }
 import ./rules/conditions { is_meant }
 import ./rules/totals { sum_of, sum_of_part }

@@ -2,6 +2,7 @@
 
 import ./answer { Address, Value }
 import ./field { Field, Problem }
+import ./rules/applies { needs_an_answer }
 
 pub data View {
   // The parts that apply, in the order that they're asked. Any other part is hidden.
@@ -65,12 +66,6 @@ pub fn view_of(take fields: List<Field>) -> View {
 
 fn errors_of(field: Field) -> List<FieldError> {
   field.problems.map(problem => FieldError { address: field.address, problem })
-}
-
-spec fn needs_an_answer(field: Field) -> Bool {
-  field.role is :question | :confirmation | :repeat
-    and field.is_blank()
-    and not (field.is_touched and not field.is_required and field.undone_by.size == 0)
 }
 
 fn is_waiting(field: Field) -> Bool {

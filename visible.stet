@@ -2,12 +2,13 @@
 // checks, totals, formulas and snapshots read these and never the stored answers, so nothing that's
 // hidden can reach them.
 
-import ./answer { Address, ItemId, Value, are_distinct }
+import ./answer { Address, ItemId, Value }
 import ./field { Field, Problem }
 import ./form { Nodes }
-import ./proofs/confirming { are_nested, items_are_listed }
-import ./rules/applies { has_each_once }
+import ./proofs/confirming { items_are_listed }
+import ./rules/applies { are_nested, has_each_once }
 import ./rules/conditions { field_named, is_meant, value_named }
+import ./rules/distinct { are_distinct }
 import ./rules/reach { Place, fits_its_part }
 import ./scope { Scope }
 

@@ -1,24 +1,24 @@
 // Goes through a form from top to bottom, and works out each field that applies.
 
-part proofs/walk
+part rules/walked, proofs/walk
 
-import ./answer { Address, Answer, Answers, Facts, Value, are_distinct, changes, items_in }
+import ./answer { Address, Answer, Answers, Facts, Value, changes, items_in }
 import ./check { check_last }
 import ./condition { holds }
 import ./definition { Part, sort_of_value }
-import ./draft { lists_each_item_once }
 import ./field { Field, misfit }
 import ./form { Form }
 import ./formula { work_out }
-import ./proofs/confirming { are_nested }
 import ./proofs/order {
   adding_stays_on_track, dropping_stays_on_track, ends_with_those_that_apply, is_beyond,
   is_on_track, items_are_apart, starts_on_track,
 }
 import ./proofs/staying_right { all_stay_right, is_right_once_added }
-import ./rules/applies { are_those_that_apply, is_called_for, is_directly_in }
+import ./rules/answers { agree_on, agree_on_facts }
+import ./rules/applies { are_nested, are_those_that_apply, is_called_for, is_directly_in }
 import ./rules/checked { is_checked }
 import ./rules/covered { is_snapshot_of }
+import ./rules/distinct { are_distinct, lists_each_item_once }
 import ./rules/fields { are_right, is_right, is_right_but_for_checks }
 import ./rules/reach { fits_its_part, is_address, place_of }
 import ./scope { Scope, suits_own_conditions }
@@ -252,23 +252,4 @@ fn field_for(
 
   if field.is_required and field.is_blank() { field.problems.push(:missing) }
   field
-}
-
-// Returns true if this is what a whole walk finds.
-pub spec fn is_whole_walk(form: Form, answers: Answers, facts: Facts, fields: [Field]) -> Bool {
-  opaque
-
-  lists_each_item_once(answers)
-    and walked(form, answers, facts, fields.size) is some(walk)
-    and walk.next is none
-    and walk.visible.fields == fields
-}
-
-// Returns true if the same is stored for each of these fields.
-pub spec fn agree_on(fields: [Field], a: Answers, b: Answers) -> Bool {
-  every field in fields { identical(a.get(field.address), b.get(field.address)) }
-}
-
-pub spec fn agree_on_facts(fields: [Field], a: Facts, b: Facts) -> Bool {
-  every field in fields { a.get(field.address.name) == b.get(field.address.name) }
 }

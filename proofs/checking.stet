@@ -3,7 +3,7 @@
 import /definition { Condition }
 import /field { Field }
 import /form { Nodes }
-import /rules/checked { are_checked, is_checked }
+import /rules/checked { are_checked }
 import /rules/conditions { field_named, is_met }
 import /rules/errors { reports_its_checks }
 import /rules/reach { Place, counted_value, is_address, place_of }

@@ -3,19 +3,12 @@
 import /answer { Address, Answer }
 import /field { Field }
 import /form { Form, Nodes }
-import /rules/applies { has_a_place, has_each_once, is_directly_in }
+import /rules/applies { are_nested, is_directly_in }
 import /rules/checked { are_checked, is_checked }
 import /rules/covered { end_of, leads_back, stands_rightly, steps_from, takes_in }
 import /rules/reach { is_address, repeats_of }
 import /rules/routes { position_of }
 import ./order { comes_after }
-
-// Returns true if each field is there once, and so is the group that it's directly in.
-pub spec fn are_nested(form: Form, fields: [Field]) -> Bool {
-  has_each_once(fields) and every field in fields {
-    is_address(form.outline(), field.address) and has_a_place(form, fields, field.address)
-  }
-}
 
 // Returns true if the repeat at this depth around the address is shown, and lists its item.
 pub spec fn is_listed(nodes: Nodes, fields: [Field], address: Address, depth: Int) -> Bool {

@@ -1,13 +1,13 @@
 // Shows that a copy has a place for each of its original's fields, and shares no item with it.
 
-import /answer { Address, Answer, Answers, ItemId, are_distinct, items_in }
+import /answer { Answers, ItemId, items_in }
 import /copying { NewIds, has_copies, list_their_items, stay_apart }
-import /draft { ids_are_below, lists_each_item_once }
 import /field { Field }
 import /form { Form }
-import /rules/applies { has_each_once }
-import /rules/copied { are_new, are_renumbered, corresponds, is_copy_of, is_in }
-import ./confirming { are_nested, items_are_listed }
+import /rules/applies { are_nested, has_each_once }
+import /rules/copied { are_new, is_in }
+import /rules/distinct { ids_are_below, lists_each_item_once }
+import ./confirming { items_are_listed }
 
 pub proof fn item_is_whole(form: Form, fields: [Field], item: [ItemId], inside: [Field]) {
   require are_nested(form, fields), inside == fields.filter(field => is_in(field.address, item))

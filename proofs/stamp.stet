@@ -32,9 +32,6 @@ proof fn texts_tell_pages_apart(a: Address, of_a: Snapshot, b: Address, of_b: Sn
   has_one_order(of_a, of_b)
 }
 
-// Different values have different texts because a text can be read back, given the memory to do so.
-pub fn is_readable(text: Str) -> Bool { json.try_decode<Stamped>(text) is not none }
-
 proof fn has_one_order(a: Snapshot, b: Snapshot) {
   claim if in_order(a) returns first and in_order(b) returns second {
     (first == second) == (a == b)

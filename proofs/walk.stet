@@ -3,26 +3,6 @@
 
 part of walk
 
-// Returns the walk after so many visits, or none if it doesn't get that far.
-spec fn walked(form: Form, answers: Answers, facts: Facts, visits: Int) -> Walk? {
-  require lists_each_item_once(answers)
-
-  if visits <= 0 { return started(form) }
-  walk = try walked(form, answers, facts, visits - 1)
-  address = try walk.next
-  visited(walk, answers.get(address), facts.get(address.name))
-}
-
-// To a proof, these are none if the call doesn't return.
-fn started(form: Form) -> Walk? { Walk.start(form) }
-
-fn visited(walk: Walk, answer: Answer?, fact: Value?) -> Walk? {
-  from walk
-  proved require are_distinct(items_in(answer))
-
-  walk.visit(answer, fact)
-}
-
 pub proof fn only_visible_answers_matter(
   form: Form,
   a: Answers,

@@ -3,8 +3,7 @@
 import /definition { Expression }
 import /field { Field }
 import /form { Nodes }
-import /rules/checked { are_checked, is_checked, is_sound_expression }
-import /rules/conditions { value_named }
+import /rules/checked { are_checked, is_sound_expression }
 import /rules/formulas { outcome_of, works_out }
 import /rules/reach { Place, is_address, place_of }
 import ./order { comes_after, condition_ignores }

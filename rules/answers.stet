@@ -1,7 +1,7 @@
 // What a field shows of its part and of the answer that's stored for it, in the words that claims
 // use.
 
-import /answer { Answer, items_in }
+import /answer { Answer, Answers, Facts, items_in }
 import /field { Field }
 import /form { Nodes }
 
@@ -21,4 +21,13 @@ pub spec fn shows_its_answer(field: Field, answer: Answer?) -> Bool {
     :repeat => field.value is some(:items(items)) and items == items_in(answer)
     :total | :section | :fact | :formula => true
   }
+}
+
+// Returns true if the same is stored for each of these fields.
+pub spec fn agree_on(fields: [Field], a: Answers, b: Answers) -> Bool {
+  every field in fields { identical(a.get(field.address), b.get(field.address)) }
+}
+
+pub spec fn agree_on_facts(fields: [Field], a: Facts, b: Facts) -> Bool {
+  every field in fields { a.get(field.address.name) == b.get(field.address.name) }
 }

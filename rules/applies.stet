@@ -2,10 +2,11 @@
 // All of it is judged by the whole list of visible fields, and not by how that was worked out.
 
 import /answer { Address }
+import /definition { Role }
 import /field { Field }
 import /form { Form, Nodes }
 import ./conditions { is_met }
-import ./reach { place_of }
+import ./reach { is_address, place_of }
 
 // Returns true if these are just the fields that apply, each once.
 pub spec fn are_those_that_apply(form: Form, fields: [Field]) -> Bool {
@@ -19,6 +20,10 @@ pub spec fn shows(fields: [Field], address: Address) -> Bool {
   any field in fields { field.address == address }
 }
 
+pub spec fn is_shown_as(fields: [Field], address: Address, role: Role) -> Bool {
+  any field in fields { field.address == address and field.role == role }
+}
+
 pub spec fn has_each_once(fields: [Field]) -> Bool {
   every j in 0..fields.size {
     every i in 0..j { fields[i].address != fields[j].address }
@@ -29,6 +34,13 @@ pub spec fn has_each_once(fields: [Field]) -> Bool {
 pub spec fn has_a_place(form: Form, fields: [Field], address: Address) -> Bool {
   (form.top_names().has(address.name) and address.items.size == 0)
     or any group in fields { is_directly_in(form.outline(), address, group) }
+}
+
+// Returns true if each field is there once, and so is the group that it's directly in.
+pub spec fn are_nested(form: Form, fields: [Field]) -> Bool {
+  has_each_once(fields) and every field in fields {
+    is_address(form.outline(), field.address) and has_a_place(form, fields, field.address)
+  }
 }
 
 // Returns true if the address is that of a part of this section, or of an item of this repeat.
@@ -50,4 +62,11 @@ pub spec fn is_demanded(nodes: Nodes, fields: [Field], address: Address) -> Bool
   nodes.get(address.name) is some(node)
     and (node.part.kind is :fact(_)
       or is_met(nodes, fields, node.part.required_when, place_of(nodes, address)))
+}
+
+// Returns true if the field could be asked next.
+pub spec fn needs_an_answer(field: Field) -> Bool {
+  field.role is :question | :confirmation | :repeat
+    and field.is_blank()
+    and not (field.is_touched and not field.is_required and field.undone_by.size == 0)
 }

@@ -1,8 +1,9 @@
 // What the check of a definition makes sure of, in the words that claims use.
 
-import /answer { Value, are_distinct }
+import /answer { Value }
 import /definition { Condition, Expression, Kind, Part, Relation, Sort }
 import /form { Node, Nodes }
+import ./distinct { are_distinct }
 
 pub spec fn are_checked(nodes: Nodes) -> Bool {
   every name, node in nodes { node.part.name == name and is_checked(nodes, node) }

@@ -1,9 +1,10 @@
 // Which item's answer a name stands for, in the words that claims use.
 
-import /answer { Address, ItemId, Value, are_distinct }
+import /answer { Address, ItemId, Value }
 import /field { Field }
 import /form { Nodes }
 import ./checked { sort_held, sort_named }
+import ./distinct { are_distinct }
 
 // One item for each of some repeats.
 pub spec data Place { repeats: [Text], items: [ItemId] }
