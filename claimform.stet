@@ -3,20 +3,23 @@
 part rules/edits, proofs/claimform
 
 import ./answer { Address, Answers, Facts, ItemId, Snapshot, Value, items_in }
-import ./copying { NewIds, copy_answers, fields_in, items_as_shown, numbered }
+import ./copying { NewIds, Original, numbered }
 import ./definition { sort_of_value }
 import ./draft { Draft, Unreadable }
 import ./field { Field, misfit }
 import ./form { Form }
 import ./proofs/confirming { items_are_listed }
-import ./proofs/renumbering { copies_stay_apart, copy_has_its_own_items, item_is_whole }
+import ./proofs/renumbering { copy_has_its_own_items, shares_no_answer_with }
 import ./rules/answers { agree_on, agree_on_facts, has_its_role, shows_its_answer }
 import ./rules/applies {
   are_nested, are_those_that_apply, has_a_place, is_called_for, is_demanded, is_shown_as, shows,
 }
 import ./rules/checked { is_checked, sort_held, sort_named }
 import ./rules/conditions { is_met }
-import ./rules/copied { are_new, count_inside, is_in, starts_as_shown }
+import ./rules/copied {
+  are_new, count_inside, has_the_new_items_to_itself, is_in, is_put_after, share_no_answer,
+  starts_as_shown,
+}
 import ./rules/covered { is_snapshot_of, stands_rightly }
 import ./rules/distinct { are_distinct, ids_are_below, lists_each_item_once }
 import ./rules/errors {
@@ -219,100 +222,63 @@ export fn FormState.add_item(edit self, repeat: Address) -> ItemId fails Refusal
 // confirmations have to be given again.
 export fn FormState.copy_item(edit self, repeat: Address, item: ItemId) -> ItemId fails Refusal {
   spec from = repeat.items + [item]
+  spec to = repeat.items + [result]
+  spec shown = (old self).visible().fields
+  spec first = old @next_item
   claim never panics except ["deep recursion", add_up]
   claim if fails { identical(self, old self) } else { @follows_edit_of(repeat, old self) }
   claim if (old self).visible() returns seen {
     succeeds
       == (is_shown_as(seen.fields, repeat, :repeat)
         and (old self).items_of(repeat).has(item)
-        and old @next_item + 1 + count_inside(seen.fields, from) <= Int.max_value())
+        and first + 1 + count_inside(seen.fields, from) <= Int.max_value())
   }
 
   // It comes straight after the original, and takes just the ids that it needs.
-  spec listed = (old self).items_of(repeat)
   claim if succeeds {
-    listed.find(item) is some(at)
-      and @items_of(repeat) == listed[..at + 1] + [result] + listed[at + 1..]
+    is_put_after(result, item, (old self).items_of(repeat), @items_of(repeat))
   }
 
   claim if succeeds {
-    Int(result) == old @next_item
-      and @next_item == old @next_item + 1 + count_inside((old self).visible().fields, from)
+    Int(result) == first and @next_item == first + 1 + count_inside(shown, from)
   }
 
   // It has what's shown in the original, and nothing else, with new ids for the items inside it.
   claim if succeeds {
     any ids: NewIds {
-      are_new(ids, Int(result) + 1, @next_item)
-        and starts_as_shown(
-          @answers,
-          repeat.items + [result],
-          (old self).visible().fields,
-          from,
-          ids,
-        )
+      are_new(ids, first + 1, @next_item) and starts_as_shown(@answers, to, shown, from, ids)
     }
   }
 
-  // No answer is changed or lost, and nothing is added outside the copy.
-  claim if succeeds {
-    every address: Address {
-      address == repeat
-        or @is_same_at(address, old self)
-        or (is_in(address, repeat.items + [result]) and not (old @answers).has(address))
-    }
-  }
+  // No answer is changed or lost, and nobody is taken to have confirmed anything.
+  claim if succeeds { @only_adds_inside(to, repeat, old self) }
+  claim @confirms_nothing_new(old self)
 
-  // No answer is in both items, so removing one erases nothing of the other's.
-  claim if succeeds {
-    every address, _ in @answers { not (address.items.has(item) and address.items.has(result)) }
-  }
-
-  // The same goes for the items inside them, since just the copy's answers are in new items.
-  claim if succeeds {
-    every address, _ in @answers {
-      every depth, id in address.items {
-        (Int(id) >= old @next_item)
-          == (is_in(address, repeat.items + [result]) and depth >= repeat.items.size)
-      }
-    }
-  }
-
-  // Nobody is taken to have confirmed anything by copying.
-  claim every address, answer in @answers {
-    answer is not :confirmed(_) or @is_same_at(address, old self)
-  }
+  // The two share no item and no answer, so removing one erases nothing of the other's.
+  claim if succeeds { has_the_new_items_to_itself(@answers, to, first) }
+  claim if succeeds { share_no_answer(@answers, item, result) }
 
   if @shown_field(repeat).role is not :repeat { fail Refusal.wrong_kind }
   var items = @items_of(repeat)
   at = items.find(item) else fail Refusal.unknown_item
-  proof is_not_inside_itself(self, repeat, item)
+  original = Original.at(repeat.items + [item], @visible().fields, proof_only(@form))
+  added = ItemId(@next_item)
+  @next_item = @next_item.checked_add(1 + original.inner_items.size) else fail Refusal.no_ids_left
 
-  original = repeat.items + [item]
-  visible = @visible()
-  fields = fields_in(visible.fields, original)
-  proof item_is_whole(@form, visible.fields, original, fields)
-  inner = items_as_shown(fields, original)
-  prove inner.size == count_inside(visible.fields, from)
-  first = @next_item
-  @next_item = first.checked_add(1 + inner.size) else fail Refusal.no_ids_left
-
-  added = ItemId(first)
-  to = repeat.items + [added]
-  ids = numbered(inner, first + 1)
-  spec before = @answers
-  proof copies_stay_apart(fields, original, to, ids, first + 1, @next_item)
-  copy_answers(edit @answers, fields, to, ids)
-  proof copy_has_its_own_items(before, @answers, fields, to, ids, first, @next_item)
-  prove every address, _ in @answers {
-    every depth, id in address.items {
-      (Int(id) >= first) == (is_in(address, to) and depth >= repeat.items.size)
-    }
-  }
-
+  ids = numbered(original.inner_items, Int(added) + 1)
+  original.copy_to(repeat.items + [added], ids, edit @answers)
+  spec filled = @answers
   items.insert(at + 1, added)
   @answers[repeat] = :given(:items(items))
-  prove starts_as_shown(@answers, to, visible.fields, from, ids)
+
+  proof {
+    path = repeat.items + [added]
+    is_not_inside_itself(old self, repeat, item)
+    copy_has_its_own_items(old @answers, filled, original, path, ids, first, @next_item)
+    shares_no_answer_with(@answers, path, item, first)
+    prove starts_as_shown(@answers, path, shown, from, ids)
+  }
+
   added
 }
 

@@ -3,9 +3,11 @@
 
 import ./answer { Address, Answer, Answers, ItemId }
 import ./field { Field }
-import ./rules/applies { has_each_once }
+import ./form { Form }
+import ./proofs/renumbering { copies_stay_apart, has_copies, item_is_whole, list_their_items }
+import ./rules/applies { are_nested, has_each_once }
 import ./rules/copied {
-  are_new, are_renumbered, corresponds, is_copied, is_copy_of, is_in, shows_as,
+  are_new, are_one_to_one, are_renumbered, count_inside, is_copied, is_in, shows_as,
 }
 
 // An item, and the items that it's in, outermost first.
@@ -14,17 +16,54 @@ pub type ItemPath = List<ItemId>
 // The id that each item inside the original has in the copy.
 pub type NewIds = Map<ItemId, ItemId>
 
-// Returns the fields that are in the item, at any depth.
-pub fn fields_in(fields: [Field], item: ItemPath) -> List<Field> {
-  claim result == fields.filter(field => is_in(field.address, item))
-  claim if has_each_once(fields) { has_each_once(result) }
+// What's shown in the item that's being copied.
+pub type Original {
+  pub readonly path: ItemPath,
+  // The fields that are in it, at any depth.
+  pub readonly fields: List<Field>,
+  // The items that those list, from the top of the page down.
+  pub readonly inner_items: List<ItemId>,
+}
+  claim has_each_once(@fields) and every field in @fields { is_in(field.address, @path) }
+  claim list_their_items(@fields, @path.size)
+  claim every field in @fields {
+    every item in field.items() { @inner_items.has(item) }
+  }
 
-  fields.filter(field => field.address.items.first_items(item.size) == item)
+// Picks out the item at this path from all the visible fields.
+pub fn Original.at(take path: ItemPath, shown: [Field], form: ProofOnly<Form>) -> Original {
+  proved require are_nested(form, shown)
+  claim result.path == old path
+  claim result.fields == shown.filter(field => is_in(field.address, result.path))
+  claim result.inner_items.size == count_inside(shown, result.path)
+
+  fields = shown.filter(field => field.address.items.first_items(path.size) == path)
+  proof item_is_whole(form, shown, path, fields)
+  inner_items = items_as_shown(fields, path.size)
+  Original { path, fields, inner_items }
+}
+
+// Stores the answers that the original shows in its copy, which is at `to`.
+pub fn Original.copy_to(self, to: ItemPath, ids: NewIds, edit answers: Answers) {
+  proved require to.size == @path.size, every address, _ in answers { not is_in(address, to) }
+  proved require are_one_to_one(ids), every item in @inner_items { ids.has(item) }
+  claim never panics
+  claim has_copies(answers, old answers, @fields, to, ids)
+
+  proof copies_stay_apart(self, to, ids)
+  spec before = answers
+  for at, field in @fields {
+    invariant has_copies(answers, before, @fields[..at], to, ids)
+
+    answer = answer_for(field, ids) else continue
+    items = to + renumbered(field.address.items[to.size..], ids)
+    answers[Address { name: field.address.name, items }] = answer
+  }
 }
 
 // Returns the items that an item's fields list, each followed by those inside it.
-pub fn items_as_shown(fields: [Field], item: ItemPath) -> List<ItemId> {
-  proved require list_their_items(fields, item.size)
+fn items_as_shown(fields: [Field], depth: Size) -> List<ItemId> {
+  proved require list_their_items(fields, depth)
   claim never panics
   claim result.size == fields.sum(field => field.items().size)
   claim every field in fields {
@@ -34,7 +73,7 @@ pub fn items_as_shown(fields: [Field], item: ItemPath) -> List<ItemId> {
   ranks = numbered(fields.flat_map(field => copy field.items()), 0)
 
   // Items are ranked as they're listed, and then sorted as the sections 1, 1.1, 1.2 and 2 would be.
-  var outline = fields.flat_map(field => headings_of(field, item.size, ranks))
+  var outline = fields.flat_map(field => headings_of(field, depth, ranks))
   prove every field in fields {
     every inner in field.items() { outline.any(heading => heading.item == inner) }
   }
@@ -73,27 +112,6 @@ pub fn numbered(items: [ItemId], first: Int) -> NewIds {
   ids
 }
 
-// Stores the answers that the original's fields show in the copy, which is at `to`.
-pub fn copy_answers(edit answers: Answers, fields: [Field], to: ItemPath, ids: NewIds) {
-  proved require list_their_items(fields, to.size), stay_apart(fields, to, ids)
-  proved require every field in fields {
-    every item in field.items() { ids.has(item) }
-  }
-
-  proved require every address, _ in answers { not is_in(address, to) }
-  claim never panics
-  claim has_copies(answers, old answers, fields, to, ids)
-
-  spec before = answers
-  for at, field in fields {
-    invariant has_copies(answers, before, fields[..at], to, ids)
-
-    answer = answer_for(field, ids) else continue
-    items = to + renumbered(field.address.items[to.size..], ids)
-    answers[Address { name: field.address.name, items }] = answer
-  }
-}
-
 // Returns none for a part that's still to be asked in the copy, or that's never asked.
 fn answer_for(field: Field, ids: NewIds) -> Answer? {
   proved require every item in field.items() { ids.has(item) }
@@ -123,48 +141,4 @@ fn renumbered(items: [ItemId], ids: NewIds) -> List<ItemId> {
   claim are_renumbered(items, result, ids)
 
   items.map(item => ids[item])
-}
-
-// Returns true if, from this depth on, each item that a field is in is listed by one of the fields.
-pub spec fn list_their_items(fields: [Field], depth: Int) -> Bool {
-  0 <= depth and every field in fields {
-    depth <= field.address.items.size and every at in depth..field.address.items.size {
-      any repeat in fields { repeat.items().has(field.address.items[at]) }
-    }
-  }
-}
-
-// Returns true if no two of the fields have the same address in the copy.
-pub spec fn stay_apart(fields: [Field], to: [ItemId], ids: NewIds) -> Bool {
-  every j in 0..fields.size {
-    every i in 0..j {
-      every address: Address {
-        not (corresponds(fields[i].address, address, to, ids)
-          and corresponds(fields[j].address, address, to, ids))
-      }
-    }
-  }
-}
-
-// Returns true if the item at `to` has just these fields' copies, and all else is as it was.
-pub spec fn has_copies(
-  answers: Answers,
-  before: Answers,
-  fields: [Field],
-  to: [ItemId],
-  ids: NewIds,
-) -> Bool {
-  every address: Address {
-    is_in(address, to) or identical(answers.get(address), before.get(address))
-  }
-    and every field in fields {
-      if is_copied(field) {
-        any address, answer in answers { is_copy_of(field, address, answer, to, ids) }
-      }
-    }
-    and every address, answer in answers {
-      if is_in(address, to) {
-        any field in fields { is_copy_of(field, address, answer, to, ids) }
-      }
-    }
 }

@@ -14,6 +14,30 @@ pub spec fn count_inside(fields: [Field], item: [ItemId]) -> Int {
   fields.filter(field => is_in(field.address, item)).sum(field => field.items().size)
 }
 
+// Returns true if the list has gained just this item, straight after the original.
+pub spec fn is_put_after(
+  added: ItemId,
+  original: ItemId,
+  before: [ItemId],
+  after: [ItemId],
+) -> Bool {
+  before.find(original) is some(at) and after == before[..at + 1] + [added] + before[at + 1..]
+}
+
+pub spec fn share_no_answer(answers: Answers, a: ItemId, b: ItemId) -> Bool {
+  every address, _ in answers { not (address.items.has(a) and address.items.has(b)) }
+}
+
+// Returns true if, of the items that hold answers, those with ids from `first` on are just the one
+// at `to` and those inside it.
+pub spec fn has_the_new_items_to_itself(answers: Answers, to: [ItemId], first: Int) -> Bool {
+  every address, _ in answers {
+    every depth, id in address.items {
+      (Int(id) >= first) == (is_in(address, to) and depth >= to.size - 1)
+    }
+  }
+}
+
 // Returns true if what's stored in the item at `to` is just what's shown in the one at `from`.
 pub spec fn starts_as_shown(
   answers: Answers,
@@ -81,7 +105,11 @@ pub spec fn are_renumbered(originals: [ItemId], copies: [ItemId], ids: NewIds) -
 
 // Returns true if each new id is in this range, and no two items have the same.
 pub spec fn are_new(ids: NewIds, first: Int, end: Int) -> Bool {
+  are_one_to_one(ids) and every _, id in ids { first <= Int(id) < end }
+}
+
+pub spec fn are_one_to_one(ids: NewIds) -> Bool {
   every item, id in ids {
-    first <= Int(id) < end and every other, other_id in ids { other == item or other_id != id }
+    every other, other_id in ids { other == item or other_id != id }
   }
 }

@@ -27,3 +27,21 @@ spec fn FormState.differs_only_at(self, address: Address, before: FormState) -> 
   @follows_edit_of(address, before)
     and every other: Address { other == address or @is_same_at(other, before) }
 }
+
+// Returns true if, but for the repeat's own list, all that's changed is new answers in this item.
+spec fn FormState.only_adds_inside(
+  self,
+  item: [ItemId],
+  repeat: Address,
+  before: FormState,
+) -> Bool {
+  every address: Address {
+    address == repeat
+      or @is_same_at(address, before)
+      or (is_in(address, item) and not before.answers.has(address))
+  }
+}
+
+spec fn FormState.confirms_nothing_new(self, before: FormState) -> Bool {
+  every address, answer in @answers { answer is not :confirmed(_) or @is_same_at(address, before) }
+}
