@@ -61,7 +61,8 @@ pub fn Original.copy_to(self, to: ItemPath, ids: NewIds, edit answers: Answers) 
   }
 }
 
-// Returns the items that an item's fields list, each followed by those inside it.
+// Returns the items that the fields list, each followed by those inside it. A repeat lists all its
+// items before any field inside them, so that isn't the order in which they're listed.
 fn items_as_shown(fields: [Field], depth: Size) -> List<ItemId> {
   proved require list_their_items(fields, depth)
   claim never panics
@@ -70,30 +71,46 @@ fn items_as_shown(fields: [Field], depth: Size) -> List<ItemId> {
     every inner in field.items() { result.has(inner) }
   }
 
-  ranks = numbered(fields.flat_map(field => copy field.items()), 0)
-
-  // Items are ranked as they're listed, and then sorted as the sections 1, 1.1, 1.2 and 2 would be.
-  var outline = fields.flat_map(field => headings_of(field, depth, ranks))
+  positions = positions_of(fields.flat_map(field => copy field.items()))
+  var headings = fields.flat_map(field => headings_of(field, depth, positions))
   prove every field in fields {
-    every inner in field.items() { outline.any(heading => heading.item == inner) }
+    every inner in field.items() { headings.any(heading => heading.item == inner) }
   }
 
-  outline.sort_with((a, b) => a.ranks < b.ranks)
-  outline.map(heading => heading.item)
+  headings.sort_with((a, b) => a.number < b.number)
+  headings.map(heading => heading.item)
 }
 
-// `ranks` has those of the items that it's in, from some depth on, and then its own.
-data Heading { ranks: List<ItemId>, item: ItemId }
+// An item, numbered so that it sorts as a book's headings 1, 1.1, 1.2 and 2 would. The number has
+// the position of each item that it's in, within the original, and then its own.
+data Heading { number: List<Size>, item: ItemId }
 
-fn headings_of(field: Field, depth: Size, ranks: NewIds) -> List<Heading> {
+// Where each item comes in the order that they're listed.
+type Positions = Map<ItemId, Size>
+
+fn positions_of(items: [ItemId]) -> Positions {
+  claim never panics
+  claim every item in items { result.has(item) }
+
+  var positions = Positions()
+  for at, item in items {
+    invariant every done in items[..at] { positions.has(done) }
+
+    positions[item] = at
+  }
+
+  positions
+}
+
+fn headings_of(field: Field, depth: Size, positions: Positions) -> List<Heading> {
   proved require depth <= field.address.items.size
-  proved require every item in field.address.items[depth..] { ranks.has(item) }
-  proved require every item in field.items() { ranks.has(item) }
+  proved require every item in field.address.items[depth..] { positions.has(item) }
+  proved require every item in field.items() { positions.has(item) }
   claim never panics
   claim result.map(heading => heading.item) == field.items()
 
-  outer = renumbered(field.address.items[depth..], ranks)
-  field.items().map(item => Heading { ranks: outer + [ranks[item]], item })
+  outer = field.address.items[depth..].map(item => positions[item])
+  field.items().map(item => Heading { number: outer + [positions[item]], item })
 }
 
 // Gives these items the ids from `first` on.
