@@ -87,7 +87,8 @@ export fn FormState.new(form: Form) -> FormState {
 }
 
 // Carries on from a saved draft. The form may have changed since it was saved: an answer that no
-// longer has a question is kept as a hidden one, and one that no longer fits is an error.
+// longer has a question is kept as a hidden one, and one that no longer fits is an error or a
+// blank.
 export fn FormState.resume(form: Form, saved: Str) -> FormState fails Unreadable {
   claim never panics
   claim if succeeds { identical(result.form, form) }
@@ -96,7 +97,8 @@ export fn FormState.resume(form: Form, saved: Str) -> FormState fails Unreadable
   FormState { form, answers, facts, next_item }
 }
 
-// Returns JSON for `resume`. It has the hidden answers too, so it's not for submitting.
+// Returns JSON for `resume`. It has the facts and the hidden answers too, so it's not for
+// submitting.
 export fn FormState.draft(self) -> Text {
   claim never panics
 
@@ -265,14 +267,14 @@ export fn FormState.copy_item(edit self, repeat: Address, item: ItemId) -> ItemI
   added = ItemId(@next_item)
   @next_item = @next_item.checked_add(1 + original.inner_items.size) else fail Refusal.no_ids_left
 
+  path = repeat.items + [added]
   ids = numbered(original.inner_items, Int(added) + 1)
-  original.copy_to(repeat.items + [added], ids, edit @answers)
+  original.copy_to(path, ids, edit @answers)
   spec filled = @answers
   items.insert(at + 1, added)
   @answers[repeat] = :given(:items(items))
 
   proof {
-    path = repeat.items + [added]
     is_not_inside_itself(old self, repeat, item)
     copy_has_its_own_items(old @answers, filled, original, path, ids, first, @next_item)
     shares_no_answer_with(@answers, path, item, first)

@@ -34,10 +34,10 @@ pub type Kind =
   // any confirmation among those covers. It reaches into repeats as a total does. Its value is yes
   // while they're as they were when it was given.
   | confirmation(List<Text>)
-  // The sum of these earlier numbers, totals and formulas. It takes in every item of a repeat that
-  // it's outside, and only its own item of one that it's inside. A repeat adds its number of items.
-  // It may not reach a part by two routes, as it would by naming a subtotal and a number in it. A
-  // route ends at a formula.
+  // The sum of these earlier numbers, number facts, totals and formulas. It takes in every item of
+  // a repeat that it's outside, and only its own item of one that it's inside. A repeat adds its
+  // number of items. It may not reach a part by two routes, as it would by naming a subtotal and a
+  // number in it. A route ends at a formula.
   | total(List<Text>)
   // Parts that are shown or hidden together.
   | section(List<Part>)
@@ -67,9 +67,10 @@ pub data TextLimits { max_length: Size? = none }
 // Both limits are themselves allowed.
 pub data NumberLimits { min: Int? = none, max: Int? = none }
 
-// A test of earlier parts, which it names. To a condition, a part has no value if it's hidden,
-// blank or outside its limits, and a comparison with no value is false, even by `differs`.
-// Inside a repeat, the name of another of its parts means the one in the same item.
+// A test of the parts that it names, which are earlier ones or a check's own. To a condition, a
+// part has no value if it's hidden, blank or outside its limits, and a comparison with no value is
+// false, even by `differs`. Inside a repeat, the name of another of its parts means the one in the
+// same item.
 pub type Condition =
   | always
   | never
@@ -132,7 +133,7 @@ pub fn Kind.inner_parts(self) -> [Part] {
   }
 }
 
-// What a person does with a part.
+// What a part is for. Every kind of question has the same role.
 pub type Role = question | confirmation | total | section | repeat | fact | formula
 
 pub fn Kind.role(self) -> Role {

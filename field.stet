@@ -11,10 +11,12 @@ pub data Field {
   address: Address,
   role: Role,
   is_required: Bool,
-  // A blank question has none, and a repeat always has its list of items. An answer that has a
-  // problem is kept, so that it can be corrected.
+  // A section has none, and nor does a blank, or an amount that can't be worked out. But a repeat
+  // always has its list of items. An answer that has a problem is kept, so that it can be
+  // corrected.
   value: Value?,
-  // Whether the person has answered or skipped it.
+  // Whether anything is stored for it: an answer, a skip, a confirmation or a list of items. That
+  // may have come with a copy.
   is_touched: Bool,
   // For a confirmation that was given and no longer stands, what has changed, appeared or gone
   // since. Such a confirmation is blank.

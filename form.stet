@@ -39,13 +39,16 @@ pub type Flaw =
   | duplicate_name
   // Its limits or options leave no answer that could be right.
   | unanswerable
-  // It's required, but isn't something that a person fills in.
+  // It's a total, a formula or a section, and has a `required_when`.
   | cannot_be_required
-  // It mentions this name, and no part of that name ends before it begins.
+  // It mentions this name, and no part of that name ends before it begins. Only a check may name
+  // its own part.
   | not_earlier(Text)
   // It mentions this part from outside a repeat that the part is in, so no item is meant.
   | in_repeat(Text)
-  // It uses this part in a way that doesn't suit that part's kind.
+  // It uses this part in a way that doesn't suit that part's kind. It names itself if it's a
+  // section with checks, or a fact that's inside another part or has a `shown_when` or a
+  // `required_when`.
   | unsuitable(Text)
   // It compares a choice with this text, which isn't one of the options.
   | unknown_option(Text)
@@ -129,7 +132,8 @@ fn Form.node(self, name: Str) -> read Node {
   @nodes.get(name) else panic("a checked form only mentions its own parts")
 }
 
-// A part may only mention those that are finished, so no two parts can depend on each other.
+// A part may only mention those that are finished, and itself in its checks. So no two parts can
+// depend on each other.
 type Builder { seen: Set<Text>, finished: Nodes }
 
 fn Builder.add(edit self, part: Part, repeats: List<Text>) fails BadDefinition {

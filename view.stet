@@ -10,7 +10,8 @@ pub data View {
   errors: List<FieldError>,
   // The confirmations that later changes have undone. Their fields say which changes.
   undone: List<Address>,
-  // The first blank field that's required, or that hasn't been skipped.
+  // The first blank question, confirmation or repeat that's required, undone or untouched. It's
+  // never a fact, even one that's missing.
   next: Address?,
   // Whether the form can be submitted, which is when there are no errors.
   is_complete: Bool,
@@ -18,7 +19,7 @@ pub data View {
 
 pub data FieldError { address: Address, problem: Problem }
 
-// One answer in a submission.
+// One value in a submission.
 pub data Entry { address: Address, value: Value }
 
 // Says why a form can't be submitted yet.

@@ -1,4 +1,5 @@
-// Shows that each item around a visible field is stored, so no edit to it is refused for its items.
+// Shows that each item around a visible field is stored, so no edit to it is refused for its items,
+// and that no item is inside itself.
 
 part of claimform
 

@@ -33,7 +33,8 @@ pub spec fn is_address(nodes: Nodes, address: Address) -> Bool {
   nodes.get(address.name) is some(node) and node.repeats.size == address.items.size
 }
 
-// Returns the value that conditions and totals go by. One that's outside its limits counts as none.
+// Returns the value that conditions, totals and formulas go by. One that's outside its limits
+// counts as none.
 pub spec fn counted_value(field: Field) -> Value? {
   is_misfit = any problem in field.problems {
     problem is :too_small(_) | :too_large(_) | :too_long(_) | :not_an_option | :wrong_kind

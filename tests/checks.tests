@@ -25,7 +25,7 @@ test "a check's error belongs to its own item, and the amount still counts" {
     == [(at("repair", [bike]), :failed_check("too much")), (at("total"), :failed_check("too much"))]
 }
 
-test "a check isn't tried on a blank, or on an answer outside its limits" {
+test "a check with no `is_answered` isn't tried on a blank, or on an answer outside its limits" {
   var state = start([checked(optional("cost", amount), :always, "too much")])
   expect errors(state) == []
   state.answer(at("cost"), :number(-1))
@@ -95,7 +95,7 @@ test "a check is tried on a blank wherever its condition asks about it" {
   expect errors(state) == [(at("note"), :failed_check("no"))]
 }
 
-test "a blank's other checks are still skipped" {
+test "only the checks that ask about a blank are tried on it" {
   other: Condition =
     each(:always, is_blank("phone"), :none_of([:compare("cost", :above, :number(0))]))
 

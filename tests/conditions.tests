@@ -112,7 +112,7 @@ fn form_with(condition: Condition) -> Form {
   ])
 }
 
-test "a condition can only mention an earlier part" {
+test "a `shown_when` can only mention an earlier part" {
   name = each("self", "later", "nowhere")
   expect form_with(:any_of([is_yes(name)])) fails BadDefinition { flaw: :not_earlier(_), .. }
 }

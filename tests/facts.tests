@@ -47,6 +47,7 @@ test "a fact takes no other edit, and no value of another sort" {
   expect state.skip(excess) fails :wrong_kind
   expect state.confirm(excess, "") fails :wrong_kind
   expect state.add_item(excess) fails :wrong_kind
+  expect state.copy_item(excess, ItemId(1)) fails :wrong_kind
   expect state.remove_item(excess, ItemId(1)) fails :wrong_kind
   expect state.give_fact(excess, each(day, :text(""), :yes_no(true), :items([]))) fails :wrong_kind
   expect state == before

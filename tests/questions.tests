@@ -5,7 +5,7 @@ import /view { Incomplete }
 import ./helpers { amount, any_text, at, errors, optional, required, start, submitted, value_at }
 import ./model { is_unseen }
 
-test "a form is complete once its required questions are answered" {
+test "a form with no other errors is complete once its required questions are answered" {
   var state = start([required("name", any_text), optional("phone", any_text)])
   expect errors(state) == [(at("name"), :missing)] and not state.view().is_complete
   expect state.submission() fails Incomplete { errors: [_] }

@@ -98,7 +98,7 @@ test "a hidden repeat's items count for nothing, and come back" {
   expect state.view() == before
 }
 
-test "only adding and removing change a repeat's items" {
+test "no answer or skip changes a repeat's items, and only a repeat has items" {
   var state = damaged_goods()
   sofa = state.add_item(at("goods"))
   expect state.answer(at("goods"), :items([ItemId(7)])) fails :wrong_kind

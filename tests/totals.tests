@@ -137,7 +137,7 @@ test "a total that's too large is left out of another total, and is needed by a 
   expect errors(state) == [(at("t"), :overflow), (at("f"), :needs("t"))]
 }
 
-test "a total takes only earlier numbers" {
+test "a total takes only earlier amounts" {
   note = optional("note", any_text)
   expect Form([note, optional("t", :total(["note"]))]) fails BadDefinition {
     flaw: :unsuitable(_),

@@ -291,7 +291,7 @@ fn copies_that_are_made_at_once_are_all_kept() {
 
 /// These edits don't depend on each other, so every order of them has the same outcome.
 #[test]
-fn edits_of_every_kind_come_to_the_same_at_once_as_in_turn() {
+fn independent_edits_come_to_the_same_at_once_as_in_turn() {
     let edits = [
         "date happened_on 2027-01-03",
         "text police_reference CR-18",
