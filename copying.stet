@@ -50,6 +50,7 @@ pub fn Original.copy_to(self, to: ItemPath, ids: NewIds, edit answers: Answers) 
   claim never panics
   claim has_copies(answers, old answers, @fields, to, ids)
 
+  // No field's answer is stored over another's.
   proof copies_stay_apart(self, to, ids)
   spec before = answers
   for at, field in @fields {

@@ -27,8 +27,6 @@ pub proof fn is_right_once_added(
   require only_gains_failed_checks(made, added), reports_its_checks(nodes, fields + [added], added)
   claim is_right(nodes, fields + [added], added, answer, fact)
 
-  prove is_right_but_for_checks(nodes, fields, added, answer, fact)
-
   rules_ignore(nodes, fields, added, added, answer, fact)
 }
 
@@ -52,8 +50,8 @@ pub proof fn all_stay_right(
 
   claim are_right(nodes, after, answers, facts)
 
+  // Each part in the queue comes after every field that's been found.
   unfold is_on_track(form, before, queue)
-  prove after == before + [added]
   prove every field in before {
     is_right(nodes, after, field, answers.get(field.address), facts.get(field.address.name))
   } by {
