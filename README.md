@@ -1,15 +1,104 @@
 # claimform
 
-The live answers to a form with conditional and repeating sections, as a library for Rust. Your
-service keeps the pages and the drafts, and passes on the form's definition, its own facts and each
-edit. The library says which questions apply, which are required, what the amounts come to, which
-confirmations have been undone, what to ask next and what to submit. It remembers hidden answers,
-and keeps them out of all that.
+This is a library for Rust that keeps a person's answers to a form with conditional and repeating
+sections, such as an insurance claim. Your service keeps the pages and the drafts, and passes on the
+form's definition, its own facts and each edit. The library says which questions apply, which are
+required, what the amounts come to, which confirmations have been undone, what to ask next and what
+to submit. It remembers hidden answers, and keeps them out of all that.
 
-## Using it
-Build the crate, and add `stet_claimform = { path = "dist/rust" }` to your dependencies:
+The library is written in Stet, and its main rules are proved. The last two sections say what's
+proved and what's only tested.
+
+## Trying the demo
+hosts/rust is a small caller that fills in the home insurance claim in home_claim.json. It needs
+Unix and Rust 1.89, since it locks the draft's folder so that runs take turns. Build the library
+and the demo from the top of this repository:
+
+    stet build --lib rust claimform.stet -o dist/rust
+    cargo build --manifest-path hosts/rust/Cargo.toml
+
+Each run makes one edit, saves the draft in a file and prints the page. These commands start from an
+empty draft, and claim for two chairs. `give` stands in for the service, and gives the facts.
+
+```sh
+draft=$(mktemp -d)/draft.json
+claim() { hosts/rust/target/debug/claim "$draft" "$@"; }
+claim give date today 2027-01-06
+claim give number excess 25000
+claim give number limit 500000
+claim date happened_on 2027-01-02
+claim text cause flood
+claim add goods
+claim text what/1 chair
+claim number cost/1 40000
+claim skip receipt/1
+claim copy goods 1
+```
+
+The last of them prints this page:
+
+```text
+today = 2027-01-06
+excess = 25000
+limit = 500000
+happened_on = 2027-01-02
+cause = "flood"
+goods = [1, 2]
+what/1 = "chair"
+cost/1 = 40000
+receipt/1 = _
+what/2 = "chair"
+cost/2 = 40000
+receipt/2 = _
+claimed = 80000
+payable = 55000
+declaration = _  (is required)
+Stamp: declaration 27270507f2968589d1d554c96120e569b5fe7571e90c94a98c19ee827ec49f56
+Next: declaration
+```
+
+Only the declaration is left. Give it with the stamp from that page, which stands for the values
+that the page showed, and then submit:
+
+```sh
+claim confirm declaration 27270507f2968589d1d554c96120e569b5fe7571e90c94a98c19ee827ec49f56
+claim submit
+```
+
+`submit` prints the submission:
+
+```text
+today = 2027-01-06
+excess = 25000
+limit = 500000
+happened_on = 2027-01-02
+cause = "flood"
+goods = [1, 2]
+what/1 = "chair"
+cost/1 = 40000
+what/2 = "chair"
+cost/2 = 40000
+claimed = 80000
+payable = 55000
+declaration = yes
+```
+
+Run the demo with no arguments to list its commands. In its form, `payable` is `claimed` less
+`excess`, and is at least 0. A claim can't be submitted if its loss is after `today`, or if
+`claimed` is above `limit`.
+
+Text is printed as it was given, in quotes. So that it can't fake a line, these alone are escaped:
+double quotes, backslashes, control characters, U+2028 to U+202E, and U+2066 to U+2069.
+
+## Calling it from Rust
+This command proves the claims, runs the tests and builds the crate, which takes some minutes the
+first time:
 
     stet release --lib rust claimform.stet -o dist/rust
+
+Then add `stet_claimform = { path = "dist/rust" }` to your dependencies, with the path from your own
+crate. This example, which is hosts/rust/examples/basic.rs, defines a form, fills it in and submits
+it:
 
 ```rust
 use stet_claimform::{Address, Form, FormState, Value};
@@ -64,8 +153,9 @@ Otherwise two requests can give out the same item id, and one's edit is saved ov
 
 A copy starts with the answers, skips and items that are visible in its original, and nothing that's
 hidden. Its confirmations have to be given again, since no page has shown it yet. It takes the next
-id, and the items inside it take theirs from the top of the page down. It's refused as removing the
-item would be, or as `NoIdsLeft` if there are too few ids for them all.
+id, and the items inside it take theirs from the top of the page down, each followed by all that's
+inside it. It's refused as removing the item would be, or as `NoIdsLeft` if there are too few ids
+for them all.
 
 Call `give_fact` only with your service's own values, and never with one from a person's request. A
 draft holds the facts, so keep it where the person can't change it. The library has no clock, so
@@ -79,19 +169,6 @@ A stamp is 64 hex digits: the SHA-256 digest of the confirmation's address and o
 that it covers. That takes on trust that no two texts with the same digest will ever be found, by
 chance or on purpose. It has no key, so it doesn't show who ticked or in which draft, and someone
 who has it can test guesses at the values. Keep it as private as the page.
-
-Each call goes over the whole form. An edit and a view of the demo's claim took 0.5 ms with 100
-items, 4 ms with 1,000 and 0.8 s with 100,000. It's slower if each item of one repeat has an
-`any_item`, a total or a confirmation over another, since that's worked out again for each item.
-With an `any_item`, a view took 2 ms with 100 items in each, 0.1 s with 1,000 and 2 s with 4,000.
-With a formula in each item, giving a fact and a view took 8 ms with 1,000 and 0.7 s with 100,000.
-Copying an item that had 100,000 inside it took 0.2 s.
-
-A stamp and a confirmation take about half as long again as an edit and a view. Each stamp is a call
-of its own, so getting one for every item took 20 ms with 100 items and 2 s with 1,000. Checking a
-definition follows all of each total's routes, so a chain of totals that each add the one before
-took 0.1 s with 1,000 totals and 15 s with 10,000. In a chain of confirmations, each covers all
-those before it, so a view with all of them given took 1 ms with 100 and 80 ms with 1,000.
 
 ## Defining a form
 A definition is a list of parts, in the order that they're asked. Each has a `name` that no other
@@ -194,32 +271,37 @@ So if a part may be hidden or left blank, say what to use in its place:
 
     {"if": [{"is_answered": "hire"}, {"part": "hire"}, {"number": 0}]}
 
-## The demo
-hosts/rust is a small caller that fills in the home insurance claim in home_claim.json. Each run
-makes one edit, and keeps the draft in a file. Run it with no arguments to list its commands. It
-needs Unix and Rust 1.89, since it locks the draft's folder so that runs take turns.
+## Limits
+- Copying an item multiplies the items that are nested in it, and a check only stops submission. So
+  a public service needs its own limit on their number.
+- `max_length` counts code points. A letter with a combining accent counts as two.
+- A confirmation that was withdrawn is given again by a repeat of the old request, as long as the
+  values that it covers are the same. If that matters, your service has to refuse such repeats.
+- The demo's draft has to be an ordinary file, since one that's piped in shows as blank.
+- A run of the demo that's killed can leave its unfinished save behind, beside the draft.
 
-    cargo build --manifest-path hosts/rust/Cargo.toml
-    hosts/rust/target/debug/claim draft.json give date today 2027-01-06
-    hosts/rust/target/debug/claim draft.json give number excess 25000
-    hosts/rust/target/debug/claim draft.json give number limit 500000
-    hosts/rust/target/debug/claim draft.json text cause theft
-    hosts/rust/target/debug/claim draft.json add goods
-    hosts/rust/target/debug/claim draft.json number cost/1 60000
-    hosts/rust/target/debug/claim draft.json copy goods 1
-    hosts/rust/target/debug/claim draft.json show
-    hosts/rust/target/debug/claim draft.json confirm declaration STAMP
+Each call goes over the whole form, so it takes longer as the form grows. These times were measured:
 
-The page that it prints has a line `Stamp: ADDRESS STAMP` for each confirmation. `give` stands in
-for the service, and gives the facts. `payable` is `claimed` less `excess`, and at least 0. A claim
-can't be submitted if its loss is after `today`, or if `claimed` is above `limit`.
+| What was timed | How long it took |
+|-|-|
+| An edit and a view of the demo's claim | 0.5 ms with 100 items, 4 ms with 1,000 and 0.8 s with 100,000 |
+| A stamp and a confirmation | About half as long again as an edit and a view |
+| A stamp for every item, which takes a call for each | 20 ms with 100 items and 2 s with 1,000 |
+| Giving a fact and a view, with a formula in each item | 8 ms with 1,000 items and 0.7 s with 100,000 |
+| Copying an item | 0.2 s with 100,000 inside it |
+| A view in which each item of one repeat has an `any_item` over another | 2 ms with 100 items in each, 0.1 s with 1,000 and 2 s with 4,000 |
+| A view of a chain of confirmations that are all given | 1 ms with 100 and 80 ms with 1,000 |
+| Checking a chain of totals that each add the one before | 0.1 s with 1,000 and 15 s with 10,000 |
 
-Text is printed as it was given, in quotes. So that it can't fake a line, these alone are escaped:
-double quotes, backslashes, control characters, U+2028 to U+202E, and U+2066 to U+2069.
+Some of these grow faster than the form does. An `any_item`, a total or a confirmation over another
+repeat is worked out again for each item that has it. In a chain of confirmations, each covers all
+those before it. Checking a definition follows all of each total's routes.
 
 ## What's proved
-For every form and every state, in each call that returns. The words that the claims use are
-defined in rules/, and `stet prove --list-claims` lists the claims.
+These rules hold for every form and every state, in each call that returns. To list the claims that
+state them, run `stet prove --list-claims`. The claims on the library's calls use words of their
+own, which are defined in rules/, and they read a form's parts through `Form.outline`. A word that
+only a helper's claims use may be defined beside that helper or its lemmas.
 - **What applies.** A part is in the view, once, exactly when its `shown_when` holds and it's at the
   top of the form, in a visible section or in an item of a visible repeat. It's required exactly
   when it's a fact or its `required_when` holds. Conditions go by the visible values that are within
@@ -253,10 +335,11 @@ defined in rules/, and `stet prove --list-claims` lists the claims.
   their limits. If that doesn't fit in 64 bits, it has an error and no value, and a total that
   names it leaves it out. No total reaches a part by two routes, directly or through other totals.
   An amount can still be added twice through a formula, or once for each item that adds it.
-- **Confirmations.** `confirm` stores a snapshot of every visible value that the confirmation covers,
-  directly or through other confirmations, and of nothing else. The confirmation then stands exactly
-  while those values match the snapshot. Otherwise it's blank and undone, and `undone_by` has just the
-  addresses that differ. Just the optional confirmations that are undone have the error `Undone`.
+- **Confirmations.** `confirm` stores a snapshot of every visible value that the confirmation
+  covers, directly or through other confirmations, and of nothing else. The confirmation then stands
+  exactly while those values match the snapshot. Otherwise it's blank and undone, and `undone_by`
+  has just the addresses that differ. Just the optional confirmations that are undone have the error
+  `Undone`.
 - **Stamps.** Just the visible confirmations have stamps. Two stamps, from any two states of any two
   forms, are the same exactly when they're for the same address and cover the same values, or
   SHA-256 collides.
@@ -296,8 +379,8 @@ kind of part, and their definitions change between drafts. That, and examples, a
   its other errors.
 - The reason that's given for a refusal.
 - That a confirmation stands as soon as it's given.
-- That a confirmation's snapshot has all that's in the snapshot of a standing one that it covers. The
-  claims say which parts each covers and in which items, but don't compare the two.
+- That a confirmation's snapshot has all that's in the snapshot of a standing one that it covers.
+  The claims say which parts each covers and in which items, but don't compare the two.
 - That removing an item leaves the errors of the repeat's other items as they were.
 - The order in which the items inside a copy take their ids, and which of a copy's answers are then
   shown.
@@ -309,3 +392,5 @@ kind of part, and their definitions change between drafts. That, and examples, a
 Random definitions with slips in them are compared with a plain list of flaws. That tests that a
 good definition is accepted, that each kind of flaw is refused, and which one is reported. Reading
 a definition from JSON, refusing a damaged draft and the Rust caller have example tests alone.
+
+`stet test --scripts` runs all the tests, including the Rust caller's and this page's examples.
